@@ -1,0 +1,23 @@
+# Notes
+
+## Open questions
+SPEC.md is silent on these. Each says what the package does today.
+
+1. **Which notation?** Open path expressions, as in Path Pascal, since they have just the four forms that SPEC.md names. So a comma alone excludes nothing, and a choice of one at a time is `1:(a, b)`.
+2. **May a burst starve a die change?** Yes. SPEC.md orders only the waiting operations that are allowed to start, so newcomers may keep joining a burst while an older operation waits for it to end.
+3. **Has a step finished if its work failed or panicked?** Yes. The other choice would hold its permissions forever. So after a failed `load`, a `stamp` may start, and the program has to know that there's no blank.
+4. **Does the blank that's being stamped count as waiting?** In `2:(load; stamp)` it does, since a limit counts from the first start to the last finish.
+5. **May one path name a step twice?** No. The published readings disagree, and under one of them `1:(a; a)` blocks forever. Several paths may name the same step.
+
+## Rules that always hold
+1. The order of starts and finishes, as it's recorded and as the threads live it, satisfies every path.
+2. A step takes its permissions from all of its paths together, or from none. One that waits or gives up holds nothing.
+3. Of the waiting steps that are allowed to start, the oldest goes first.
+4. Nobody is kept waiting once the paths allow their step.
+5. A blocked thread is told the clauses that really hold it, one for each path that does.
+6. A step that started finishes exactly once, however its work ends.
+7. A compiled description grows with its text, and never with its limits or its number of states.
+
+## Other rules
+- A limit of 0 is accepted, and locks its steps out.
+- A description needs at least one path.
