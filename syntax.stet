@@ -1,0 +1,120 @@
+// Reads a description into trees.
+//
+//     description = path { path }
+//     path        = "path" choice "end"
+//     choice      = sequence { "," sequence }
+//     sequence    = item { ";" item }
+//     item        = name | number ":" "(" choice ")" | "[" choice "]" | "(" choice ")"
+
+import scan { Scanner }
+
+// This keeps the parser, and whatever walks its trees, well within a task's stack.
+const max_nesting = 200
+
+const digits = ascii_set("0123456789")
+const name_bytes = ascii_set_where(c => c is 'a'..='z' | 'A'..='Z' | '0'..='9' | '_')
+
+// A range of bytes in the description.
+pub data Span { start: Size, end: Size }
+
+pub data Expression { span: Span, form: Form }
+
+pub type Form =
+  | step(Text)
+  | choice(List<Expression>)
+  | sequence(List<Expression>)
+  | limit(Int, Expression)
+  | burst(Expression)
+
+// Returns each path's expression, in the order that they're written.
+pub fn parse(description: Str) -> List<Expression> fails scan.ParseError {
+  var input = scan.new(description, scan.Comments { line: "#" })
+  var paths = List<Expression>()
+  loop {
+    if not input.eat_keyword("path", name_bytes) { fail input.error("expected `path`") }
+    var names = Set<Text>()
+    paths.push(parse_choice(edit input, edit names, 0))
+    if not input.eat_keyword("end", name_bytes) { fail input.error("expected `,`, `;` or `end`") }
+    if input.skip_to_token() is none { return paths }
+  }
+}
+
+// `names` has the steps that this path has named so far, and `depth` counts the open brackets.
+// allow(may-not-terminate): each round of the recursion adds one to `depth`, which is limited.
+fn parse_choice(edit input: Scanner, edit names: Set<Text>, depth: Size) -> Expression
+    fails scan.ParseError {
+  if depth > max_nesting {
+    fail input.error("brackets are nested over {max_nesting} deep")
+  }
+
+  var options: List<Expression> = [parse_sequence(edit input, edit names, depth)]
+  while input.eat_token(",") { options.push(parse_sequence(edit input, edit names, depth)) }
+  if options.size == 1 { return options.remove(0) }
+  Expression { span: span_of(options), form: :choice(options) }
+}
+
+fn parse_sequence(edit input: Scanner, edit names: Set<Text>, depth: Size) -> Expression
+    fails scan.ParseError {
+  var stages: List<Expression> = [parse_item(edit input, edit names, depth)]
+  while input.eat_token(";") { stages.push(parse_item(edit input, edit names, depth)) }
+  if stages.size == 1 { return stages.remove(0) }
+  Expression { span: span_of(stages), form: :sequence(stages) }
+}
+
+fn parse_item(edit input: Scanner, edit names: Set<Text>, depth: Size) -> Expression
+    fails scan.ParseError {
+  first = input.skip_to_token()
+  start = input.offset()
+  form: Form = match first {
+    some('(') => take parse_bracketed(edit input, edit names, depth, "(", ")").form
+    some('[') => :burst(parse_bracketed(edit input, edit names, depth, "[", "]"))
+    some('0'..='9') => {
+      limit = parse_limit(edit input)
+      :limit(limit, parse_bracketed(edit input, edit names, depth, "(", ")"))
+    }
+    else => :step(parse_name(edit input, edit names))
+  }
+
+  Expression { span: Span { start, end: input.offset() }, form }
+}
+
+fn parse_bracketed(
+  edit input: Scanner,
+  edit names: Set<Text>,
+  depth: Size,
+  open: Str,
+  close: Str,
+) -> Expression fails scan.ParseError {
+  if not input.eat_token(open) { fail input.error("expected `{open}`") }
+  inner = parse_choice(edit input, edit names, depth + 1)
+  if not input.eat_token(close) { fail input.error("expected `,`, `;` or `{close}`") }
+  inner
+}
+
+// Reads a number and its colon.
+fn parse_limit(edit input: Scanner) -> Int fails scan.ParseError {
+  start = input.offset()
+  limit = input.eat_word(digits).to_int() else fail input.error_at(start, "the limit is too large")
+  if not input.eat_token(":") { fail input.error("expected `:` after a limit") }
+  limit
+}
+
+fn parse_name(edit input: Scanner, edit names: Set<Text>) -> Text fails scan.ParseError {
+  start = input.offset()
+  name: Text = input.eat_word(name_bytes)
+  if name is "" | "path" | "end" {
+    fail input.error_at(start, "expected a step's name, a limit, `(` or `[`")
+  }
+
+  // Entry tests all of a step's counters before it changes any. That's only sound if the step
+  // meets each counter once.
+  if not names.add(name) {
+    fail input.error_at(start, "this path already names `{name}`, so use a second path")
+  }
+
+  name
+}
+
+fn span_of(parts: [Expression]) -> Span {
+  Span { start: parts[0].span.start, end: parts[parts.size - 1].span.end }
+}

@@ -1,0 +1,61 @@
+import scan
+
+// Writes a tree with every group in angle brackets.
+fn shape(expression: Expression) -> Text {
+  match expression.form {
+    :step(name) => name
+    :choice(options) => "<{options.map(option => shape(option)).join(" or ")}>"
+    :sequence(stages) => "<{stages.map(stage => shape(stage)).join(" then ")}>"
+    :limit(limit, inner) => "<{limit} of {shape(inner)}>"
+    :burst(inner) => "<burst {shape(inner)}>"
+  }
+}
+
+fn reading(description: Str) -> Text {
+  paths = parse(description) catch e { return "{e.line}:{e.column} {e.message}" }
+  paths.map(path => shape(path)).join(" and ")
+}
+
+test reading {
+  "path load end"                                => "load"
+  "path a; b; c end"                             => "<a then b then c>"
+  "path a; b, c; d end"                          => "<<a then b> or <c then d>>"
+  "path a; (b, c); d end"                        => "<a then <b or c> then d>"
+  "path 1:([load, stamp], change_die) end"       => "<1 of <<burst <load or stamp>> or change_die>>"
+  "path 0 : ( _a1 ) end"                         => "<0 of _a1>"
+  "path[a]end path(a)end"                        => "<burst a> and a"
+  "path paths; ending end"                       => "<paths then ending>"
+  "# Prägen\r\npath a; # first\r\n b end # last" => "<a then b>"
+  "path 9223372036854775807:(a) end"             => "<9223372036854775807 of a>"
+}
+
+test "a mistake is reported where it is" {
+  expect reading("") == "1:1 expected `path`"
+  expect reading("path a end b") == "1:12 expected `path`"
+  expect reading("path end") == "1:6 expected a step's name, a limit, `(` or `[`"
+  expect reading("path a;\n  end") == "2:3 expected a step's name, a limit, `(` or `[`"
+  expect reading("path -1:(a) end") == "1:6 expected a step's name, a limit, `(` or `[`"
+  expect reading("path a b end") == "1:8 expected `,`, `;` or `end`"
+  expect reading("path a") == "1:7 expected `,`, `;` or `end`"
+  expect reading("path [a) end") == "1:8 expected `,`, `;` or `]`"
+  expect reading("path 2(a) end") == "1:7 expected `:` after a limit"
+  expect reading("path 2:a end") == "1:8 expected `(`"
+  expect reading("path 9223372036854775808:(a) end") == "1:6 the limit is too large"
+  expect reading("path a; [b, a] end") == "1:13 this path already names `a`, so use a second path"
+}
+
+test "a span covers its brackets, and none of the space around them" {
+  description = "path  (a, b) ; 2:(c)  end"
+  path = parse(description)[0]
+  :sequence(stages) = path.form else panic("it's a sequence")
+  texts = ([path] + stages).map(part => copy description[part.span.start..part.span.end])
+  expect texts == ["(a, b) ; 2:(c)", "(a, b)", "2:(c)"]
+}
+
+fn nested(depth: Size) -> Text { "path {"[".repeat(depth)}a{"]".repeat(depth)} end" }
+
+test "deep nesting is refused before it can overflow the stack" {
+  expect parse(nested(200)) succeeds
+  expect reading(nested(201)) == "1:207 brackets are nested over 200 deep"
+  expect parse(nested(100_000)) fails scan.ParseError { .. }
+}
