@@ -1,0 +1,76 @@
+import random
+import ./counters
+import ./model { Happening }
+
+// Plays a script such as "+a -a +b", in which + tries to start a step and - finishes it. Returns
+// the starts that were refused.
+fn refused(description: Str, script: Str) -> Text {
+  paths = Paths.compile(description)
+  var state = copy paths.initial_counters, names = List<Text>()
+  for word in script.words() {
+    name = word[1..]
+    chains = paths.steps[paths.step(name).index].chains
+    if word.starts_with("-") {
+      counters.give_permissions(edit state, chains, _ => {})
+    } else if counters.take_permissions(edit state, chains) is not none {
+      names.push(name)
+    }
+  }
+
+  names.join(" ")
+}
+
+test refused {
+  "path a, b end", "+a +a +b"                           => ""
+  "path 1:(a, b) end", "+a +a +b -a +b"                 => "a b"
+  "path a; b; c end", "+b +a +b -a +c +b +b -b +c"      => "b b c b"
+  "path 2:(a; b) end", "+a +a -a -a +a +b +a -b +a"     => "a a"
+  "path 0:(a), b end", "+a +b"                          => "a"
+  "path 1:([r], w) end", "+r +r +w -r +w -r +w +r"      => "w w r"
+  "path a; [b]; c end", "+a -a +b +b -b +c -b +b +c +c" => "c b c"
+  "path 1:([a; b], c) end", "+a -a +c +b -b +c"         => "c"
+  "path 1:(a, b) end path 1:(b, c) end", "+c +b +a"     => "b"
+  "path 9223372036854775807:(a) end", "+a -a +a"        => ""
+}
+
+test "steps are found by name" {
+  paths = Paths.compile("path load; stamp end path 1:(stamp, change_die) end")
+  expect paths.step_names() == ["load", "stamp", "change_die"]
+  expect paths.name_of(paths.step("stamp")) == "stamp"
+  expect paths.step("stmap") fails UnknownStep { name: "stmap" }
+  expect not paths.has(Paths.compile("path load end").step("load"))
+}
+
+test "the compiled form grows with the text, and not with its states" {
+  // These 100 buffers have over a million states each.
+  paths = Paths.compile(List.filled_by(100, i => "path 1000000:(put{i}; get{i}) end").join(" "))
+  expect paths.initial_counters.size == 200
+  expect paths.steps.sum(step => step.chains.size) == 200
+}
+
+test "the counters allow exactly the starts that the model does" (seed: u32) {
+  var rng = random.new(seed)
+  trees = model.random_paths(edit rng)
+  paths = Paths.compile(model.description_of(trees))
+  var state = copy paths.initial_counters, history = List<Happening>(), running = List<Size>()
+  for _ in 0..60 {
+    if not running.is_empty() and rng.below(5) < 2 {
+      step = paths.steps[running.swap_remove(rng.below(running.size))]
+      counters.give_permissions(edit state, step.chains, _ => {})
+      history.push(:finish(step.name))
+      continue
+    }
+
+    index = rng.below(paths.steps.size)
+    step = paths.steps[index]
+    before = copy state
+    has_started = counters.take_permissions(edit state, step.chains) is none
+    expect has_started == model.satisfies(trees, history + [:start(step.name)])
+    if has_started {
+      history.push(:start(step.name))
+      running.push(index)
+    } else {
+      expect state == before
+    }
+  }
+}
