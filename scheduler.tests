@@ -1,0 +1,130 @@
+import random
+import sim
+import ./compiler { Paths }
+import ./model { Happening, Tree }
+import ./tickets { Ticket }
+
+fn scheduler_for(description: Str) -> Scheduler { Scheduler.new(Paths.compile(description)) }
+
+fn Scheduler.ask(edit self, name: Str) -> Ticket { @request(@paths.step(name)) }
+
+test "the oldest goes first, whichever step it's for" {
+  var line = scheduler_for("path 1:(a, b, c) end")
+  holder = line.ask("a")
+  c = line.ask("c")
+  a = line.ask("a")
+  b = line.ask("b")
+  another_c = line.ask("c")
+  expect line.finish(holder) == [c]
+  expect line.finish(c) == [a]
+  expect line.finish(a) == [b]
+  expect line.finish(b) == [another_c]
+}
+
+test "an older operation that isn't allowed doesn't hold up a younger one" {
+  var line = scheduler_for("path 1:(a, both) end path 1:(both, b) end")
+  b = line.ask("b")
+  both = line.ask("both")
+  a = line.ask("a")
+  expect line.status(both) == :waiting and line.status(a) == :running
+  expect line.finish(b) == []
+  expect line.finish(a) == [both]
+}
+
+test "opening a burst lets in all that wait for it, though the limit is used up" {
+  var line = scheduler_for("path 1:([2:(load), stamp], change_die) end")
+  change = line.ask("change_die")
+  load = line.ask("load")
+  next_change = line.ask("change_die")
+  stamp = line.ask("stamp")
+  expect line.finish(change) == [load, stamp]
+  expect line.finish(load) == []
+  expect line.finish(stamp) == [next_change]
+}
+
+test "a newcomer doesn't inherit the place of one that was withdrawn" {
+  var line = scheduler_for("path 1:(a, b) end")
+  holder = line.ask("a")
+  withdrawn = line.ask("a")
+  b = line.ask("b")
+  expect line.withdraw(withdrawn)
+  a = line.ask("a")
+  expect line.finish(holder) == [b]
+  expect line.finish(b) == [a]
+}
+
+test "only a running operation can finish, and only a waiting one can be withdrawn" {
+  var line = scheduler_for("path 1:(a) end")
+  first = line.ask("a")
+  second = line.ask("a")
+  expect line.finish(second) fails NotRunning { status: :waiting }
+  expect not line.withdraw(first)
+  expect line.finish(first) == [second]
+
+  third = line.ask("a")  // This has the first one's slot.
+  expect line.finish(first) fails NotRunning { status: :ended }
+  expect not line.withdraw(first) and line.status(third) == :waiting
+}
+
+data Operation { ticket: Ticket, name: Text }
+
+// The spec's rules for waiting, as they're worded. `waiting` is in order of arrival.
+type PlainScheduler {
+  trees: List<Tree>,
+  history: List<Happening> = [],
+  waiting: List<Operation> = [],
+  running: List<Operation> = [],
+}
+
+fn PlainScheduler.allows(self, name: Str) -> Bool {
+  model.satisfies(@trees, @history + [:start(name)])
+}
+
+fn PlainScheduler.start_allowed(edit self) -> List<Ticket> {
+  var started = List<Ticket>()
+  while @waiting.find_where(operation => @allows(operation.name)) is some(at) {
+    operation = @waiting.remove(at)
+    @history.push(:start(operation.name))
+    started.push(operation.ticket)
+    @running.push(operation)
+  }
+
+  started
+}
+
+// Makes the same random request, finish or withdrawal of both, and compares what starts.
+fn act_on_both(edit rng: random.Rng, edit line: Scheduler, edit plain: PlainScheduler) {
+  roll = rng.below(10)
+  if roll < 4 and not plain.running.is_empty() {
+    operation = plain.running.remove(rng.below(plain.running.size))
+    plain.history.push(:finish(operation.name))
+    expect line.finish(operation.ticket) == plain.start_allowed()
+  } else if roll == 4 and not plain.waiting.is_empty() {
+    expect line.withdraw(plain.waiting.remove(rng.below(plain.waiting.size)).ticket)
+    expect plain.start_allowed() == []
+  } else {
+    names = line.paths.step_names()
+    name = names[rng.below(names.size)]
+    ticket = line.ask(name)
+    plain.waiting.push(Operation { ticket, name })
+    expect plain.start_allowed() == if line.status(ticket) == :running { [ticket] } else { [] }
+  }
+}
+
+test "it starts what the plain scheduler does, in the same order" (seed: u32) {
+  var rng = random.new(seed)
+  var plain = PlainScheduler { trees: model.random_paths(edit rng) }
+  var line = scheduler_for(model.description_of(plain.trees))
+  for _ in 0..60 {
+    act_on_both(edit rng, edit line, edit plain)
+    expect plain.waiting.all(operation => line.status(operation.ticket) == :waiting)
+    expect plain.running.all(operation => line.status(operation.ticket) == :running)
+  }
+}
+
+test "starting and finishing allocate nothing, once there's a slot" {
+  var line = scheduler_for("path 2:([a], b) end path 1:(a) end")
+  step = line.paths.step("a")
+  _ = line.finish(line.request(step))
+  expect sim.bytes_allocated(() => { _ = line.finish(line.request(step)) }) == 0
+}
