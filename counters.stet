@@ -15,10 +15,8 @@
 // A position in the list of counters.
 internal type CounterId = u32
 
-internal type Count = Int where it >= 0
-
 internal data Counter {
-  count: Count,
+  count: Int where it >= 0,
   is_burst: Bool = false,
   next_on_start: CounterId? = none,
   next_on_finish: CounterId? = none,

@@ -30,6 +30,20 @@ pub fn satisfies(paths: [Tree], history: [Happening]) -> Bool {
   paths.all(path => tallies(path, history) is not none)
 }
 
+// Returns the text of the clause that a history breaks, in a path. It's the innermost, since what
+// a clause sees is only defined once those inside it hold.
+pub fn broken_clause(tree: Tree, history: [Happening]) -> Text? {
+  if tallies(tree, history) is not none { return none }
+  match tree {
+    :step(_) => none
+    :either(a, b) => broken_clause(a, history) else broken_clause(b, history)
+    :then(a, b) =>
+      broken_clause(a, history) else broken_clause(b, history) else "{a.text()}; {b.text()}"
+    :limit(_, inner) => broken_clause(inner, history) else tree.text()
+    :burst(inner) => broken_clause(inner, history)
+  }
+}
+
 // Returns the tree's tally before the history and after each happening in it, or none if the
 // history ever breaks one of the tree's clauses.
 fn tallies(tree: Tree, history: [Happening]) -> List<Tally>? {

@@ -9,6 +9,7 @@
 // step that has any waiting is *parked* at one counter that holds it, and is left alone until that
 // counter is refilled.
 
+import ./clauses { Hold }
 import ./compiler { Paths, Step }
 import ./counters { Counter, CounterId }
 import ./tickets { Status, Ticket, Tickets }
@@ -64,6 +65,16 @@ fn empty_lots(all: [Counter]) -> List<Lot> {
 }
 
 pub fn Scheduler.status(self, ticket: Ticket) -> Status { @tickets.status(ticket) }
+
+// Returns what keeps a step from starting now, which is nothing if it's allowed. Each path that
+// holds it gives one clause, the innermost that's in the way.
+pub fn Scheduler.holds(self, step: Step) -> List<Hold> {
+  require @paths.has(step)
+
+  @paths.steps[step.index].chains.filter_map(chains => {
+    @paths.explain(try counters.blocker_in(@counters, chains))
+  })
+}
 
 // Starts an operation if every path allows it, and otherwise puts it in line. `status` says which.
 pub fn Scheduler.request(edit self, step: Step) -> Ticket {

@@ -1,5 +1,6 @@
 import random
 import sim
+import ./clauses { Hold }
 import ./compiler { Paths }
 import ./model { Happening, Tree }
 import ./tickets { Ticket }
@@ -66,6 +67,28 @@ test "only a running operation can finish, and only a waiting one can be withdra
   expect not line.withdraw(first) and line.status(third) == :waiting
 }
 
+fn Scheduler.why(self, name: Str) -> List<Text> { @holds(@paths.step(name)).map(hold => "{hold}") }
+
+test "a held step is told one clause from each path that holds it" {
+  var line = scheduler_for("""
+    path heat; load;  # a comment
+         (stamp, scrap); eject end
+    path 2:(stamp) end  path 1:([stamp], change_die) end
+    """)
+  _ = line.ask("change_die")
+  expect line.why("heat") == []
+  expect line.why("stamp") == [
+    "`load; (stamp, scrap)` (path 1, line 1, column 12) is waiting for `load` to finish",
+    "`1:([stamp], change_die)` (path 3, line 3, column 26) is at its limit of 1",
+  ]
+}
+
+test "a limit of 0 locks a step out, and says so" {
+  line = scheduler_for("path\n0:(a) end")
+  expect line.holds(line.paths.step("a"))
+    == [Hold { path: 1, line: 2, column: 1, text: "0:(a)", reason: :full(0) }]
+}
+
 data Operation { ticket: Ticket, name: Text }
 
 // The spec's rules for waiting, as they're worded. `waiting` is in order of arrival.
@@ -119,6 +142,25 @@ test "it starts what the plain scheduler does, in the same order" (seed: u32) {
     act_on_both(edit rng, edit line, edit plain)
     expect plain.waiting.all(operation => line.status(operation.ticket) == :waiting)
     expect plain.running.all(operation => line.status(operation.ticket) == :running)
+  }
+}
+
+test "the clauses that are named are those that starting would break" (seed: u32) {
+  var rng = random.new(seed)
+  var plain = PlainScheduler { trees: model.random_paths(edit rng) }
+  var line = scheduler_for(model.description_of(plain.trees))
+  for _ in 0..30 {
+    act_on_both(edit rng, edit line, edit plain)
+    for name in line.paths.step_names() {
+      var broken = List<(Int, Text)>()
+      for at, tree in plain.trees {
+        if model.broken_clause(tree, plain.history + [:start(name)]) is some(text) {
+          broken.push((at + 1, text))
+        }
+      }
+
+      expect line.holds(line.paths.step(name)).map(hold => (hold.path, hold.text)) == broken
+    }
   }
 }
 

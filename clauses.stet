@@ -1,0 +1,65 @@
+// Ties each counter back to the words that it was compiled from, to explain a wait.
+
+import ./syntax { Span }
+
+// A clause that keeps a step from starting. For a sequence, it's the two stages on either side of
+// the `;` that's in the way. `text` is the clause on one line, with no comments. `path`, `line` and
+// `column` count from 1.
+pub data Hold { path: Int, line: Int, column: Int, text: Text, reason: HoldReason }
+
+// - `full`: the clause has as many under way as its limit, which is given.
+// - `awaiting`: every finish of the earlier stage, whose text is given, has already been followed.
+pub type HoldReason = full(Int) | awaiting(Text)
+
+Hold is Shown {
+  fn text(self) -> Text {
+    why = match @reason {
+      :full(limit) => "is at its limit of {limit}"
+      :awaiting(stage) => "is waiting for `{stage}` to finish"
+    }
+
+    "`{@text}` (path {@path}, line {@line}, column {@column}) {why}"
+  }
+}
+
+// Where a counter came from. It keeps no text, since nested clauses would each need a copy.
+internal data Clause { span: Span, kind: ClauseKind }
+
+internal type ClauseKind = limit(Int) | follows(Span) | burst
+
+// A description's text, and the offsets at which its lines and its paths' expressions begin.
+internal type Source { text: Text, line_starts: List<Size>, path_starts: List<Size> }
+
+internal fn Source.new(text: Str, take path_starts: List<Size>) -> Source {
+  var line_starts: List<Size> = [0]
+  for at, byte in text.bytes {
+    if byte == '\n' { line_starts.push(at + 1) }
+  }
+
+  Source { text, line_starts, path_starts }
+}
+
+internal fn Source.explain(self, clause: Clause) -> Hold {
+  start = clause.span.start
+  line = @line_starts.partition_point(at => at <= start)
+  Hold {
+    path: @path_starts.partition_point(at => at <= start),
+    line,
+    column: start - @line_starts[line - 1] + 1,  // Outside comments, a description is all ASCII.
+    text: @quote(clause.span),
+    reason: match clause.kind {
+      :limit(limit) => :full(limit)
+      :follows(stage) => :awaiting(@quote(stage))
+      :burst => panic("a burst's own counter never holds a step")
+    },
+  }
+}
+
+fn Source.quote(self, span: Span) -> Text {
+  var words = List<Str>()
+  for line in @text[span.start..span.end].split('\n') {
+    for word in line.cut('#').0.words() { words.push(word) }
+  }
+
+  words.join(" ")
+}
