@@ -40,9 +40,10 @@ pub fn Paths.compile(description: Str) -> Paths fails scan.ParseError {
 }
 
 pub fn Paths.step(self, name: Str) -> Step fails UnknownStep {
-  index = @step_indexes.get(name) else fail UnknownStep { name }
-  Step { index, fingerprint: @fingerprint }
+  @step_at(@step_indexes.get(name) else fail UnknownStep { name })
 }
+
+internal fn Paths.step_at(self, index: u32) -> Step { Step { index, fingerprint: @fingerprint } }
 
 // Returns the steps' names, in the order that they first appear.
 pub fn Paths.step_names(self) -> List<Text> { @steps.map(step => step.name) }

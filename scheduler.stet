@@ -18,6 +18,7 @@ pub type Scheduler {
   pub readonly paths: Paths,
   counters: List<Counter>,
   tickets: Tickets,
+  record: List<Event>?,
   lots: List<Lot>,                    // for each counter
   is_parked: List<Bool>,              // for each step
   candidates: Heap<Parked> = Heap(),  // empty between calls
@@ -34,6 +35,14 @@ data Parked { number: Int, step: u32, at: CounterId }
 
 fn is_older(a: Parked, b: Parked) -> Bool { a.number < b.number }
 
+// One entry in the record. `number` is the operation's, so it pairs a start with its finish.
+pub data Event { kind: EventKind, step: Step, number: Int }
+
+pub type EventKind = started | finished
+
+// An operation that's in line.
+pub data Waiter { step: Step, number: Int }
+
 // The failure of finishing an operation that's still waiting, or has already ended.
 pub data NotRunning { status: Status }
 
@@ -41,10 +50,12 @@ NotRunning is Shown {
   fn text(self) -> Text { "can't finish an operation whose status is {@status.name}" }
 }
 
-pub fn Scheduler.new(take paths: Paths) -> Scheduler {
+// With `is_recording`, it keeps each start and finish until `take_record` collects it.
+pub fn Scheduler.new(take paths: Paths, is_recording: Bool = false) -> Scheduler {
   Scheduler {
     counters: paths.initial_counters,
     tickets: Tickets.new(paths.steps.size),
+    record: if is_recording { List<Event>() } else { none },
     lots: empty_lots(paths.initial_counters),
     is_parked: List.filled(paths.steps.size, false),
     paths,
@@ -66,6 +77,19 @@ fn empty_lots(all: [Counter]) -> List<Lot> {
 
 pub fn Scheduler.status(self, ticket: Ticket) -> Status { @tickets.status(ticket) }
 
+// Returns the operations that are in line, oldest first.
+pub fn Scheduler.waiters(self) -> List<Waiter> {
+  @tickets.all_waiting().map(ticket => {
+    Waiter { step: @paths.step_at(@tickets.step_of(ticket)), number: ticket.number }
+  })
+}
+
+// Returns the starts and finishes since the last call, in order, or none if it isn't recording.
+pub fn Scheduler.take_record(edit self) -> List<Event>? {
+  edit record = try @record
+  replace(edit record, [])
+}
+
 // Returns what keeps a step from starting now, which is nothing if it's allowed. Each path that
 // holds it gives one clause, the innermost that's in the way.
 pub fn Scheduler.holds(self, step: Step) -> List<Hold> {
@@ -80,7 +104,12 @@ pub fn Scheduler.holds(self, step: Step) -> List<Hold> {
 pub fn Scheduler.request(edit self, step: Step) -> Ticket {
   require @paths.has(step)
 
-  blocker = @take_permissions(step.index) else return @tickets.add_running(step.index)
+  blocker = @take_permissions(step.index) else {
+    started = @tickets.add_running(step.index)
+    @note(:started, step.index, started)
+    return started
+  }
+
   ticket = @tickets.add_waiting(step.index)
   if not @is_parked[step.index] {
     @is_parked[step.index] = true
@@ -105,6 +134,7 @@ pub fn Scheduler.finish(edit self, ticket: Ticket) -> List<Ticket> fails NotRunn
 
   step = @tickets.step_of(ticket)
   @tickets.end(ticket)
+  @note(:finished, step, ticket)
   counters.give_permissions(edit @counters, @paths.steps[step].chains, id => {
     if not @lots[id].steps.is_empty() { @refilled.push(id) }
   })
@@ -154,12 +184,19 @@ fn Scheduler.try_candidate(edit self, candidate: Parked) -> Ticket? {
   }
 
   @tickets.start(oldest)
+  @note(:started, candidate.step, oldest)
   @candidates.push(candidate, is_older)
   oldest
 }
 
 fn Scheduler.take_permissions(edit self, step: u32) -> CounterId? {
   counters.take_permissions(edit @counters, @paths.steps[step].chains)
+}
+
+fn Scheduler.note(edit self, kind: EventKind, step: u32, ticket: Ticket) {
+  if edit @record is some(record) {
+    record.push(Event { kind, step: @paths.step_at(step), number: ticket.number })
+  }
 }
 
 fn Scheduler.park(edit self, oldest: Ticket, step: u32, at: CounterId) {

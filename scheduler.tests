@@ -89,6 +89,21 @@ test "a limit of 0 locks a step out, and says so" {
     == [Hold { path: 1, line: 2, column: 1, text: "0:(a)", reason: :full(0) }]
 }
 
+test "the record has starts and finishes, and nothing of what was withdrawn" {
+  var line = Scheduler.new(Paths.compile("path 1:(a) end"), is_recording: true)
+  step = line.paths.step("a")
+  first = line.request(step)
+  _ = line.withdraw(line.request(step))
+  _ = line.request(step)
+  expect line.take_record() == [Event { kind: :started, step, number: 0 }]
+  _ = line.finish(first)
+  expect line.take_record()
+    == [Event { kind: :finished, step, number: 0 }, Event { kind: :started, step, number: 2 }]
+
+  var unrecorded = scheduler_for("path a end")
+  expect unrecorded.take_record() is none
+}
+
 data Operation { ticket: Ticket, name: Text }
 
 // The spec's rules for waiting, as they're worded. `waiting` is in order of arrival.
@@ -137,12 +152,21 @@ fn act_on_both(edit rng: random.Rng, edit line: Scheduler, edit plain: PlainSche
 test "it starts what the plain scheduler does, in the same order" (seed: u32) {
   var rng = random.new(seed)
   var plain = PlainScheduler { trees: model.random_paths(edit rng) }
-  var line = scheduler_for(model.description_of(plain.trees))
+  var line = Scheduler.new(Paths.compile(model.description_of(plain.trees)), is_recording: true)
   for _ in 0..60 {
     act_on_both(edit rng, edit line, edit plain)
     expect plain.waiting.all(operation => line.status(operation.ticket) == :waiting)
     expect plain.running.all(operation => line.status(operation.ticket) == :running)
+    expect line.waiters() == plain.waiting.map(operation => {
+      Waiter { step: line.paths.step(operation.name), number: operation.ticket.number }
+    })
   }
+
+  record = line.take_record() else panic("it's recording")
+  expect plain.history == record.map(event => {
+    name: Text = line.paths.name_of(event.step)
+    if event.kind == :started { Happening.start(name) } else { Happening.finish(name) }
+  })
 }
 
 test "the clauses that are named are those that starting would break" (seed: u32) {

@@ -43,6 +43,17 @@ internal fn Tickets.oldest_waiting(self, step: u32) -> Ticket? {
   Ticket { number: @slots[slot].number, slot }
 }
 
+// Returns every waiting operation, oldest first.
+internal fn Tickets.all_waiting(self) -> List<Ticket> {
+  var waiting = List<Ticket>()
+  for at, slot in @slots {
+    if slot.status == :waiting { waiting.push(Ticket { number: slot.number, slot: u32(at) }) }
+  }
+
+  waiting.sort_by_int(ticket => ticket.number)
+  waiting
+}
+
 internal fn Tickets.add_running(edit self, step: u32) -> Ticket {
   operation = Slot { number: @next_number, step, status: :running }
   @next_number += 1
