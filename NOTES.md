@@ -10,7 +10,7 @@ SPEC.md is silent on these. Each says what the package does today.
 5. **May one path name a step twice?** No. The published readings disagree, and under one of them `1:(a; a)` blocks forever. Several paths may name the same step.
 
 ## Rules that always hold
-1. The order of starts and finishes, as it's recorded and as the threads live it, satisfies every path.
+1. The recorded order of starts and finishes satisfies every path, and a step's work runs only between its start and its finish.
 2. A step takes its permissions from all of its paths together, or from none. One that waits or gives up holds nothing.
 3. Of the waiting steps that are allowed to start, the oldest goes first.
 4. Nobody is kept waiting once the paths allow their step.
@@ -21,3 +21,5 @@ SPEC.md is silent on these. Each says what the package does today.
 ## Other rules
 - A limit of 0 is accepted, and locks its steps out.
 - A description needs at least one path.
+- A thread whose turn comes just as its wait runs out goes ahead.
+- A task that's already canceled starts nothing, even if its step is allowed.

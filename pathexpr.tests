@@ -1,0 +1,194 @@
+import cores
+import random
+import sim
+import tasks
+import ./model { Happening, Tree }
+
+fn recorded(paths: Paths) -> Text {
+  record = Gate.take_record() else panic("it's recording")
+  record
+    .map(event => {
+      "{if event.kind == :started { "+" } else { "-" }}{paths.name_of(event.step)}"
+    })
+    .join(" ")
+}
+
+fn pause(time: Duration) { _ = tasks.sleep(time) }
+
+test "stamping waits for loading" {
+  paths = compile("path 1:(load; stamp) end")
+  (load, stamp) = (paths.step("load"), paths.step("stamp"))
+  with Gate = new_gate(paths, is_recording: true) {
+    results = tasks.map([stamp, stamp, load, load], step => run(step, () => {
+      pause(1s)
+      copy paths.name_of(step)
+    }))
+
+    expect results == ["stamp", "stamp", "load", "load"]
+    expect recorded(paths) == "+load -load +stamp -stamp +load -load +stamp -stamp"
+  }
+}
+
+test "threads get in in the order that they arrived" {
+  sim.set_max_delay(0ms)
+  paths = compile("path 1:(a, b, c) end")
+  with Gate = new_gate(paths, is_recording: true) {
+    names = ["a", "c", "b", "c", "a"]
+    tasks.each_index(names.size, at => {
+      pause(1s * at)
+      run(paths.step(names[at]), () => pause(1m))
+    })
+
+    expect recorded(paths) == "+a -a +c -c +b -b +c -c +a -a"
+  }
+}
+
+test "a wait that runs out says what held it, and leaves nothing behind" {
+  paths = compile("path load; stamp end\npath 1:(stamp, change_die) end")
+  with Gate = new_gate(paths, is_recording: true) {
+    change = enter(paths.step("change_die"))
+    message = run(paths.step("stamp"), each(0s, 5s), () => "it ran") catch e { "{e}" }
+    expect message
+      == "`stamp` timed out: "
+        + "`load; stamp` (path 1, line 1, column 6) is waiting for `load` to finish, and "
+        + "`1:(stamp, change_die)` (path 2, line 2, column 6) is at its limit of 1"
+
+    expect Gate.waiters() == []
+    change.leave()
+    run(paths.step("load"), 0s, () => {})
+    expect Gate.holds(paths.step("stamp")) == []
+    expect recorded(paths) == "+change_die -change_die +load -load"
+  }
+}
+
+test "a canceled task leaves the line, and starts nothing more" {
+  paths = compile("path load; stamp end")
+  with Gate = new_gate(paths, is_recording: true) {
+    tasks.cancel_when(
+      () => {
+        expect enter(paths.step("stamp")) fails NotStarted { reason: :by_sibling, .. }
+        message = run(paths.step("load"), () => "it ran") catch e { "{e}" }
+        expect message == "`load` was canceled"
+      },
+      () => pause(1s),
+    )
+
+    expect Gate.waiters() == [] and recorded(paths) == ""
+  }
+}
+
+data Jam {}
+
+fn jam() { fail Jam {} }
+
+test "a step finishes when its work fails or panics" {
+  sim.allow_panics(1)
+  paths = compile("path 1:(stamp) end")
+  stamp = paths.step("stamp")
+  with Gate = new_gate(paths, is_recording: true) {
+    expect run(stamp, jam) fails Jam {}
+    expect tasks.isolated(() => run(stamp, () => {
+      panic("the die broke")
+    })) fails tasks.StopReport { reason: :panic, .. }
+
+    run(stamp, 1s, () => {})
+    expect recorded(paths) == "+stamp -stamp +stamp -stamp +stamp -stamp"
+  }
+}
+
+test "a task that's stopped while it waits leaves the line" {
+  sim.allow_panics(1)
+  paths = compile("path load; stamp end")
+  with Gate = new_gate(paths, is_recording: true) {
+    expect tasks.isolated(() => tasks.each_index(2, at => {
+      if at == 0 {
+        return run(paths.step("stamp"), () => {})
+      }
+
+      pause(1s)
+      panic("a sibling broke")
+    })) fails tasks.StopReport { reason: :panic, .. }
+
+    pause(1s)
+    run(paths.step("load"), () => {})
+    expect Gate.waiters() == [] and recorded(paths) == "+load -load"
+  }
+}
+
+test "another description's step panics in its caller, and the gate carries on" {
+  sim.allow_panics(1)
+  paths = compile("path 1:(a) end")
+  stranger = compile("path a end").step("a")
+  with Gate = new_gate(paths, is_recording: true) {
+    expect tasks.isolated(() => run(stranger, () => {})) fails tasks.StopReport { .. }
+    run(paths.step("a"), 0s, () => {})
+    expect recorded(paths) == "+a -a"
+  }
+}
+
+// What the threads themselves did, noted from inside their steps.
+locked port Witness = Diary { note, read }
+
+type Diary { entries: List<Happening> = [] }
+
+fn Diary.note(edit self, take entry: Happening) { @entries.push(entry) }
+
+fn Diary.read(self) -> List<Happening> { @entries }
+
+fn witnessed(paths: Paths, name: Str, timeout: Duration, time: Duration) {
+  run(paths.step(name), timeout, () => {
+    Witness.note(:start(name))
+    pause(time)
+    Witness.note(:finish(name))
+  })
+}
+
+test "whatever the order of threads, none is stuck, and the press line's rules hold" {
+  trees: List<Tree> = [
+    :limit(2, :then(:step("load"), :step("stamp"))),
+    :limit(1, :either(:burst(:either(:step("load"), :step("stamp"))), :step("change_die"))),
+  ]
+
+  paths = compile(model.description_of(trees))
+  jobs: List<Text> = ["load", "stamp", "load", "stamp", "change_die", "change_die"]
+  with Gate = new_gate(paths), Witness = Diary {} {
+    _ = simulate(only: [], () => cores.map(jobs, name => {
+      for _ in 0..3 { witnessed(paths, name, forever, 2ms) }
+    }))
+
+    expect Witness.read().size == 36 and model.satisfies(trees, Witness.read())
+  }
+}
+
+test "when waits run out as turns come, just the recorded steps run" (seed: u32) {
+  var rng = random.new(seed)
+  trees = model.random_paths(edit rng)
+  paths = compile(model.description_of(trees))
+  names = paths.step_names()
+  var plans = List<(Text, Duration, Duration)>()
+  for _ in 0..6 {
+    plans.push((names[rng.below(names.size)], 1ms * rng.below(6), 1ms * rng.below(3)))
+  }
+
+  with Gate = new_gate(paths, is_recording: true), Witness = Diary {} {
+    _ = simulate(only: [], () => cores.map(plans, ((name, timeout, time)) => {
+      for _ in 0..2 {
+        witnessed(paths, name, timeout, time) catch NotStarted(refusal) {
+          expect not refusal.holds.is_empty()
+        }
+      }
+    }))
+
+    history = (Gate.take_record() else panic("it's recording")).map(event => {
+      name: Text = paths.name_of(event.step)
+      if event.kind == :started { Happening.start(name) } else { Happening.finish(name) }
+    })
+
+    expect model.satisfies(trees, history) and Gate.waiters() == []
+    for name in names {
+      runs = Witness.read().count(entry => entry == :start(name))
+      expect history.count(entry => entry == :start(name)) == runs
+      expect history.count(entry => entry == :finish(name)) == runs
+    }
+  }
+}
