@@ -75,6 +75,25 @@ pub fn enter(step: Step, timeout: Duration = forever) -> Pass fails NotStarted u
   enter_by(step, (ticket, wake) => { _ = wake.wait_until(timeout, () => Gate.has_started(ticket)) })
 }
 
+// Like `enter`, but if the thread is held, it calls `report` with the clauses that hold it, at once
+// and then after each `interval`. It keeps its place in line meanwhile, and may be let in during a
+// report, so keep that short. `timeout` also limits any waits in `report`.
+pub fn enter_reporting(
+  step: Step,
+  timeout: Duration = forever,
+  interval: Duration = forever,
+  report: fn([Hold]),
+) -> Pass fails NotStarted uses tasks, Gate {
+  require interval > 0s
+
+  enter_by(step, (ticket, wake) => tasks.limit_waits(timeout, () => {
+    while Gate.holds_while_waiting(ticket, step) is some(holds) {
+      report(holds)
+      if wake.wait_until(interval, () => Gate.has_started(ticket)) or tasks.is_canceled() { return }
+    }
+  }))
+}
+
 // Calls `wait` if the step has to get in line, and gives up unless it has started after that.
 fn enter_by(step: Step, wait: fn(Ticket, tasks.Notify)) -> Pass fails NotStarted uses tasks, Gate {
   if not tasks.may_wait() { fail Gate.explain_refusal(step, why_wait_ended()) }
@@ -117,6 +136,10 @@ internal fn GateState.request(edit self, step: Step) -> (Ticket, tasks.Notify?)?
 
 internal fn GateState.has_started(self, ticket: Ticket) -> Bool {
   @scheduler.status(ticket) == :running
+}
+
+internal fn GateState.holds_while_waiting(self, ticket: Ticket, step: Step) -> List<Hold>? {
+  if @has_started(ticket) { none } else { @holds(step) }
 }
 
 // Takes an operation out of line, and says what held it. Returns none if it has started.

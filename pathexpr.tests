@@ -77,6 +77,67 @@ test "a canceled task leaves the line, and starts nothing more" {
   }
 }
 
+test "a held thread is told each clause in turn, and keeps its place" {
+  sim.set_max_delay(0ms)
+  paths = compile("path load; stamp end path 1:(stamp, change_die) end")
+  (load, stamp) = (paths.step("load"), paths.step("stamp"))
+  with Gate = new_gate(paths) {
+    var told = List<List<Int>>()
+    _ = tasks.all(
+      () => {
+        pause(1s)
+        pass =
+          enter_reporting(stamp, interval: 10s, holds => told.push(holds.map(hold => hold.path)))
+        expect Gate.waiters() == [Waiter { step: stamp, number: 2 }]
+        pass.leave()
+      },
+      () => run(paths.step("change_die"), () => {
+        pause(15s)
+        expect Gate.waiters().size == 2
+        run(load, () => {})
+        pause(10s)
+      }),
+      () => {
+        pause(2s)
+        expect enter(stamp, 1m) fails NotStarted { reason: :timed_out, .. }
+      },
+    )
+
+    expect told == [[1, 2], [1, 2], [2]]
+  }
+}
+
+test "reports come only while a thread is held, and stop at its timeout" {
+  sim.set_max_delay(0ms)
+  paths = compile("path 1:(a) end")
+  a = paths.step("a")
+  with Gate = new_gate(paths) {
+    var reports = 0
+    pass = enter_reporting(a, _ => reports += 1)
+    expect reports == 0
+    expect enter_reporting(a, 25s, 10s, _ => reports += 1) fails NotStarted {
+      reason: :timed_out,
+      ..,
+    }
+
+    expect reports == 3
+    expect enter_reporting(a, 0s, _ => reports += 1) fails NotStarted { reason: :timed_out, .. }
+    expect reports == 4 and Gate.waiters() == []
+    pass.leave()
+  }
+}
+
+test "a thread that's let in during a slow report goes ahead" {
+  paths = compile("path load; stamp end")
+  with Gate = new_gate(paths, is_recording: true) {
+    _ = simulate(only: [], () => cores.map(["stamp", "load"], name => {
+      enter_reporting(paths.step(name), _ => pause(1m)).leave()
+    }))
+
+    expect recorded(paths) == "+load -load +stamp -stamp"
+  }
+}
+
 data Jam {}
 
 fn jam() { fail Jam {} }
