@@ -27,6 +27,8 @@ internal data Chains { on_start: CounterId? = none, on_finish: CounterId? = none
 
 // Returns the counter that keeps a step from starting in one path, if there is one.
 internal fn blocker_in(counters: [Counter], chains: Chains) -> CounterId? {
+  claim if result is some(id) { not counters[id].is_burst and counters[id].count == 0 }
+
   var next = chains.on_start
   while next is some(id) {
     counter = counters[id]
@@ -45,6 +47,10 @@ internal fn blocker_in(counters: [Counter], chains: Chains) -> CounterId? {
 // Takes a step's permissions in all of its paths, and returns none. If any is missing, it takes
 // nothing, and returns a counter that has run out.
 internal fn take_permissions(edit counters: [Counter], step: [Chains]) -> CounterId? {
+  claim (result is none) == every chains in step { blocker_in(old counters, chains) is none }
+  claim if result is not none { identical(counters, old counters) }
+  claim never allocates
+
   for chains in step {
     if blocker_in(counters, chains) is some(blocker) { return blocker }
   }

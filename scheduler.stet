@@ -103,6 +103,8 @@ pub fn Scheduler.holds(self, step: Step) -> List<Hold> {
 // Starts an operation if every path allows it, and otherwise puts it in line. `status` says which.
 pub fn Scheduler.request(edit self, step: Step) -> Ticket {
   require @paths.has(step)
+  claim @status(result) == if (old self).allows(step) { :running } else { :waiting }
+  claim if @status(result) == :waiting { @has_same_permissions_as(old self) }
 
   blocker = @take_permissions(step.index) else {
     started = @tickets.add_running(step.index)
@@ -121,6 +123,10 @@ pub fn Scheduler.request(edit self, step: Step) -> Ticket {
 
 // Takes an operation out of line. Returns false, and changes nothing, if it isn't waiting.
 pub fn Scheduler.withdraw(edit self, ticket: Ticket) -> Bool {
+  claim result == ((old self).status(ticket) == :waiting)
+  claim if result { @status(ticket) == :ended } else { identical(self, old self) }
+  claim @has_same_permissions_as(old self)
+
   if @status(ticket) != :waiting { return false }
   @tickets.end(ticket)
   true
@@ -129,6 +135,9 @@ pub fn Scheduler.withdraw(edit self, ticket: Ticket) -> Bool {
 // Finishes a running operation, and starts the waiting ones that this allows. Returns those, in the
 // order that they started.
 pub fn Scheduler.finish(edit self, ticket: Ticket) -> List<Ticket> fails NotRunning {
+  claim fails == ((old self).status(ticket) != :running)
+  claim if fails { identical(self, old self) }
+
   status = @status(ticket)
   if status != :running { fail NotRunning { status } }
 
@@ -201,4 +210,14 @@ fn Scheduler.note(edit self, kind: EventKind, step: u32, ticket: Ticket) {
 
 fn Scheduler.park(edit self, oldest: Ticket, step: u32, at: CounterId) {
   @lots[at].steps.push(Parked { number: oldest.number, step, at }, is_older)
+}
+
+// Whether no path has a counter in the step's way.
+spec fn Scheduler.allows(self, step: Step) -> Bool {
+  every chains in @paths.steps[step.index].chains { counters.blocker_in(@counters, chains) is none }
+}
+
+// Whether no permission has been taken or given, and nothing has been recorded.
+spec fn Scheduler.has_same_permissions_as(self, earlier: Scheduler) -> Bool {
+  identical(@counters, earlier.counters) and identical(@record, earlier.record)
 }
