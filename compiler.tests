@@ -2,17 +2,22 @@ import random
 import ./counters
 import ./model { Happening }
 
+data BadScript { word: Text }
+
 // Plays a script such as "+a -a +b", in which + tries to start a step and - finishes it. Returns
-// the starts that were refused.
+// the starts that were refused. Like a Scheduler, it won't finish a step that isn't running.
 fn refused(description: Str, script: Str) -> Text {
   paths = Paths.compile(description)
-  var state = copy paths.initial_counters, names = List<Text>()
+  var state = copy paths.initial_counters, running = List<Text>(), names = List<Text>()
   for word in script.words() {
-    name = word[1..]
+    name: Text = word.trim_chars(ascii_set("+-"))
     chains = paths.steps[paths.step(name).index].chains
     if word.starts_with("-") {
+      running.remove(running.find(name) else fail BadScript { word })
       counters.give_permissions(edit state, chains, _ => {})
-    } else if counters.take_permissions(edit state, chains) is not none {
+    } else if counters.take_permissions(edit state, chains) is none {
+      running.push(name)
+    } else {
       names.push(name)
     }
   }
