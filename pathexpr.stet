@@ -37,15 +37,23 @@ pub fn compile(description: Str) -> Paths fails scan.ParseError { Paths.compile(
 pub locked port Gate = GateState
 
 // `wakes` has a key for each ticket's slot, so a finish wakes only the threads that it lets in.
-pub port type GateState { scheduler: Scheduler, wakes: List<tasks.Notify> = [] }
+pub port type GateState { id: GateId, scheduler: Scheduler, wakes: List<tasks.Notify> = [] }
+
+// Nothing waits on this. It's a Notify because no two of those are equal.
+type GateId = tasks.Notify
 
 // With `is_recording`, it keeps each start and finish until `Gate.take_record` collects it.
-pub fn new_gate(take paths: Paths, is_recording: Bool = false) -> GateState {
-  GateState { scheduler: Scheduler.new(paths, is_recording) }
+pub fn new_gate(take paths: Paths, is_recording: Bool = false) -> GateState uses tasks {
+  GateState { id: tasks.Notify.new(), scheduler: Scheduler.new(paths, is_recording) }
 }
 
 // Being inside a step. The step finishes when this is dropped, even by a failure or a panic.
-pub unique type Pass { ticket: Ticket } cleanup Gate.leave(ticket)
+// That has to happen under the `with` that it came from.
+pub unique type Pass { gate: GateId, ticket: Ticket } cleanup return_pass(gate, ticket)
+
+fn return_pass(gate: GateId, ticket: Ticket) uses tasks, Gate {
+  if not Gate.leave(gate, ticket) { panic("the pass is from another gate") }
+}
 
 // Finishes the step now.
 pub fn Pass.leave(take self) uses Gate {}
@@ -99,10 +107,11 @@ fn enter_by(step: Step, wait: fn(Ticket, tasks.Notify)) -> Pass fails NotStarted
   if not tasks.may_wait() { fail Gate.explain_refusal(step, why_wait_ended()) }
 
   // The panic is out here, since one in an edit of the gate would end the whole process.
-  (ticket, wake) = Gate.request(step) else panic("the step isn't from this gate's description")
+  (gate, ticket, wake) =
+    Gate.request(step) else panic("the step isn't from this gate's description")
 
   // This comes before the wait, so that a task that's stopped in line leaves it.
-  pass = Pass { ticket }
+  pass = Pass { gate, ticket }
   if wake is some(key) {
     wait(ticket, key)
 
@@ -124,14 +133,15 @@ pub fn GateState.waiters(self) -> List<Waiter> { @scheduler.waiters() }
 // Returns the starts and finishes since the last call, in order, or none if it isn't recording.
 pub fn GateState.take_record(edit self) -> List<Event>? { @scheduler.take_record() }
 
-// Returns a ticket, with a key to wait on if it's in line. Returns none for another description's
-// step.
-internal fn GateState.request(edit self, step: Step) -> (Ticket, tasks.Notify?)? uses tasks {
+// Returns this gate's id and a ticket, with a key to wait on if it's in line. Returns none for
+// another description's step.
+internal fn GateState.request(edit self, step: Step) -> (GateId, Ticket, tasks.Notify?)?
+    uses tasks {
   if not @scheduler.paths.has(step) { return none }
   ticket = @scheduler.request(step)
-  if @has_started(ticket) { return (ticket, none) }
+  if @has_started(ticket) { return (@id, ticket, none) }
   while @wakes.size <= ticket.slot { @wakes.push(tasks.Notify.new()) }
-  (ticket, @wakes[ticket.slot])
+  (@id, ticket, @wakes[ticket.slot])
 }
 
 internal fn GateState.has_started(self, ticket: Ticket) -> Bool {
@@ -157,11 +167,14 @@ internal fn GateState.explain_refusal(self, step: Step, reason: tasks.CancelReas
 }
 
 // Ends an operation in whatever state it's in. A cleanup may run twice, so this is safe to repeat.
-internal fn GateState.leave(edit self, ticket: Ticket) uses tasks {
+// Returns false for another gate's ticket, whose number may stand for someone else here.
+internal fn GateState.leave(edit self, gate: GateId, ticket: Ticket) -> Bool uses tasks {
+  if gate != @id { return false }
   started = @scheduler.finish(ticket) catch NotRunning(_) {
     _ = @scheduler.withdraw(ticket)
-    return
+    return true
   }
 
   for next in started { @wakes[next.slot].wake_all() }
+  true
 }

@@ -187,6 +187,15 @@ test "another description's step panics in its caller, and the gate carries on" 
   }
 }
 
+test "a pass can't finish someone else's step at another gate" {
+  paths = compile("path 1:(a) end")
+  var here = new_gate(paths), there = new_gate(paths)
+  (_, ticket, _) = here.request(paths.step("a")) else panic("it's this gate's step")
+  (other_gate, stray, _) = there.request(paths.step("a")) else panic("it's this gate's step")
+  expect stray == ticket
+  expect not here.leave(other_gate, stray) and here.has_started(ticket)
+}
+
 // What the threads themselves did, noted from inside their steps.
 locked port Witness = Diary { note, read }
 
