@@ -1,3 +1,96 @@
 # pathexpr
 
-Compiles path expressions into counters and queues, and holds threads at each step until it's permitted.
+A Stet package that holds threads at named steps until *path expressions* permit them. You write down the orders that are allowed, and it compiles them into counters and queues.
+
+```
+import cores
+import toolroom/pathexpr { Gate }
+
+const rules = """
+  path 2:(load; stamp) end                # Loading precedes stamping, with room for two blanks.
+  path 1:([load, stamp], change_die) end  # A die change excludes both.
+  """
+
+fn main() {
+  paths = pathexpr.compile(rules)
+  steps = [paths.step("load"), paths.step("stamp"), paths.step("change_die")]
+  with Gate = pathexpr.new_gate(paths) {
+    cores.each(3, core => {
+      for _ in 0..5 {
+        pathexpr.run(steps[core], () => Console.print(paths.name_of(steps[core])))
+      }
+    })
+  }
+}
+```
+
+Add it to a program with `stet add DIR toolroom/pathexpr`, and put `may use tasks` below its entry in package.stet. demo/main.stet is a longer example, which prints what holds each thread and the recorded order. Build it with `stet build demo/main.stet -o tmp/demo`.
+
+## The notation
+A description is one or more of `path … end`, and all of them have to hold. `#` begins a comment.
+
+| Write | It means |
+|-|-|
+| `load` | A step. A name has ASCII letters, digits and `_`, and doesn't begin with a digit. |
+| `a; b` | Sequence. Each start of `b` needs an earlier finish of `a` that no other has used. `a` may run ahead. |
+| `a, b` | Choice. Either one counts, for the clauses around it. It binds more loosely than `;`. |
+| `3:(e)` | Limit. At most three of `e` are under way, each from its first start to its last finish. |
+| `[e]` | Burst. Any number of `e` may overlap, and the clauses around it see one start and one finish, from the first in to the last out. |
+
+So `1:(a, b)` is mutual exclusion, `1:(a; b)` is strict alternation, and `1:([read], write)` is many readers or one writer. Parentheses group, and brackets of any kind nest up to 200 deep. A path may name a step once, and any number of paths may name the same step.
+
+## The calls
+| Call | What it does |
+|-|-|
+| `compile(description)` | Returns `Paths`, or fails with the line and column of a mistake. |
+| `paths.step(name)` | Returns a `Step`, or fails if no path names it. Look each one up once. |
+| `new_gate(paths, is_recording)` | Makes the value for `with Gate = …`, which goes around the call that starts your threads or tasks. |
+| `run(step, timeout, work)` | Waits until the step is allowed, and calls `work` inside it. `timeout` is optional. |
+| `enter(step, timeout)` | Waits in the same way, and returns a `Pass`. The step finishes at `pass.leave()`, or when the pass is dropped. |
+| `enter_reporting(step, timeout, interval, report)` | Like `enter`, and calls `report` with the clauses that hold the thread, at once and after each `interval`. |
+| `Gate.holds(step)`, `Gate.waiters()` | Say what holds a step now, and who's in line, oldest first. |
+| `Gate.take_record()` | Returns the starts and finishes since the last call. The record grows until you take it. |
+
+A wait that times out or is canceled fails with `NotStarted`, which lists the clauses that held it:
+
+    `stamp` timed out: `load; stamp` (path 1, line 1, column 9) is waiting for `load` to finish
+
+A simulation with its own event loop can use a `Scheduler`, which has the same rules and never waits:
+
+```
+var line = pathexpr.Scheduler.new(paths)
+stamping = line.request(paths.step("stamp"))
+loading = line.request(paths.step("load"))
+expect line.status(stamping) == :waiting
+expect line.finish(loading) == [stamping]  // These are the operations that it let start.
+```
+
+## Take care
+- The oldest *allowed* operation goes first, so a burst that never goes quiet keeps a die change waiting.
+- A step finishes even if its work fails or panics, so the next in its sequence may start.
+- Paths that contradict each other, or a step entered inside one that excludes it, wait forever. Nothing detects that, but a timeout names the clauses.
+- One gate is in force at a time, the nearest `with`. Put all the paths that your threads share in one description.
+
+## Speed
+Each limit, `;` and burst is one counter, however large the limit. Entering a step touches only the counters around its name, and a finish looks only at steps that waited on a counter that it refilled. These are from bench/main.stet, on four cores:
+
+| | |
+|-|-|
+| Entering and leaving a step of the press line, with no wait | 50 ns, or 30 ns in a `Scheduler` |
+| The same on two threads that wait for each other | 0.6 µs |
+| Passing a permission on, with 100,000 different steps in line | 0.13 µs |
+| The same when a burst shares that permission | 30 ns for each different step in line |
+| Compiling 100,000 paths | 0.14 s |
+
+## What's proved
+These are about the `Scheduler`, which the gate runs under its lock, and they cover calls that return.
+- A request starts at once exactly when none of its paths reports a counter in its way, and a counter that's reported has really run out. That every such counter is found is only tested.
+- A request that has to wait takes no permission from any path, and adds nothing to the record. Nor does withdrawing it.
+- Only a running operation can be finished, and only a waiting one withdrawn. Any other attempt changes nothing.
+- Testing and taking a step's permissions allocates no memory.
+
+## What's only tested
+- The record satisfies every path, a step that starts takes all of its permissions, the oldest allowed operation goes first, none waits needlessly, and the right clauses are named. Random descriptions and calls are compared with a slow model, which judges whole histories and has no counters (model.tests).
+- The parser, and everything about threads: waking, timeouts, cancels, and finishing after a failure or a panic. These run under simulated orders of threads, and test/real_threads.stet runs a press line on six real ones.
+
+It's checked at run time that no counter goes below zero, and that a step or a pass belongs to the gate where it's used.
