@@ -1,0 +1,108 @@
+// A plain scheduler, for the tuned one to be compared with. Its counters are Ints, and it keeps one
+// line that it searches from the front. Unlike the model, it's quick enough for long runs of large
+// descriptions. It shares only the parser with the package.
+
+import ./syntax { Expression }
+
+data Counter { count: Int, is_burst: Bool = false }
+
+// The counters that a step meets in one path, from the inside out.
+data Chains { on_start: List<Size> = [], on_finish: List<Size> = [] }
+
+pub data Operation { name: Text, number: Int }
+
+// `waiting` is in order of arrival.
+pub type Line {
+  counters: List<Counter> = [],
+  steps: Map<Text, List<Chains>> = Map(),
+  next_number: Int = 0,
+  pub readonly waiting: List<Operation> = [],
+}
+
+pub fn Line.new(description: Str) -> Line {
+  var line = Line {}
+  for expression in syntax.parse(description) { line.add(expression, Chains {}) }
+  line
+}
+
+fn Line.add(edit self, expression: Expression, outer: Chains) {
+  match expression.form {
+    :step(name) => @steps.get_or_insert(name, []).push(outer)
+    :choice(options) => for option in options { @add(option, outer) }
+    :limit(count, inner) => @add(inner, @enclose(Counter { count }, outer))
+    :burst(inner) => @add(inner, @enclose(Counter { count: 0, is_burst: true }, outer))
+    :sequence(stages) => {
+      first = @counters.size
+      @counters.grow_by(stages.size - 1, Counter { count: 0 })
+      for at, stage in stages {
+        @add(stage, Chains {
+          on_start: if at == 0 { outer.on_start } else { [first + at - 1] },
+          on_finish: if at == stages.size - 1 { outer.on_finish } else { [first + at] },
+        })
+      }
+    }
+  }
+}
+
+fn Line.enclose(edit self, counter: Counter, outer: Chains) -> Chains {
+  own: List<Size> = [@counters.size]
+  @counters.push(counter)
+  Chains { on_start: own + outer.on_start, on_finish: own + outer.on_finish }
+}
+
+fn Line.is_held_by(self, chains: Chains) -> Bool {
+  for id in chains.on_start {
+    Counter { count, is_burst } = @counters[id]
+    if is_burst and count > 0 { return false }
+    if not is_burst and count == 0 { return true }
+  }
+
+  false
+}
+
+// How many paths keep a step from starting.
+pub fn Line.hold_count(self, name: Str) -> Int {
+  (@steps.get(name) else panic("it's a step")).count(chains => @is_held_by(chains))
+}
+
+// Returns whether the operation started.
+pub fn Line.request(edit self, name: Str) -> Bool {
+  @waiting.push(Operation { name, number: @next_number })
+  @next_number += 1
+  not @start_allowed().is_empty()
+}
+
+pub fn Line.withdraw(edit self, number: Int) {
+  @waiting.retain(operation => operation.number != number)
+}
+
+// Returns the operations that this lets start, in order.
+pub fn Line.finish(edit self, name: Str) -> List<Operation> {
+  for chains in @steps.get(name) else panic("it's a step") {
+    for id in chains.on_finish {
+      edit counter = @counters[id]
+      counter.count += if counter.is_burst { -1 } else { 1 }
+      if counter.is_burst and counter.count > 0 { break }
+    }
+  }
+
+  @start_allowed()
+}
+
+fn Line.start_allowed(edit self) -> List<Operation> {
+  var started = List<Operation>()
+  while @waiting.find_where(operation => @hold_count(operation.name) == 0) is some(at) {
+    operation = @waiting.remove(at)
+    for chains in @steps.get(operation.name) else panic("it's a step") {
+      for id in chains.on_start {
+        edit counter = @counters[id]
+        counter.count += if counter.is_burst { 1 } else { -1 }
+        if counter.is_burst and counter.count > 1 { break }
+      }
+    }
+
+    started.push(operation)
+  }
+
+  started
+}
