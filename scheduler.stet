@@ -80,7 +80,7 @@ pub fn Scheduler.status(self, ticket: Ticket) -> Status { @tickets.status(ticket
 // Returns the operations that are in line, oldest first.
 pub fn Scheduler.waiters(self) -> List<Waiter> {
   @tickets.all_waiting().map(ticket => {
-    Waiter { step: @paths.step_at(@tickets.step_of(ticket)), number: ticket.number }
+    Waiter { step: @paths.step_at(ticket.step), number: ticket.number }
   })
 }
 
@@ -103,12 +103,12 @@ pub fn Scheduler.holds(self, step: Step) -> List<Hold> {
 // Starts an operation if every path allows it, and otherwise puts it in line. `status` says which.
 pub fn Scheduler.request(edit self, step: Step) -> Ticket {
   require @paths.has(step)
-  claim @status(result) == if (old self).allows(step) { :running } else { :waiting }
-  claim if @status(result) == :waiting { @has_same_permissions_as(old self) }
+  tested claim @status(result) == if (old self).allows(step) { :running } else { :waiting }
+  tested claim if @status(result) == :waiting { @has_same_permissions_as(old self) }
 
   blocker = @take_permissions(step.index) else {
     started = @tickets.add_running(step.index)
-    @note(:started, step.index, started)
+    @note(:started, started)
     return started
   }
 
@@ -123,9 +123,9 @@ pub fn Scheduler.request(edit self, step: Step) -> Ticket {
 
 // Takes an operation out of line. Returns false, and changes nothing, if it isn't waiting.
 pub fn Scheduler.withdraw(edit self, ticket: Ticket) -> Bool {
-  claim result == ((old self).status(ticket) == :waiting)
-  claim if result { @status(ticket) == :ended } else { identical(self, old self) }
-  claim @has_same_permissions_as(old self)
+  tested claim result == ((old self).status(ticket) == :waiting)
+  tested claim if result { @status(ticket) == :ended } else { identical(self, old self) }
+  tested claim @has_same_permissions_as(old self)
 
   if @status(ticket) != :waiting { return false }
   @tickets.end(ticket)
@@ -135,16 +135,15 @@ pub fn Scheduler.withdraw(edit self, ticket: Ticket) -> Bool {
 // Finishes a running operation, and starts the waiting ones that this allows. Returns those, in the
 // order that they started.
 pub fn Scheduler.finish(edit self, ticket: Ticket) -> List<Ticket> fails NotRunning {
-  claim fails == ((old self).status(ticket) != :running)
-  claim if fails { identical(self, old self) }
+  tested claim fails == ((old self).status(ticket) != :running)
+  tested claim if fails { identical(self, old self) }
 
   status = @status(ticket)
   if status != :running { fail NotRunning { status } }
 
-  step = @tickets.step_of(ticket)
   @tickets.end(ticket)
-  @note(:finished, step, ticket)
-  counters.give_permissions(edit @counters, @paths.steps[step].chains, id => {
+  @note(:finished, ticket)
+  counters.give_permissions(edit @counters, @paths.steps[ticket.step].chains, id => {
     if not @lots[id].steps.is_empty() { @refilled.push(id) }
   })
 
@@ -193,7 +192,7 @@ fn Scheduler.try_candidate(edit self, candidate: Parked) -> Ticket? {
   }
 
   @tickets.start(oldest)
-  @note(:started, candidate.step, oldest)
+  @note(:started, oldest)
   @candidates.push(candidate, is_older)
   oldest
 }
@@ -202,9 +201,9 @@ fn Scheduler.take_permissions(edit self, step: u32) -> CounterId? {
   counters.take_permissions(edit @counters, @paths.steps[step].chains)
 }
 
-fn Scheduler.note(edit self, kind: EventKind, step: u32, ticket: Ticket) {
+fn Scheduler.note(edit self, kind: EventKind, ticket: Ticket) {
   if edit @record is some(record) {
-    record.push(Event { kind, step: @paths.step_at(step), number: ticket.number })
+    record.push(Event { kind, step: @paths.step_at(ticket.step), number: ticket.number })
   }
 }
 

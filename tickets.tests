@@ -3,7 +3,7 @@ type Call = add_waiting(Bool) | add_running(Bool) | start(u8) | end(u8)
 data Entry { ticket: Ticket, step: u32, status: Status }
 
 test "the queues agree with a list of every ticket ever issued" (calls: List<Call>) {
-  var tickets = Tickets.new(2), issued = List<Entry>(), most_alive = 0
+  var tickets = Tickets.new(2), issued = List<Entry>(), most_spares = 0
   for call in calls {
     match call {
       :add_waiting(is_second) => {
@@ -33,7 +33,12 @@ test "the queues agree with a list of every ticket ever issued" (calls: List<Cal
       expect tickets.oldest_waiting(step) == oldest?.ticket
     }
 
-    most_alive = max(most_alive, issued.count(entry => entry.status != :ended))
-    expect tickets.slots.size == most_alive
+    expect tickets.all_waiting()
+      == issued.filter(entry => entry.status == :waiting).map(entry => entry.ticket)
+
+    // Beyond the two homes, a slot is only added when no spare one is free.
+    spares = issued.count(entry => entry.status != :ended and entry.ticket.slot >= 2)
+    most_spares = max(most_spares, spares)
+    expect tickets.slots.size == 2 + most_spares
   }
 }
