@@ -110,7 +110,7 @@ test "they agree on random descriptions, with few operations or many" (seed: u32
 }
 
 test "they agree as each kind of count rises into the hundreds and falls again" {
-  limit = each(62, 63, 64, 65, 127, 128, 256)
+  limit = each(62, 63, 64, 65, 126, 127, 128, 129, 256)
   var both = Both.new("path 1:([a; {limit}:(b)], c) end")
   for name in ["a", "b", "b", "a"] {
     for _ in 0..260 { both.request(name) }

@@ -3,21 +3,27 @@
 import fnv
 import scan
 import ./clauses { Clause, Hold, Source }
-import ./counters { Chains, Counter, CounterId }
+import ./counters { Chains, CounterId, Counters, Link, Role, chain_end }
 import ./syntax { Expression, Span }
 
 // A compiled description. It never changes, so any number of threads can read it.
 pub type Paths {
   fingerprint: u64,
   source: Source,
-  internal initial_counters: List<Counter> = [],
-  clauses: List<Clause> = [],  // for each counter
-  internal steps: List<CompiledStep> = [],
+  internal links: List<Link> = [],  // for each counter
+  clauses: List<Clause> = [],       // for each counter
+  names: List<Text> = [],           // for each step
   step_indexes: Map<Text, u32> = Map(),
+  internal shared_count: u32 = 0,
+
+  // A step has an item of `chains` for each path that names it. Those of step `i` lie between
+  // `chain_bounds[i]` and the next bound.
+  chains: List<Chains> = [],
+  chain_bounds: List<u32> = [],
 }
 
-// `chains` has an item for each path that names the step.
-internal data CompiledStep { name: Text, chains: List<Chains> = [] }
+// One place where a path names a step.
+data Mention { step: u32, chains: Chains }
 
 // Stands for a named step, so that entering it needs no lookup. It works only with the description
 // that it came from.
@@ -35,8 +41,30 @@ pub fn Paths.compile(description: Str) -> Paths fails scan.ParseError {
   expressions = syntax.parse(description)
   source = Source.new(description, expressions.map(expression => expression.span.start))
   var paths = Paths { fingerprint: fnv.hash_64(description), source }
-  for expression in expressions { paths.add(expression, Chains {}) }
+  var mentions = List<Mention>()
+  for expression in expressions { paths.add(edit mentions, expression, Chains {}) }
+
+  mentions.sort_by_int(mention => mention.step)
+  paths.chains = mentions.map(mention => mention.chains)
+  paths.chain_bounds = List.filled(paths.step_count() + 1, 0)
+  for at, mention in mentions { paths.chain_bounds[mention.step + 1] = u32(at + 1) }
   paths
+}
+
+internal fn Paths.step_count(self) -> Size { @names.size }
+
+// Returns where a step's chains begin, for each path that names it, in order.
+internal inline fn Paths.chains_of(self, step: u32) -> [Chains] {
+  @chains[@chain_bounds[step]..@chain_bounds[Int(step) + 1]]
+}
+
+internal fn Paths.lot_of(self, id: CounterId) -> u32 {
+  :shared(lot) = @links[id].role else panic("only a shared counter has a lot")
+  lot
+}
+
+internal fn Paths.initial_counters(self) -> Counters {
+  Counters.new(@clauses.map(clause => if clause.kind is :limit(limit) { limit } else { 0 }))
 }
 
 pub fn Paths.step(self, name: Str) -> Step fails UnknownStep {
@@ -46,7 +74,7 @@ pub fn Paths.step(self, name: Str) -> Step fails UnknownStep {
 internal fn Paths.step_at(self, index: u32) -> Step { Step { index, fingerprint: @fingerprint } }
 
 // Returns the steps' names, in the order that they first appear.
-pub fn Paths.step_names(self) -> List<Text> { @steps.map(step => step.name) }
+pub fn Paths.step_names(self) -> List<Text> { @names }
 
 // Whether a step came from this description.
 pub fn Paths.has(self, step: Step) -> Bool { step.fingerprint == @fingerprint }
@@ -54,55 +82,75 @@ pub fn Paths.has(self, step: Step) -> Bool { step.fingerprint == @fingerprint }
 pub fn Paths.name_of(self, step: Step) -> Str {
   require @has(step)
 
-  @steps[step.index].name
+  @names[step.index]
 }
 
 // Describes the clause that a limit's or a sequence's counter came from.
 internal fn Paths.explain(self, id: CounterId) -> Hold { @source.explain(@clauses[id]) }
 
 // `outer` is what the clauses around this expression do when it starts and when it finishes.
-fn Paths.add(edit self, expression: Expression, outer: Chains) {
+fn Paths.add(edit self, edit mentions: List<Mention>, expression: Expression, outer: Chains) {
   span = expression.span
   match expression.form {
     :step(name) => {
-      index = @step_indexes.get_or_insert(name, u32(@steps.size))
-      if index == @steps.size { @steps.push(CompiledStep { name }) }
-      @steps[index].chains.push(outer)
+      step = @step_indexes.get_or_insert(name, u32(@names.size))
+      if step == @names.size { @names.push(name) }
+      mentions.push(Mention { step, chains: outer })
+      @add_taker(step, outer)
     }
-    :choice(options) => for option in options { @add(option, outer) }
-    :sequence(stages) => @add_sequence(stages, outer)
-    :limit(limit, inner) => {
-      counter = Counter { count: limit }
-      @add(inner, @enclose(counter, Clause { span, kind: :limit(limit) }, outer))
-    }
-    :burst(inner) => {
-      counter = Counter { count: 0, is_burst: true }
-      @add(inner, @enclose(counter, Clause { span, kind: :burst }, outer))
-    }
+    :choice(options) => for option in options { @add(edit mentions, option, outer) }
+    :sequence(stages) => @add_sequence(edit mentions, stages, outer)
+    :limit(limit, inner) =>
+      @add(edit mentions, inner, @enclose(Clause { span, kind: :limit(limit) }, outer))
+    :burst(inner) => @add(edit mentions, inner, @enclose(Clause { span, kind: :burst }, outer))
   }
 }
 
-fn Paths.add_sequence(edit self, stages: [Expression], outer: Chains) {
+fn Paths.add_sequence(
+  edit self,
+  edit mentions: List<Mention>,
+  stages: [Expression],
+  outer: Chains,
+) {
   var on_start = outer.on_start
   for at, stage in stages[..stages.size - 1] {
     span = Span { start: stage.span.start, end: stages[at + 1].span.end }
-    between = @add_counter(Counter { count: 0 }, Clause { span, kind: :follows(stage.span) })
-    @add(stage, Chains { on_start, on_finish: between })
+    between = @add_counter(Link {}, Clause { span, kind: :follows(stage.span) })
+    @add(edit mentions, stage, Chains { on_start, on_finish: between })
     on_start = between
   }
 
-  @add(stages[stages.size - 1], Chains { on_start, on_finish: outer.on_finish })
+  @add(edit mentions, stages[stages.size - 1], Chains { on_start, on_finish: outer.on_finish })
+}
+
+// Notes that a step takes from the counters on its chain.
+fn Paths.add_taker(edit self, step: u32, chains: Chains) {
+  var id = chains.on_start
+  while id != chain_end {
+    edit link = @links[id]
+    match link.role {
+      :burst => {}
+      :untaken => link.role = :sole(step)
+      :sole(_) => {
+        link.role = :shared(@shared_count)
+        @shared_count += 1
+      }
+      :shared(_) => return  // So is the rest of the chain.
+    }
+
+    id = link.outward.on_start
+  }
 }
 
 // Adds the counter of a limit or a burst, and returns the chains for what's inside it.
-fn Paths.enclose(edit self, counter: Counter, clause: Clause, outer: Chains) -> Chains {
-  linked = Counter { ..counter, next_on_start: outer.on_start, next_on_finish: outer.on_finish }
-  id = @add_counter(linked, clause)
+fn Paths.enclose(edit self, clause: Clause, outer: Chains) -> Chains {
+  role: Role = if clause.kind is :burst { :burst } else { :untaken }
+  id = @add_counter(Link { outward: outer, role }, clause)
   Chains { on_start: id, on_finish: id }
 }
 
-fn Paths.add_counter(edit self, counter: Counter, clause: Clause) -> CounterId {
-  @initial_counters.push(counter)
+fn Paths.add_counter(edit self, link: Link, clause: Clause) -> CounterId {
+  @links.push(link)
   @clauses.push(clause)
-  u32(@initial_counters.size - 1)
+  u32(@links.size) - 1
 }

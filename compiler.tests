@@ -1,5 +1,4 @@
 import random
-import ./counters
 import ./model { Happening }
 
 data BadScript { word: Text }
@@ -8,14 +7,14 @@ data BadScript { word: Text }
 // the starts that were refused. Like a Scheduler, it won't finish a step that isn't running.
 fn refused(description: Str, script: Str) -> Text {
   paths = Paths.compile(description)
-  var state = copy paths.initial_counters, running = List<Text>(), names = List<Text>()
+  var state = paths.initial_counters(), running = List<Text>(), names = List<Text>()
   for word in script.words() {
     name: Text = word.trim_chars(ascii_set("+-"))
-    chains = paths.steps[paths.step(name).index].chains
+    chains = paths.chains_of(paths.step(name).index)
     if word.starts_with("-") {
       running.remove(running.find(name) else fail BadScript { word })
-      counters.give_permissions(edit state, chains, _ => {})
-    } else if counters.take_permissions(edit state, chains) is none {
+      state.give_permissions(paths.links, chains, _ => {})
+    } else if state.take_permissions(paths.links, chains) is none {
       running.push(name)
     } else {
       names.push(name)
@@ -49,31 +48,30 @@ test "steps are found by name" {
 test "the compiled form grows with the text, and not with its states" {
   // These 100 buffers have over a million states each.
   paths = Paths.compile(List.filled_by(100, i => "path 1000000:(put{i}; get{i}) end").join(" "))
-  expect paths.initial_counters.size == 200
-  expect paths.steps.sum(step => step.chains.size) == 200
+  expect paths.links.size == 200
+  expect paths.chains.size == 200
 }
 
 test "the counters allow exactly the starts that the model does" (seed: u32) {
   var rng = random.new(seed)
   trees = model.random_paths(edit rng)
   paths = Paths.compile(model.description_of(trees))
-  var state = copy paths.initial_counters, history = List<Happening>(), running = List<Size>()
+  var state = paths.initial_counters(), history = List<Happening>(), running = List<u32>()
   for _ in 0..60 {
     if not running.is_empty() and rng.below(5) < 2 {
-      step = paths.steps[running.swap_remove(rng.below(running.size))]
-      counters.give_permissions(edit state, step.chains, _ => {})
-      history.push(:finish(step.name))
+      step = running.swap_remove(rng.below(running.size))
+      state.give_permissions(paths.links, paths.chains_of(step), _ => {})
+      history.push(:finish(paths.names[step]))
       continue
     }
 
-    index = rng.below(paths.steps.size)
-    step = paths.steps[index]
+    step = u32(rng.below(paths.step_count()))
     before = copy state
-    has_started = counters.take_permissions(edit state, step.chains) is none
-    expect has_started == model.satisfies(trees, history + [:start(step.name)])
+    has_started = state.take_permissions(paths.links, paths.chains_of(step)) is none
+    expect has_started == model.satisfies(trees, history + [:start(paths.names[step])])
     if has_started {
-      history.push(:start(step.name))
-      running.push(index)
+      history.push(:start(paths.names[step]))
+      running.push(step)
     } else {
       expect state == before
     }

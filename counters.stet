@@ -15,30 +15,74 @@
 // A position in the list of counters.
 internal type CounterId = u32
 
-internal data Counter {
-  count: Int where it >= 0,
-  is_burst: Bool = false,
-  next_on_start: CounterId? = none,
-  next_on_finish: CounterId? = none,
+// Stands in for a counter where a chain ends.
+internal const chain_end = u32.max_value()
+
+// Where two chains go next: the one that a start follows, and the one that a finish does.
+internal data Chains { on_start: CounterId = chain_end, on_finish: CounterId = chain_end }
+
+// The part of a counter that never changes.
+internal data Link { outward: Chains = Chains {}, role: Role = :untaken }
+
+// A burst's own counter holds nobody. Any other is taken from by a `sole` step, which is given, or
+// is `shared` by several, and those counters are numbered from 0. It's only `untaken` until the
+// compiler comes to its first step.
+internal type Role = burst | untaken | sole(u32) | shared(u32)
+
+// Threads spend most of their time fetching what another thread has written. So a count is kept in
+// one byte, its *cell*, and many steps' counts come in one cache line.
+const full_cell = i8.max_value()
+
+// A count of zero that some step is waiting on.
+const awaited: i8 = -1
+
+// `surplus` has what a full cell has no room for.
+internal type Counters { cells: List<i8>, surplus: List<Int> }
+
+internal fn Counters.new(counts: [Int]) -> Counters {
+  Counters {
+    cells: counts.map(count => i8(min(count, full_cell))),
+    surplus: counts.map(count => max(count - full_cell, 0)),
+  }
 }
 
-// Where a step's two chains begin in one path.
-internal data Chains { on_start: CounterId? = none, on_finish: CounterId? = none }
+internal fn Counters.is_zero(self, id: CounterId) -> Bool { @cells[id] <= 0 }
+
+// Has `give_permissions` report the next refill of a counter that has run out.
+internal inline fn Counters.await_refill(edit self, id: CounterId) {
+  require @is_zero(id)
+
+  @cells[id] = awaited
+}
+
+// Returns what the cell held before.
+inline fn Counters.add_one(edit self, id: CounterId) -> i8 {
+  cell = @cells[id]
+  if cell == full_cell { @surplus[id] += 1 } else { @cells[id] = max(cell, 0) + 1 }
+  cell
+}
+
+inline fn Counters.remove_one(edit self, id: CounterId) {
+  require not @is_zero(id)
+
+  cell = @cells[id]
+  if cell == full_cell and @surplus[id] > 0 { @surplus[id] -= 1 } else { @cells[id] = cell - 1 }
+}
 
 // Returns the counter that keeps a step from starting in one path, if there is one.
-internal fn blocker_in(counters: [Counter], chains: Chains) -> CounterId? {
-  claim if result is some(id) { not counters[id].is_burst and counters[id].count == 0 }
+internal inline fn Counters.blocker_in(self, links: [Link], chains: Chains) -> CounterId? {
+  tested claim if result is some(id) { links[id].role is not :burst and @is_zero(id) }
 
-  var next = chains.on_start
-  while next is some(id) {
-    counter = counters[id]
-    if counter.is_burst {
-      if counter.count > 0 { return none }
-    } else if counter.count == 0 {
+  var id = chains.on_start
+  while id != chain_end {
+    link = links[id]
+    if link.role is :burst {
+      if not @is_zero(id) { return none }
+    } else if @is_zero(id) {
       return id
     }
 
-    next = counter.next_on_start
+    id = link.outward.on_start
   }
 
   none
@@ -46,49 +90,59 @@ internal fn blocker_in(counters: [Counter], chains: Chains) -> CounterId? {
 
 // Takes a step's permissions in all of its paths, and returns none. If any is missing, it takes
 // nothing, and returns a counter that has run out.
-internal fn take_permissions(edit counters: [Counter], step: [Chains]) -> CounterId? {
-  claim (result is none) == every chains in step { blocker_in(old counters, chains) is none }
-  claim if result is not none { identical(counters, old counters) }
+internal inline fn Counters.take_permissions(
+  edit self,
+  links: [Link],
+  step: [Chains],
+) -> CounterId? {
+  tested claim (result is none)
+    == every chains in step { (old self).blocker_in(links, chains) is none }
+  tested claim if result is not none { identical(self, old self) }
   claim never allocates
 
   for chains in step {
-    if blocker_in(counters, chains) is some(blocker) { return blocker }
+    if @blocker_in(links, chains) is some(blocker) { return blocker }
   }
 
   for chains in step {
-    var next = chains.on_start
-    while next is some(id) {
-      edit counter = counters[id]
-      if counter.is_burst {
-        counter.count += 1
-        if counter.count > 1 { break }
-      } else {
-        counter.count -= 1
-      }
+    var id = chains.on_start
+    while id != chain_end {
+      link = links[id]
+      if link.role is not :burst { @remove_one(id) } else if @add_one(id) > 0 { break }
 
-      next = counter.next_on_start
+      id = link.outward.on_start
     }
   }
 
   none
 }
 
-// Counts a running step as finished. Calls `on_refill` with each counter that had run out and now
-// hasn't, since only the steps that those held can have become free to start.
-internal fn give_permissions(edit counters: [Counter], step: [Chains], on_refill: fn(CounterId)) {
+// Counts a running step as finished. Calls `on_refill` with each counter whose refill was awaited,
+// since only the steps that those held can have become free to start.
+internal inline fn Counters.give_permissions(
+  edit self,
+  links: [Link],
+  step: [Chains],
+  on_refill: fn(CounterId),
+) {
   for chains in step {
-    var next = chains.on_finish
-    while next is some(id) {
-      edit counter = counters[id]
-      if counter.is_burst {
-        counter.count -= 1
-        if counter.count > 0 { break }
-      } else {
-        counter.count += 1
-        if counter.count == 1 { on_refill(id) }
+    var id = chains.on_finish
+    while id != chain_end {
+      link = links[id]
+      if link.role is :burst {
+        @remove_one(id)
+        if not @is_zero(id) { break }
+      } else if @add_one(id) == awaited {
+        on_refill(id)
       }
 
-      next = counter.next_on_finish
+      id = link.outward.on_finish
     }
   }
+}
+
+internal spec fn Counters.has_same_counts_as(self, other: Counters) -> Bool {
+  identical(@surplus, other.surplus)
+    and @cells.size == other.cells.size
+    and every id in 0..@cells.size { max(@cells[id], 0) == max(other.cells[id], 0) }
 }

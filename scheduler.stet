@@ -7,30 +7,31 @@
 //
 // Operations of one step are allowed or held together, so only the oldest of each is looked at. A
 // step that has any waiting is *parked* at one counter that holds it, and is left alone until that
-// counter is refilled.
+// counter is refilled. Only a counter that several steps share needs a list of who's parked there.
 
 import ./clauses { Hold }
 import ./compiler { Paths, Step }
-import ./counters { Counter, CounterId }
+import ./counters { CounterId, Counters, chain_end }
 import ./tickets { Status, Ticket, Tickets }
 
 pub type Scheduler {
   pub readonly paths: Paths,
-  counters: List<Counter>,
+  counters: Counters,
   tickets: Tickets,
   record: List<Event>?,
-  lots: List<Lot>,                    // for each counter
-  is_parked: List<Bool>,              // for each step
+  lots: List<Lot>,                    // for each shared counter
+  is_in_lot: List<Bool>,              // for each step
   candidates: Heap<Parked> = Heap(),  // empty between calls
   refilled: List<CounterId> = [],     // empty between calls
 }
 
-// The steps that are parked at one counter. If a burst takes from that counter, then one step can
+// The steps that are parked at one shared counter. If a burst takes from it, then one step can
 // let others in without leaving them anything, so a refill has to look at all of them.
 type Lot { steps: Heap<Parked> = Heap(), feeds_burst: Bool = false }
 
 // `number` is that of the step's oldest waiting operation. If that one has been withdrawn, it's too
-// low, and is corrected when the step is next looked at.
+// low, and is corrected when the step is next looked at. `at` is the counter whose lot it's from,
+// or `chain_end` for a candidate that's from none.
 data Parked { number: Int, step: u32, at: CounterId }
 
 fn is_older(a: Parked, b: Parked) -> Bool { a.number < b.number }
@@ -53,23 +54,24 @@ NotRunning is Shown {
 // With `is_recording`, it keeps each start and finish until `take_record` collects it.
 pub fn Scheduler.new(take paths: Paths, is_recording: Bool = false) -> Scheduler {
   Scheduler {
-    counters: paths.initial_counters,
-    tickets: Tickets.new(paths.steps.size),
+    counters: paths.initial_counters(),
+    tickets: Tickets.new(paths.step_count()),
     record: if is_recording { List<Event>() } else { none },
-    lots: empty_lots(paths.initial_counters),
-    is_parked: List.filled(paths.steps.size, false),
+    lots: empty_lots(paths),
+    is_in_lot: List.filled(paths.step_count(), false),
     paths,
   }
 }
 
-fn empty_lots(all: [Counter]) -> List<Lot> {
-  var lots = List.filled_by(all.size, _ => Lot {})
+fn empty_lots(paths: Paths) -> List<Lot> {
+  var lots = List.filled_by(paths.shared_count, _ => Lot {})
+  var feeds_burst = List.filled(paths.links.size, false)
 
   // A counter only links to earlier ones, so one pass carries the mark along each chain.
-  for id, counter in reverse all {
-    if counter.next_on_start is some(next) and (counter.is_burst or lots[id].feeds_burst) {
-      lots[next].feeds_burst = true
-    }
+  for id, link in reverse paths.links {
+    if link.role is :shared(lot) { lots[lot].feeds_burst = feeds_burst[id] }
+    next = link.outward.on_start
+    if next != chain_end and (link.role is :burst or feeds_burst[id]) { feeds_burst[next] = true }
   }
 
   lots
@@ -95,8 +97,8 @@ pub fn Scheduler.take_record(edit self) -> List<Event>? {
 pub fn Scheduler.holds(self, step: Step) -> List<Hold> {
   require @paths.has(step)
 
-  @paths.steps[step.index].chains.filter_map(chains => {
-    @paths.explain(try counters.blocker_in(@counters, chains))
+  @paths.chains_of(step.index).filter_map(chains => {
+    @paths.explain(try @counters.blocker_in(@paths.links, chains))
   })
 }
 
@@ -113,11 +115,7 @@ pub fn Scheduler.request(edit self, step: Step) -> Ticket {
   }
 
   ticket = @tickets.add_waiting(step.index)
-  if not @is_parked[step.index] {
-    @is_parked[step.index] = true
-    @park(ticket, step.index, blocker)
-  }
-
+  if @tickets.oldest_waiting(step.index) == ticket { @park(ticket, blocker) }
   ticket
 }
 
@@ -141,33 +139,73 @@ pub fn Scheduler.finish(edit self, ticket: Ticket) -> List<Ticket> fails NotRunn
   status = @status(ticket)
   if status != :running { fail NotRunning { status } }
 
-  @tickets.end(ticket)
-  @note(:finished, ticket)
-  counters.give_permissions(edit @counters, @paths.steps[ticket.step].chains, id => {
-    if not @lots[id].steps.is_empty() { @refilled.push(id) }
-  })
-
-  if @refilled.is_empty() { [] } else { @start_allowed() }
-}
-
-// Starts the oldest operation that's allowed, over and over, until none is.
-fn Scheduler.start_allowed(edit self) -> List<Ticket> {
-  while @refilled.pop() is some(id) { @unpark(id) }
-
   var started = List<Ticket>()
-  while @candidates.pop(is_older) is some(candidate) {
-    if @try_candidate(candidate) is some(ticket) { started.push(ticket) }
-    if @counters[candidate.at].count > 0 { @unpark(candidate.at) }
-  }
-
+  @finish_running(ticket, next => started.push(next))
   started
 }
 
-// Makes a candidate of the oldest step that's parked at a counter. The others needn't be looked at
-// unless it leaves something for them.
+// Like `finish`, but passes each operation that starts to `on_start`.
+internal inline fn Scheduler.finish_running(edit self, ticket: Ticket, on_start: fn(Ticket)) {
+  @tickets.end(ticket)
+  @note(:finished, ticket)
+
+  // A finish in a sequence may free the stage before it and the one after. If each is a lone
+  // operation, they can be put in order without a heap.
+  var older: Ticket? = none, newer: Ticket? = none
+  @counters.give_permissions(@paths.links, @paths.chains_of(ticket.step), id => {
+    if newer is none and @paths.links[id].role is :sole(step) and not @tickets.has_queue(step) {
+      freed = @tickets.waiting_at_home(step) else return
+      match older {
+        none => older = freed
+        some(other) => if freed.number < other.number {
+          (older, newer) = (freed, other)
+        } else if freed.number > other.number {
+          newer = freed
+        }
+      }
+    } else {
+      @refilled.push(id)
+    }
+  })
+
+  if not @refilled.is_empty() { return @start_allowed([older, newer], on_start) }
+  while older is some(next) {
+    if @start_or_park(next) { on_start(next) }
+    older = newer.take()
+  }
+}
+
+// Starts the oldest operation that's allowed, over and over, until none is. The only ones that can
+// be are those that are `freed`, and those at the refilled counters.
+fn Scheduler.start_allowed(edit self, freed: [Ticket?; 2], on_start: fn(Ticket)) {
+  for lone in freed {
+    if lone is some(ticket) { @add_candidate(ticket.step) }
+  }
+
+  while @refilled.pop() is some(id) {
+    if @paths.links[id].role is :sole(step) { @add_candidate(step) } else { @unpark(id) }
+  }
+
+  while @candidates.pop(is_older) is some(candidate) {
+    if @try_candidate(candidate) is some(ticket) { on_start(ticket) }
+    if candidate.at != chain_end { @unpark(candidate.at) }
+  }
+}
+
+fn Scheduler.add_candidate(edit self, step: u32) {
+  if @tickets.oldest_waiting(step) is some(oldest) {
+    @candidates.push(Parked { number: oldest.number, step, at: chain_end }, is_older)
+  }
+}
+
+// Makes a candidate of the oldest step in a shared counter's lot. The others needn't be looked at
+// unless it leaves something for them. Once nothing is left, they await the next refill.
 fn Scheduler.unpark(edit self, id: CounterId) {
-  edit lot = @lots[id]
+  edit lot = @lots[@paths.lot_of(id)]
+  if lot.steps.is_empty() { return }
+  if @counters.is_zero(id) { return @counters.await_refill(id) }
   while lot.steps.pop(is_older) is some(parked) {
+    @is_in_lot[parked.step] = false
     @candidates.push(parked, is_older)
     if not lot.feeds_burst { return }
   }
@@ -176,29 +214,31 @@ fn Scheduler.unpark(edit self, id: CounterId) {
 // Starts the step's oldest operation if it's that one's turn and it's allowed. The step stays a
 // candidate until it's held again, or has nothing waiting.
 fn Scheduler.try_candidate(edit self, candidate: Parked) -> Ticket? {
-  oldest = @tickets.oldest_waiting(candidate.step) else {
-    @is_parked[candidate.step] = false
-    return none
-  }
-
+  oldest = try @tickets.oldest_waiting(candidate.step)
   if oldest.number != candidate.number {
     @candidates.push(Parked { ..candidate, number: oldest.number }, is_older)
     return none
   }
 
-  if @take_permissions(candidate.step) is some(blocker) {
-    @park(oldest, candidate.step, blocker)
-    return none
+  if not @start_or_park(oldest) { return none }
+  @add_candidate(candidate.step)
+  oldest
+}
+
+// Returns whether it started.
+inline fn Scheduler.start_or_park(edit self, oldest: Ticket) -> Bool {
+  if @take_permissions(oldest.step) is some(blocker) {
+    @park(oldest, blocker)
+    return false
   }
 
   @tickets.start(oldest)
   @note(:started, oldest)
-  @candidates.push(candidate, is_older)
-  oldest
+  true
 }
 
-fn Scheduler.take_permissions(edit self, step: u32) -> CounterId? {
-  counters.take_permissions(edit @counters, @paths.steps[step].chains)
+inline fn Scheduler.take_permissions(edit self, step: u32) -> CounterId? {
+  @counters.take_permissions(@paths.links, @paths.chains_of(step))
 }
 
 fn Scheduler.note(edit self, kind: EventKind, ticket: Ticket) {
@@ -207,16 +247,26 @@ fn Scheduler.note(edit self, kind: EventKind, ticket: Ticket) {
   }
 }
 
-fn Scheduler.park(edit self, oldest: Ticket, step: u32, at: CounterId) {
-  @lots[at].steps.push(Parked { number: oldest.number, step, at }, is_older)
+inline fn Scheduler.park(edit self, oldest: Ticket, at: CounterId) {
+  @counters.await_refill(at)
+  if @paths.links[at].role is :shared(_) { @join_lot(oldest, at) }
+}
+
+// A withdrawal leaves its step in a lot. That counter still holds the step, so it can stay there.
+fn Scheduler.join_lot(edit self, oldest: Ticket, at: CounterId) {
+  if replace(edit @is_in_lot[oldest.step], true) { return }
+  parked = Parked { number: oldest.number, step: oldest.step, at }
+  @lots[@paths.lot_of(at)].steps.push(parked, is_older)
 }
 
 // Whether no path has a counter in the step's way.
 spec fn Scheduler.allows(self, step: Step) -> Bool {
-  every chains in @paths.steps[step.index].chains { counters.blocker_in(@counters, chains) is none }
+  every chains in @paths.chains_of(step.index) {
+    @counters.blocker_in(@paths.links, chains) is none
+  }
 }
 
 // Whether no permission has been taken or given, and nothing has been recorded.
 spec fn Scheduler.has_same_permissions_as(self, earlier: Scheduler) -> Bool {
-  identical(@counters, earlier.counters) and identical(@record, earlier.record)
+  @counters.has_same_counts_as(earlier.counters) and identical(@record, earlier.record)
 }
