@@ -80,7 +80,11 @@ pub fn run<R: Any, E>(step: Step, timeout: Duration = forever, work: fn() -> R f
 
 // Like `run`, but the step lasts until the Pass is dropped, or its `leave` is called.
 pub fn enter(step: Step, timeout: Duration = forever) -> Pass fails NotStarted uses tasks, Gate {
-  enter_by(step, (ticket, wake) => { _ = wake.wait_until(timeout, () => Gate.has_started(ticket)) })
+  enter_by(step, (ticket, wake) => {
+    // The request has only just found the step held, so the first test needn't take the lock.
+    var has_waited = false
+    wake.wait_until(timeout, () => replace(edit has_waited, true) and Gate.has_started(ticket))
+  })
 }
 
 // Like `enter`, but if the thread is held, it calls `report` with the clauses that hold it, at once
@@ -97,13 +101,17 @@ pub fn enter_reporting(
   enter_by(step, (ticket, wake) => tasks.limit_waits(timeout, () => {
     while Gate.holds_while_waiting(ticket, step) is some(holds) {
       report(holds)
-      if wake.wait_until(interval, () => Gate.has_started(ticket)) or tasks.is_canceled() { return }
+      if wake.wait_until(interval, () => Gate.has_started(ticket)) { break }
+      if tasks.is_canceled() { return false }
     }
+
+    true
   }))
 }
 
-// Calls `wait` if the step has to get in line, and gives up unless it has started after that.
-fn enter_by(step: Step, wait: fn(Ticket, tasks.Notify)) -> Pass fails NotStarted uses tasks, Gate {
+// Calls `wait` if the step has to get in line. That returns whether it saw the step start.
+fn enter_by(step: Step, wait: fn(Ticket, tasks.Notify) -> Bool) -> Pass fails NotStarted
+    uses tasks, Gate {
   if not tasks.may_wait() { fail Gate.explain_refusal(step, why_wait_ended()) }
 
   // The panic is out here, since one in an edit of the gate would end the whole process.
@@ -112,9 +120,7 @@ fn enter_by(step: Step, wait: fn(Ticket, tasks.Notify)) -> Pass fails NotStarted
 
   // This comes before the wait, so that a task that's stopped in line leaves it.
   pass = Pass { gate, ticket }
-  if wake is some(key) {
-    wait(ticket, key)
-
+  if wake is some(key) and not wait(ticket, key) {
     // If its turn came as the wait ran out, it goes ahead, since a start can't be taken back.
     if Gate.withdraw(ticket, step, why_wait_ended()) is some(refusal) { fail refusal }
   }
@@ -144,12 +150,13 @@ internal fn GateState.request(edit self, step: Step) -> (GateId, Ticket, tasks.N
   (@id, ticket, @wakes[ticket.slot])
 }
 
-internal fn GateState.has_started(self, ticket: Ticket) -> Bool {
+// It says `edit` because a thread gets the lock that way with one fetch of it, and not two.
+internal fn GateState.has_started(edit self, ticket: Ticket) -> Bool {
   @scheduler.status(ticket) == :running
 }
 
 internal fn GateState.holds_while_waiting(self, ticket: Ticket, step: Step) -> List<Hold>? {
-  if @has_started(ticket) { none } else { @holds(step) }
+  if @scheduler.status(ticket) == :running { none } else { @holds(step) }
 }
 
 // Takes an operation out of line, and says what held it. Returns none if it has started.
@@ -170,11 +177,11 @@ internal fn GateState.explain_refusal(self, step: Step, reason: tasks.CancelReas
 // Returns false for another gate's ticket, whose number may stand for someone else here.
 internal fn GateState.leave(edit self, gate: GateId, ticket: Ticket) -> Bool uses tasks {
   if gate != @id { return false }
-  started = @scheduler.finish(ticket) catch NotRunning(_) {
+  if @has_started(ticket) {
+    @scheduler.finish_running(ticket, next => @wakes[next.slot].wake_all())
+  } else {
     _ = @scheduler.withdraw(ticket)
-    return true
   }
 
-  for next in started { @wakes[next.slot].wake_all() }
   true
 }
