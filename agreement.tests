@@ -4,7 +4,8 @@ import random
 import ./compiler { Paths }
 import ./model
 import ./plain
-import ./scheduler { Event, EventKind, Scheduler, Waiter }
+import ./record { Event, EventKind }
+import ./scheduler { Scheduler, Waiter }
 import ./tickets { Ticket }
 
 // `issued` has each operation, by its number.

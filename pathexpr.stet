@@ -14,6 +14,7 @@ import scan
 import tasks
 import ./clauses
 import ./compiler
+import ./record
 import ./scheduler
 import ./tickets
 
@@ -23,8 +24,8 @@ pub type UnknownStep = compiler.UnknownStep
 pub type Hold = clauses.Hold
 pub type HoldReason = clauses.HoldReason
 pub type Scheduler = scheduler.Scheduler
-pub type Event = scheduler.Event
-pub type EventKind = scheduler.EventKind
+pub type Event = record.Event
+pub type EventKind = record.EventKind
 pub type Waiter = scheduler.Waiter
 pub type NotRunning = scheduler.NotRunning
 pub type Ticket = tickets.Ticket

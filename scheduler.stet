@@ -12,13 +12,14 @@
 import ./clauses { Hold }
 import ./compiler { Paths, Step }
 import ./counters { CounterId, Counters, chain_end }
+import ./record { Event, EventKind, Record }
 import ./tickets { Status, Ticket, Tickets }
 
 pub type Scheduler {
   pub readonly paths: Paths,
   counters: Counters,
   tickets: Tickets,
-  record: List<Event>?,
+  record: Record?,
   lots: List<Lot>,                    // for each shared counter
   is_in_lot: List<Bool>,              // for each step
   candidates: Heap<Parked> = Heap(),  // empty between calls
@@ -36,11 +37,6 @@ data Parked { number: Int, step: u32, at: CounterId }
 
 fn is_older(a: Parked, b: Parked) -> Bool { a.number < b.number }
 
-// One entry in the record. `number` is the operation's, so it pairs a start with its finish.
-pub data Event { kind: EventKind, step: Step, number: Int }
-
-pub type EventKind = started | finished
-
 // An operation that's in line.
 pub data Waiter { step: Step, number: Int }
 
@@ -56,7 +52,7 @@ pub fn Scheduler.new(take paths: Paths, is_recording: Bool = false) -> Scheduler
   Scheduler {
     counters: paths.initial_counters(),
     tickets: Tickets.new(paths.step_count()),
-    record: if is_recording { List<Event>() } else { none },
+    record: if is_recording { Record.new() } else { none },
     lots: empty_lots(paths),
     is_in_lot: List.filled(paths.step_count(), false),
     paths,
@@ -88,8 +84,8 @@ pub fn Scheduler.waiters(self) -> List<Waiter> {
 
 // Returns the starts and finishes since the last call, in order, or none if it isn't recording.
 pub fn Scheduler.take_record(edit self) -> List<Event>? {
-  edit record = try @record
-  replace(edit record, [])
+  edit kept = try @record
+  kept.take_events(@paths)
 }
 
 // Returns what keeps a step from starting now, which is nothing if it's allowed. Each path that
@@ -241,10 +237,8 @@ inline fn Scheduler.take_permissions(edit self, step: u32) -> CounterId? {
   @counters.take_permissions(@paths.links, @paths.chains_of(step))
 }
 
-fn Scheduler.note(edit self, kind: EventKind, ticket: Ticket) {
-  if edit @record is some(record) {
-    record.push(Event { kind, step: @paths.step_at(ticket.step), number: ticket.number })
-  }
+inline fn Scheduler.note(edit self, kind: EventKind, ticket: Ticket) {
+  if edit @record is some(kept) { kept.add(@paths, kind, ticket.step, ticket.number) }
 }
 
 inline fn Scheduler.park(edit self, oldest: Ticket, at: CounterId) {
