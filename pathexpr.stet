@@ -17,6 +17,7 @@ import ./compiler
 import ./record
 import ./scheduler
 import ./tickets
+import ./wakes { CrewId, Wakes }
 
 pub type Paths = compiler.Paths
 pub type Step = compiler.Step
@@ -37,8 +38,13 @@ pub fn compile(description: Str) -> Paths fails scan.ParseError { Paths.compile(
 // each program declares, so that a Pass's cleanup can name it.
 pub locked port Gate = GateState
 
-// `wakes` has a key for each ticket's slot, so a finish wakes only the threads that it lets in.
-pub port type GateState { id: GateId, scheduler: Scheduler, wakes: List<tasks.Notify> = [] }
+// `last_loner` is the latest operation that waited with no crew, and its task's unit of work.
+pub port type GateState {
+  id: GateId,
+  scheduler: Scheduler,
+  wakes: Wakes = Wakes.new(),
+  last_loner: (Ticket, tasks.UnitId)? = none,
+}
 
 // Nothing waits on this. It's a Notify because no two of those are equal.
 type GateId = tasks.Notify
@@ -81,10 +87,10 @@ pub fn run<R: Any, E>(step: Step, timeout: Duration = forever, work: fn() -> R f
 
 // Like `run`, but the step lasts until the Pass is dropped, or its `leave` is called.
 pub fn enter(step: Step, timeout: Duration = forever) -> Pass fails NotStarted uses tasks, Gate {
-  enter_by(step, (ticket, wake) => {
+  enter_by(step, only_waits: true, (ticket, wake) => {
     // The request has only just found the step held, so the first test needn't take the lock.
     var has_waited = false
-    wake.wait_until(timeout, () => replace(edit has_waited, true) and Gate.has_started(ticket))
+    wake.wait_until(timeout, () => replace(edit has_waited, true) and Gate.arrive(ticket))
   })
 }
 
@@ -99,10 +105,10 @@ pub fn enter_reporting(
 ) -> Pass fails NotStarted uses tasks, Gate {
   require interval > 0s
 
-  enter_by(step, (ticket, wake) => tasks.limit_waits(timeout, () => {
+  enter_by(step, only_waits: false, (ticket, wake) => tasks.limit_waits(timeout, () => {
     while Gate.holds_while_waiting(ticket, step) is some(holds) {
       report(holds)
-      if wake.wait_until(interval, () => Gate.has_started(ticket)) { break }
+      if wake.wait_until(interval, () => Gate.arrive(ticket)) { break }
       if tasks.is_canceled() { return false }
     }
 
@@ -111,13 +117,14 @@ pub fn enter_reporting(
 }
 
 // Calls `wait` if the step has to get in line. That returns whether it saw the step start.
-fn enter_by(step: Step, wait: fn(Ticket, tasks.Notify) -> Bool) -> Pass fails NotStarted
-    uses tasks, Gate {
+// `only_waits` says that it runs none of the caller's code, so it can be trusted to pass wakes on.
+fn enter_by(step: Step, only_waits: Bool, wait: fn(Ticket, tasks.Notify) -> Bool) -> Pass
+    fails NotStarted uses tasks, Gate {
   if not tasks.may_wait() { fail Gate.explain_refusal(step, why_wait_ended()) }
 
   // The panic is out here, since one in an edit of the gate would end the whole process.
   (gate, ticket, wake) =
-    Gate.request(step) else panic("the step isn't from this gate's description")
+    Gate.request(step, only_waits) else panic("the step isn't from this gate's description")
 
   // This comes before the wait, so that a task that's stopped in line leaves it.
   pass = Pass { gate, ticket }
@@ -142,22 +149,44 @@ pub fn GateState.take_record(edit self) -> List<Event>? { @scheduler.take_record
 
 // Returns this gate's id and a ticket, with a key to wait on if it's in line. Returns none for
 // another description's step.
-internal fn GateState.request(edit self, step: Step) -> (GateId, Ticket, tasks.Notify?)?
-    uses tasks {
+internal fn GateState.request(
+  edit self,
+  step: Step,
+  only_waits: Bool,
+) -> (GateId, Ticket, tasks.Notify?)? uses tasks {
   if not @scheduler.paths.has(step) { return none }
   ticket = @scheduler.request(step)
   if @has_started(ticket) { return (@id, ticket, none) }
-  while @wakes.size <= ticket.slot { @wakes.push(tasks.Notify.new()) }
-  (@id, ticket, @wakes[ticket.slot])
+  crew = if only_waits { @crew_for(ticket) } else { none }
+  (@id, ticket, @wakes.enlist(ticket.slot, crew))
 }
 
-// It says `edit` because a thread gets the lock that way with one fetch of it, and not two.
-internal fn GateState.has_started(edit self, ticket: Ticket) -> Bool {
-  @scheduler.status(ticket) == :running
+// Returns the calling task's crew. A unit of work gets one when two of its tasks are seen waiting.
+fn GateState.crew_for(edit self, ticket: Ticket) -> CrewId? uses tasks {
+  // Looking at every wait would slow down threads that only ever have one task.
+  is_sampled = ticket.number % 4096 < 64
+  if not is_sampled and not @wakes.has_crews() { return none }
+  unit = tasks.current_unit()
+  crew = @wakes.crew_of(unit)
+  if crew is not none or not is_sampled { return crew }
+  (other, other_unit) = try replace(edit @last_loner, (ticket, unit))
+  if other_unit == unit and @scheduler.status(other) == :waiting {
+    @wakes.add_crew(unit)
+  } else {
+    none
+  }
+}
+
+fn GateState.has_started(self, ticket: Ticket) -> Bool { @scheduler.status(ticket) == :running }
+
+// For a task that has been woken. Returns whether its operation has started.
+internal fn GateState.arrive(edit self, ticket: Ticket) -> Bool uses tasks {
+  @wakes.arrive(ticket.slot)
+  @has_started(ticket)
 }
 
 internal fn GateState.holds_while_waiting(self, ticket: Ticket, step: Step) -> List<Hold>? {
-  if @scheduler.status(ticket) == :running { none } else { @holds(step) }
+  if @has_started(ticket) { none } else { @holds(step) }
 }
 
 // Takes an operation out of line, and says what held it. Returns none if it has started.
@@ -166,7 +195,8 @@ internal fn GateState.withdraw(
   ticket: Ticket,
   step: Step,
   reason: tasks.CancelReason,
-) -> NotStarted? {
+) -> NotStarted? uses tasks {
+  @wakes.arrive(ticket.slot)
   if @scheduler.withdraw(ticket) { @explain_refusal(step, reason) } else { none }
 }
 
@@ -178,8 +208,9 @@ internal fn GateState.explain_refusal(self, step: Step, reason: tasks.CancelReas
 // Returns false for another gate's ticket, whose number may stand for someone else here.
 internal fn GateState.leave(edit self, gate: GateId, ticket: Ticket) -> Bool uses tasks {
   if gate != @id { return false }
+  @wakes.arrive(ticket.slot)  // Its task may have been stopped as it waited.
   if @has_started(ticket) {
-    @scheduler.finish_running(ticket, next => @wakes[next.slot].wake_all())
+    @scheduler.finish_running(ticket, next => @wakes.ring(next.slot))
   } else {
     _ = @scheduler.withdraw(ticket)
   }

@@ -190,10 +190,68 @@ test "another description's step panics in its caller, and the gate carries on" 
 test "a pass can't finish someone else's step at another gate" {
   paths = compile("path 1:(a) end")
   var here = new_gate(paths), there = new_gate(paths)
-  (_, ticket, _) = here.request(paths.step("a")) else panic("it's this gate's step")
-  (other_gate, stray, _) = there.request(paths.step("a")) else panic("it's this gate's step")
+  (_, ticket, _) = here.request(paths.step("a"), true) else panic("it's this gate's step")
+  (other_gate, stray, _) = there.request(paths.step("a"), true) else panic("it's this gate's step")
   expect stray == ticket
   expect not here.leave(other_gate, stray) and here.has_started(ticket)
+}
+
+test "a task that's canceled as its turn comes doesn't strand those that start with it" {
+  sim.set_max_delay(0ms)
+  paths = compile("path 1:([stamp], change_die) end")
+  stamp = paths.step("stamp")
+  with Gate = new_gate(paths) {
+    start = Clock.monotonic()
+    _ = tasks.all(
+      () => {
+        pause(2s)
+        tasks.each_index(3, _ => run(stamp, 1m, () => {}))
+      },
+      () => {
+        // These two give up, but they've made a crew for the rest to join.
+        var change: Pass? = enter(paths.step("change_die"))
+        tasks.each_index(2, _ => { expect enter(stamp, 1s) fails NotStarted { .. } })
+        tasks.cancel_when(
+          () => {
+            pause(4s)
+            change = none
+          },
+          () => run(stamp, () => {}) catch NotStarted(_) {},
+        )
+      },
+    )
+
+    expect Clock.monotonic() - start == 5s
+  }
+}
+
+test "a slow report doesn't hold up the tasks that start with its own" {
+  sim.set_max_delay(0ms)
+  paths = compile("path 1:([stamp], change_die) end")
+  stamp = paths.step("stamp")
+  with Gate = new_gate(paths) {
+    start = Clock.monotonic()
+    tasks.each_index(6, at => {
+      pause(1s * at)
+      match at {
+        0 => run(paths.step("change_die"), () => pause(10s))
+        1 | 2 => { expect enter(stamp, 2s) fails NotStarted { .. } }
+        3 => enter_reporting(stamp, _ => pause(1m)).leave()
+        else => run(stamp, () => { expect Clock.monotonic() - start == 10s })
+      }
+    })
+  }
+}
+
+test "tasks are woken in more units of work than there are crews, as those come and go" {
+  paths = compile("path 2:(a) end")
+  with Gate = new_gate(paths, is_recording: true) {
+    tasks.each_index(120, max_tasks: 40, _ => tasks.isolated(() => {
+      tasks.each_index(3, _ => run(paths.step("a"), () => pause(1ms)))
+    }))
+
+    expect Gate.take_record()?.size == 720
+  }
 }
 
 // What the threads themselves did, noted from inside their steps.
