@@ -48,6 +48,8 @@ internal fn Counters.new(counts: [Int]) -> Counters {
 
 internal fn Counters.is_zero(self, id: CounterId) -> Bool { @cells[id] <= 0 }
 
+internal fn Counters.prefetch(self, id: CounterId) { @cells.prefetch(id) }
+
 // Has `give_permissions` report the next refill of a counter that has run out.
 internal inline fn Counters.await_refill(edit self, id: CounterId) {
   require @is_zero(id)

@@ -87,11 +87,21 @@ pub fn run<R: Any, E>(step: Step, timeout: Duration = forever, work: fn() -> R f
 
 // Like `run`, but the step lasts until the Pass is dropped, or its `leave` is called.
 pub fn enter(step: Step, timeout: Duration = forever) -> Pass fails NotStarted uses tasks, Gate {
-  enter_by(step, only_waits: true, (ticket, wake) => {
-    // The request has only just found the step held, so the first test needn't take the lock.
-    var has_waited = false
-    wake.wait_until(timeout, () => replace(edit has_waited, true) and Gate.arrive(ticket))
+  enter_by(step, only_waits: timeout > 0s, (ticket, wait) => {
+    if wait.is_lookout {
+      return tasks.limit_waits(timeout, () => {
+        Gate.end_lookout(ticket, wakes.look_out(wait.key)) or await_start(ticket, wait.key, forever)
+      })
+    }
+
+    await_start(ticket, wait.key, timeout)
   })
+}
+
+// Returns whether the operation started in time. The gate must have only just found it held.
+fn await_start(ticket: Ticket, key: tasks.Notify, timeout: Duration) -> Bool uses tasks, Gate {
+  var has_waited = false  // The first test needn't take the lock.
+  key.wait_until(timeout, () => replace(edit has_waited, true) and Gate.arrive(ticket))
 }
 
 // Like `enter`, but if the thread is held, it calls `report` with the clauses that hold it, at once
@@ -105,10 +115,10 @@ pub fn enter_reporting(
 ) -> Pass fails NotStarted uses tasks, Gate {
   require interval > 0s
 
-  enter_by(step, only_waits: false, (ticket, wake) => tasks.limit_waits(timeout, () => {
+  enter_by(step, only_waits: false, (ticket, wait) => tasks.limit_waits(timeout, () => {
     while Gate.holds_while_waiting(ticket, step) is some(holds) {
       report(holds)
-      if wake.wait_until(interval, () => Gate.arrive(ticket)) { break }
+      if wait.key.wait_until(interval, () => Gate.arrive(ticket)) { break }
       if tasks.is_canceled() { return false }
     }
 
@@ -118,17 +128,17 @@ pub fn enter_reporting(
 
 // Calls `wait` if the step has to get in line. That returns whether it saw the step start.
 // `only_waits` says that it runs none of the caller's code, so it can be trusted to pass wakes on.
-fn enter_by(step: Step, only_waits: Bool, wait: fn(Ticket, tasks.Notify) -> Bool) -> Pass
-    fails NotStarted uses tasks, Gate {
+fn enter_by(step: Step, only_waits: Bool, wait: fn(Ticket, Wait) -> Bool) -> Pass fails NotStarted
+    uses tasks, Gate {
   if not tasks.may_wait() { fail Gate.explain_refusal(step, why_wait_ended()) }
 
   // The panic is out here, since one in an edit of the gate would end the whole process.
-  (gate, ticket, wake) =
+  (gate, ticket, in_line) =
     Gate.request(step, only_waits) else panic("the step isn't from this gate's description")
 
   // This comes before the wait, so that a task that's stopped in line leaves it.
   pass = Pass { gate, ticket }
-  if wake is some(key) and not wait(ticket, key) {
+  if in_line is some(how) and not wait(ticket, how) {
     // If its turn came as the wait ran out, it goes ahead, since a start can't be taken back.
     if Gate.withdraw(ticket, step, why_wait_ended()) is some(refusal) { fail refusal }
   }
@@ -147,18 +157,19 @@ pub fn GateState.waiters(self) -> List<Waiter> { @scheduler.waiters() }
 // Returns the starts and finishes since the last call, in order, or none if it isn't recording.
 pub fn GateState.take_record(edit self) -> List<Event>? { @scheduler.take_record() }
 
-// Returns this gate's id and a ticket, with a key to wait on if it's in line. Returns none for
+internal data Wait { key: tasks.Notify, is_lookout: Bool }
+
+// Returns this gate's id and a ticket, with how to wait if it's in line. Returns none for
 // another description's step.
-internal fn GateState.request(
-  edit self,
-  step: Step,
-  only_waits: Bool,
-) -> (GateId, Ticket, tasks.Notify?)? uses tasks {
+internal fn GateState.request(edit self, step: Step, only_waits: Bool) -> (GateId, Ticket, Wait?)?
+    uses tasks {
   if not @scheduler.paths.has(step) { return none }
   ticket = @scheduler.request(step)
   if @has_started(ticket) { return (@id, ticket, none) }
   crew = if only_waits { @crew_for(ticket) } else { none }
-  (@id, ticket, @wakes.enlist(ticket.slot, crew))
+  key = @wakes.enlist(ticket.slot, crew)
+  is_lookout = crew is some(id) and @wakes.post_lookout(ticket.slot, id)
+  (@id, ticket, Wait { key, is_lookout })
 }
 
 // Returns the calling task's crew. A unit of work gets one when two of its tasks are seen waiting.
@@ -181,8 +192,14 @@ fn GateState.has_started(self, ticket: Ticket) -> Bool { @scheduler.status(ticke
 
 // For a task that has been woken. Returns whether its operation has started.
 internal fn GateState.arrive(edit self, ticket: Ticket) -> Bool uses tasks {
-  @wakes.arrive(ticket.slot)
+  @wakes.arrive(ticket.slot, slot => @scheduler.prefetch(slot))
   @has_started(ticket)
+}
+
+// Like `arrive`, for a lookout.
+internal fn GateState.end_lookout(edit self, ticket: Ticket, looks: Int) -> Bool uses tasks {
+  @wakes.judge_lookout(ticket.slot, looks, @scheduler.requests_after(ticket))
+  @arrive(ticket)
 }
 
 internal fn GateState.holds_while_waiting(self, ticket: Ticket, step: Step) -> List<Hold>? {
@@ -196,7 +213,7 @@ internal fn GateState.withdraw(
   step: Step,
   reason: tasks.CancelReason,
 ) -> NotStarted? uses tasks {
-  @wakes.arrive(ticket.slot)
+  @wakes.pass_on(ticket.slot, _ => {})
   if @scheduler.withdraw(ticket) { @explain_refusal(step, reason) } else { none }
 }
 
@@ -208,7 +225,6 @@ internal fn GateState.explain_refusal(self, step: Step, reason: tasks.CancelReas
 // Returns false for another gate's ticket, whose number may stand for someone else here.
 internal fn GateState.leave(edit self, gate: GateId, ticket: Ticket) -> Bool uses tasks {
   if gate != @id { return false }
-  @wakes.arrive(ticket.slot)  // Its task may have been stopped as it waited.
   if @has_started(ticket) {
     @scheduler.finish_running(ticket, next => @wakes.ring(next.slot))
   } else {

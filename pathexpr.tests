@@ -211,9 +211,10 @@ test "a task that's canceled as its turn comes doesn't strand those that start w
         // These two give up, but they've made a crew for the rest to join.
         var change: Pass? = enter(paths.step("change_die"))
         tasks.each_index(2, _ => { expect enter(stamp, 1s) fails NotStarted { .. } })
-        tasks.cancel_when(
+        _ = tasks.all(
           () => {
             pause(4s)
+            tasks.cancel_siblings()
             change = none
           },
           () => run(stamp, () => {}) catch NotStarted(_) {},
@@ -318,5 +319,41 @@ test "when waits run out as turns come, just the recorded steps run" (seed: u32)
       expect history.count(entry => entry == :start(name)) == runs
       expect history.count(entry => entry == :finish(name)) == runs
     }
+  }
+}
+
+test "in a run that's long enough for lookouts, no wake is lost, whatever the order" {
+  paths = compile("path 1:([2:(1:(load); 1:(stamp))], change_die) end")
+  jobs: List<Text> = ["load", "stamp", "load", "stamp", "change_die"]
+  timeout = each(forever, 1ms)
+  with Gate = new_gate(paths, is_recording: true) {
+    _ = simulate(only: [], () => cores.map(jobs, name => {
+      var done = 0
+      while done < 10 {
+        run(paths.step(name), timeout, () => {
+          pause(500us)
+          done += 1
+        }) catch NotStarted(refusal) {
+          expect timeout == 1ms and not refusal.holds.is_empty()
+        }
+      }
+    }))
+
+    expect Gate.take_record()?.size == 100 and Gate.waiters() == []
+  }
+}
+
+test "each wait ends just at its timeout, even if it's a lookout's" {
+  sim.set_max_delay(0ms)
+  paths = compile("path 0:(a) end")
+  timeout = each(0ms, 1ms, 1s)
+  with Gate = new_gate(paths) {
+    tasks.each_index(2, _ => {
+      for _ in 0..10 {
+        start = Clock.monotonic()
+        expect enter(paths.step("a"), timeout) fails NotStarted { reason: :timed_out, .. }
+        expect Clock.monotonic() - start == timeout
+      }
+    })
   }
 }

@@ -75,6 +75,15 @@ fn empty_lots(paths: Paths) -> List<Lot> {
 
 pub fn Scheduler.status(self, ticket: Ticket) -> Status { @tickets.status(ticket) }
 
+internal fn Scheduler.requests_after(self, ticket: Ticket) -> Int { @tickets.count_after(ticket) }
+
+// Begins to fetch what finishing the operation in this slot will need.
+internal fn Scheduler.prefetch(self, slot: u32) {
+  @tickets.prefetch_around(slot)
+  if slot >= @paths.step_count() { return }
+  for chains in @paths.chains_of(slot) { @counters.prefetch(chains.on_finish) }
+}
+
 // Returns the operations that are in line, oldest first.
 pub fn Scheduler.waiters(self) -> List<Waiter> {
   @tickets.all_waiting().map(ticket => {

@@ -45,6 +45,15 @@ internal fn Tickets.status(self, ticket: Ticket) -> Status {
   if held == ticket.number { :running } else if held == ~ticket.number { :waiting } else { :ended }
 }
 
+// How many tickets have been issued since this one.
+internal fn Tickets.count_after(self, ticket: Ticket) -> Int { @next_number - 1 - ticket.number }
+
+// A step's neighbors in its paths tend to have the slots beside its own.
+internal fn Tickets.prefetch_around(self, slot: Int) {
+  @slots.prefetch(max(slot - 2, 0))
+  @slots.prefetch(slot + 2)
+}
+
 // Whether the step has operations waiting in spare slots.
 internal fn Tickets.has_queue(self, step: u32) -> Bool { @queues[step].oldest is not none }
 

@@ -4,25 +4,48 @@
 // of one unit of work are all on one thread, so where several of them wait, they form a *crew*.
 // Only the first that starts is woken from afar. It's the crew's *messenger*, and when it comes to
 // the gate, it wakes the others that have started meanwhile.
+//
+// When steps are very short, threads that use the gate at once spend most of their time taking its
+// lock and its memory from each other. They go faster if they take *turns*. So a crew that has run
+// out of work may post a *lookout*, which is a messenger in advance. Wakes pile up behind it until
+// another crew runs out of work and calls it, or until it tires of looking, in about 0.1 ms. If it
+// tired, or the gate wasn't busy, its crew posts lookouts less and less often.
 
 import tasks { Notify, UnitId }
 
 // This keeps the search for a unit's crew short. Tasks that have no crew are each woken directly.
 const max_crews = 32
 
+// How often a lookout looks for its turn before it tires. A look takes some 60 ns.
+const max_looks = 2000
+
+// Turns only pay if requests come faster than threads could make them all at once.
+const looks_for_each_request = 6
+
+// A crew's rests are counted in the times that it runs out of work. The first keeps brief uses of
+// a gate from posting any lookouts.
+const first_rest = 8
+const longest_rest = 4095
+
 internal type CrewId = u8
 
 // How to reach the task that waits in one slot.
 data Bell { key: Notify, crew: CrewId? = none }
 
-// These are slots. `due` is empty unless there's a messenger.
-type Crew { messenger: u32? = none, due: List<u32> = [] }
+type Crew {
+  messenger: u32? = none,  // a slot
+  due: List<u32> = [],     // the slots that it's to wake
+  on_the_way: Int = 0,     // about how many have been woken, and haven't come to the gate
+  rest: Int = 0,           // how many lookouts it does without, after one that wasn't worth it
+  rest_left: Int = first_rest,
+}
 
 internal type Wakes {
   bells: List<Bell> = [],  // for each slot
   crews: List<Crew> = [],
   units: List<UnitId> = [],  // for each crew
   next_to_replace: CrewId = 0,
+  looking: List<CrewId> = [],  // the crews that are in line for a turn
 }
 
 internal fn Wakes.new() -> Wakes { Wakes {} }
@@ -43,11 +66,19 @@ internal fn Wakes.add_crew(edit self, unit: UnitId) -> CrewId? uses tasks {
   if not @units[id].has_ended() { return none }
   @crews[id] = Crew {}
   @units[id] = unit
+  @looking.retain(other => other != id)
+
+  // A unit that was stopped stays in line until its cleanups run, and mustn't be sent a message.
+  for edit bell in @bells {
+    if bell.crew == id { bell.crew = none }
+  }
+
   id
 }
 
 // Returns the key for a task to wait on. One that names its crew has to wait on nothing else, and
-// call `arrive` however the wait ends, since it may be the messenger.
+// call `arrive` or `pass_on` however the wait ends, since it may be the messenger. A task that's
+// stopped needn't, as the rest of its crew is stopped with it.
 internal fn Wakes.enlist(edit self, slot: u32, crew: CrewId?) -> Notify uses tasks {
   while @bells.size <= slot { @bells.push(Bell { key: Notify.new() }) }
   edit bell = @bells[slot]
@@ -67,11 +98,76 @@ internal fn Wakes.ring(edit self, slot: u32) uses tasks {
   bell.key.wake_all()
 }
 
-// If the task in this slot is a messenger, wakes those that are due in its crew.
-internal fn Wakes.arrive(edit self, slot: u32) uses tasks {
-  edit crew = @crews[@bells.get(slot)?.crew else return]
+// Call this as one of a crew's tasks is about to wait. If that leaves the crew with no work, its
+// turn is over. Returns whether the task has to call `look_out`.
+internal fn Wakes.post_lookout(edit self, slot: u32, id: CrewId) -> Bool uses tasks {
+  if @crews[id].on_the_way > 0 or @crews[id].messenger is not none { return false }
+  @pass_turn()
+
+  edit crew = @crews[id]
+  if crew.rest_left > 0 {
+    crew.rest_left -= 1
+    return false
+  }
+
+  crew.messenger = slot
+  @looking.push(id)
+  true
+}
+
+// Calls the first crew in line that has work.
+fn Wakes.pass_turn(edit self) uses tasks {
+  id = @looking.remove(@looking.find_where(other => not @crews[other].due.is_empty()) else return)
+  @bells[@crews[id].messenger else panic("it has a lookout")].key.wake_all()
+}
+
+// Lets this thread's other tasks run until `key` is woken, but not for long. Returns how often it
+// looked.
+internal fn look_out(key: Notify) -> Int uses tasks {
+  // The time limit is for a thread whose other tasks make each look a long one.
+  tasks.limit_waits(1ms, () => key.watch(watch => {
+    for looks in 0..max_looks {
+      if tasks.sleep(0s) is not :woke { break }
+      if watch.was_woken() { return looks }
+    }
+
+    max_looks
+  }))
+}
+
+// Decides when a lookout's crew will post another, from how many requests came while it looked.
+internal fn Wakes.judge_lookout(edit self, slot: u32, looks: Int, requests: Int) {
+  edit crew = @crews[@bells[slot].crew else panic("a lookout has a crew")]
+  if looks < max_looks and requests >= looks / looks_for_each_request {
+    crew.rest /= 2
+  } else {
+    crew.rest_left = crew.rest
+    crew.rest = min(2 * crew.rest + 1, longest_rest)
+  }
+}
+
+// Counts a task's wait as over, and does what `pass_on` does.
+internal fn Wakes.arrive(edit self, slot: u32, on_wake: fn(u32)) uses tasks {
+  id = @bells[slot].crew else return
+  if @crews[id].on_the_way > 0 { @crews[id].on_the_way -= 1 }
+  @pass_on(slot, on_wake)
+}
+
+// If the task in this slot is a messenger, wakes those that are due in its crew. It first
+// passes each of their slots to `on_wake`.
+internal inline fn Wakes.pass_on(edit self, slot: u32, on_wake: fn(u32)) uses tasks {
+  id = @bells.get(slot)?.crew else return
+  edit crew = @crews[id]
   if crew.messenger != slot { return }
-  for other in crew.due { @bells[other].key.wake_all() }
+  crew.on_the_way = 0
+  for other in crew.due { on_wake(other) }
+  for other in crew.due {
+    if other == slot { continue }
+    @bells[other].key.wake_all()
+    crew.on_the_way += 1
+  }
+
   crew.due.clear()
   crew.messenger = none
+  if @looking.find(id) is some(at) { @looking.remove(at) }
 }

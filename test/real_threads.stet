@@ -1,8 +1,10 @@
 // Runs a press line on real threads, which the other tests only simulate, and checks the record
-// against the line's rules in plain words. Then it tries a very large description.
+// against the line's rules in plain words. Then it runs many presses with many tasks on each
+// thread, and tries a very large description.
 
 import cores
 import pathexpr { Event, Gate, NotStarted, Paths, Scheduler }
+import tasks
 
 const rounds = 20_000
 
@@ -62,6 +64,38 @@ fn run_press_line() {
   }
 }
 
+// A press's loader and stamper are tasks on different threads, so the threads come to take turns.
+fn run_many_presses() {
+  presses = 60
+  paths = pathexpr.compile(List.filled_by(presses, i => "path 2:(load{i}; stamp{i}) end").join(" "))
+  names = paths.step_names()
+  with Gate = pathexpr.new_gate(paths, is_recording: true) {
+    start = Clock.monotonic()
+    cores.each(4, core => tasks.each_index(names.size / 4, at => {
+      step = paths.step(names[4 * at + core])
+      for _ in 0..rounds {
+        pathexpr.run(step, 1m, () => {})
+      }
+    }))
+
+    // A task that was never woken would go ahead when its wait ran out.
+    check(Clock.monotonic() - start < 1m, "no wake is lost")
+
+    positions = Map.of_pairs(List.filled_by(names.size, at => (names[at], at)))
+    var tallies = List.filled(names.size, Tally {})
+    for event in Gate.take_record() else panic("the gate is recording") {
+      at = positions.get(paths.name_of(event.step)) else panic("it's a step")
+      if event.kind == :started { tallies[at].started += 1 } else { tallies[at].finished += 1 }
+      (loads, stamps) = (tallies[at - at % 2], tallies[at - at % 2 + 1])
+      check(stamps.started <= loads.finished, "loading precedes stamping")
+      check(loads.started - stamps.finished <= 2, "at most two blanks are at a press")
+    }
+
+    done = Tally { started: rounds, finished: rounds }
+    check(tallies.all(tally => tally == done), "each step is recorded")
+  }
+}
+
 // Asks for the stages of a long sequence backward, so each finish has to start just the next one.
 fn run_long_sequence() {
   names = List.filled_by(100_000, i => "stage{i}")
@@ -74,5 +108,6 @@ fn run_long_sequence() {
 
 fn main() {
   run_press_line()
+  run_many_presses()
   run_long_sequence()
 }
