@@ -9,17 +9,31 @@ import ./syntax { Expression, Span }
 // A compiled description. It never changes, so any number of threads can read it.
 pub type Paths {
   fingerprint: u64,
-  source: Source,
-  internal links: List<Link> = [],  // for each counter
-  clauses: List<Clause> = [],       // for each counter
-  names: List<Text> = [],           // for each step
-  step_indexes: Map<Text, u32> = Map(),
-  internal shared_count: u32 = 0,
+  wording: Frozen<Wording>,
+  internal links: List<Link>,  // for each counter
+  internal shared_count: u32,
 
   // A step has an item of `chains` for each path that names it. Those of step `i` lie between
   // `chain_bounds[i]` and the next bound.
-  chains: List<Chains> = [],
-  chain_bounds: List<u32> = [],
+  chains: List<Chains>,
+  chain_bounds: List<u32>,
+}
+
+// What it takes to name steps and explain waits. That's most of a compiled description, and
+// entering a step needs none of it, so copies share it.
+data Wording {
+  source: Source,
+  clauses: List<Clause> = [],  // for each counter
+  names: List<Text> = [],      // for each step
+  step_indexes: Map<Text, u32> = Map(),
+}
+
+// A description that's being compiled.
+type Draft {
+  wording: Wording,
+  links: List<Link> = [],
+  shared_count: u32 = 0,
+  mentions: List<Mention> = [],
 }
 
 // One place where a path names a step.
@@ -38,20 +52,23 @@ UnknownStep is Shown {
 }
 
 pub fn Paths.compile(description: Str) -> Paths fails scan.ParseError {
-  expressions = syntax.parse(description)
-  source = Source.new(description, expressions.map(expression => expression.span.start))
-  var paths = Paths { fingerprint: fnv.hash_64(description), source }
-  var mentions = List<Mention>()
-  for expression in expressions { paths.add(edit mentions, expression, Chains {}) }
+  var draft = Draft.of(description)
+  draft.mentions.sort_by_int(mention => mention.step)
+  Draft { wording, links, shared_count, mentions } = take draft
 
-  mentions.sort_by_int(mention => mention.step)
-  paths.chains = mentions.map(mention => mention.chains)
-  paths.chain_bounds = List.filled(paths.step_count() + 1, 0)
-  for at, mention in mentions { paths.chain_bounds[mention.step + 1] = u32(at + 1) }
-  paths
+  var chain_bounds = List.filled(wording.names.size + 1, u32(0))
+  for at, mention in mentions { chain_bounds[mention.step + 1] = u32(at + 1) }
+  Paths {
+    fingerprint: fnv.hash_64(description),
+    wording: Frozen.of(wording),
+    links,
+    shared_count,
+    chains: mentions.map(mention => mention.chains),
+    chain_bounds,
+  }
 }
 
-internal fn Paths.step_count(self) -> Size { @names.size }
+internal fn Paths.step_count(self) -> Size { @wording.names.size }
 
 // Returns where a step's chains begin, for each path that names it, in order.
 internal inline fn Paths.chains_of(self, step: u32) -> [Chains] {
@@ -64,17 +81,17 @@ internal fn Paths.lot_of(self, id: CounterId) -> u32 {
 }
 
 internal fn Paths.initial_counters(self) -> Counters {
-  Counters.new(@clauses.map(clause => if clause.kind is :limit(limit) { limit } else { 0 }))
+  Counters.new(@wording.clauses.map(clause => if clause.kind is :limit(limit) { limit } else { 0 }))
 }
 
 pub fn Paths.step(self, name: Str) -> Step fails UnknownStep {
-  @step_at(@step_indexes.get(name) else fail UnknownStep { name })
+  @step_at(@wording.step_indexes.get(name) else fail UnknownStep { name })
 }
 
 internal fn Paths.step_at(self, index: u32) -> Step { Step { index, fingerprint: @fingerprint } }
 
 // Returns the steps' names, in the order that they first appear.
-pub fn Paths.step_names(self) -> List<Text> { @names }
+pub fn Paths.step_names(self) -> List<Text> { @wording.names }
 
 // Whether a step came from this description.
 pub fn Paths.has(self, step: Step) -> Bool { step.fingerprint == @fingerprint }
@@ -82,49 +99,53 @@ pub fn Paths.has(self, step: Step) -> Bool { step.fingerprint == @fingerprint }
 pub fn Paths.name_of(self, step: Step) -> Str {
   require @has(step)
 
-  @names[step.index]
+  @wording.names[step.index]
 }
 
 // Describes the clause that a limit's or a sequence's counter came from.
-internal fn Paths.explain(self, id: CounterId) -> Hold { @source.explain(@clauses[id]) }
+internal fn Paths.explain(self, id: CounterId) -> Hold {
+  @wording.source.explain(@wording.clauses[id])
+}
+
+fn Draft.of(description: Str) -> Draft {
+  expressions = syntax.parse(description)
+  source = Source.new(description, expressions.map(expression => expression.span.start))
+  var draft = Draft { wording: Wording { source } }
+  for expression in take expressions { draft.add(expression, Chains {}) }
+  draft
+}
 
 // `outer` is what the clauses around this expression do when it starts and when it finishes.
-fn Paths.add(edit self, edit mentions: List<Mention>, expression: Expression, outer: Chains) {
+fn Draft.add(edit self, expression: Expression, outer: Chains) {
   span = expression.span
   match expression.form {
     :step(name) => {
-      step = @step_indexes.get_or_insert(name, u32(@names.size))
-      if step == @names.size { @names.push(name) }
-      mentions.push(Mention { step, chains: outer })
+      step = @wording.step_indexes.get_or_insert(name, u32(@wording.names.size))
+      if step == @wording.names.size { @wording.names.push(name) }
+      @mentions.push(Mention { step, chains: outer })
       @add_taker(step, outer)
     }
-    :choice(options) => for option in options { @add(edit mentions, option, outer) }
-    :sequence(stages) => @add_sequence(edit mentions, stages, outer)
-    :limit(limit, inner) =>
-      @add(edit mentions, inner, @enclose(Clause { span, kind: :limit(limit) }, outer))
-    :burst(inner) => @add(edit mentions, inner, @enclose(Clause { span, kind: :burst }, outer))
+    :choice(options) => for option in options { @add(option, outer) }
+    :sequence(stages) => @add_sequence(stages, outer)
+    :limit(limit, inner) => @add(inner, @enclose(Clause { span, kind: :limit(limit) }, outer))
+    :burst(inner) => @add(inner, @enclose(Clause { span, kind: :burst }, outer))
   }
 }
 
-fn Paths.add_sequence(
-  edit self,
-  edit mentions: List<Mention>,
-  stages: [Expression],
-  outer: Chains,
-) {
+fn Draft.add_sequence(edit self, stages: [Expression], outer: Chains) {
   var on_start = outer.on_start
   for at, stage in stages[..stages.size - 1] {
     span = Span { start: stage.span.start, end: stages[at + 1].span.end }
     between = @add_counter(Link {}, Clause { span, kind: :follows(stage.span) })
-    @add(edit mentions, stage, Chains { on_start, on_finish: between })
+    @add(stage, Chains { on_start, on_finish: between })
     on_start = between
   }
 
-  @add(edit mentions, stages[stages.size - 1], Chains { on_start, on_finish: outer.on_finish })
+  @add(stages[stages.size - 1], Chains { on_start, on_finish: outer.on_finish })
 }
 
 // Notes that a step takes from the counters on its chain.
-fn Paths.add_taker(edit self, step: u32, chains: Chains) {
+fn Draft.add_taker(edit self, step: u32, chains: Chains) {
   var id = chains.on_start
   while id != chain_end {
     edit link = @links[id]
@@ -143,14 +164,14 @@ fn Paths.add_taker(edit self, step: u32, chains: Chains) {
 }
 
 // Adds the counter of a limit or a burst, and returns the chains for what's inside it.
-fn Paths.enclose(edit self, clause: Clause, outer: Chains) -> Chains {
+fn Draft.enclose(edit self, clause: Clause, outer: Chains) -> Chains {
   role: Role = if clause.kind is :burst { :burst } else { :untaken }
   id = @add_counter(Link { outward: outer, role }, clause)
   Chains { on_start: id, on_finish: id }
 }
 
-fn Paths.add_counter(edit self, link: Link, clause: Clause) -> CounterId {
+fn Draft.add_counter(edit self, link: Link, clause: Clause) -> CounterId {
   @links.push(link)
-  @clauses.push(clause)
+  @wording.clauses.push(clause)
   u32(@links.size) - 1
 }

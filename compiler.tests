@@ -61,16 +61,16 @@ test "the counters allow exactly the starts that the model does" (seed: u32) {
     if not running.is_empty() and rng.below(5) < 2 {
       step = running.swap_remove(rng.below(running.size))
       state.give_permissions(paths.links, paths.chains_of(step), _ => {})
-      history.push(:finish(paths.names[step]))
+      history.push(:finish(paths.wording.names[step]))
       continue
     }
 
     step = u32(rng.below(paths.step_count()))
     before = copy state
     has_started = state.take_permissions(paths.links, paths.chains_of(step)) is none
-    expect has_started == model.satisfies(trees, history + [:start(paths.names[step])])
+    expect has_started == model.satisfies(trees, history + [:start(paths.wording.names[step])])
     if has_started {
-      history.push(:start(paths.names[step]))
+      history.push(:start(paths.wording.names[step]))
       running.push(step)
     } else {
       expect state == before
