@@ -209,10 +209,16 @@ fn Scheduler.unpark(edit self, id: CounterId) {
   edit lot = @lots[@paths.lot_of(id)]
   if lot.steps.is_empty() { return }
   if @counters.is_zero(id) { return @counters.await_refill(id) }
-  while lot.steps.pop(is_older) is some(parked) {
+  if lot.feeds_burst {
+    for parked in lot.steps.unordered() {
+      @is_in_lot[parked.step] = false
+      @candidates.push(parked, is_older)
+    }
+
+    lot.steps.clear()
+  } else if lot.steps.pop(is_older) is some(parked) {
     @is_in_lot[parked.step] = false
     @candidates.push(parked, is_older)
-    if not lot.feeds_burst { return }
   }
 }
 
