@@ -73,7 +73,7 @@ inline fn Counters.remove_one(edit self, id: CounterId) {
 
 // Returns the counter that keeps a step from starting in one path, if there is one.
 internal inline fn Counters.blocker_in(self, links: [Link], chains: Chains) -> CounterId? {
-  tested claim if result is some(id) { links[id].role is not :burst and @is_zero(id) }
+  claim if result is some(id) { links[id].role is not :burst and @is_zero(id) }
 
   var id = chains.on_start
   while id != chain_end {
@@ -97,9 +97,8 @@ internal inline fn Counters.take_permissions(
   links: [Link],
   step: [Chains],
 ) -> CounterId? {
-  tested claim (result is none)
-    == every chains in step { (old self).blocker_in(links, chains) is none }
-  tested claim if result is not none { identical(self, old self) }
+  claim (result is none) == every chains in step { (old self).blocker_in(links, chains) is none }
+  claim if result is not none { identical(self, old self) }
   claim never allocates
 
   for chains in step {

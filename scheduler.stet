@@ -110,8 +110,8 @@ pub fn Scheduler.holds(self, step: Step) -> List<Hold> {
 // Starts an operation if every path allows it, and otherwise puts it in line. `status` says which.
 pub fn Scheduler.request(edit self, step: Step) -> Ticket {
   require @paths.has(step)
-  tested claim @status(result) == if (old self).allows(step) { :running } else { :waiting }
-  tested claim if @status(result) == :waiting { @has_same_permissions_as(old self) }
+  claim @status(result) == if (old self).allows(step) { :running } else { :waiting }
+  claim if @status(result) == :waiting { @has_same_permissions_as(old self) }
 
   blocker = @take_permissions(step.index) else {
     started = @tickets.add_running(step.index)
@@ -126,9 +126,9 @@ pub fn Scheduler.request(edit self, step: Step) -> Ticket {
 
 // Takes an operation out of line. Returns false, and changes nothing, if it isn't waiting.
 pub fn Scheduler.withdraw(edit self, ticket: Ticket) -> Bool {
-  tested claim result == ((old self).status(ticket) == :waiting)
-  tested claim if result { @status(ticket) == :ended } else { identical(self, old self) }
-  tested claim @has_same_permissions_as(old self)
+  claim result == ((old self).status(ticket) == :waiting)
+  claim if result { @status(ticket) == :ended } else { identical(self, old self) }
+  claim @has_same_permissions_as(old self)
 
   if @status(ticket) != :waiting { return false }
   @tickets.end(ticket)
@@ -138,8 +138,8 @@ pub fn Scheduler.withdraw(edit self, ticket: Ticket) -> Bool {
 // Finishes a running operation, and starts the waiting ones that this allows. Returns those, in the
 // order that they started.
 pub fn Scheduler.finish(edit self, ticket: Ticket) -> List<Ticket> fails NotRunning {
-  tested claim fails == ((old self).status(ticket) != :running)
-  tested claim if fails { identical(self, old self) }
+  claim fails == ((old self).status(ticket) != :running)
+  claim if fails { identical(self, old self) }
 
   status = @status(ticket)
   if status != :running { fail NotRunning { status } }

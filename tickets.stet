@@ -13,7 +13,7 @@ pub type Ticket {
   pub readonly number: Int,
   internal step: u32,
   internal slot: u32,
-}
+} where 0 <= number < Int.max_value()
 
 pub Ticket is Equal
 
