@@ -88,9 +88,10 @@ pub fn run<R: Any, E>(step: Step, timeout: Duration = forever, work: fn() -> R f
 // Like `run`, but the step lasts until the Pass is dropped, or its `leave` is called.
 pub fn enter(step: Step, timeout: Duration = forever) -> Pass fails NotStarted uses tasks, Gate {
   enter_by(step, only_waits: timeout > 0s, (ticket, wait) => {
-    if wait.is_lookout {
+    if wait.max_looks is some(max_looks) {
       return tasks.limit_waits(timeout, () => {
-        Gate.end_lookout(ticket, wakes.look_out(wait.key)) or await_start(ticket, wait.key, forever)
+        looks = wakes.look_out(wait.key, max_looks)
+        Gate.end_lookout(ticket, looks) or await_start(ticket, wait.key, forever)
       })
     }
 
@@ -157,7 +158,8 @@ pub fn GateState.waiters(self) -> List<Waiter> { @scheduler.waiters() }
 // Returns the starts and finishes since the last call, in order, or none if it isn't recording.
 pub fn GateState.take_record(edit self) -> List<Event>? { @scheduler.take_record() }
 
-internal data Wait { key: tasks.Notify, is_lookout: Bool }
+// Only a lookout has `max_looks`.
+internal data Wait { key: tasks.Notify, max_looks: Int? }
 
 // Returns this gate's id and a ticket, with how to wait if it's in line. Returns none for
 // another description's step.
@@ -168,8 +170,8 @@ internal fn GateState.request(edit self, step: Step, only_waits: Bool) -> (GateI
   if @has_started(ticket) { return (@id, ticket, none) }
   crew = if only_waits { @crew_for(ticket) } else { none }
   key = @wakes.enlist(ticket.slot, crew)
-  is_lookout = crew is some(id) and @wakes.post_lookout(ticket.slot, id)
-  (@id, ticket, Wait { key, is_lookout })
+  max_looks = if crew is some(id) { @wakes.post_lookout(ticket.slot, id) } else { none }
+  (@id, ticket, Wait { key, max_looks })
 }
 
 // Returns the calling task's crew. A unit of work gets one when two of its tasks are seen waiting.

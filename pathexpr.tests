@@ -322,24 +322,37 @@ test "when waits run out as turns come, just the recorded steps run" (seed: u32)
   }
 }
 
-test "in a run that's long enough for lookouts, no wake is lost, whatever the order" {
-  paths = compile("path 1:([2:(1:(load); 1:(stamp))], change_die) end")
-  jobs: List<Text> = ["load", "stamp", "load", "stamp", "change_die"]
-  timeout = each(forever, 1ms)
-  with Gate = new_gate(paths, is_recording: true) {
-    _ = simulate(only: [], () => cores.map(jobs, name => {
-      var done = 0
-      while done < 10 {
-        run(paths.step(name), timeout, () => {
-          pause(500us)
-          done += 1
-        }) catch NotStarted(refusal) {
-          expect timeout == 1ms and not refusal.holds.is_empty()
-        }
-      }
-    }))
+// A gate whose crews post brief lookouts from the start.
+fn eager_gate(paths: Paths) -> GateState {
+  GateState {
+    id: tasks.Notify.new(),
+    scheduler: Scheduler.new(paths, is_recording: true),
+    wakes: Wakes.new(wakes.Pace { first_rest: 0, max_looks: 3 }),
+  }
+}
 
-    expect Gate.take_record()?.size == 100 and Gate.waiters() == []
+fn run_ten_times(step: Step, timeout: Duration) {
+  var done = 0
+  while done < 10 {
+    run(step, timeout, () => {
+      pause(500us)
+      done += 1
+    }) catch NotStarted(refusal) {
+      expect timeout != forever and not refusal.holds.is_empty()
+    }
+  }
+}
+
+test "lookouts lose no wake, whatever the order of tasks in two crews" {
+  paths = compile("path 1:([2:(1:(load); 1:(stamp))], change_die) end")
+  jobs = [["load", "load", "change_die"], ["stamp", "stamp", "change_die"]]
+  timeout = each(forever, 1ms)
+  with Gate = eager_gate(paths) {
+    simulate(only: [], () => tasks.each_index(2, crew => tasks.isolated(() => {
+      tasks.each_index(3, at => run_ten_times(paths.step(jobs[crew][at]), timeout))
+    })))
+
+    expect Gate.take_record()?.size == 120 and Gate.waiters() == []
   }
 }
 
@@ -347,7 +360,7 @@ test "each wait ends just at its timeout, even if it's a lookout's" {
   sim.set_max_delay(0ms)
   paths = compile("path 0:(a) end")
   timeout = each(0ms, 1ms, 1s)
-  with Gate = new_gate(paths) {
+  with Gate = eager_gate(paths) {
     tasks.each_index(2, _ => {
       for _ in 0..10 {
         start = Clock.monotonic()

@@ -16,16 +16,15 @@ import tasks { Notify, UnitId }
 // This keeps the search for a unit's crew short. Tasks that have no crew are each woken directly.
 const max_crews = 32
 
-// How often a lookout looks for its turn before it tires. A look takes some 60 ns.
-const max_looks = 2000
-
 // Turns only pay if requests come faster than threads could make them all at once.
 const looks_for_each_request = 6
 
-// A crew's rests are counted in the times that it runs out of work. The first keeps brief uses of
-// a gate from posting any lookouts.
-const first_rest = 8
+// A crew's rests from posting lookouts are counted in the times that it runs out of work.
 const longest_rest = 4095
+
+// A lookout tires after `max_looks`, of some 60 ns each. The long first rest keeps lookouts out of
+// short runs, where they can't pay, and where a caller's simulation would take one for a busy wait.
+internal data Pace { first_rest: Int = longest_rest, max_looks: Int = 2000 }
 
 internal type CrewId = u8
 
@@ -37,10 +36,11 @@ type Crew {
   due: List<u32> = [],     // the slots that it's to wake
   on_the_way: Int = 0,     // about how many have been woken, and haven't come to the gate
   rest: Int = 0,           // how many lookouts it does without, after one that wasn't worth it
-  rest_left: Int = first_rest,
+  rest_left: Int,
 }
 
 internal type Wakes {
+  pace: Pace,
   bells: List<Bell> = [],  // for each slot
   crews: List<Crew> = [],
   units: List<UnitId> = [],  // for each crew
@@ -48,7 +48,7 @@ internal type Wakes {
   looking: List<CrewId> = [],  // the crews that are in line for a turn
 }
 
-internal fn Wakes.new() -> Wakes { Wakes {} }
+internal fn Wakes.new(pace: Pace = Pace {}) -> Wakes { Wakes { pace } }
 
 internal fn Wakes.has_crews(self) -> Bool { not @units.is_empty() }
 
@@ -57,14 +57,14 @@ internal fn Wakes.crew_of(self, unit: UnitId) -> CrewId? { CrewId(try @units.fin
 // Returns none if there's no room for another crew.
 internal fn Wakes.add_crew(edit self, unit: UnitId) -> CrewId? uses tasks {
   if @crews.size < max_crews {
-    @crews.push(Crew {})
+    @crews.push(Crew { rest_left: @pace.first_rest })
     @units.push(unit)
     return CrewId(@crews.size - 1)
   }
 
   id = replace(edit @next_to_replace, (@next_to_replace + 1) % max_crews)
   if not @units[id].has_ended() { return none }
-  @crews[id] = Crew {}
+  @crews[id] = Crew { rest_left: @pace.first_rest }
   @units[id] = unit
   @looking.retain(other => other != id)
 
@@ -99,20 +99,20 @@ internal fn Wakes.ring(edit self, slot: u32) uses tasks {
 }
 
 // Call this as one of a crew's tasks is about to wait. If that leaves the crew with no work, its
-// turn is over. Returns whether the task has to call `look_out`.
-internal fn Wakes.post_lookout(edit self, slot: u32, id: CrewId) -> Bool uses tasks {
-  if @crews[id].on_the_way > 0 or @crews[id].messenger is not none { return false }
+// turn is over. If the task has to call `look_out`, this returns its `max_looks`.
+internal fn Wakes.post_lookout(edit self, slot: u32, id: CrewId) -> Int? uses tasks {
+  if @crews[id].on_the_way > 0 or @crews[id].messenger is not none { return none }
   @pass_turn()
 
   edit crew = @crews[id]
   if crew.rest_left > 0 {
     crew.rest_left -= 1
-    return false
+    return none
   }
 
   crew.messenger = slot
   @looking.push(id)
-  true
+  @pace.max_looks
 }
 
 // Calls the first crew in line that has work.
@@ -123,7 +123,7 @@ fn Wakes.pass_turn(edit self) uses tasks {
 
 // Lets this thread's other tasks run until `key` is woken, but not for long. Returns how often it
 // looked.
-internal fn look_out(key: Notify) -> Int uses tasks {
+internal fn look_out(key: Notify, max_looks: Int) -> Int uses tasks {
   // The time limit is for a thread whose other tasks make each look a long one.
   tasks.limit_waits(1ms, () => key.watch(watch => {
     for looks in 0..max_looks {
@@ -138,7 +138,7 @@ internal fn look_out(key: Notify) -> Int uses tasks {
 // Decides when a lookout's crew will post another, from how many requests came while it looked.
 internal fn Wakes.judge_lookout(edit self, slot: u32, looks: Int, requests: Int) {
   edit crew = @crews[@bells[slot].crew else panic("a lookout has a crew")]
-  if looks < max_looks and requests >= looks / looks_for_each_request {
+  if looks < @pace.max_looks and requests >= looks / looks_for_each_request {
     crew.rest /= 2
   } else {
     crew.rest_left = crew.rest
