@@ -16,6 +16,9 @@ import tasks { Notify, UnitId }
 // This keeps the search for a unit's crew short. Tasks that have no crew are each woken directly.
 const max_crews = 32
 
+// With more crews, either some share a thread, or lookouts tire before their turns come.
+const max_crews_in_turns = 8
+
 // Turns only pay if requests come faster than threads could make them all at once.
 const looks_for_each_request = 6
 
@@ -43,8 +46,7 @@ internal type Wakes {
   pace: Pace,
   bells: List<Bell> = [],  // for each slot
   crews: List<Crew> = [],
-  units: List<UnitId> = [],  // for each crew
-  next_to_replace: CrewId = 0,
+  units: List<UnitId> = [],    // for each crew
   looking: List<CrewId> = [],  // the crews that are in line for a turn
 }
 
@@ -56,14 +58,14 @@ internal fn Wakes.crew_of(self, unit: UnitId) -> CrewId? { CrewId(try @units.fin
 
 // Returns none if there's no room for another crew.
 internal fn Wakes.add_crew(edit self, unit: UnitId) -> CrewId? uses tasks {
-  if @crews.size < max_crews {
+  at = @units.find_where(other => other.has_ended()) else {
+    if @crews.size == max_crews { return none }
     @crews.push(Crew { rest_left: @pace.first_rest })
     @units.push(unit)
     return CrewId(@crews.size - 1)
   }
 
-  id = replace(edit @next_to_replace, (@next_to_replace + 1) % max_crews)
-  if not @units[id].has_ended() { return none }
+  id = CrewId(at)
   @crews[id] = Crew { rest_left: @pace.first_rest }
   @units[id] = unit
   @looking.retain(other => other != id)
@@ -101,6 +103,7 @@ internal fn Wakes.ring(edit self, slot: u32) uses tasks {
 // Call this as one of a crew's tasks is about to wait. If that leaves the crew with no work, its
 // turn is over. If the task has to call `look_out`, this returns its `max_looks`.
 internal fn Wakes.post_lookout(edit self, slot: u32, id: CrewId) -> Int? uses tasks {
+  if @crews.size > max_crews_in_turns { return none }
   if @crews[id].on_the_way > 0 or @crews[id].messenger is not none { return none }
   @pass_turn()
 
