@@ -23,3 +23,4 @@ SPEC.md is silent on these. Each says what the package does today.
 - A description needs at least one path.
 - A thread whose turn comes just as its wait runs out goes ahead.
 - A task that's already canceled starts nothing, even if its step is allowed.
+- On a thread where several tasks wait, a step may start a little before its task is woken, so that busy threads can take turns. That's up to about 0.1 ms, or 2 ms if the thread has other work. The order of starts doesn't change.

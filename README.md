@@ -72,25 +72,38 @@ expect line.finish(loading) == [stamping]  // These are the operations that it l
 - One gate is in force at a time, the nearest `with`. Put all the paths that your threads share in one description.
 
 ## Speed
-Each limit, `;` and burst is one counter, however large the limit. Entering a step touches only the counters around its name, and a finish looks only at steps that waited on a counter that it refilled. These are from bench/main.stet, on four cores:
+Each limit, `;` and burst is one counter, however large the limit. Entering a step touches only the counters around its name, and a finish looks only at steps that waited on a counter that it refilled.
+
+bench/shop.stet runs a shop of 113 paths and 288 steps, with a worker for each step, through 19 million operations. These times are on four cores. Those with several threads can vary by a factor of three, with how far apart the cores are.
 
 | | |
 |-|-|
-| Entering and leaving a step of the press line, with no wait | 50 ns, or 30 ns in a `Scheduler` |
-| The same on two threads that wait for each other | 0.6 µs |
-| Passing a permission on, with 100,000 different steps in line | 0.13 µs |
-| The same when a burst shares that permission | 30 ns for each different step in line |
-| Compiling 100,000 paths | 0.14 s |
+| The workers as tasks on four threads | 2.8 s |
+| The same with the record, timeouts and reports | 3.3 s |
+| One event loop with a `Scheduler` | 0.7 s |
+| One press with a thread for each step, through 6 million operations | 0.6 to 2.3 s |
+
+Each needs under 3 MB, apart from the record, which takes about 4 bytes for an event until you take it, and 24 after that. Threads share the gate's one lock, so more of them don't make these empty steps any faster. When threads with several tasks each keep it busy, they take turns at it, in batches.
+
+These are from bench/main.stet:
+
+| | |
+|-|-|
+| Entering and leaving a step of the press line, with no wait | 35 ns, or 16 ns in a `Scheduler` |
+| The same on two threads that wait for each other | 0.15 to 0.4 µs |
+| Passing a permission on, with 100,000 different steps in line | 0.1 µs |
+| The same when a burst shares that permission | 20 ns for each different step in line |
+| Compiling 100,000 paths | 0.08 s |
 
 ## What's proved
 These are about the `Scheduler`, which the gate runs under its lock, and they cover calls that return.
-- A request starts at once exactly when none of its paths reports a counter in its way, and a counter that's reported has really run out. That every such counter is found is only tested.
+- A request starts at once exactly when none of its paths reports a counter in its way, and a counter that's reported reads zero. That every such counter is found, and that counts over 127 are carried correctly, is only tested.
 - A request that has to wait takes no permission from any path, and adds nothing to the record. Nor does withdrawing it.
 - Only a running operation can be finished, and only a waiting one withdrawn. Any other attempt changes nothing.
 - Testing and taking a step's permissions allocates no memory.
 
 ## What's only tested
-- The record satisfies every path, a step that starts takes all of its permissions, the oldest allowed operation goes first, none waits needlessly, and the right clauses are named. Random descriptions and calls are compared with a slow model, which judges whole histories and has no counters (model.tests).
-- The parser, and everything about threads: waking, timeouts, cancels, and finishing after a failure or a panic. These run under simulated orders of threads, and test/real_threads.stet runs a press line on six real ones.
+- The record satisfies every path, a step that starts takes all of its permissions, the oldest allowed operation goes first, none waits needlessly, and the right clauses are named. Random descriptions and calls are compared with a slow model, which judges whole histories and has no counters (model.tests). Longer runs, large counts and the press shop are compared with a plain scheduler (agreement.tests).
+- The parser, and everything about threads: waking, timeouts, cancels, and finishing after a failure or a panic. These run under simulated orders of threads, and test/real_threads.stet runs a press line on six real ones, and 120 tasks on four.
 
 It's checked at run time that no counter goes below zero, and that a step or a pass belongs to the gate where it's used.
