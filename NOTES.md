@@ -20,6 +20,7 @@ SPEC.md is silent on these. Each says what the package does today.
 
 ## Other rules
 - A limit of 0 is accepted, and locks its steps out.
+- A copy of a `Scheduler` counts as the same one, so it honors the tickets issued before the copy. A later ticket from one copy has `ended` in the other, unless that has issued an equal one, for the same step.
 - A description needs at least one path.
 - A thread whose turn comes just as its wait runs out goes ahead.
 - A task that's already canceled starts nothing, even if its step is allowed.

@@ -65,6 +65,8 @@ expect line.status(stamping) == :waiting
 expect line.finish(loading) == [stamping]  // These are the operations that it let start.
 ```
 
+A ticket works only with the scheduler that issued it. Any other panics, and `line.has(ticket)` tests for that.
+
 ## Take care
 - The oldest *allowed* operation goes first, so a burst that never goes quiet keeps a die change waiting.
 - A step finishes even if its work fails or panics, so the next in its sequence may start.
@@ -106,4 +108,4 @@ These are about the `Scheduler`, which the gate runs under its lock, and they co
 - The record satisfies every path, a step that starts takes all of its permissions, the oldest allowed operation goes first, none waits needlessly, and the right clauses are named. Random descriptions and calls are compared with a slow model, which judges whole histories and has no counters (model.tests). Longer runs, large counts and the press shop are compared with a plain scheduler (agreement.tests).
 - The parser, and everything about threads: waking, timeouts, cancels, and finishing after a failure or a panic. These run under simulated orders of threads, and test/real_threads.stet runs a press line on six real ones, and 120 tasks on four.
 
-It's checked at run time that no counter goes below zero, and that a step or a pass belongs to the gate where it's used.
+It's checked at run time that no counter goes below zero, and that a step, a ticket or a pass belongs to the scheduler or gate where it's used.

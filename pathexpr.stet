@@ -40,26 +40,22 @@ pub locked port Gate = GateState
 
 // `last_loner` is the latest operation that waited with no crew, and its task's unit of work.
 pub port type GateState {
-  id: GateId,
   scheduler: Scheduler,
   wakes: Wakes = Wakes.new(),
   last_loner: (Ticket, tasks.UnitId)? = none,
 }
 
-// Nothing waits on this. It's a Notify because no two of those are equal.
-type GateId = tasks.Notify
-
 // With `is_recording`, it keeps each start and finish until `Gate.take_record` collects it.
 pub fn new_gate(take paths: Paths, is_recording: Bool = false) -> GateState uses tasks {
-  GateState { id: tasks.Notify.new(), scheduler: Scheduler.new(paths, is_recording) }
+  GateState { scheduler: Scheduler.new(paths, is_recording) }
 }
 
 // Being inside a step. The step finishes when this is dropped, even by a failure or a panic.
 // That has to happen under the `with` that it came from.
-pub unique type Pass { gate: GateId, ticket: Ticket } cleanup return_pass(gate, ticket)
+pub unique type Pass { ticket: Ticket } cleanup return_pass(ticket)
 
-fn return_pass(gate: GateId, ticket: Ticket) uses tasks, Gate {
-  if not Gate.leave(gate, ticket) { panic("the pass is from another gate") }
+fn return_pass(ticket: Ticket) uses tasks, Gate {
+  if not Gate.leave(ticket) { panic("the pass is from another gate") }
 }
 
 // Finishes the step now.
@@ -134,11 +130,11 @@ fn enter_by(step: Step, only_waits: Bool, wait: fn(Ticket, Wait) -> Bool) -> Pas
   if not tasks.may_wait() { fail Gate.explain_refusal(step, why_wait_ended()) }
 
   // The panic is out here, since one in an edit of the gate would end the whole process.
-  (gate, ticket, in_line) =
+  (ticket, in_line) =
     Gate.request(step, only_waits) else panic("the step isn't from this gate's description")
 
   // This comes before the wait, so that a task that's stopped in line leaves it.
-  pass = Pass { gate, ticket }
+  pass = Pass { ticket }
   if in_line is some(how) and not wait(ticket, how) {
     // If its turn came as the wait ran out, it goes ahead, since a start can't be taken back.
     if Gate.withdraw(ticket, step, why_wait_ended()) is some(refusal) { fail refusal }
@@ -161,17 +157,17 @@ pub fn GateState.take_record(edit self) -> List<Event>? { @scheduler.take_record
 // Only a lookout has `max_looks`.
 internal data Wait { key: tasks.Notify, max_looks: Int? }
 
-// Returns this gate's id and a ticket, with how to wait if it's in line. Returns none for
+// Returns a ticket, with how to wait if it's in line. Returns none for
 // another description's step.
-internal fn GateState.request(edit self, step: Step, only_waits: Bool) -> (GateId, Ticket, Wait?)?
+internal fn GateState.request(edit self, step: Step, only_waits: Bool) -> (Ticket, Wait?)?
     uses tasks {
   if not @scheduler.paths.has(step) { return none }
   ticket = @scheduler.request(step)
-  if @has_started(ticket) { return (@id, ticket, none) }
+  if @has_started(ticket) { return (ticket, none) }
   crew = if only_waits { @crew_for(ticket) } else { none }
   key = @wakes.enlist(ticket.slot, crew)
   max_looks = if crew is some(id) { @wakes.post_lookout(ticket.slot, id) } else { none }
-  (@id, ticket, Wait { key, max_looks })
+  (ticket, Wait { key, max_looks })
 }
 
 // Returns the calling task's crew. A unit of work gets one when two of its tasks are seen waiting.
@@ -225,8 +221,8 @@ internal fn GateState.explain_refusal(self, step: Step, reason: tasks.CancelReas
 
 // Ends an operation in whatever state it's in. A cleanup may run twice, so this is safe to repeat.
 // Returns false for another gate's ticket, whose number may stand for someone else here.
-internal fn GateState.leave(edit self, gate: GateId, ticket: Ticket) -> Bool uses tasks {
-  if gate != @id { return false }
+internal fn GateState.leave(edit self, ticket: Ticket) -> Bool uses tasks {
+  if not @scheduler.has(ticket) { return false }
   if @has_started(ticket) {
     @scheduler.finish_running(ticket, next => @wakes.ring(next.slot))
   } else {

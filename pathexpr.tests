@@ -190,10 +190,10 @@ test "another description's step panics in its caller, and the gate carries on" 
 test "a pass can't finish someone else's step at another gate" {
   paths = compile("path 1:(a) end")
   var here = new_gate(paths), there = new_gate(paths)
-  (_, ticket, _) = here.request(paths.step("a"), true) else panic("it's this gate's step")
-  (other_gate, stray, _) = there.request(paths.step("a"), true) else panic("it's this gate's step")
-  expect stray == ticket
-  expect not here.leave(other_gate, stray) and here.has_started(ticket)
+  (ticket, _) = here.request(paths.step("a"), true) else panic("it's this gate's step")
+  (stray, _) = there.request(paths.step("a"), true) else panic("it's this gate's step")
+  expect stray.number == ticket.number and stray.slot == ticket.slot
+  expect not here.leave(stray) and here.has_started(ticket)
 }
 
 test "a task that's canceled as its turn comes doesn't strand those that start with it" {
@@ -325,7 +325,6 @@ test "when waits run out as turns come, just the recorded steps run" (seed: u32)
 // A gate whose crews post brief lookouts from the start.
 fn eager_gate(paths: Paths) -> GateState {
   GateState {
-    id: tasks.Notify.new(),
     scheduler: Scheduler.new(paths, is_recording: true),
     wakes: Wakes.new(wakes.Pace { first_rest: 0, max_looks: 3 }),
   }

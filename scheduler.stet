@@ -9,11 +9,25 @@
 // step that has any waiting is *parked* at one counter that holds it, and is left alone until that
 // counter is refilled. Only a counter that several steps share needs a list of who's parked there.
 
-import ./clauses { Hold }
-import ./compiler { Paths, Step }
+// Only a public module's method may make the id that tells one scheduler's tickets from another's.
+pub module
+
+import tasks
+import ./clauses
+import ./compiler
 import ./counters { CounterId, Counters, chain_end }
-import ./record { Event, EventKind, Record }
-import ./tickets { Status, Ticket, Tickets }
+import ./record { Record }
+import ./tickets { Tickets }
+
+pub type Paths = compiler.Paths
+pub type Step = compiler.Step
+pub type UnknownStep = compiler.UnknownStep
+pub type Hold = clauses.Hold
+pub type HoldReason = clauses.HoldReason
+pub type Event = record.Event
+pub type EventKind = record.EventKind
+pub type Ticket = tickets.Ticket
+pub type Status = tickets.Status
 
 pub type Scheduler {
   pub readonly paths: Paths,
@@ -48,7 +62,7 @@ NotRunning is Shown {
 }
 
 // With `is_recording`, it keeps each start and finish until `take_record` collects it.
-pub fn Scheduler.new(take paths: Paths, is_recording: Bool = false) -> Scheduler {
+pub fn Scheduler.new(take paths: Paths, is_recording: Bool = false) -> Scheduler uses tasks {
   Scheduler {
     counters: paths.initial_counters(),
     tickets: Tickets.new(paths.step_count()),
@@ -73,7 +87,14 @@ fn empty_lots(paths: Paths) -> List<Lot> {
   lots
 }
 
-pub fn Scheduler.status(self, ticket: Ticket) -> Status { @tickets.status(ticket) }
+// Whether a ticket came from this scheduler. A copy of a scheduler counts as the same one.
+pub fn Scheduler.has(self, ticket: Ticket) -> Bool { @tickets.has(ticket) }
+
+pub fn Scheduler.status(self, ticket: Ticket) -> Status {
+  require @has(ticket)
+
+  @tickets.status(ticket)
+}
 
 internal fn Scheduler.requests_after(self, ticket: Ticket) -> Int { @tickets.count_after(ticket) }
 
@@ -126,6 +147,7 @@ pub fn Scheduler.request(edit self, step: Step) -> Ticket {
 
 // Takes an operation out of line. Returns false, and changes nothing, if it isn't waiting.
 pub fn Scheduler.withdraw(edit self, ticket: Ticket) -> Bool {
+  require @has(ticket)
   claim result == ((old self).status(ticket) == :waiting)
   claim if result { @status(ticket) == :ended } else { identical(self, old self) }
   claim @has_same_permissions_as(old self)
@@ -138,6 +160,7 @@ pub fn Scheduler.withdraw(edit self, ticket: Ticket) -> Bool {
 // Finishes a running operation, and starts the waiting ones that this allows. Returns those, in the
 // order that they started.
 pub fn Scheduler.finish(edit self, ticket: Ticket) -> List<Ticket> fails NotRunning {
+  require @has(ticket)
   claim fails == ((old self).status(ticket) != :running)
   claim if fails { identical(self, old self) }
 

@@ -1,5 +1,6 @@
 import random
 import sim
+import tasks
 import ./clauses { Hold }
 import ./compiler { Paths }
 import ./model { Happening, Tree }
@@ -65,6 +66,41 @@ test "only a running operation can finish, and only a waiting one can be withdra
   third = line.ask("a")  // This has the first one's slot.
   expect line.finish(first) fails NotRunning { status: :ended }
   expect not line.withdraw(first) and line.status(third) == :waiting
+}
+
+test "another scheduler's ticket is refused, though its number and slot are in use here" {
+  sim.allow_panics(1)
+  paths = Paths.compile("path 1:(load, change_die) end")
+  var first = Scheduler.new(paths), second = Scheduler.new(paths)
+  (stray_load, stray_change) = (first.ask("load"), first.ask("change_die"))
+  (load, change) = (second.ask("load"), second.ask("change_die"))
+  expect second.has(load) and not second.has(stray_load) and stray_load != load
+
+  call = each(0..3)
+  expect tasks.isolated(() => {
+    var line = copy second
+    match call {
+      0 => _ = line.finish(stray_load)
+      1 => _ = line.withdraw(stray_change)
+      else => _ = line.status(stray_load)
+    }
+  }) fails tasks.StopReport { reason: :panic, .. }
+
+  expect second.finish(load) == [change]
+}
+
+test "a copy honors earlier tickets, and never takes a later one for another step's" {
+  var line = scheduler_for("path a end path 1:(b) end")
+  (a, b) = (line.ask("a"), line.ask("b"))
+  var fork = copy line
+  another_a = line.ask("a")
+  expect fork.finish(another_a) fails NotRunning { status: :ended }
+
+  another_b = fork.ask("b")  // This has the same number and slot.
+  expect not fork.withdraw(another_a)
+  expect fork.finish(b) == [another_b]
+  expect fork.finish(another_a) fails NotRunning { status: :ended }
+  expect fork.finish(a) == [] and line.status(a) == :running
 }
 
 fn Scheduler.why(self, name: Str) -> List<Text> { @holds(@paths.step(name)).map(hold => "{hold}") }

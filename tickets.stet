@@ -6,6 +6,11 @@
 // other operations get *spare* slots, and are linked into its queue while they wait. One that waits
 // at home is older than all of those.
 
+import tasks
+
+// Nothing waits on this. It's a Notify because no two of those are equal.
+type Owner = tasks.Notify
+
 // Stands for one operation: one call of a step, from its request to its end. It works only with the
 // scheduler that it came from.
 pub type Ticket {
@@ -13,6 +18,7 @@ pub type Ticket {
   pub readonly number: Int,
   internal step: u32,
   internal slot: u32,
+  owner: Owner,
 } where 0 <= number < Int.max_value()
 
 pub Ticket is Equal
@@ -23,24 +29,37 @@ pub type Status = waiting | running | ended
 // A slot holds this, or a running operation's number, or the complement of a waiting one's.
 const vacant = Int.min_value()
 
-// The slots on either side of a waiting operation in its step's queue.
-data Neighbors { older: u32? = none, newer: u32? = none }
+// The step that has a spare slot, and while it waits, the slots on either side in its queue.
+data Spare { step: u32, older: u32? = none, newer: u32? = none }
 
 data Queue { oldest: u32? = none, newest: u32? = none }
 
 internal type Tickets {
+  owner: Owner,
   slots: List<Int>,
-  queues: List<Queue>,              // for each step
-  neighbors: List<Neighbors> = [],  // for each spare slot
+  queues: List<Queue>,       // for each step
+  spares: List<Spare> = [],  // for each spare slot
   free_spares: List<u32> = [],
   next_number: Int = 0,
 }
 
-internal fn Tickets.new(step_count: Size) -> Tickets {
-  Tickets { slots: List.filled(step_count, vacant), queues: List.filled(step_count, Queue {}) }
+internal fn Tickets.new(step_count: Size) -> Tickets uses tasks {
+  Tickets {
+    owner: Owner.new(),
+    slots: List.filled(step_count, vacant),
+    queues: List.filled(step_count, Queue {}),
+  }
 }
 
+// Whether a ticket was issued here. Another's number and slot may stand for someone else.
+internal fn Tickets.has(self, ticket: Ticket) -> Bool { ticket.owner == @owner }
+
 internal fn Tickets.status(self, ticket: Ticket) -> Status {
+  // A copy of these tickets has the same owner, and may have gone on to use its spares differently.
+  if ticket.slot != ticket.step and @spares.get(@spare_index(ticket.slot))?.step != ticket.step {
+    return :ended
+  }
+
   held = @slots[ticket.slot]
   if held == ticket.number { :running } else if held == ~ticket.number { :waiting } else { :ended }
 }
@@ -59,7 +78,7 @@ internal fn Tickets.has_queue(self, step: u32) -> Bool { @queues[step].oldest is
 
 internal fn Tickets.waiting_at_home(self, step: u32) -> Ticket? {
   held = @slots[step]
-  if vacant < held < 0 { Ticket { number: ~held, step, slot: step } } else { none }
+  if vacant < held < 0 { Ticket { number: ~held, step, slot: step, owner: @owner } } else { none }
 }
 
 internal fn Tickets.oldest_waiting(self, step: u32) -> Ticket? {
@@ -67,7 +86,7 @@ internal fn Tickets.oldest_waiting(self, step: u32) -> Ticket? {
 }
 
 fn Tickets.waiting_in(self, step: u32, slot: u32) -> Ticket {
-  Ticket { number: ~@slots[slot], step, slot }
+  Ticket { number: ~@slots[slot], step, slot, owner: @owner }
 }
 
 // Returns every waiting operation, oldest first.
@@ -78,7 +97,7 @@ internal fn Tickets.all_waiting(self) -> List<Ticket> {
     var next = queue.oldest
     while next is some(slot) {
       waiting.push(@waiting_in(u32(step), slot))
-      next = @neighbors[@spare_index(slot)].newer
+      next = @spares[@spare_index(slot)].newer
     }
   }
 
@@ -87,7 +106,7 @@ internal fn Tickets.all_waiting(self) -> List<Ticket> {
 }
 
 internal inline fn Tickets.add_running(edit self, step: u32) -> Ticket {
-  slot = if @slots[step] == vacant { step } else { @take_spare() }
+  slot = if @slots[step] == vacant { step } else { @take_spare(Spare { step }) }
   ticket = @issue(step, slot)
   @slots[slot] = ticket.number
   ticket
@@ -119,15 +138,19 @@ internal inline fn Tickets.end(edit self, ticket: Ticket) {
 fn Tickets.issue(edit self, step: u32, slot: u32) -> Ticket {
   number = @next_number
   @next_number += 1
-  Ticket { number, step, slot }
+  Ticket { number, step, slot, owner: @owner }
 }
 
 fn Tickets.spare_index(self, slot: u32) -> Int { slot - @queues.size }
 
-fn Tickets.take_spare(edit self) -> u32 {
-  if @free_spares.pop() is some(slot) { return slot }
+fn Tickets.take_spare(edit self, spare: Spare) -> u32 {
+  if @free_spares.pop() is some(slot) {
+    @spares[@spare_index(slot)] = spare
+    return slot
+  }
+
   @slots.push(vacant)
-  @neighbors.push(Neighbors {})
+  @spares.push(spare)
   u32(@slots.size - 1)
 }
 
@@ -138,19 +161,18 @@ fn Tickets.give_back_spare(edit self, ticket: Ticket) {
 
 // Returns a spare slot at the back of a step's queue.
 fn Tickets.link_spare(edit self, step: u32) -> u32 {
-  slot = @take_spare()
   older = @queues[step].newest
-  @neighbors[@spare_index(slot)] = Neighbors { older }
+  slot = @take_spare(Spare { step, older })
   @set_newer(step, older, slot)
   @queues[step].newest = slot
   slot
 }
 
 fn Tickets.unlink(edit self, ticket: Ticket) {
-  Neighbors { older, newer } = @neighbors[@spare_index(ticket.slot)]
+  Spare { older, newer, .. } = @spares[@spare_index(ticket.slot)]
   @set_newer(ticket.step, older, newer)
   if newer is some(slot) {
-    @neighbors[@spare_index(slot)].older = older
+    @spares[@spare_index(slot)].older = older
   } else {
     @queues[ticket.step].newest = older
   }
@@ -159,7 +181,7 @@ fn Tickets.unlink(edit self, ticket: Ticket) {
 // Puts `newer` right behind `older` in a step's queue, or at its front if `older` is none.
 fn Tickets.set_newer(edit self, step: u32, older: u32?, newer: u32?) {
   if older is some(slot) {
-    @neighbors[@spare_index(slot)].newer = newer
+    @spares[@spare_index(slot)].newer = newer
   } else {
     @queues[step].oldest = newer
   }
