@@ -6,6 +6,8 @@
 // other operations get *spare* slots, and are linked into its queue while they wait. One that waits
 // at home is older than all of those.
 
+part proofs/tickets
+
 import tasks
 
 // Nothing waits on this. It's a Notify because no two of those are equal.
@@ -40,10 +42,13 @@ internal type Tickets {
   queues: List<Queue>,       // for each step
   spares: List<Spare> = [],  // for each spare slot
   free_spares: List<u32> = [],
-  next_number: Int = 0,
+  internal readonly next_number: Int = 0,
 }
 
 internal fn Tickets.new(step_count: Size) -> Tickets uses tasks {
+  claim result.is_valid() and result.step_count() == step_count
+  claim every ticket: Ticket { result.status_of(ticket) == :ended }
+
   Tickets {
     owner: Owner.new(),
     slots: List.filled(step_count, vacant),
@@ -52,9 +57,13 @@ internal fn Tickets.new(step_count: Size) -> Tickets uses tasks {
 }
 
 // Whether a ticket was issued here. Another's number and slot may stand for someone else.
-internal fn Tickets.has(self, ticket: Ticket) -> Bool { ticket.owner == @owner }
+internal fn Tickets.has(self, ticket: Ticket) -> Bool {
+  ticket.owner == @owner and ticket.step < @queues.size
+}
 
 internal fn Tickets.status(self, ticket: Ticket) -> Status {
+  claim if @has(ticket) and @is_valid() { result == @status_of(ticket) }
+
   // A copy of these tickets has the same owner, and may have gone on to use its spares differently.
   if ticket.slot != ticket.step and @spares.get(@spare_index(ticket.slot))?.step != ticket.step {
     return :ended
@@ -74,14 +83,35 @@ internal fn Tickets.prefetch_around(self, slot: Int) {
 }
 
 // Whether the step has operations waiting in spare slots.
-internal fn Tickets.has_queue(self, step: u32) -> Bool { @queues[step].oldest is not none }
+internal fn Tickets.has_queue(self, step: u32) -> Bool {
+  proved require @is_valid() and step < @step_count()
+  claim every ticket: Ticket {
+    if not result and @is_waiting(ticket) and ticket.step == step {
+      @waiting_at_home(step) == ticket
+    }
+  }
+
+  @queues[step].oldest is not none
+}
 
 internal fn Tickets.waiting_at_home(self, step: u32) -> Ticket? {
+  claim if result is some(ticket) and step < @step_count() {
+    @is_waiting(ticket) and ticket.step == step
+  }
+
   held = @slots[step]
   if vacant < held < 0 { Ticket { number: ~held, step, slot: step, owner: @owner } } else { none }
 }
 
 internal fn Tickets.oldest_waiting(self, step: u32) -> Ticket? {
+  proved require @is_valid() and step < @step_count()
+  claim if result is some(oldest) { @is_waiting(oldest) and oldest.step == step }
+  claim every other: Ticket {
+    if @is_waiting(other) and other.step == step {
+      result is some(oldest) and oldest.number <= other.number
+    }
+  }
+
   @waiting_at_home(step) else @waiting_in(step, try @queues[step].oldest)
 }
 
@@ -106,6 +136,9 @@ internal fn Tickets.all_waiting(self) -> List<Ticket> {
 }
 
 internal inline fn Tickets.add_running(edit self, step: u32) -> Ticket {
+  proved require @is_valid() and step < @step_count()
+  claim @is_valid() and @has_issued(result, step, old self) and @status_of(result) == :running
+
   slot = if @slots[step] == vacant { step } else { @take_spare(Spare { step }) }
   ticket = @issue(step, slot)
   @slots[slot] = ticket.number
@@ -114,6 +147,9 @@ internal inline fn Tickets.add_running(edit self, step: u32) -> Ticket {
 
 // Adds an operation behind the others that wait for its step.
 internal inline fn Tickets.add_waiting(edit self, step: u32) -> Ticket {
+  proved require @is_valid() and step < @step_count()
+  claim @is_valid() and @has_issued(result, step, old self) and @status_of(result) == :waiting
+
   slot = if @slots[step] == vacant and not @has_queue(step) { step } else { @link_spare(step) }
   ticket = @issue(step, slot)
   @slots[slot] = ~ticket.number
@@ -122,14 +158,18 @@ internal inline fn Tickets.add_waiting(edit self, step: u32) -> Ticket {
 
 // Takes a waiting operation out of line, and marks it as running.
 internal inline fn Tickets.start(edit self, ticket: Ticket) {
-  require @status(ticket) == :waiting
+  proved require @is_valid() and @is_waiting(ticket)
+  claim @is_valid() and @has_changed_only(ticket, old self) and @status_of(ticket) == :running
+  claim @next_number == old @next_number
 
   if ticket.slot != ticket.step { @unlink(ticket) }
   @slots[ticket.slot] = ticket.number
 }
 
 internal inline fn Tickets.end(edit self, ticket: Ticket) {
-  require @status(ticket) != :ended
+  proved require @is_valid() and @status_of(ticket) != :ended
+  claim @is_valid() and @has_changed_only(ticket, old self) and @status_of(ticket) == :ended
+  claim @next_number == old @next_number
 
   if ticket.slot != ticket.step { @give_back_spare(ticket) }
   @slots[ticket.slot] = vacant
@@ -184,5 +224,54 @@ fn Tickets.set_newer(edit self, step: u32, older: u32?, newer: u32?) {
     @spares[@spare_index(slot)].newer = newer
   } else {
     @queues[step].oldest = newer
+  }
+}
+
+internal spec fn Tickets.step_count(self) -> Int { @queues.size }
+
+// Like `status`, for any ticket at all. Another scheduler's counts as ended.
+internal spec fn Tickets.status_of(self, ticket: Ticket) -> Status {
+  opaque
+  if ticket.owner != @owner or not @is_slot_of(ticket.slot, ticket.step) { return :ended }
+  held = @slots[ticket.slot]
+  if held == ticket.number {
+    :running
+  } else if held == -1 - ticket.number {
+    :waiting
+  } else {
+    :ended
+  }
+}
+
+internal spec fn Tickets.is_waiting(self, ticket: Ticket) -> Bool { @status_of(ticket) == :waiting }
+
+internal spec fn Tickets.has_changed_only(self, ticket: Ticket, earlier: Tickets) -> Bool {
+  @owner == earlier.owner and @step_count() == earlier.step_count() and every other: Ticket {
+    other == ticket or @status_of(other) == earlier.status_of(other)
+  }
+}
+
+// Whether this ticket is new, and is the only change.
+internal spec fn Tickets.has_issued(self, ticket: Ticket, step: u32, earlier: Tickets) -> Bool {
+  ticket.step == step
+    and ticket.number == earlier.next_number
+    and @next_number == ticket.number + 1
+    and earlier.status_of(ticket) == :ended
+    and @has_changed_only(ticket, earlier)
+}
+
+// A number stands for one operation, and a newcomer's is higher than any that's in use.
+internal proof fn numbers_are_distinct(tickets: Tickets) {
+  require tickets.is_valid()
+  claim every ticket: Ticket {
+    if tickets.status_of(ticket) != :ended {
+      ticket.number < tickets.next_number and ticket.step < tickets.step_count()
+    }
+  }
+
+  claim every a: Ticket {
+    every b: Ticket {
+      if tickets.is_waiting(a) and tickets.is_waiting(b) and a.number == b.number { a == b }
+    }
   }
 }
