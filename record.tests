@@ -7,7 +7,7 @@ test "events come back as they went in, on both sides of what can be packed" (co
     kind = sim.one_of(EventKind.all)
     step = sim.one_of([u32(0), 1, 32_766, 32_767, 32_768, u32.max_value()])
     number = sim.one_of([0, 1, 2, 32_767, 32_768, 32_769, Int.max_value() - 1])
-    record.add(paths, kind, step, number)
+    record.add(Entry { kind, step, number })
     expected.push(Event { kind, step: paths.step_at(step), number })
     if Sim.below(8) == 0 { expect record.take_events(paths) == expected.take() }
   }

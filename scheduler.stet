@@ -16,7 +16,7 @@ import tasks
 import ./clauses
 import ./compiler
 import ./counters { CounterId, Counters, chain_end }
-import ./record { Record }
+import ./record { Entry, Record }
 import ./tickets { Tickets }
 
 pub type Paths = compiler.Paths
@@ -276,7 +276,9 @@ inline fn Scheduler.take_permissions(edit self, step: u32) -> CounterId? {
 }
 
 inline fn Scheduler.note(edit self, kind: EventKind, ticket: Ticket) {
-  if edit @record is some(kept) { kept.add(@paths, kind, ticket.step, ticket.number) }
+  if edit @record is some(kept) {
+    kept.add(Entry { kind, step: ticket.step, number: ticket.number })
+  }
 }
 
 inline fn Scheduler.park(edit self, oldest: Ticket, at: CounterId) {
