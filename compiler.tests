@@ -13,7 +13,7 @@ fn refused(description: Str, script: Str) -> Text {
     chains = paths.chains_of(paths.step(name).index)
     if word.starts_with("-") {
       running.remove(running.find(name) else fail BadScript { word })
-      state.give_permissions(paths.links, chains, _ => {})
+      _ = state.give_permissions(paths.links, chains)
     } else if state.take_permissions(paths.links, chains) is none {
       running.push(name)
     } else {
@@ -60,7 +60,7 @@ test "the counters allow exactly the starts that the model does" (seed: u32) {
   for _ in 0..60 {
     if not running.is_empty() and rng.below(5) < 2 {
       step = running.swap_remove(rng.below(running.size))
-      state.give_permissions(paths.links, paths.chains_of(step), _ => {})
+      _ = state.give_permissions(paths.links, paths.chains_of(step))
       history.push(:finish(paths.wording.names[step]))
       continue
     }

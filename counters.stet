@@ -12,6 +12,11 @@
 // stops early at a burst, for all but the first step to join it and the last to leave. Steps share
 // the outer parts of their chains, which keeps the compiled form as small as the text.
 
+part proofs/counters
+
+import ./few { Few }
+import ./record { EventKind }
+
 // A position in the list of counters.
 internal type CounterId = u32
 
@@ -38,27 +43,63 @@ const awaited: i8 = -1
 
 // `surplus` has what a full cell has no room for.
 internal type Counters { cells: List<i8>, surplus: List<Int> }
+  claim @cells.size == @surplus.size
+  claim every id in 0..@cells.size {
+    @cells[id] >= awaited and @surplus[id] >= 0 and (@surplus[id] == 0 or @cells[id] == full_cell)
+  }
+
+// The count that each cell and its surplus stand for.
+internal spec fn Counters.counts(self) -> [Int] {
+  opaque
+
+  claim result.size == @cells.size
+  claim every id in 0..result.size { result[id] == max(@cells[id], 0) + @surplus[id] }
+  claim every count in result { count >= 0 }
+
+  range_list(0, @cells.size).map(id => max(@cells[id], 0) + @surplus[id])
+}
+
+internal spec fn Counters.is_awaited(self, id: Int) -> Bool {
+  claim if result { 0 <= id < @counts().size and @counts()[id] == 0 }
+
+  @cells.get(id) == awaited
+}
 
 internal fn Counters.new(counts: [Int]) -> Counters {
+  proved require every count in counts { count >= 0 }
+  claim result.counts() == counts
+
   Counters {
     cells: counts.map(count => i8(min(count, full_cell))),
     surplus: counts.map(count => max(count - full_cell, 0)),
   }
 }
 
-internal fn Counters.is_zero(self, id: CounterId) -> Bool { @cells[id] <= 0 }
+internal fn Counters.is_zero(self, id: CounterId) -> Bool {
+  claim id < @counts().size and result == (@counts()[id] == 0)
+
+  @cells[id] <= 0
+}
 
 internal fn Counters.prefetch(self, id: CounterId) { @cells.prefetch(id) }
 
 // Has `give_permissions` report the next refill of a counter that has run out.
 internal inline fn Counters.await_refill(edit self, id: CounterId) {
   require @is_zero(id)
+  claim @counts() == (old self).counts()
+  claim every other in 0..@counts().size {
+    @is_awaited(other) == (other == id or (old self).is_awaited(other))
+  }
 
   @cells[id] = awaited
 }
 
 // Returns what the cell held before.
 inline fn Counters.add_one(edit self, id: CounterId) -> i8 {
+  claim @has_added(1, id, old self)
+  claim (result > 0) == ((old self).counts()[id] > 0)
+    and (result == awaited) == (old self).is_awaited(id)
+
   cell = @cells[id]
   if cell == full_cell { @surplus[id] += 1 } else { @cells[id] = max(cell, 0) + 1 }
   cell
@@ -66,17 +107,28 @@ inline fn Counters.add_one(edit self, id: CounterId) -> i8 {
 
 inline fn Counters.remove_one(edit self, id: CounterId) {
   require not @is_zero(id)
+  claim @has_added(-1, id, old self)
 
   cell = @cells[id]
   if cell == full_cell and @surplus[id] > 0 { @surplus[id] -= 1 } else { @cells[id] = cell - 1 }
 }
 
-// Returns the counter that keeps a step from starting in one path, if there is one.
+// Returns the counter that keeps a step from starting in one path, if there is one. Of several,
+// it's the innermost.
 internal inline fn Counters.blocker_in(self, links: [Link], chains: Chains) -> CounterId? {
-  claim if result is some(id) { links[id].role is not :burst and @is_zero(id) }
+  proved require are_ordered(links)
+  claim if result is some(id) { is_in_way(links, @counts(), chains, id) }
+  claim every other in 0..links.size {
+    if is_in_way(links, @counts(), chains, other) { result is some(id) and id >= other }
+  }
 
   var id = chains.on_start
   while id != chain_end {
+    invariant every other in 0..links.size {
+      is_in_way(links, @counts(), chains, other)
+        == is_in_way(links, @counts(), Chains { on_start: id }, other)
+    }
+
     link = links[id]
     if link.role is :burst {
       if not @is_zero(id) { return none }
@@ -97,53 +149,202 @@ internal inline fn Counters.take_permissions(
   links: [Link],
   step: [Chains],
 ) -> CounterId? {
-  claim (result is none) == every chains in step { (old self).blocker_in(links, chains) is none }
-  claim if result is not none { identical(self, old self) }
+  spec before = (old self).counts()
+
+  proved require are_ordered(links) and are_apart(links, step) and before.size == links.size
+  claim (result is none) == every id in 0..links.size { not blocks(links, before, step, id) }
+  claim if result is some(id) {
+    blocks(links, before, step, id) and identical(self, old self)
+  }
+
+  claim if result is none { is_after(@counts(), links, before, :started, step) }
+  claim every id in 0..links.size {
+    if links[id].role is not :burst { @is_awaited(id) == (old self).is_awaited(id) }
+  }
+
   claim never allocates
 
-  for chains in step {
+  for at, chains in step {
+    invariant every i in 0..at {
+      every id in 0..links.size { not is_in_way(links, before, step[i], id) }
+    }
+
     if @blocker_in(links, chains) is some(blocker) { return blocker }
   }
 
-  for chains in step {
-    var id = chains.on_start
-    while id != chain_end {
-      link = links[id]
-      if link.role is not :burst { @remove_one(id) } else if @add_one(id) > 0 { break }
-
-      id = link.outward.on_start
+  for at, chains in step {
+    invariant is_after(@counts(), links, before, :started, step[..at])
+    invariant every id in 0..links.size {
+      if links[id].role is not :burst { @is_awaited(id) == (old self).is_awaited(id) }
     }
+
+    spec earlier = @counts()
+    proof one_more_chain(links, before, earlier, :started, step, at)
+    @take_along(links, chains)
   }
 
   none
 }
 
-// Counts a running step as finished. Calls `on_refill` with each counter whose refill was awaited,
-// since only the steps that those held can have become free to start.
+inline fn Counters.take_along(edit self, links: [Link], chains: Chains) {
+  spec before = (old self).counts()
+
+  proved require are_ordered(links) and before.size == links.size
+  claim is_walked(@counts(), links, before, :started, chains.on_start, chain_end)
+  claim every id in 0..links.size {
+    if links[id].role is not :burst { @is_awaited(id) == (old self).is_awaited(id) }
+  }
+
+  var id = chains.on_start
+  while id != chain_end {
+    invariant is_walked(@counts(), links, before, :started, chains.on_start, id)
+    invariant every other in 0..links.size {
+      if links[other].role is not :burst { @is_awaited(other) == (old self).is_awaited(other) }
+    }
+
+    link = links[id]
+    if link.role is not :burst { @remove_one(id) } else if @add_one(id) > 0 { break }
+
+    id = link.outward.on_start
+  }
+}
+
+// Counts a running step as finished. Returns each counter whose refill was awaited, since only the
+// steps that those held can have become free to start.
 internal inline fn Counters.give_permissions(
   edit self,
   links: [Link],
   step: [Chains],
-  on_refill: fn(CounterId),
-) {
-  for chains in step {
+) -> Few<CounterId> {
+  spec before = (old self).counts()
+
+  proved require are_ordered(links) and are_apart(links, step) and before.size == links.size
+  claim is_after(@counts(), links, before, :finished, step)
+  claim @has_reported(result.items(), links, old self)
+
+  var refilled = Few<CounterId>.new()
+  for at, chains in step {
+    invariant is_after(@counts(), links, before, :finished, step[..at])
+    invariant @has_reported(refilled.items(), links, old self)
+
+    spec earlier = @counts()
+    proof one_more_chain(links, before, earlier, :finished, step, at)
     var id = chains.on_finish
     while id != chain_end {
+      invariant is_walked(@counts(), links, earlier, :finished, chains.on_finish, id)
+      invariant @has_reported(refilled.items(), links, old self)
+
       link = links[id]
       if link.role is :burst {
         @remove_one(id)
         if not @is_zero(id) { break }
       } else if @add_one(id) == awaited {
-        on_refill(id)
+        refilled.push(id)
       }
 
       id = link.outward.on_finish
     }
   }
+
+  refilled
 }
 
-internal spec fn Counters.has_same_counts_as(self, other: Counters) -> Bool {
-  identical(@surplus, other.surplus)
-    and @cells.size == other.cells.size
-    and every id in 0..@cells.size { max(@cells[id], 0) == max(other.cells[id], 0) }
+internal spec fn Chains.toward(self, kind: EventKind) -> CounterId {
+  if kind == :started { @on_start } else { @on_finish }
+}
+
+// Whether a start or a finish that comes to the counter `from` goes on to the counter `to`.
+internal spec fn reaches(
+  links: [Link],
+  counts: [Int],
+  kind: EventKind,
+  from: Int,
+  to: Int,
+) -> Bool {
+  claim if result {
+    0 <= to <= from < links.size and leads_to(links, kind, from, to)
+  }
+
+  decreases max(from, 0)
+
+  link = links.get(from) else return false
+  next = link.outward.toward(kind)
+  from == to
+    or (passes(links, counts, kind, from)
+      and next < from
+      and reaches(links, counts, kind, next, to))
+}
+
+// Only the first start and the last finish get past a burst.
+internal spec fn passes(links: [Link], counts: [Int], kind: EventKind, id: Int) -> Bool {
+  require 0 <= id < links.size
+
+  links[id].role is not :burst
+    or (counts.get(id) is some(count) and count == Int(kind == :finished))
+}
+
+// Whether a step's start or finish would come to this counter, in any of its paths.
+internal spec fn touches(
+  links: [Link],
+  counts: [Int],
+  kind: EventKind,
+  step: [Chains],
+  id: Int,
+) -> Bool {
+  any chains in step { reaches(links, counts, kind, chains.toward(kind), id) }
+}
+
+// Whether a start along these chains would have to take from this counter, which has run out.
+internal spec fn is_in_way(links: [Link], counts: [Int], chains: Chains, id: Int) -> Bool {
+  reaches(links, counts, :started, chains.on_start, id) and is_spent(links, counts, id)
+}
+
+// The same, in any of a step's paths.
+internal spec fn blocks(links: [Link], counts: [Int], step: [Chains], id: Int) -> Bool {
+  touches(links, counts, :started, step, id) and is_spent(links, counts, id)
+}
+
+internal spec fn is_spent(links: [Link], counts: [Int], id: Int) -> Bool {
+  0 <= id < links.size and id < counts.size and links[id].role is not :burst and counts[id] == 0
+}
+
+// Whether `counts` is `before`, with a step's start or finish counted once at each counter that it
+// touches, and nowhere else.
+internal spec fn is_after(
+  counts: [Int],
+  links: [Link],
+  before: [Int],
+  kind: EventKind,
+  step: [Chains],
+) -> Bool {
+  counts.size == links.size and before.size == links.size and every id in 0..links.size {
+    counts[id]
+      == before[id]
+        + if touches(links, before, kind, step, id) { change_at(links[id], kind) } else { 0 }
+  }
+}
+
+// This is the table at the top of the file.
+internal spec fn change_at(link: Link, kind: EventKind) -> Int {
+  if (link.role is :burst) == (kind == :started) { 1 } else { -1 }
+}
+
+// Whether a mark has been lost only where its counter was refilled, and `refilled` has just those.
+internal spec fn Counters.has_reported(
+  self,
+  refilled: [CounterId],
+  links: [Link],
+  earlier: Counters,
+) -> Bool {
+  (every id in refilled {
+    id < links.size
+      and links[id].role is not :burst
+      and earlier.is_awaited(id)
+      and not @is_awaited(id)
+  })
+    and every id in 0..links.size {
+      if links[id].role is not :burst {
+        earlier.is_awaited(id) == (@is_awaited(id) or any other in refilled { other == id })
+      }
+    }
 }

@@ -16,6 +16,7 @@ import tasks
 import ./clauses
 import ./compiler
 import ./counters { CounterId, Counters, chain_end }
+import ./few { Few }
 import ./record { Entry, Record }
 import ./tickets { Tickets }
 
@@ -37,7 +38,6 @@ pub type Scheduler {
   lots: List<Lot>,                    // for each shared counter
   is_in_lot: List<Bool>,              // for each step
   candidates: Heap<Parked> = Heap(),  // empty between calls
-  refilled: List<CounterId> = [],     // empty between calls
 }
 
 // The steps that are parked at one shared counter. If a burst takes from it, then one step can
@@ -177,40 +177,49 @@ internal inline fn Scheduler.finish_running(edit self, ticket: Ticket, on_start:
   @tickets.end(ticket)
   @note(:finished, ticket)
 
+  refilled = @counters.give_permissions(@paths.links, @paths.chains_of(ticket.step))
+  if refilled.has_over_two() or not @is_lone(refilled.first) or not @is_lone(refilled.second) {
+    return @start_allowed(refilled, on_start)
+  }
+
   // A finish in a sequence may free the stage before it and the one after. If each is a lone
   // operation, they can be put in order without a heap.
-  var older: Ticket? = none, newer: Ticket? = none
-  @counters.give_permissions(@paths.links, @paths.chains_of(ticket.step), id => {
-    if newer is none and @paths.links[id].role is :sole(step) and not @tickets.has_queue(step) {
-      freed = @tickets.waiting_at_home(step) else return
-      match older {
-        none => older = freed
-        some(other) => if freed.number < other.number {
-          (older, newer) = (freed, other)
-        } else if freed.number > other.number {
-          newer = freed
-        }
-      }
-    } else {
-      @refilled.push(id)
-    }
-  })
-
-  if not @refilled.is_empty() { return @start_allowed([older, newer], on_start) }
+  var (older, newer) = in_order(@lone_at(refilled.first), @lone_at(refilled.second))
   while older is some(next) {
     if @start_or_park(next) { on_start(next) }
     older = newer.take()
   }
 }
 
-// Starts the oldest operation that's allowed, over and over, until none is. The only ones that can
-// be are those that are `freed`, and those at the refilled counters.
-fn Scheduler.start_allowed(edit self, freed: [Ticket?; 2], on_start: fn(Ticket)) {
-  for lone in freed {
-    if lone is some(ticket) { @add_candidate(ticket.step) }
-  }
+// Whether a refill can free only the operation in one step's home slot.
+inline fn Scheduler.is_lone(self, refilled: CounterId?) -> Bool {
+  id = refilled else return true
+  @paths.links[id].role is :sole(step) and not @tickets.has_queue(step)
+}
 
-  while @refilled.pop() is some(id) {
+inline fn Scheduler.lone_at(self, refilled: CounterId?) -> Ticket? {
+  :sole(step) = @paths.links[try refilled].role else return none
+  @tickets.waiting_at_home(step)
+}
+
+// Puts the older first, and leaves out a repeat.
+inline fn in_order(a: Ticket?, b: Ticket?) -> (Ticket?, Ticket?) {
+  first = a else return (b, none)
+  second = b else return (a, none)
+  if first.number < second.number {
+    (a, b)
+  } else if first.number > second.number {
+    (b, a)
+  } else {
+    (a, none)
+  }
+}
+
+// Starts the oldest operation that's allowed, over and over, until none is. The only ones that can
+// be are those at the refilled counters.
+fn Scheduler.start_allowed(edit self, refilled: Few<CounterId>, on_start: fn(Ticket)) {
+  for at in 0..refilled.size() {
+    id = refilled.at(at)
     if @paths.links[id].role is :sole(step) { @add_candidate(step) } else { @unpark(id) }
   }
 
@@ -295,12 +304,12 @@ fn Scheduler.join_lot(edit self, oldest: Ticket, at: CounterId) {
 
 // Whether no path has a counter in the step's way.
 spec fn Scheduler.allows(self, step: Step) -> Bool {
-  every chains in @paths.chains_of(step.index) {
-    @counters.blocker_in(@paths.links, chains) is none
+  every id in 0..@paths.links.size {
+    not counters.blocks(@paths.links, @counters.counts(), @paths.chains_of(step.index), id)
   }
 }
 
 // Whether no permission has been taken or given, and nothing has been recorded.
 spec fn Scheduler.has_same_permissions_as(self, earlier: Scheduler) -> Bool {
-  @counters.has_same_counts_as(earlier.counters) and identical(@record, earlier.record)
+  @counters.counts() == earlier.counters.counts() and identical(@record, earlier.record)
 }

@@ -1,0 +1,126 @@
+// How walks along a step's chains add up to its whole start or finish.
+
+part of counters
+
+// Whether each counter links only to earlier ones.
+internal spec fn are_ordered(links: [Link]) -> Bool {
+  links.size <= chain_end and every id, link in links {
+    (link.outward.on_start == chain_end or link.outward.on_start < id)
+      and (link.outward.on_finish == chain_end or link.outward.on_finish < id)
+  }
+}
+
+// Like `reaches`, as if every burst let it pass.
+internal spec fn leads_to(links: [Link], kind: EventKind, from: Int, to: Int) -> Bool {
+  claim if result { 0 <= to <= from < links.size }
+  decreases max(from, 0)
+
+  link = links.get(from) else return false
+  next = link.outward.toward(kind)
+  from == to or (next < from and leads_to(links, kind, next, to))
+}
+
+// Whether no counter is on two of a step's chains.
+internal spec fn are_apart(links: [Link], step: [Chains]) -> Bool {
+  opaque
+  every kind: EventKind {
+    every j in 0..step.size {
+      every i in 0..j {
+        every id in 0..links.size {
+          not (leads_to(links, kind, step[i].toward(kind), id)
+            and leads_to(links, kind, step[j].toward(kind), id))
+        }
+      }
+    }
+  }
+}
+
+spec fn Counters.has_added(self, amount: Int, id: Int, earlier: Counters) -> Bool {
+  0 <= id < @counts().size
+    and @counts().size == earlier.counts().size
+    and every other in 0..@counts().size {
+      @counts()[other] == earlier.counts()[other] + (if other == id { amount } else { 0 })
+        and @is_awaited(other) == (other != id and earlier.is_awaited(other))
+    }
+}
+
+// Whether a walk that began at `from` has got as far as `at`, and has yet to count there.
+spec fn is_walked(
+  counts: [Int],
+  links: [Link],
+  before: [Int],
+  kind: EventKind,
+  from: Int,
+  at: Int,
+) -> Bool {
+  counts.size == links.size and before.size == links.size and every id in 0..links.size {
+    if at != chain_end and id <= at {
+      counts[id] == before[id]
+        and reaches(links, before, kind, from, id) == reaches(links, before, kind, at, id)
+    } else {
+      counts[id]
+        == before[id]
+          + if reaches(links, before, kind, from, id) { change_at(links[id], kind) } else { 0 }
+    }
+  }
+}
+
+// The walks that are done haven't changed where the next one goes.
+proof fn one_more_chain(
+  links: [Link],
+  before: [Int],
+  now: [Int],
+  kind: EventKind,
+  step: [Chains],
+  at: Int,
+) {
+  require 0 <= at < step.size,
+    are_apart(links, step),
+    is_after(now, links, before, kind, step[..at])
+  claim every id in 0..links.size {
+    now[id]
+        + (if reaches(links, now, kind, step[at].toward(kind), id) {
+          change_at(links[id], kind)
+        } else {
+          0
+        })
+      == before[id]
+        + (if touches(links, before, kind, step[..at + 1], id) {
+          change_at(links[id], kind)
+        } else {
+          0
+        })
+  }
+
+  from = step[at].toward(kind)
+  unfold are_apart(links, step)
+  prove every id in 0..links.size {
+    if leads_to(links, kind, from, id) { not touches(links, before, kind, step[..at], id) }
+  }
+
+  prove every id in 0..links.size {
+    reaches(links, now, kind, from, id) == reaches(links, before, kind, from, id)
+  } by {
+    same_walk(links, before, now, kind, from, id)
+  }
+
+  prove every id in 0..links.size {
+    touches(links, before, kind, step[..at + 1], id)
+      == (touches(links, before, kind, step[..at], id) or reaches(links, before, kind, from, id))
+  }
+}
+
+proof fn same_walk(links: [Link], before: [Int], now: [Int], kind: EventKind, from: Int, to: Int) {
+  require before.size == links.size, now.size == links.size
+  require every id in 0..links.size {
+    if leads_to(links, kind, from, id) { now[id] == before[id] }
+  }
+
+  claim reaches(links, now, kind, from, to) == reaches(links, before, kind, from, to)
+  decreases max(from, 0)
+
+  if links.get(from) is some(link) and link.outward.toward(kind) < from {
+    prove leads_to(links, kind, from, from)
+    same_walk(links, before, now, kind, link.outward.toward(kind), to)
+  }
+}
