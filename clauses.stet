@@ -1,6 +1,6 @@
 // Ties each counter back to the words that it was compiled from, to explain a wait.
 
-import ./syntax { Span }
+import ./syntax { Limit, Span }
 
 // A clause that keeps a step from starting. For a sequence, it's the two stages on either side of
 // the `;` that's in the way. `text` is the clause on one line, with no comments. `path`, `line` and
@@ -25,7 +25,11 @@ Hold is Shown {
 // Where a counter came from. It keeps no text, since nested clauses would each need a copy.
 internal data Clause { span: Span, kind: ClauseKind }
 
-internal type ClauseKind = limit(Int) | follows(Span) | burst
+internal type ClauseKind = limit(Limit) | follows(Span) | burst
+
+internal fn Clause.initial_count(self) -> Limit {
+  if @kind is :limit(limit) { limit } else { 0 }
+}
 
 // A description's text, and the offsets at which its lines and its paths' expressions begin.
 internal type Source { text: Text, line_starts: List<Size>, path_starts: List<Size> }

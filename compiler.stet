@@ -4,7 +4,10 @@ import fnv
 import scan
 import ./clauses { Clause, Hold, Source }
 import ./counters { Chains, CounterId, Counters, Link, Role, chain_end }
+import ./meaning { counts_for, holds }
+import ./roles
 import ./syntax { Expression, Span }
+import ./wiring { Leaf, Purpose, Wiring }
 
 // A compiled description. It never changes, so any number of threads can read it.
 pub type Paths {
@@ -21,23 +24,33 @@ pub type Paths {
 
 // What it takes to name steps and explain waits. That's most of a compiled description, and
 // entering a step needs none of it, so copies share it.
-data Wording {
+type Wording {
   source: Source,
   clauses: List<Clause> = [],  // for each counter
   names: List<Text> = [],      // for each step
   step_indexes: Map<Text, u32> = Map(),
 }
+  claim every step, name in @names { @step_indexes.get(name) is some(index) and index == step }
+  claim every name, step in @step_indexes { @names.get(step) == name }
 
 // A description that's being compiled.
 type Draft {
   wording: Wording,
   links: List<Link> = [],
-  shared_count: u32 = 0,
   mentions: List<Mention> = [],
+  wiring: ProofOnly<Wiring> = proof_only(Wiring {}),
 }
+  claim @wiring.is_ordered() and @links.size <= chain_end
+  claim @links.size == @wiring.purposes.size and @links.size == @wording.clauses.size
+  claim every id, link in @links {
+    is_built_for(@wiring.purposes[id], link, @wording.clauses[id])
+      and link.role is :burst | :untaken
+  }
+  claim @mentions.size == @wiring.leaves.size
+  claim every at, mention in @mentions { @wording.is_step(mention, @wiring.leaves[at]) }
 
 // One place where a path names a step.
-data Mention { step: u32, chains: Chains }
+internal data Mention { step: u32, path: u32, chains: Chains }
 
 // Stands for a named step, so that entering it needs no lookup. It works only with the description
 // that it came from.
@@ -52,9 +65,9 @@ UnknownStep is Shown {
 }
 
 pub fn Paths.compile(description: Str) -> Paths fails scan.ParseError {
-  var draft = Draft.of(description)
-  draft.mentions.sort_by_int(mention => mention.step)
-  Draft { wording, links, shared_count, mentions } = take draft
+  var Draft { wording, links, mentions, .. } = Draft.of(description)
+  shared_count = roles.assign(edit links, mentions)
+  mentions.sort_by_int(mention => mention.step)
 
   var chain_bounds = List.filled(wording.names.size + 1, u32(0))
   for at, mention in mentions { chain_bounds[mention.step + 1] = u32(at + 1) }
@@ -81,7 +94,7 @@ internal fn Paths.lot_of(self, id: CounterId) -> u32 {
 }
 
 internal fn Paths.initial_counters(self) -> Counters {
-  Counters.new(@wording.clauses.map(clause => if clause.kind is :limit(limit) { limit } else { 0 }))
+  Counters.new(@wording.clauses.map(clause => clause.initial_count()))
 }
 
 pub fn Paths.step(self, name: Str) -> Step fails UnknownStep {
@@ -109,69 +122,170 @@ internal fn Paths.explain(self, id: CounterId) -> Hold {
 
 fn Draft.of(description: Str) -> Draft {
   expressions = syntax.parse(description)
-  source = Source.new(description, expressions.map(expression => expression.span.start))
+  Draft.compile(
+    expressions,
+    Source.new(description, expressions.map(expression => expression.span.start)),
+  )
+}
+
+fn Draft.compile(expressions: [Expression], take source: Source) -> Draft {
+  claim result.wiring.implements(expressions)
+
   var draft = Draft { wording: Wording { source } }
-  for expression in take expressions { draft.add(expression, Chains {}) }
+  for path, expression in expressions {
+    invariant draft.wiring.implements(expressions[..path])
+
+    draft.add(expression, u32(path), Chains {})
+  }
+
   draft
 }
 
 // `outer` is what the clauses around this expression do when it starts and when it finishes.
-fn Draft.add(edit self, expression: Expression, outer: Chains) {
+fn Draft.add(edit self, expression: Expression, path: u32, outer: Chains) {
+  proved require @is_in_path(outer, path)
+  claim @wiring.adds(
+    old @wiring,
+    outer,
+    probe => counts_for(expression, probe.history, probe.next),
+    probe => holds(expression, probe.history),
+  )
+
   span = expression.span
   match expression.form {
-    :step(name) => {
-      step = @wording.step_indexes.get_or_insert(name, u32(@wording.names.size))
-      if step == @wording.names.size { @wording.names.push(name) }
-      @mentions.push(Mention { step, chains: outer })
-      @add_taker(step, outer)
-    }
-    :choice(options) => for option in options { @add(option, outer) }
-    :sequence(stages) => @add_sequence(stages, outer)
-    :limit(limit, inner) => @add(inner, @enclose(Clause { span, kind: :limit(limit) }, outer))
-    :burst(inner) => @add(inner, @enclose(Clause { span, kind: :burst }, outer))
+    :step(name) => @add_mention(name, path, outer)
+    :choice(options) => @add_choice(options, path, outer)
+    :sequence(stages) => @add_sequence(stages, path, outer)
+    :limit(limit, inner) =>
+      @add(inner, path, @enclose(Clause { span, kind: :limit(limit) }, inner, path, outer))
+    :burst(inner) => @add(inner, path, @enclose(Clause { span, kind: :burst }, inner, path, outer))
   }
 }
 
-fn Draft.add_sequence(edit self, stages: [Expression], outer: Chains) {
+fn Draft.add_mention(edit self, name: Str, path: u32, chains: Chains) {
+  proved require @is_in_path(chains, path)
+  claim identical(@wiring, (old @wiring).with_leaf(Leaf { name, path, chains }))
+
+  @mentions.push(Mention { step: @wording.index_of(name), path, chains })
+  @wiring = proof_only(@wiring.with_leaf(Leaf { name, path, chains }))
+}
+
+// Returns a step's index, and gives it one if it's new.
+fn Wording.index_of(edit self, name: Str) -> u32 {
+  claim result < @names.size and @names[result] == name
+  claim (old @names).is_prefix_of(@names) and identical(@clauses, old @clauses)
+
+  step = @step_indexes.get_or_insert(name, u32(@names.size))
+  if step == @names.size { @names.push(name) }
+  step
+}
+
+fn Draft.add_choice(edit self, options: [Expression], path: u32, outer: Chains) {
+  proved require @is_in_path(outer, path)
+  claim @wiring.adds(
+    old @wiring,
+    outer,
+    probe => any option in options { counts_for(option, probe.history, probe.next) },
+    probe => every option in options { holds(option, probe.history) },
+  )
+
+  for at, option in options {
+    invariant @wiring.adds(
+      old @wiring,
+      outer,
+      probe => any i in 0..at { counts_for(options[i], probe.history, probe.next) },
+      probe => every i in 0..at { holds(options[i], probe.history) },
+    )
+
+    @add(option, path, outer)
+  }
+}
+
+fn Draft.add_sequence(edit self, stages: [Expression], path: u32, outer: Chains) {
+  proved require @is_in_path(outer, path)
+  claim stages.size > 0
+  claim @wiring.adds(
+    old @wiring,
+    outer,
+    probe => counts_for(
+      stages[if probe.next.kind == :started { 0 } else { stages.size - 1 }],
+      probe.history,
+      probe.next,
+    ),
+    probe => (every stage in stages { holds(stage, probe.history) })
+      and every at in 1..stages.size { meaning.follows(stages[at - 1], stages[at], probe.history) },
+  )
+
   var on_start = outer.on_start
   for at, stage in stages[..stages.size - 1] {
+    invariant @wiring.adds_stages(old @wiring, outer, stages, at, on_start)
+    invariant @is_in_path(Chains { on_start }, path)
+
     span = Span { start: stage.span.start, end: stages[at + 1].span.end }
-    between = @add_counter(Link {}, Clause { span, kind: :follows(stage.span) })
-    @add(stage, Chains { on_start, on_finish: between })
+    between = @add_counter(
+      Link {},
+      Clause { span, kind: :follows(stage.span) },
+      proof_only(Purpose { path, outward: Chains {}, starter: stages[at + 1], finisher: stage }),
+    )
+    @add(stage, path, Chains { on_start, on_finish: between })
     on_start = between
   }
 
-  @add(stages[stages.size - 1], Chains { on_start, on_finish: outer.on_finish })
-}
-
-// Notes that a step takes from the counters on its chain.
-fn Draft.add_taker(edit self, step: u32, chains: Chains) {
-  var id = chains.on_start
-  while id != chain_end {
-    edit link = @links[id]
-    match link.role {
-      :burst => {}
-      :untaken => link.role = :sole(step)
-      :sole(_) => {
-        link.role = :shared(@shared_count)
-        @shared_count += 1
-      }
-      :shared(_) => return  // So is the rest of the chain.
-    }
-
-    id = link.outward.on_start
-  }
+  @add(stages[stages.size - 1], path, Chains { on_start, on_finish: outer.on_finish })
 }
 
 // Adds the counter of a limit or a burst, and returns the chains for what's inside it.
-fn Draft.enclose(edit self, clause: Clause, outer: Chains) -> Chains {
-  role: Role = if clause.kind is :burst { :burst } else { :untaken }
-  id = @add_counter(Link { outward: outer, role }, clause)
+inline fn Draft.enclose(
+  edit self,
+  clause: Clause,
+  inner: Expression,
+  path: u32,
+  outer: Chains,
+) -> Chains {
+  proved require @is_in_path(outer, path)
+
+  is_burst = clause.kind is :burst
+  limit = clause.initial_count()
+  id = @add_counter(
+    Link { outward: outer, role: if is_burst { :burst } else { :untaken } },
+    clause,
+    proof_only(Purpose { path, outward: outer, starter: inner, finisher: inner, is_burst, limit }),
+  )
   Chains { on_start: id, on_finish: id }
 }
 
-fn Draft.add_counter(edit self, link: Link, clause: Clause) -> CounterId {
+fn Draft.add_counter(
+  edit self,
+  link: Link,
+  clause: Clause,
+  purpose: ProofOnly<Purpose>,
+) -> CounterId {
+  proved require @is_in_path(link.outward, purpose.path)
+  proved require is_built_for(purpose, link, clause) and link.role is :burst | :untaken
+  claim result == old @wiring.purposes.size and result < chain_end
+  claim identical(@wiring, (old @wiring).with_counter(purpose))
+
+  id = u32(@links.size + 1) - 1  // The last u32 is `chain_end`.
   @links.push(link)
   @wording.clauses.push(clause)
-  u32(@links.size) - 1
+  @wiring = proof_only(@wiring.with_counter(purpose))
+  id
+}
+
+spec fn Draft.is_in_path(self, chains: Chains, path: Int) -> Bool {
+  @wiring.are_in_path(chains, path, @wiring.purposes.size)
+}
+
+spec fn is_built_for(purpose: Purpose, link: Link, clause: Clause) -> Bool {
+  link.outward == purpose.outward
+    and (link.role is :burst) == purpose.is_burst
+    and clause.initial_count() == purpose.limit
+    and (not purpose.is_burst or purpose.limit == 0)
+}
+
+spec fn Wording.is_step(self, mention: Mention, leaf: Leaf) -> Bool {
+  mention.step < @names.size
+    and @names[mention.step] == leaf.name
+    and mention.path == leaf.path
+    and mention.chains == leaf.chains
 }

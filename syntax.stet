@@ -19,11 +19,13 @@ pub data Span { start: Size, end: Size }
 
 pub data Expression { span: Span, form: Form }
 
+pub type Limit = Int where it >= 0
+
 pub type Form =
   | step(Text)
   | choice(List<Expression>)
   | sequence(List<Expression>)
-  | limit(Int, Expression)
+  | limit(Limit, Expression)
   | burst(Expression)
 
 // Returns each path's expression, in the order that they're written.
@@ -92,7 +94,7 @@ fn parse_bracketed(
 }
 
 // Reads a number and its colon.
-fn parse_limit(edit input: Scanner) -> Int fails scan.ParseError {
+fn parse_limit(edit input: Scanner) -> Limit fails scan.ParseError {
   start = input.offset()
   limit = input.eat_word(digits).to_int() else fail input.error_at(start, "the limit is too large")
   if not input.eat_token(":") { fail input.error("expected `:` after a limit") }

@@ -1,0 +1,83 @@
+// What path expressions mean, for claims to refer to. It judges a history against the parser's
+// trees, and knows nothing of counters or queues. None of it is built.
+
+import ./record { EventKind }
+import ./syntax { Expression }
+
+// A start or a finish of the step that has this name.
+internal spec data Happening { kind: EventKind, name: Text }
+
+// Whether every path has held at every moment of a history.
+internal spec fn satisfies(paths: [Expression], history: [Happening]) -> Bool {
+  every size in 0..history.size + 1 { all_hold(paths, history[..size]) }
+}
+
+// Whether every path would still hold if this step started next.
+internal spec fn allows(paths: [Expression], history: [Happening], name: Text) -> Bool {
+  all_hold(paths, history + [Happening { kind: :started, name }])
+}
+
+internal spec fn all_hold(paths: [Expression], history: [Happening]) -> Bool {
+  every path in paths { holds(path, history) }
+}
+
+// Whether each clause of an expression holds at the end of a history.
+internal spec fn holds(expression: Expression, history: [Happening]) -> Bool {
+  match expression.form {
+    :step(_) => true
+    :choice(options) => every option in options { holds(option, history) }
+    :sequence(stages) => (every stage in stages { holds(stage, history) })
+      and every at in 1..stages.size { follows(stages[at - 1], stages[at], history) }
+    :limit(limit, inner) => holds(inner, history) and under_way(inner, history) <= limit
+    :burst(inner) => holds(inner, history)
+  }
+}
+
+// Whether the later stage has started no more often than the earlier one has finished.
+internal spec fn follows(earlier: Expression, later: Expression, history: [Happening]) -> Bool {
+  times(later, :started, history) <= times(earlier, :finished, history)
+}
+
+internal spec fn under_way(expression: Expression, history: [Happening]) -> Int {
+  decreases (weight(expression), history.size, 2)
+
+  times(expression, :started, history) - times(expression, :finished, history)
+}
+
+// How often an expression has started, or how often it has finished.
+internal spec fn times(expression: Expression, kind: EventKind, history: [Happening]) -> Int {
+  decreases (weight(expression), history.size, 1)
+
+  last = history.last() else return 0
+  before = history[..history.size - 1]
+  times(expression, kind, before) + Int(last.kind == kind and counts_for(expression, before, last))
+}
+
+// Whether a step's start, coming next in a history, would be a start of the whole expression. Or
+// whether its finish would be a finish of it.
+internal spec fn counts_for(expression: Expression, history: [Happening], next: Happening) -> Bool {
+  decreases (weight(expression), history.size, 0)
+
+  match expression.form {
+    :step(name) => next.name == name
+    :choice(options) => any option in options { counts_for(option, history, next) }
+    :sequence(stages) => stages.size > 0
+      and counts_for(stages[if next.kind == :started { 0 } else { stages.size - 1 }], history, next)
+    :limit(_, inner) => counts_for(inner, history, next)
+
+    // A burst starts with the first one in, and finishes with the last one out.
+    :burst(inner) => counts_for(inner, history, next)
+      and under_way(inner, history) == if next.kind == :started { 0 } else { 1 }
+  }
+}
+
+// This is only here to show that the recursion above ends.
+spec fn weight(expression: Expression) -> Int {
+  claim result > 0
+
+  match expression.form {
+    :step(_) => 1
+    :choice(parts) | :sequence(parts) => 1 + parts.sum(part => weight(part))
+    :limit(_, inner) | :burst(inner) => 1 + weight(inner)
+  }
+}
