@@ -1,26 +1,33 @@
 // Compiles a description into counters, and into each step's chains through them.
 
+part proofs/compiler
+
 import fnv
 import scan
 import ./clauses { Clause, Hold, Source }
-import ./counters { Chains, CounterId, Counters, Link, Role, chain_end }
+import ./counters { Chains, CounterId, Counters, Link, chain_end, leads_to, reaches, touches }
 import ./meaning { counts_for, holds }
+import ./record { EventKind }
 import ./roles
 import ./syntax { Expression, Span }
-import ./wiring { Leaf, Purpose, Wiring }
+import ./wiring { Leaf, Probe, Purpose, Wiring }
 
 // A compiled description. It never changes, so any number of threads can read it.
 pub type Paths {
   fingerprint: u64,
   wording: Frozen<Wording>,
-  internal links: List<Link>,  // for each counter
-  internal shared_count: u32,
+  internal readonly links: List<Link>,  // for each counter
+  internal readonly shared_count: u32,
 
   // A step has an item of `chains` for each path that names it. Those of step `i` lie between
   // `chain_bounds[i]` and the next bound.
   chains: List<Chains>,
   chain_bounds: List<u32>,
+
+  internal readonly expressions: ProofOnly<List<Expression>>,  // for each path
+  wiring: ProofOnly<Wiring>,
 }
+  claim @has_wiring() and @has_apart_chains() and @has_roles()
 
 // What it takes to name steps and explain waits. That's most of a compiled description, and
 // entering a step needs none of it, so copies share it.
@@ -65,26 +72,101 @@ UnknownStep is Shown {
 }
 
 pub fn Paths.compile(description: Str) -> Paths fails scan.ParseError {
-  var Draft { wording, links, mentions, .. } = Draft.of(description)
-  shared_count = roles.assign(edit links, mentions)
-  mentions.sort_by_int(mention => mention.step)
+  claim if syntax.parse(description) returns expressions {
+    succeeds and identical(result.expressions, expressions)
+  }
 
-  var chain_bounds = List.filled(wording.names.size + 1, u32(0))
-  for at, mention in mentions { chain_bounds[mention.step + 1] = u32(at + 1) }
-  Paths {
-    fingerprint: fnv.hash_64(description),
+  expressions = syntax.parse(description)
+  source = Source.new(description, expressions.map(expression => expression.span.start))
+  Paths.of(Draft.compile(expressions, source), fnv.hash_64(description), proof_only(expressions))
+}
+
+fn Paths.of(
+  take draft: Draft,
+  fingerprint: u64,
+  expressions: ProofOnly<List<Expression>>,
+) -> Paths {
+  proved require draft.wiring.implements(expressions)
+  claim identical(result.expressions, expressions)
+
+  var Draft { wording, links, mentions, wiring } = take draft
+  proof wiring_orders_links(wiring, links)
+  mentions.sort_by_int(mention => mention.step)
+  prove are_leaves(mentions, wiring, wording)
+  check_named_once(mentions)
+  spec bare = links
+  shared_count = roles.assign(edit links, mentions)
+  chain_bounds = bounds_of(mentions, wording.names.size)
+  chains = mentions.map(mention => mention.chains)
+  paths = Paths {
+    fingerprint,
     wording: Frozen.of(wording),
     links,
     shared_count,
-    chains: mentions.map(mention => mention.chains),
+    chains,
     chain_bounds,
+    expressions,
+    wiring,
   }
+
+  prove paths.groups(mentions)
+  prove paths.has_roles() by { roles_are_right(paths.links, bare, mentions) }
+  prove paths.has_apart_chains() by { paths_are_apart(paths.wiring, paths.links) }
+  prove paths.has_wiring()
+  paths
+}
+
+// The parser sees to this. The proofs rest on it, and don't cover the parser, so it's checked.
+fn check_named_once(sorted: [Mention]) {
+  proved require are_sorted(sorted)
+  claim every j in 0..sorted.size {
+    every i in 0..j {
+      sorted[i].step != sorted[j].step or sorted[i].path < sorted[j].path
+    }
+  }
+
+  for at, mention in sorted {
+    invariant every j in 0..at {
+      every i in 0..j {
+        sorted[i].step != sorted[j].step or sorted[i].path < sorted[j].path
+      }
+    }
+
+    if at > 0 and sorted[at - 1].step == mention.step and sorted[at - 1].path >= mention.path {
+      panic("a path names a step only once")
+    }
+  }
+}
+
+// Returns how many mentions come before each step's, with one more bound for the end.
+fn bounds_of(sorted: [Mention], step_count: Size) -> List<u32> {
+  proved require are_sorted(sorted)
+  claim result.size == step_count + 1
+  claim every step, bound in result { is_bound(sorted, step, bound) }
+
+  var bounds = List<u32>(), at = 0
+  for step in 0..step_count + 1 {
+    invariant bounds.size == step and every done, bound in bounds { is_bound(sorted, done, bound) }
+    invariant 0 <= at <= sorted.size and every i in 0..at { sorted[i].step < step }
+
+    while at < sorted.size and sorted[at].step < step {
+      invariant 0 <= at <= sorted.size and every i in 0..at { sorted[i].step < step }
+
+      at += 1
+    }
+
+    bounds.push(u32(at))
+  }
+
+  bounds
 }
 
 internal fn Paths.step_count(self) -> Size { @wording.names.size }
 
 // Returns where a step's chains begin, for each path that names it, in order.
 internal inline fn Paths.chains_of(self, step: u32) -> [Chains] {
+  claim step < @step_count() and result == @chains_for(step)
+
   @chains[@chain_bounds[step]..@chain_bounds[Int(step) + 1]]
 }
 
@@ -94,10 +176,15 @@ internal fn Paths.lot_of(self, id: CounterId) -> u32 {
 }
 
 internal fn Paths.initial_counters(self) -> Counters {
+  claim @are_counts_after(result.counts(), [])
+
   Counters.new(@wording.clauses.map(clause => clause.initial_count()))
 }
 
 pub fn Paths.step(self, name: Str) -> Step fails UnknownStep {
+  claim succeeds == @wording.names.has(name)
+  claim if succeeds { @has(result) and @name_of(result) == name }
+
   @step_at(@wording.step_indexes.get(name) else fail UnknownStep { name })
 }
 
@@ -118,14 +205,6 @@ pub fn Paths.name_of(self, step: Step) -> Str {
 // Describes the clause that a limit's or a sequence's counter came from.
 internal fn Paths.explain(self, id: CounterId) -> Hold {
   @wording.source.explain(@wording.clauses[id])
-}
-
-fn Draft.of(description: Str) -> Draft {
-  expressions = syntax.parse(description)
-  Draft.compile(
-    expressions,
-    Source.new(description, expressions.map(expression => expression.span.start)),
-  )
 }
 
 fn Draft.compile(expressions: [Expression], take source: Source) -> Draft {

@@ -1,0 +1,167 @@
+// What a compiled description guarantees, and why its counts follow the meaning of its paths.
+
+part of compiler
+
+// Like `chains_of`, for any number.
+internal spec fn Paths.chains_for(self, step: Int) -> [Chains] {
+  opaque
+  if @chain_bounds.get(step) is some(start)
+      and @chain_bounds.get(step + 1) is some(end)
+      and start <= end <= @chains.size {
+    @chains[start..end]
+  } else {
+    []
+  }
+}
+
+internal spec fn Paths.happening(self, kind: EventKind, step: Int) -> meaning.Happening {
+  meaning.Happening { kind, name: @wording.names.get(step) else "" }
+}
+
+// Whether each count is what its clause has seen of a history.
+internal spec fn Paths.are_counts_after(self, counts: [Int], history: [meaning.Happening]) -> Bool {
+  opaque
+
+  claim if result { counts.size == @links.size }
+
+  counts.size == @links.size
+    and counts.size == @wiring.purposes.size
+    and every id in 0..counts.size { counts[id] == @wiring.purposes[id].count_after(history) }
+}
+
+// Whether the links and each step's chains are those of a wiring that's right for the paths.
+spec fn Paths.has_wiring(self) -> Bool {
+  opaque
+  @wiring.implements(@expressions)
+    and @chain_bounds.size == @wording.names.size + 1
+    and @links.size == @wiring.purposes.size
+    and @links.size == @wording.clauses.size
+    and (every id, link in @links {
+      is_built_for(@wiring.purposes[id], link, @wording.clauses[id])
+    })
+    and every step, name in @wording.names {
+      (every leaf in @wiring.leaves {
+        if leaf.name == name {
+          any chains in @chains_for(step) { chains == leaf.chains }
+        }
+      })
+        and every chains in @chains_for(step) {
+          any leaf in @wiring.leaves { leaf.name == name and chains == leaf.chains }
+        }
+    }
+}
+
+internal spec fn Paths.has_apart_chains(self) -> Bool {
+  counters.are_ordered(@links)
+    and every step in 0..@wording.names.size { counters.are_apart(@links, @chains_for(step)) }
+}
+
+// Whether a refill can tell, from a counter's role, each step that may be waiting for it.
+internal spec fn Paths.has_roles(self) -> Bool {
+  opaque
+  roles.have_own_lots(@links, @shared_count)
+    and (every link in @links {
+      if link.role is :sole(step) { step < @wording.names.size }
+    })
+    and every step in 0..@wording.names.size {
+      every chains in @chains_for(step) {
+        every id in 0..@links.size {
+          if leads_to(@links, :started, chains.on_start, id) { roles.covers(@links[id].role, step) }
+        }
+      }
+    }
+}
+
+spec fn are_sorted(mentions: [Mention]) -> Bool {
+  every j in 0..mentions.size {
+    every i in 0..j { mentions[i].step <= mentions[j].step }
+  }
+}
+
+// Whether the mentions before `bound` are just those of earlier steps.
+spec fn is_bound(mentions: [Mention], step: Int, bound: Int) -> Bool {
+  0 <= bound <= mentions.size
+    and every at in 0..mentions.size { (at < bound) == (mentions[at].step < step) }
+}
+
+// Whether the mentions are the wiring's leaves, in any order.
+spec fn are_leaves(mentions: [Mention], wiring: Wiring, wording: Wording) -> Bool {
+  (every mention in mentions {
+    any leaf in wiring.leaves { wording.is_step(mention, leaf) }
+  })
+    and every leaf in wiring.leaves {
+      any mention in mentions { wording.is_step(mention, leaf) }
+    }
+}
+
+// Whether each step's chains are those of its mentions.
+spec fn Paths.groups(self, mentions: [Mention]) -> Bool {
+  @chain_bounds.size == @wording.names.size + 1 and every step in 0..@wording.names.size {
+    start = @chain_bounds[step]
+    chains = @chains_for(step)
+    start + chains.size <= mentions.size
+      and (every i in 0..chains.size {
+        mentions[start + i].step == step and mentions[start + i].chains == chains[i]
+      })
+      and every at, mention in mentions {
+        if mention.step == step {
+          start <= at < start + chains.size and chains[at - start] == mention.chains
+        }
+      }
+  }
+}
+
+spec fn go_as_wired(links: [Link], wiring: Wiring) -> Bool {
+  links.size == wiring.purposes.size
+    and links.size <= chain_end
+    and every id in 0..links.size { links[id].outward == wiring.purposes[id].outward }
+}
+
+proof fn wiring_orders_links(wiring: Wiring, links: [Link]) {
+  require wiring.is_ordered(), go_as_wired(links, wiring)
+  claim counters.are_ordered(links)
+}
+
+proof fn roles_are_right(links: [Link], bare: [Link], mentions: [Mention]) {
+  require roles.have_same_shape(links, bare),
+    every mention in mentions { roles.is_taker(mention, links, bare) }
+  claim every mention in mentions { roles.is_taker(mention, links, links) }
+
+  prove every mention in mentions {
+    every id in 0..links.size {
+      leads_to(links, :started, mention.chains.on_start, id)
+        == leads_to(bare, :started, mention.chains.on_start, id)
+    }
+  } by {
+    roles.roles_change_no_chain(links, bare, mention.chains.on_start, id)
+  }
+}
+
+// A chain never leaves its path.
+proof fn paths_are_apart(wiring: Wiring, links: [Link]) {
+  require wiring.is_ordered(), go_as_wired(links, wiring)
+  claim every kind: EventKind {
+    every leaf in wiring.leaves {
+      every id in 0..links.size {
+        if leads_to(links, kind, leaf.chains.toward(kind), id) {
+          wiring.purposes[id].path == leaf.path
+        }
+      }
+    }
+  } by {
+    stays_in_path(wiring, links, kind, leaf.chains.toward(kind), id)
+  }
+}
+
+proof fn stays_in_path(wiring: Wiring, links: [Link], kind: EventKind, from: Int, to: Int) {
+  require wiring.is_ordered(), go_as_wired(links, wiring)
+  claim if leads_to(links, kind, from, to) {
+    wiring.purposes[to].path == wiring.purposes[from].path
+  }
+
+  decreases max(from, 0)
+
+  if links.get(from) is some(link) and link.outward.toward(kind) < from {
+    stays_in_path(wiring, links, kind, link.outward.toward(kind), to)
+  }
+}
