@@ -5,7 +5,7 @@ part proofs/compiler
 import fnv
 import scan
 import ./clauses { Clause, Hold, Source }
-import ./counters { Chains, CounterId, Counters, Link, chain_end, leads_to, reaches, touches }
+import ./counters { Chains, CounterId, Counters, Link, chain_end, leads_to, touches }
 import ./meaning { counts_for, holds }
 import ./record { EventKind }
 import ./roles

@@ -15,9 +15,10 @@ pub module
 import tasks
 import ./clauses
 import ./compiler
-import ./counters { CounterId, Counters, chain_end }
+import ./counters { CounterId, chain_end }
 import ./few { Few }
-import ./record { Entry, Record }
+import ./ledger { Ledger }
+import ./record
 import ./tickets { Tickets }
 
 pub type Paths = compiler.Paths
@@ -32,9 +33,8 @@ pub type Status = tickets.Status
 
 pub type Scheduler {
   pub readonly paths: Paths,
-  counters: Counters,
+  ledger: Ledger,
   tickets: Tickets,
-  record: Record?,
   lots: List<Lot>,                    // for each shared counter
   is_in_lot: List<Bool>,              // for each step
   candidates: Heap<Parked> = Heap(),  // empty between calls
@@ -64,9 +64,8 @@ NotRunning is Shown {
 // With `is_recording`, it keeps each start and finish until `take_record` collects it.
 pub fn Scheduler.new(take paths: Paths, is_recording: Bool = false) -> Scheduler uses tasks {
   Scheduler {
-    counters: paths.initial_counters(),
+    ledger: Ledger.new(paths, is_recording),
     tickets: Tickets.new(paths.step_count()),
-    record: if is_recording { Record.new() } else { none },
     lots: empty_lots(paths),
     is_in_lot: List.filled(paths.step_count(), false),
     paths,
@@ -102,7 +101,7 @@ internal fn Scheduler.requests_after(self, ticket: Ticket) -> Int { @tickets.cou
 internal fn Scheduler.prefetch(self, slot: u32) {
   @tickets.prefetch_around(slot)
   if slot >= @paths.step_count() { return }
-  for chains in @paths.chains_of(slot) { @counters.prefetch(chains.on_finish) }
+  for chains in @paths.chains_of(slot) { @ledger.counters.prefetch(chains.on_finish) }
 }
 
 // Returns the operations that are in line, oldest first.
@@ -113,10 +112,7 @@ pub fn Scheduler.waiters(self) -> List<Waiter> {
 }
 
 // Returns the starts and finishes since the last call, in order, or none if it isn't recording.
-pub fn Scheduler.take_record(edit self) -> List<Event>? {
-  edit kept = try @record
-  kept.take_events(@paths)
-}
+pub fn Scheduler.take_record(edit self) -> List<Event>? { @ledger.take_record(@paths) }
 
 // Returns what keeps a step from starting now, which is nothing if it's allowed. Each path that
 // holds it gives one clause, the innermost that's in the way.
@@ -124,7 +120,7 @@ pub fn Scheduler.holds(self, step: Step) -> List<Hold> {
   require @paths.has(step)
 
   @paths.chains_of(step.index).filter_map(chains => {
-    @paths.explain(try @counters.blocker_in(@paths.links, chains))
+    @paths.explain(try @ledger.counters.blocker_in(@paths.links, chains))
   })
 }
 
@@ -134,11 +130,8 @@ pub fn Scheduler.request(edit self, step: Step) -> Ticket {
   claim @status(result) == if (old self).allows(step) { :running } else { :waiting }
   claim if @status(result) == :waiting { @has_same_permissions_as(old self) }
 
-  blocker = @take_permissions(step.index) else {
-    started = @tickets.add_running(step.index)
-    @note(:started, started)
-    return started
-  }
+  blocker = @ledger.start(@paths, step.index, @tickets.next_number)
+    else return @tickets.add_running(step.index)
 
   ticket = @tickets.add_waiting(step.index)
   if @tickets.oldest_waiting(step.index) == ticket { @park(ticket, blocker) }
@@ -175,9 +168,7 @@ pub fn Scheduler.finish(edit self, ticket: Ticket) -> List<Ticket> fails NotRunn
 // Like `finish`, but passes each operation that starts to `on_start`.
 internal inline fn Scheduler.finish_running(edit self, ticket: Ticket, on_start: fn(Ticket)) {
   @tickets.end(ticket)
-  @note(:finished, ticket)
-
-  refilled = @counters.give_permissions(@paths.links, @paths.chains_of(ticket.step))
+  refilled = @ledger.finish(@paths, ticket.step, ticket.number)
   if refilled.has_over_two() or not @is_lone(refilled.first) or not @is_lone(refilled.second) {
     return @start_allowed(refilled, on_start)
   }
@@ -240,7 +231,7 @@ fn Scheduler.add_candidate(edit self, step: u32) {
 fn Scheduler.unpark(edit self, id: CounterId) {
   edit lot = @lots[@paths.lot_of(id)]
   if lot.steps.is_empty() { return }
-  if @counters.is_zero(id) { return @counters.await_refill(id) }
+  if @ledger.counters.is_zero(id) { return @ledger.await_refill(@paths, id) }
   if lot.feeds_burst {
     for parked in lot.steps.unordered() {
       @is_in_lot[parked.step] = false
@@ -270,28 +261,17 @@ fn Scheduler.try_candidate(edit self, candidate: Parked) -> Ticket? {
 
 // Returns whether it started.
 inline fn Scheduler.start_or_park(edit self, oldest: Ticket) -> Bool {
-  if @take_permissions(oldest.step) is some(blocker) {
+  if @ledger.start(@paths, oldest.step, oldest.number) is some(blocker) {
     @park(oldest, blocker)
     return false
   }
 
   @tickets.start(oldest)
-  @note(:started, oldest)
   true
 }
 
-inline fn Scheduler.take_permissions(edit self, step: u32) -> CounterId? {
-  @counters.take_permissions(@paths.links, @paths.chains_of(step))
-}
-
-inline fn Scheduler.note(edit self, kind: EventKind, ticket: Ticket) {
-  if edit @record is some(kept) {
-    kept.add(Entry { kind, step: ticket.step, number: ticket.number })
-  }
-}
-
 inline fn Scheduler.park(edit self, oldest: Ticket, at: CounterId) {
-  @counters.await_refill(at)
+  @ledger.await_refill(@paths, at)
   if @paths.links[at].role is :shared(_) { @join_lot(oldest, at) }
 }
 
@@ -302,14 +282,13 @@ fn Scheduler.join_lot(edit self, oldest: Ticket, at: CounterId) {
   @lots[@paths.lot_of(at)].steps.push(parked, is_older)
 }
 
-// Whether no path has a counter in the step's way.
+// Whether every path would still hold if this step started next.
 spec fn Scheduler.allows(self, step: Step) -> Bool {
-  every id in 0..@paths.links.size {
-    not counters.blocks(@paths.links, @counters.counts(), @paths.chains_of(step.index), id)
-  }
+  ledger.allows(@paths, @ledger.history, step.index)
 }
 
 // Whether no permission has been taken or given, and nothing has been recorded.
 spec fn Scheduler.has_same_permissions_as(self, earlier: Scheduler) -> Bool {
-  @counters.counts() == earlier.counters.counts() and identical(@record, earlier.record)
+  @ledger.counters.counts() == earlier.ledger.counters.counts()
+    and @ledger.has_same_entries_as(earlier.ledger)
 }

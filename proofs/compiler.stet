@@ -165,3 +165,120 @@ proof fn stays_in_path(wiring: Wiring, links: [Link], kind: EventKind, from: Int
     stays_in_path(wiring, links, kind, link.outward.toward(kind), to)
   }
 }
+
+// The paths hold just when no limit or `;` has a count below zero.
+internal proof fn counts_tell_what_holds(
+  paths: Paths,
+  counts: [Int],
+  history: [meaning.Happening],
+) {
+  require paths.are_counts_after(counts, history)
+  claim meaning.all_hold(paths.expressions, history)
+    == every id in 0..counts.size { paths.links[id].role is :burst or counts[id] >= 0 }
+
+  probe = Probe { history, next: paths.happening(:started, 0) }
+  unfold paths.has_wiring()
+  unfold paths.wiring.implements(paths.expressions)
+  unfold paths.wiring.affords(history)
+  prove paths.wiring.affords(probe.history) == meaning.all_hold(paths.expressions, probe.history)
+}
+
+// The paths allow a step just when no counter blocks it.
+internal proof fn counts_tell_what_is_allowed(
+  paths: Paths,
+  counts: [Int],
+  history: [meaning.Happening],
+  step: u32,
+) {
+  require paths.are_counts_after(counts, history),
+    step < paths.step_count(),
+    every count in counts { count >= 0 }
+  claim meaning.allows(paths.expressions, history, paths.happening(:started, step).name)
+    == every id in 0..counts.size {
+      not counters.blocks(paths.links, counts, paths.chains_for(step), id)
+    }
+
+  after = range_list(0, counts.size).map(id => {
+    counts[id]
+      + if touches(paths.links, counts, :started, paths.chains_for(step), id) {
+        counters.change_at(paths.links[id], :started)
+      } else {
+        0
+      }
+  })
+
+  counts_follow_history(paths, counts, after, history, :started, step)
+  counts_tell_what_holds(paths, after, history + [paths.happening(:started, step)])
+  prove every id in 0..counts.size {
+    counters.blocks(paths.links, counts, paths.chains_for(step), id)
+      == (paths.links[id].role is not :burst and after[id] < 0)
+  }
+}
+
+// Walking a step's chains leaves the counts that the longer history calls for.
+internal proof fn counts_follow_history(
+  paths: Paths,
+  before: [Int],
+  after: [Int],
+  history: [meaning.Happening],
+  kind: EventKind,
+  step: u32,
+) {
+  require paths.are_counts_after(before, history), step < paths.step_count()
+  require counters.is_after(after, paths.links, before, kind, paths.chains_for(step))
+  claim paths.are_counts_after(after, history + [paths.happening(kind, step)])
+
+  next = paths.happening(kind, step)
+  unfold paths.has_wiring()
+  unfold paths.are_counts_after(before, history)
+  touches_what_should_see(paths, before, history, kind, step, 0)
+  prove (history + [next])[..history.size] == history
+  prove every id in 0..after.size {
+    after[id] == paths.wiring.purposes[id].count_after(history + [next])
+  }
+}
+
+// A walk comes to just the counters that should see it. This goes from the inner counters outward.
+proof fn touches_what_should_see(
+  paths: Paths,
+  counts: [Int],
+  history: [meaning.Happening],
+  kind: EventKind,
+  step: u32,
+  lowest: Int,
+) {
+  require paths.are_counts_after(counts, history), step < paths.step_count(), lowest >= 0
+  require paths.wiring.purposes.size == paths.links.size
+  claim every id in lowest..paths.links.size {
+    touches(paths.links, counts, kind, paths.chains_for(step), id)
+      == paths.wiring.purposes[id].should_see(Probe { history, next: paths.happening(kind, step) })
+  }
+
+  decreases max(paths.links.size - lowest, 0)
+
+  if lowest < paths.links.size {
+    touches_what_should_see(paths, counts, history, kind, step, lowest + 1)
+    (links, chains, wiring) = (paths.links, paths.chains_for(step), paths.wiring)
+    probe = Probe { history, next: paths.happening(kind, step) }
+    unfold paths.has_wiring()
+    unfold paths.are_counts_after(counts, history)
+    counters.comes_by_a_link(links, counts, kind, chains, lowest)
+    prove (any each in chains { each.toward(kind) == lowest }) == any leaf in wiring.leaves {
+      leaf.chains.toward(kind) == lowest and leaf.name == probe.next.name
+    }
+
+    prove every inner in 0..links.size {
+      counters.is_passed_on(links, counts, kind, chains, inner, lowest)
+        == (wiring.purposes[inner].outward.toward(kind) == lowest
+          and wiring.purposes[inner].passes_on(probe))
+    }
+
+    prove touches(links, counts, kind, chains, lowest) == wiring.sends(probe, lowest) by {
+      unfold wiring.sends(probe, lowest)
+    }
+
+    prove wiring.sends(probe, lowest) == wiring.purposes[lowest].should_see(probe) by {
+      unfold wiring.implements(paths.expressions)
+    }
+  }
+}

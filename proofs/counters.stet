@@ -124,3 +124,67 @@ proof fn same_walk(links: [Link], before: [Int], now: [Int], kind: EventKind, fr
     same_walk(links, before, now, kind, link.outward.toward(kind), to)
   }
 }
+
+// Whether a step's start or finish comes to `inner`, which passes it straight to `id`.
+internal spec fn is_passed_on(
+  links: [Link],
+  counts: [Int],
+  kind: EventKind,
+  step: [Chains],
+  inner: Int,
+  id: Int,
+) -> Bool {
+  require 0 <= inner < links.size
+
+  links[inner].outward.toward(kind) == id
+    and passes(links, counts, kind, inner)
+    and touches(links, counts, kind, step, inner)
+}
+
+// A counter is touched by the step itself, or by way of one further in.
+internal proof fn comes_by_a_link(
+  links: [Link],
+  counts: [Int],
+  kind: EventKind,
+  step: [Chains],
+  id: Int,
+) {
+  require are_ordered(links), 0 <= id < links.size
+  claim touches(links, counts, kind, step, id)
+    == ((any chains in step { chains.toward(kind) == id })
+      or any inner in 0..links.size { is_passed_on(links, counts, kind, step, inner, id) })
+
+  prove every chains in step {
+    reaches(links, counts, kind, chains.toward(kind), id)
+      == ends_by_a_link(links, counts, kind, chains.toward(kind), id)
+  } by {
+    has_a_last_link(links, counts, kind, chains.toward(kind), id)
+  }
+}
+
+spec fn ends_by_a_link(links: [Link], counts: [Int], kind: EventKind, from: Int, to: Int) -> Bool {
+  from == to or any inner in 0..links.size {
+    links[inner].outward.toward(kind) == to
+      and passes(links, counts, kind, inner)
+      and reaches(links, counts, kind, from, inner)
+  }
+}
+
+proof fn has_a_last_link(links: [Link], counts: [Int], kind: EventKind, from: Int, to: Int) {
+  require are_ordered(links), 0 <= to < links.size
+  claim reaches(links, counts, kind, from, to) == ends_by_a_link(links, counts, kind, from, to)
+  decreases max(from, 0)
+
+  if links.get(from) is some(link) {
+    next = link.outward.toward(kind)
+    prove reaches(links, counts, kind, from, from)
+    if next < from {
+      has_a_last_link(links, counts, kind, next, to)
+      prove every inner in 0..links.size {
+        reaches(links, counts, kind, from, inner)
+          == (inner == from
+            or (passes(links, counts, kind, from) and reaches(links, counts, kind, next, inner)))
+      }
+    }
+  }
+}
