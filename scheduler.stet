@@ -18,6 +18,7 @@ import ./compiler
 import ./counters { CounterId, chain_end }
 import ./few { Few }
 import ./ledger { Ledger }
+import ./lots { Line, Lots, Parked }
 import ./record
 import ./tickets { Tickets }
 
@@ -35,21 +36,9 @@ pub type Scheduler {
   pub readonly paths: Paths,
   ledger: Ledger,
   tickets: Tickets,
-  lots: List<Lot>,                    // for each shared counter
-  is_in_lot: List<Bool>,              // for each step
-  candidates: Heap<Parked> = Heap(),  // empty between calls
+  lots: Lots,
+  candidates: Line = Line.new(),  // empty between calls
 }
-
-// The steps that are parked at one shared counter. If a burst takes from it, then one step can
-// let others in without leaving them anything, so a refill has to look at all of them.
-type Lot { steps: Heap<Parked> = Heap(), feeds_burst: Bool = false }
-
-// `number` is that of the step's oldest waiting operation. If that one has been withdrawn, it's too
-// low, and is corrected when the step is next looked at. `at` is the counter whose lot it's from,
-// or `chain_end` for a candidate that's from none.
-data Parked { number: Int, step: u32, at: CounterId }
-
-fn is_older(a: Parked, b: Parked) -> Bool { a.number < b.number }
 
 // An operation that's in line.
 pub data Waiter { step: Step, number: Int }
@@ -66,24 +55,9 @@ pub fn Scheduler.new(take paths: Paths, is_recording: Bool = false) -> Scheduler
   Scheduler {
     ledger: Ledger.new(paths, is_recording),
     tickets: Tickets.new(paths.step_count()),
-    lots: empty_lots(paths),
-    is_in_lot: List.filled(paths.step_count(), false),
+    lots: Lots.new(paths),
     paths,
   }
-}
-
-fn empty_lots(paths: Paths) -> List<Lot> {
-  var lots = List.filled_by(paths.shared_count, _ => Lot {})
-  var feeds_burst = List.filled(paths.links.size, false)
-
-  // A counter only links to earlier ones, so one pass carries the mark along each chain.
-  for id, link in reverse paths.links {
-    if link.role is :shared(lot) { lots[lot].feeds_burst = feeds_burst[id] }
-    next = link.outward.on_start
-    if next != chain_end and (link.role is :burst or feeds_burst[id]) { feeds_burst[next] = true }
-  }
-
-  lots
 }
 
 // Whether a ticket came from this scheduler. A copy of a scheduler counts as the same one.
@@ -214,7 +188,7 @@ fn Scheduler.start_allowed(edit self, refilled: Few<CounterId>, on_start: fn(Tic
     if @paths.links[id].role is :sole(step) { @add_candidate(step) } else { @unpark(id) }
   }
 
-  while @candidates.pop(is_older) is some(candidate) {
+  while @candidates.pop() is some(candidate) {
     if @try_candidate(candidate) is some(ticket) { on_start(ticket) }
     if candidate.at != chain_end { @unpark(candidate.at) }
   }
@@ -222,27 +196,16 @@ fn Scheduler.start_allowed(edit self, refilled: Few<CounterId>, on_start: fn(Tic
 
 fn Scheduler.add_candidate(edit self, step: u32) {
   if @tickets.oldest_waiting(step) is some(oldest) {
-    @candidates.push(Parked { number: oldest.number, step, at: chain_end }, is_older)
+    @candidates.push(Parked { number: oldest.number, step, at: chain_end })
   }
 }
 
-// Makes a candidate of the oldest step in a shared counter's lot. The others needn't be looked at
-// unless it leaves something for them. Once nothing is left, they await the next refill.
+// Makes candidates of the steps in a shared counter's lot. Once nothing is left for them, they
+// await the next refill.
 fn Scheduler.unpark(edit self, id: CounterId) {
-  edit lot = @lots[@paths.lot_of(id)]
-  if lot.steps.is_empty() { return }
+  if @lots.is_empty_at(@paths, id) { return }
   if @ledger.counters.is_zero(id) { return @ledger.await_refill(@paths, id) }
-  if lot.feeds_burst {
-    for parked in lot.steps.unordered() {
-      @is_in_lot[parked.step] = false
-      @candidates.push(parked, is_older)
-    }
-
-    lot.steps.clear()
-  } else if lot.steps.pop(is_older) is some(parked) {
-    @is_in_lot[parked.step] = false
-    @candidates.push(parked, is_older)
-  }
+  @lots.release(@paths, id, edit @candidates)
 }
 
 // Starts the step's oldest operation if it's that one's turn and it's allowed. The step stays a
@@ -250,7 +213,7 @@ fn Scheduler.unpark(edit self, id: CounterId) {
 fn Scheduler.try_candidate(edit self, candidate: Parked) -> Ticket? {
   oldest = try @tickets.oldest_waiting(candidate.step)
   if oldest.number != candidate.number {
-    @candidates.push(Parked { ..candidate, number: oldest.number }, is_older)
+    @candidates.push(Parked { ..candidate, number: oldest.number })
     return none
   }
 
@@ -272,14 +235,9 @@ inline fn Scheduler.start_or_park(edit self, oldest: Ticket) -> Bool {
 
 inline fn Scheduler.park(edit self, oldest: Ticket, at: CounterId) {
   @ledger.await_refill(@paths, at)
-  if @paths.links[at].role is :shared(_) { @join_lot(oldest, at) }
-}
-
-// A withdrawal leaves its step in a lot. That counter still holds the step, so it can stay there.
-fn Scheduler.join_lot(edit self, oldest: Ticket, at: CounterId) {
-  if replace(edit @is_in_lot[oldest.step], true) { return }
-  parked = Parked { number: oldest.number, step: oldest.step, at }
-  @lots[@paths.lot_of(at)].steps.push(parked, is_older)
+  if @paths.links[at].role is :shared(_) {
+    @lots.join(@paths, Parked { number: oldest.number, step: oldest.step, at })
+  }
 }
 
 // Whether every path would still hold if this step started next.
