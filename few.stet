@@ -50,6 +50,14 @@ internal inline fn Few.at(self, at: Int) -> T {
   }
 }
 
+internal inline fn Few.into_list(take self) -> List<T> {
+  claim identical(result, (old self).items())
+
+  first = @first else return []
+  second = @second else return [first]
+  [first, second] + @rest
+}
+
 internal spec fn Few.items(self) -> [T] {
   first = @first else return []
   second = @second else return [first]

@@ -119,11 +119,7 @@ internal inline fn Ledger.await_refill(edit self, paths: Paths, id: CounterId) {
 
 // Returns the starts and finishes since the last call, in order, or none if it isn't recording.
 internal fn Ledger.take_record(edit self, paths: Paths) -> List<Event>? {
-  claim (result is not none) == @is_recording() and @is_recording() == (old self).is_recording()
-  claim @history == old @history and identical(@counters, old @counters)
-  claim if result is some(events) {
-    @taken == @history and events == @history[old @taken.size..].map(entry => entry.event_in(paths))
-  }
+  claim @has_handed_over(result, paths, old self)
 
   edit kept = try @record
   events = kept.take_events(paths)
@@ -179,4 +175,26 @@ internal spec fn Ledger.has_same_entries_as(self, earlier: Ledger) -> Bool {
 
 internal spec fn Ledger.records_like(self, earlier: Ledger) -> Bool {
   @taken == earlier.taken and @is_recording() == earlier.is_recording()
+}
+
+// Whether no permission has been taken or given, and nothing has been recorded.
+internal spec fn Ledger.has_same_permissions_as(self, earlier: Ledger) -> Bool {
+  @counters.counts() == earlier.counters.counts() and @has_same_entries_as(earlier)
+}
+
+// Whether `events` has just the part of the history that hadn't been taken, if it's recording.
+internal spec fn Ledger.has_handed_over(
+  self,
+  events: List<Event>?,
+  paths: Paths,
+  earlier: Ledger,
+) -> Bool {
+  @history == earlier.history
+    and identical(@counters, earlier.counters)
+    and @is_recording() == earlier.is_recording()
+    and (events is not none) == @is_recording()
+    and if events is some(list) {
+      @taken == @history
+        and list == @history[earlier.taken.size..].map(entry => entry.event_in(paths))
+    }
 }

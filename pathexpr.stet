@@ -224,7 +224,8 @@ internal fn GateState.explain_refusal(self, step: Step, reason: tasks.CancelReas
 internal fn GateState.leave(edit self, ticket: Ticket) -> Bool uses tasks {
   if not @scheduler.has(ticket) { return false }
   if @has_started(ticket) {
-    @scheduler.finish_running(ticket, next => @wakes.ring(next.slot))
+    started = @scheduler.finish_running(ticket)
+    for at in 0..started.size() { @wakes.ring(started.at(at).slot) }
   } else {
     _ = @scheduler.withdraw(ticket)
   }

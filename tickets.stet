@@ -232,6 +232,9 @@ internal spec fn Tickets.step_count(self) -> Int { @queues.size }
 // Like `status`, for any ticket at all. Another scheduler's counts as ended.
 internal spec fn Tickets.status_of(self, ticket: Ticket) -> Status {
   opaque
+
+  claim if result != :ended { @has(ticket) }
+
   if ticket.owner != @owner or not @is_slot_of(ticket.slot, ticket.step) { return :ended }
   held = @slots[ticket.slot]
   if held == ticket.number {
@@ -245,8 +248,12 @@ internal spec fn Tickets.status_of(self, ticket: Ticket) -> Status {
 
 internal spec fn Tickets.is_waiting(self, ticket: Ticket) -> Bool { @status_of(ticket) == :waiting }
 
+internal spec fn Tickets.is_issuer_like(self, earlier: Tickets) -> Bool {
+  @owner == earlier.owner and @step_count() == earlier.step_count()
+}
+
 internal spec fn Tickets.has_changed_only(self, ticket: Ticket, earlier: Tickets) -> Bool {
-  @owner == earlier.owner and @step_count() == earlier.step_count() and every other: Ticket {
+  @is_issuer_like(earlier) and every other: Ticket {
     other == ticket or @status_of(other) == earlier.status_of(other)
   }
 }
