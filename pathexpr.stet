@@ -222,6 +222,12 @@ internal fn GateState.explain_refusal(self, step: Step, reason: tasks.CancelReas
 // Ends an operation in whatever state it's in. A cleanup may run twice, so this is safe to repeat.
 // Returns false for another gate's ticket, whose number may stand for someone else here.
 internal fn GateState.leave(edit self, ticket: Ticket) -> Bool uses tasks {
+  claim result == (old @scheduler).has(ticket)
+  claim if result { @scheduler.status(ticket) == :ended }
+  claim if not result or (old @scheduler).status(ticket) == :ended {
+    identical(@scheduler, old @scheduler)
+  }
+
   if not @scheduler.has(ticket) { return false }
   if @has_started(ticket) {
     started = @scheduler.finish_running(ticket)

@@ -11,6 +11,7 @@ import ./compiler
 import ./dispatcher { Dispatcher }
 import ./few { Few }
 import ./ledger
+import ./meaning
 import ./record
 import ./tickets
 
@@ -26,6 +27,16 @@ pub type Status = tickets.Status
 
 pub type Scheduler { pub readonly paths: Paths, dispatcher: Dispatcher }
   claim @dispatcher.is_settled(@paths)
+
+  // The order of starts and finishes satisfies every path.
+  claim meaning.satisfies(@paths.expressions, ledger.story_of(@paths, @dispatcher.ledger.history))
+
+  // A waiting step is parked at a marked counter, and nobody waits once the paths allow their step.
+  claim every ticket: Ticket {
+    if @dispatcher.tickets.is_waiting(ticket) {
+      @dispatcher.is_held(@paths, ticket.step) and not @allows(ticket.step)
+    }
+  }
 
 // An operation that's in line.
 pub data Waiter { step: Step, number: Int }
@@ -85,7 +96,9 @@ pub fn Scheduler.take_record(edit self) -> List<Event>? {
 // holds it gives one clause, the innermost that's in the way.
 pub fn Scheduler.holds(self, step: Step) -> List<Hold> {
   require @paths.has(step)
+  claim result.is_empty() == @allows(step.index)
 
+  proof ledger.blocks_just_what_is_not_allowed(@dispatcher.ledger, @paths, step.index)
   @paths.chains_of(step.index).filter_map(chains => {
     @paths.explain(try @dispatcher.ledger.counters.blocker_in(@paths.links, chains))
   })

@@ -85,18 +85,21 @@ internal fn Tickets.prefetch_around(self, slot: Int) {
 // Whether the step has operations waiting in spare slots.
 internal fn Tickets.has_queue(self, step: u32) -> Bool {
   proved require @is_valid() and step < @step_count()
-  claim every ticket: Ticket {
-    if not result and @is_waiting(ticket) and ticket.step == step {
-      @waiting_at_home(step) == ticket
-    }
+  claim result == any ticket: Ticket {
+    @is_waiting(ticket) and ticket.step == step and ticket.slot != step
   }
 
+  prove if @queues[step].oldest is some(slot) { @is_waiting(@waiting_in(step, slot)) }
   @queues[step].oldest is not none
 }
 
 internal fn Tickets.waiting_at_home(self, step: u32) -> Ticket? {
   claim if result is some(ticket) and step < @step_count() {
-    @is_waiting(ticket) and ticket.step == step
+    @is_waiting(ticket) and ticket.step == step and ticket.slot == step
+  }
+
+  claim every ticket: Ticket {
+    if @is_waiting(ticket) and ticket.step == step and ticket.slot == step { result == ticket }
   }
 
   held = @slots[step]

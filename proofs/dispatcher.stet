@@ -4,6 +4,16 @@ part of dispatcher
 
 // What holds between calls.
 internal spec fn Dispatcher.is_settled(self, paths: Paths) -> Bool {
+  claim if result {
+    every ticket: Ticket {
+      if @tickets.is_waiting(ticket) {
+        @is_held(paths, ticket.step) and not allows(paths, @ledger.history, ticket.step)
+      }
+    }
+  } by {
+    held_steps_are_not_allowed(self, paths)
+  }
+
   @is_tended(paths) and @has_no_candidates()
 }
 

@@ -5,7 +5,10 @@ part of ledger
 internal spec fn are_valid(paths: Paths, counts: [Int], history: [Entry]) -> Bool {
   opaque
 
-  claim if result { counts.size == paths.links.size }
+  claim if result {
+    counts.size == paths.links.size
+      and meaning.satisfies(paths.expressions, story_of(paths, history))
+  }
 
   paths.are_counts_after(counts, story_of(paths, history))
     and meaning.satisfies(paths.expressions, story_of(paths, history))
@@ -29,6 +32,24 @@ internal proof fn spent_counters_hold(ledger: Ledger, paths: Paths, step: u32, i
     story_of(paths, ledger.history),
     step,
   )
+}
+
+internal proof fn blocks_just_what_is_not_allowed(ledger: Ledger, paths: Paths, step: u32) {
+  require ledger.is_valid(paths)
+  claim if step < paths.step_count() {
+    allows(paths, ledger.history, step) == every id in 0..paths.links.size {
+      not counters.blocks(paths.links, ledger.counters.counts(), paths.chains_for(step), id)
+    }
+  }
+
+  if step < paths.step_count() {
+    compiler.counts_tell_what_is_allowed(
+      paths,
+      ledger.counters.counts(),
+      story_of(paths, ledger.history),
+      step,
+    )
+  }
 }
 
 proof fn stays_valid(paths: Paths, history: [Entry], entry: Entry, before: [Int], after: [Int]) {
