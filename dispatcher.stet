@@ -80,10 +80,12 @@ internal inline fn Dispatcher.finish(edit self, paths: Paths, ticket: Ticket) ->
 
   @tickets.end(ticket)
   refilled = @ledger.finish(paths, ticket.step, ticket.number)
+  if refilled.first is none { return Few<Ticket>.new() }
   if refilled.has_over_two()
       or not @is_lone(paths, refilled.first)
       or not @is_lone(paths, refilled.second) {
-    return @start_allowed(paths, refilled)
+    @add_candidates(paths, refilled)
+    return @start_allowed(paths)
   }
 
   // A finish in a sequence may free the stage before it and the one after. If each is a lone
@@ -145,11 +147,10 @@ inline fn Dispatcher.start_lone(
   started
 }
 
-// Starts the oldest operation that's allowed, over and over, until none is. The only ones that can
-// be are those at the refilled counters.
-fn Dispatcher.start_allowed(edit self, paths: Paths, refilled: Few<CounterId>) -> Few<Ticket> {
+// Only the steps at the refilled counters can have become free to start.
+inline fn Dispatcher.add_candidates(edit self, paths: Paths, refilled: Few<CounterId>) {
   proved require @is_tended_but_at(paths, refilled.items())
-  claim @is_settled(paths) and @has_served(paths, result.items(), old self)
+  claim @is_tended(paths) and @has_only_moved_steps(old self)
 
   for at in 0..refilled.size() {
     invariant @is_tended_but_at(paths, refilled.items()[at..]) and @has_only_moved_steps(old self)
@@ -161,6 +162,12 @@ fn Dispatcher.start_allowed(edit self, paths: Paths, refilled: Few<CounterId>) -
       @unpark(paths, id)
     }
   }
+}
+
+// Starts the oldest operation that's allowed, over and over, until none is.
+fn Dispatcher.start_allowed(edit self, paths: Paths) -> Few<Ticket> {
+  proved require @is_tended(paths)
+  claim @is_settled(paths) and @has_served(paths, result.items(), old self)
 
   var started = Few<Ticket>.new()
   while @candidates.pop() is some(candidate) {

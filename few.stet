@@ -22,11 +22,18 @@ internal inline fn Few.push(edit self, item: T) {
   } else if @second is none {
     @second = item
   } else {
-    @rest.push(item)
+    @rest = appended(replace(edit @rest, []), item)
   }
 }
 
-internal fn Few.has_over_two(self) -> Bool {
+// Editing `rest` in place would keep the whole Few out of registers.
+fn appended<T: Plain>(take items: List<T>, item: T) -> List<T> {
+  var longer = take items
+  longer.push(item)
+  longer
+}
+
+internal inline fn Few.has_over_two(self) -> Bool {
   claim result == (@items().size > 2)
 
   not @rest.is_empty()
