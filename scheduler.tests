@@ -44,6 +44,12 @@ test "opening a burst lets in all that wait for it, though the limit is used up"
   expect line.finish(stamp) == [next_change]
 }
 
+test "a finish that frees a step in each of three paths starts them all, oldest first" {
+  var line = scheduler_for("path go; a end path go; b end path go; c end")
+  (c, a, b) = (line.ask("c"), line.ask("a"), line.ask("b"))
+  expect line.finish(line.ask("go")) == [c, a, b]
+}
+
 test "a newcomer doesn't inherit the place of one that was withdrawn" {
   var line = scheduler_for("path 1:(a, b) end")
   holder = line.ask("a")
