@@ -90,7 +90,6 @@ fn Paths.of(
   claim identical(result.expressions, expressions)
 
   var Draft { wording, links, mentions, wiring } = take draft
-  proof wiring_orders_links(wiring, links)
   mentions.sort_by_int(mention => mention.step)
   prove are_leaves(mentions, wiring, wording)
   check_named_once(mentions)
@@ -112,7 +111,6 @@ fn Paths.of(
   prove paths.groups(mentions)
   prove paths.has_roles() by { roles_are_right(paths.links, bare, mentions) }
   prove paths.has_apart_chains() by { paths_are_apart(paths.wiring, paths.links) }
-  prove paths.has_wiring()
   paths
 }
 
@@ -126,12 +124,6 @@ fn check_named_once(sorted: [Mention]) {
   }
 
   for at, mention in sorted {
-    invariant every j in 0..at {
-      every i in 0..j {
-        sorted[i].step != sorted[j].step or sorted[i].path < sorted[j].path
-      }
-    }
-
     if at > 0 and sorted[at - 1].step == mention.step and sorted[at - 1].path >= mention.path {
       panic("a path names a step only once")
     }
@@ -146,14 +138,9 @@ fn bounds_of(sorted: [Mention], step_count: Size) -> List<u32> {
 
   var bounds = List<u32>(), at = 0
   for step in 0..step_count + 1 {
-    invariant bounds.size == step and every done, bound in bounds { is_bound(sorted, done, bound) }
     invariant 0 <= at <= sorted.size and every i in 0..at { sorted[i].step < step }
 
-    while at < sorted.size and sorted[at].step < step {
-      invariant 0 <= at <= sorted.size and every i in 0..at { sorted[i].step < step }
-
-      at += 1
-    }
+    while at < sorted.size and sorted[at].step < step { at += 1 }
 
     bounds.push(u32(at))
   }
@@ -211,11 +198,7 @@ fn Draft.compile(expressions: [Expression], take source: Source) -> Draft {
   claim result.wiring.implements(expressions)
 
   var draft = Draft { wording: Wording { source } }
-  for path, expression in expressions {
-    invariant draft.wiring.implements(expressions[..path])
-
-    draft.add(expression, u32(path), Chains {})
-  }
+  for path, expression in expressions { draft.add(expression, u32(path), Chains {}) }
 
   draft
 }

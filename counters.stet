@@ -164,19 +164,13 @@ internal inline fn Counters.take_permissions(
 
   claim never allocates
 
-  for at, chains in step {
-    invariant every i in 0..at {
-      every id in 0..links.size { not is_in_way(links, before, step[i], id) }
-    }
-
+  for chains in step {
     if @blocker_in(links, chains) is some(blocker) { return blocker }
   }
 
   for at, chains in step {
+    // No counter is in two paths, so each walk finds its counts as they were at first.
     invariant is_after(@counts(), links, before, :started, step[..at])
-    invariant every id in 0..links.size {
-      if links[id].role is not :burst { @is_awaited(id) == (old self).is_awaited(id) }
-    }
 
     spec earlier = @counts()
     proof one_more_chain(links, before, earlier, :started, step, at)
@@ -198,9 +192,6 @@ inline fn Counters.take_along(edit self, links: [Link], chains: Chains) {
   var id = chains.on_start
   while id != chain_end {
     invariant is_walked(@counts(), links, before, :started, chains.on_start, id)
-    invariant every other in 0..links.size {
-      if links[other].role is not :burst { @is_awaited(other) == (old self).is_awaited(other) }
-    }
 
     link = links[id]
     if link.role is not :burst { @remove_one(id) } else if @add_one(id) > 0 { break }
@@ -224,15 +215,11 @@ internal inline fn Counters.give_permissions(
 
   var refilled = Few<CounterId>.new()
   for at, chains in step {
-    invariant is_after(@counts(), links, before, :finished, step[..at])
-    invariant @has_reported(refilled.items(), links, old self)
-
     spec earlier = @counts()
     proof one_more_chain(links, before, earlier, :finished, step, at)
     var id = chains.on_finish
     while id != chain_end {
       invariant is_walked(@counts(), links, earlier, :finished, chains.on_finish, id)
-      invariant @has_reported(refilled.items(), links, old self)
 
       link = links[id]
       if link.role is :burst {

@@ -56,7 +56,6 @@ internal inline fn Dispatcher.request(edit self, paths: Paths, step: u32) -> Tic
     @tickets.is_waiting(result) and @ledger.has_same_permissions_as(old @ledger)
   }
 
-  proof tickets.numbers_are_distinct(@tickets)
   blocker = @ledger.start(paths, step, @tickets.next_number) else return @tickets.add_running(step)
 
   ticket = @tickets.add_waiting(step)
@@ -192,7 +191,6 @@ fn Dispatcher.add_candidate(edit self, paths: Paths, step: u32) {
     if @tickets.is_waiting(ticket) and ticket.step == step { @is_watched(paths, step) }
   }
 
-  proof tickets.numbers_are_distinct(@tickets)
   if @tickets.oldest_waiting(step) is some(oldest) {
     @candidates.push(Parked { number: oldest.number, step, at: chain_end })
   }
@@ -223,7 +221,6 @@ fn Dispatcher.try_candidate(edit self, paths: Paths, candidate: Parked) -> Ticke
     @has_only_moved_steps(old self)
   }
 
-  proof tickets.numbers_are_distinct(@tickets)
   oldest = try @tickets.oldest_waiting(candidate.step)
   if oldest.number != candidate.number {
     @candidates.push(Parked { ..candidate, number: oldest.number })
@@ -274,7 +271,6 @@ inline fn Dispatcher.park(edit self, paths: Paths, oldest: Ticket, at: CounterId
   claim @has_only_moved_steps(old self) and @is_watched(paths, oldest.step)
 
   proof tickets.numbers_are_distinct(@tickets)
-  proof ledger.spent_counters_hold(@ledger, paths, oldest.step, at)
   @ledger.await_refill(paths, at)
   if paths.links[at].role is :shared(_) {
     @lots.join(paths, Parked { number: oldest.number, step: oldest.step, at })

@@ -24,7 +24,6 @@ internal fn Ledger.new(paths: Paths, is_recording: Bool) -> Ledger {
 
   counters = paths.initial_counters()
   proof compiler.counts_tell_what_holds(paths, counters.counts(), [])
-  prove story_of(paths, []) == []
   Ledger { counters, record: if is_recording { Record.new() } else { none } }
 }
 

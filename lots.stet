@@ -72,8 +72,6 @@ internal fn Lots.new(paths: Paths) -> Lots {
   var lots = List.filled_by(paths.shared_count, _ => Lot {})
   feeds_burst = burst_feeders(paths.links)
   for id, link in paths.links {
-    invariant lots.size == paths.shared_count
-      and every lot in lots { lot.steps.heap.items().size == 0 }
     invariant every done in 0..id {
       if paths.links[done].role is :shared(lot) { lots[lot].feeds_burst == feeds_burst[done] }
     }
@@ -94,9 +92,6 @@ fn burst_feeders(links: [Link]) -> List<Bool> {
 
   // A counter only links to earlier ones, so one pass carries the mark along each chain.
   for id, link in reverse links {
-    invariant feeds_burst.size == links.size
-    invariant every inner in id..links.size { is_carried_on(links, feeds_burst, inner) }
-
     next = link.outward.on_start
     if next != chain_end and (link.role is :burst or feeds_burst[id]) { feeds_burst[next] = true }
   }
@@ -190,7 +185,6 @@ internal inline fn Lots.release(edit self, paths: Paths, id: CounterId, edit can
   edit lot = @lots[paths.lot_of(id)]
   if lot.feeds_burst {
     for at, parked in lot.steps.heap.unordered() {
-      invariant @is_in_lot.size == old @is_in_lot.size
       invariant every step in 0..@is_in_lot.size {
         if @is_in_lot[step] {
           (old @is_in_lot)[step] and every i in 0..at { lot.steps.heap.items()[i].step != step }

@@ -17,15 +17,8 @@ internal fn assign(edit links: List<Link>, mentions: [Mention]) -> u32 {
   }
 
   var shared_count: u32 = 0
-  for at, mention in mentions {
-    invariant have_same_shape(links, bare) and have_own_lots(links, shared_count)
-    invariant every i in 0..at { is_taker(mentions[i], links, bare) }
-    invariant every link in links {
-      if link.role is :sole(step) {
-        any other in mentions { other.step == step }
-      }
-    }
-
+  for mention in mentions {
+    // This is why a walk may stop at the first counter that's already shared.
     invariant are_busier_outward(links, bare)
 
     spec earlier = links
@@ -56,14 +49,6 @@ internal fn assign(edit links: List<Link>, mentions: [Mention]) -> u32 {
       }
 
       id = link.outward.on_start
-    }
-
-    prove every other in 0..links.size {
-      if leads_to(bare, :started, first, other) {
-        has_gained(mention.step, earlier[other].role, links[other].role)
-      } else {
-        links[other] == earlier[other]
-      }
     }
 
     proof stay_busier_outward(links, earlier, bare, first, mention.step)
@@ -153,9 +138,4 @@ proof fn leads_on(links: [Link], first: Int, second: Int, third: Int) {
   claim if leads_to(links, :started, first, second) and leads_to(links, :started, second, third) {
     leads_to(links, :started, first, third)
   }
-}
-
-internal proof fn roles_change_no_chain(links: [Link], bare: [Link], from: Int, to: Int) {
-  require have_same_shape(links, bare)
-  claim leads_to(links, :started, from, to) == leads_to(bare, :started, from, to)
 }

@@ -117,24 +117,10 @@ spec fn go_as_wired(links: [Link], wiring: Wiring) -> Bool {
     and every id in 0..links.size { links[id].outward == wiring.purposes[id].outward }
 }
 
-proof fn wiring_orders_links(wiring: Wiring, links: [Link]) {
-  require wiring.is_ordered(), go_as_wired(links, wiring)
-  claim counters.are_ordered(links)
-}
-
 proof fn roles_are_right(links: [Link], bare: [Link], mentions: [Mention]) {
   require roles.have_same_shape(links, bare),
     every mention in mentions { roles.is_taker(mention, links, bare) }
   claim every mention in mentions { roles.is_taker(mention, links, links) }
-
-  prove every mention in mentions {
-    every id in 0..links.size {
-      leads_to(links, :started, mention.chains.on_start, id)
-        == leads_to(bare, :started, mention.chains.on_start, id)
-    }
-  } by {
-    roles.roles_change_no_chain(links, bare, mention.chains.on_start, id)
-  }
 }
 
 // A chain never leaves its path.
@@ -209,10 +195,6 @@ internal proof fn counts_tell_what_is_allowed(
 
   counts_follow_history(paths, counts, after, history, :started, step)
   counts_tell_what_holds(paths, after, history + [paths.happening(:started, step)])
-  prove every id in 0..counts.size {
-    counters.blocks(paths.links, counts, paths.chains_for(step), id)
-      == (paths.links[id].role is not :burst and after[id] < 0)
-  }
 }
 
 // Walking a step's chains leaves the counts that the longer history calls for.
@@ -228,14 +210,7 @@ internal proof fn counts_follow_history(
   require counters.is_after(after, paths.links, before, kind, paths.chains_for(step))
   claim paths.are_counts_after(after, history + [paths.happening(kind, step)])
 
-  next = paths.happening(kind, step)
-  unfold paths.has_wiring()
-  unfold paths.are_counts_after(before, history)
   touches_what_should_see(paths, before, history, kind, step, 0)
-  prove (history + [next])[..history.size] == history
-  prove every id in 0..after.size {
-    after[id] == paths.wiring.purposes[id].count_after(history + [next])
-  }
 }
 
 // A walk comes to just the counters that should see it. This goes from the inner counters outward.
@@ -260,25 +235,10 @@ proof fn touches_what_should_see(
     touches_what_should_see(paths, counts, history, kind, step, lowest + 1)
     (links, chains, wiring) = (paths.links, paths.chains_for(step), paths.wiring)
     probe = Probe { history, next: paths.happening(kind, step) }
-    unfold paths.has_wiring()
-    unfold paths.are_counts_after(counts, history)
     counters.comes_by_a_link(links, counts, kind, chains, lowest)
-    prove (any each in chains { each.toward(kind) == lowest }) == any leaf in wiring.leaves {
-      leaf.chains.toward(kind) == lowest and leaf.name == probe.next.name
-    }
 
-    prove every inner in 0..links.size {
-      counters.is_passed_on(links, counts, kind, chains, inner, lowest)
-        == (wiring.purposes[inner].outward.toward(kind) == lowest
-          and wiring.purposes[inner].passes_on(probe))
-    }
-
-    prove touches(links, counts, kind, chains, lowest) == wiring.sends(probe, lowest) by {
-      unfold wiring.sends(probe, lowest)
-    }
-
-    prove wiring.sends(probe, lowest) == wiring.purposes[lowest].should_see(probe) by {
-      unfold wiring.implements(paths.expressions)
-    }
+    // The walk goes where the wiring sends it, and the compiler proved that that's where it should.
+    prove touches(links, counts, kind, chains, lowest) == wiring.sends(probe, lowest)
+    prove wiring.sends(probe, lowest) == wiring.purposes[lowest].should_see(probe)
   }
 }

@@ -93,20 +93,11 @@ proof fn one_more_chain(
   }
 
   from = step[at].toward(kind)
-  unfold are_apart(links, step)
-  prove every id in 0..links.size {
-    if leads_to(links, kind, from, id) { not touches(links, before, kind, step[..at], id) }
-  }
 
   prove every id in 0..links.size {
     reaches(links, now, kind, from, id) == reaches(links, before, kind, from, id)
   } by {
     same_walk(links, before, now, kind, from, id)
-  }
-
-  prove every id in 0..links.size {
-    touches(links, before, kind, step[..at + 1], id)
-      == (touches(links, before, kind, step[..at], id) or reaches(links, before, kind, from, id))
   }
 }
 
@@ -120,7 +111,6 @@ proof fn same_walk(links: [Link], before: [Int], now: [Int], kind: EventKind, fr
   decreases max(from, 0)
 
   if links.get(from) is some(link) and link.outward.toward(kind) < from {
-    prove leads_to(links, kind, from, from)
     same_walk(links, before, now, kind, link.outward.toward(kind), to)
   }
 }
@@ -177,14 +167,6 @@ proof fn has_a_last_link(links: [Link], counts: [Int], kind: EventKind, from: In
 
   if links.get(from) is some(link) {
     next = link.outward.toward(kind)
-    prove reaches(links, counts, kind, from, from)
-    if next < from {
-      has_a_last_link(links, counts, kind, next, to)
-      prove every inner in 0..links.size {
-        reaches(links, counts, kind, from, inner)
-          == (inner == from
-            or (passes(links, counts, kind, from) and reaches(links, counts, kind, next, inner)))
-      }
-    }
+    if next < from { has_a_last_link(links, counts, kind, next, to) }
   }
 }

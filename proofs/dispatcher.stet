@@ -190,13 +190,6 @@ proof fn serves_one_more(
 ) {
   require before.has_served(paths, started, first), after.has_started(paths, next, before)
   claim after.has_served(paths, started + [next], first)
-
-  longer = started + [next]
-  prove starts_of(longer) == starts_of(started) + [start_of(next)]
-  prove every at in 0..started.size { longer[..at] == started[..at] }
-  prove longer[..started.size] == started
-  prove is_next(paths, first.tickets, first.ledger.history + starts_of(started), started, next)
-  prove are_in_turn(paths, first.tickets, first.ledger.history, longer)
 }
 
 internal proof fn held_steps_are_not_allowed(dispatcher: Dispatcher, paths: Paths) {

@@ -25,7 +25,6 @@ internal proof fn spent_counters_hold(ledger: Ledger, paths: Paths, step: u32, i
   claim not allows(paths, ledger.history, step)
   claim paths.links[id].role == :sole(step) or paths.links[id].role is :shared(_)
 
-  unfold meets(paths, ledger.counters.counts(), step, id)
   compiler.counts_tell_what_is_allowed(
     paths,
     ledger.counters.counts(),
@@ -61,12 +60,8 @@ proof fn stays_valid(paths: Paths, history: [Entry], entry: Entry, before: [Int]
 
   story = story_of(paths, history)
   longer = story + [paths.happening(entry.kind, entry.step)]
-  prove story_of(paths, history + [entry]) == longer
   compiler.counts_follow_history(paths, before, after, story, entry.kind, entry.step)
   compiler.counts_tell_what_holds(paths, after, longer)
-  prove every size in 0..story.size + 1 { longer[..size] == story[..size] }
-  prove longer[..longer.size] == longer
-  prove meaning.satisfies(paths.expressions, longer)
 }
 
 // A burst between a step and a counter that has run out can't open, since its opener would be held
