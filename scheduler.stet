@@ -117,6 +117,12 @@ pub fn Scheduler.request(edit self, step: Step) -> Ticket {
   claim @dispatcher.tickets.has_issued(result, step.index, old @dispatcher.tickets)
     and identical(@paths, old @paths)
 
+  // A newcomer's place is behind all that are waiting.
+  claim every other: Ticket {
+    if (old @dispatcher.tickets).is_waiting(other) { other.number < result.number }
+  }
+
+  proof tickets.numbers_are_distinct(@dispatcher.tickets)
   @dispatcher.request(@paths, step.index)
 }
 
