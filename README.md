@@ -65,7 +65,7 @@ expect line.status(stamping) == :waiting
 expect line.finish(loading) == [stamping]  // These are the operations that it let start.
 ```
 
-A ticket works only with the scheduler that issued it. Any other panics, and `line.has(ticket)` tests for that.
+A ticket works only with the scheduler that issued it. Any other panics, and `line.has(ticket)` tests for that. `Scheduler.new` uses `tasks`, only to get the id that tells them apart.
 
 ## Take care
 - The oldest *allowed* operation goes first, so a burst that never goes quiet keeps a die change waiting.
@@ -98,14 +98,33 @@ These are from bench/main.stet:
 | Compiling 100,000 paths | 0.08 s |
 
 ## What's proved
-These are about the `Scheduler`, which the gate runs under its lock, and they cover calls that return.
-- A request starts at once exactly when none of its paths reports a counter in its way, and a counter that's reported reads zero. That every such counter is found, and that counts over 127 are carried correctly, is only tested.
-- A request that has to wait takes no permission from any path, and adds nothing to the record. Nor does withdrawing it.
-- Only a running operation can be finished, and only a waiting one withdrawn. Any other attempt changes nothing.
+These hold of a `Scheduler`, which the gate runs under its lock, for every description and every order of calls. The claims are in scheduler.stet. They judge by meaning.stet, which says what a path means in terms of starts and finishes, and knows nothing of counters or queues.
+- The order of starts and finishes satisfies every path, at every moment.
+- A request starts at once exactly when every path allows its step, and `holds` is empty just then.
+- A step takes its permissions from all of its paths, or from none. Each count is always what the starts and finishes so far have left, however large it gets. A request that has to wait takes nothing and adds nothing to the record, and nor does withdrawing it.
+- Each operation that a finish lets start is the oldest waiting one that the paths allow at that moment. `finish` returns just those, in order. A newcomer is younger than all that are waiting.
+- Nobody waits once the paths allow their step. Each waiting step is parked at a counter that holds it, and that's marked so that its refill is noticed.
+- `take_record` returns exactly the starts and finishes since the last call, in order.
+- Only a running operation can be finished, and only a waiting one withdrawn. Any other attempt changes nothing. No call changes another operation, except by starting it in its turn.
 - Testing and taking a step's permissions allocates no memory.
 
-## What's only tested
-- The record satisfies every path, a step that starts takes all of its permissions, the oldest allowed operation goes first, none waits needlessly, and the right clauses are named. Random descriptions and calls are compared with a slow model, which judges whole histories and has no counters (model.tests). Longer runs, large counts and the press shop are compared with a plain scheduler (agreement.tests).
-- The parser, and everything about threads: waking, timeouts, cancels, and finishing after a failure or a panic. These run under simulated orders of threads, and test/real_threads.stet runs a press line on six real ones, and 120 tasks on four.
+Of the gate, it's proved only that dropping a pass ends its operation, and that doing so again, or at another gate, changes nothing in the scheduler.
 
-It's checked at run time that no counter goes below zero, and that a step, a ticket or a pass belongs to the scheduler or gate where it's used.
+The proofs stop in three places:
+- They begin at the trees that the parser returns, so they don't show that it reads the text correctly.
+- They end at the scheduler's answers, so they don't show that a thread waits for its start, or is woken after it.
+- They cover calls that return. It isn't proved that every call does, without a panic.
+
+## What's only tested
+- The parser, and its errors.
+- Which clauses `holds` names and how they're worded, and the list that `waiters` returns.
+- Everything about threads: waking, timeouts, cancels, and finishing after a failure or a panic. These run under simulated orders of threads, and test/real_threads.stet runs a press line on six real ones, and 120 tasks on four.
+
+The proved rules are tested too, which checks meaning.stet and shows that calls return. Random descriptions and calls are compared with a slow model, which judges whole histories (model.tests). Longer runs, large counts and the press shop are compared with a plain scheduler (agreement.tests).
+
+## What's checked at run time
+Each of these panics if it's false.
+- A ticket or a pass belongs to the scheduler or gate where it's used.
+- A step came from the same description, going by a 64-bit hash of its text.
+- A finish never takes a burst's count below zero. The proof that no count is negative rests on this check.
+- No path names a step twice. The parser refuses that with an error, and the compiler checks it again, since its proof needs it.
