@@ -108,7 +108,7 @@ These hold of a `Scheduler`, which the gate runs under its lock, for every descr
 - Only a running operation can be finished, and only a waiting one withdrawn. Any other attempt changes nothing. No call changes another operation, except by starting it in its turn.
 - Testing and taking a step's permissions allocates no memory.
 
-Of the gate, it's proved only that dropping a pass ends its operation, and that doing so again, or at another gate, changes nothing in the scheduler.
+Of the gate, it's proved only that leaving it ends the operation, and that leaving again, or at another gate, changes nothing in the scheduler. That a dropped pass always leaves is only tested.
 
 The proofs stop in three places:
 - They begin at the trees that the parser returns, so they don't show that it reads the text correctly.
