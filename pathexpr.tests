@@ -176,6 +176,57 @@ test "a task that's stopped while it waits leaves the line" {
   }
 }
 
+test "a stopped task isn't started by the finish of a step that was stopped with it" {
+  sim.allow_panics(1)
+  paths = compile("path load; stamp; eject end")
+  (load, stamp) = (paths.step("load"), paths.step("stamp"))
+  with Gate = new_gate(paths, is_recording: true) {
+    expect tasks.isolated(
+      () => tasks.all(
+        () => run(stamp, () => {}),
+        () => {
+          pause(1s)
+          run(load, () => { panic("the loader broke") })
+        },
+      )
+    ) fails tasks.StopReport { reason: :panic, .. }
+
+    expect recorded(paths) == "+load -load"
+    expect Gate.holds(stamp) == [] and Gate.holds(paths.step("eject")) != []
+  }
+}
+
+unique type Reset { step: Step } cleanup reset(step)
+
+fn reset(step: Step) {
+  run(step, () => {}) catch e { panic("{e}") }
+}
+
+test "a stopped task takes no permission while other cleanups run ahead of its own" {
+  sim.allow_panics(1)
+  paths = compile("path 1:(change_die, stamp, reset) end")
+  with Gate = new_gate(paths, is_recording: true) {
+    _ = tasks.all(
+      () => run(paths.step("change_die"), () => pause(3s)),
+      () => {
+        pause(1s)
+        expect tasks.isolated(
+          () => tasks.all(
+            () => run(paths.step("stamp"), () => {}),
+            () => {
+              pause(1s)
+              _reset = Reset { step: paths.step("reset") }
+              panic("a sibling broke")
+            },
+          )
+        ) fails tasks.StopReport { reason: :panic, .. }
+      },
+    )
+
+    expect recorded(paths) == "+change_die -change_die +reset -reset"
+  }
+}
+
 test "another description's step panics in its caller, and the gate carries on" {
   sim.allow_panics(1)
   paths = compile("path 1:(a) end")
