@@ -420,3 +420,80 @@ test "each wait ends just at its timeout, even if it's a lookout's" {
     })
   }
 }
+
+// A task that arrives after `delay`, runs a step twice, and has a cleanup that takes `tidy_time`.
+data Job { name: Text, delay: Duration, time: Duration, tidy_time: Duration, way: Way }
+
+type Way = plain | reporting | in_own_unit
+
+unique type Tidying { time: Duration } cleanup pause(time)
+
+fn Job.random(edit rng: random.Rng, names: [Text]) -> Job {
+  Job {
+    name: names[rng.below(names.size)],
+    delay: 1s * rng.below(4),
+    time: 1s * rng.below(4),
+    tidy_time: 1s * rng.below(2),
+    way: Way.all[rng.below(Way.all.size)],
+  }
+}
+
+fn Job.enter(self, step: Step) -> Pass {
+  if @way == :reporting {
+    enter_reporting(step, 1m, _ => {})
+  } else {
+    enter(step, 1m)
+  }
+}
+
+fn Job.work(self, paths: Paths) {
+  pause(@delay)
+  _tidying = Tidying { time: @tidy_time }
+  step = paths.step(@name)
+  for _ in 0..2 {
+    _pass = @enter(step) catch NotStarted(_) { return }
+    Witness.note(:start(@name))
+    pause(@time)
+  }
+}
+
+// Runs the jobs in a unit of work that a panic stops, if they take longer than `lifetime`.
+fn work_until_stopped(paths: Paths, jobs: [Job], lifetime: Duration) {
+  tasks.isolated(
+    () => tasks.cancel_when(
+      () => tasks.each_index(jobs.size, at => {
+        job = jobs[at]
+        if job.way != :in_own_unit { return job.work(paths) }
+        expect tasks.isolated(() => job.work(paths)) succeeds
+      }),
+      () => {
+        if tasks.sleep(lifetime) is :woke { panic("the unit broke") }
+      },
+    )
+  ) catch tasks.StopReport(_) {}
+}
+
+test "whenever units are stopped, just the steps whose work began are recorded" (seed: u32) {
+  sim.set_max_delay(0ms)
+  sim.allow_panics(3)
+  var rng = random.new(seed)
+  paths = compile(model.description_of(model.random_paths(edit rng)))
+  names = paths.step_names()
+  units = List.filled_by(3, _ => List.filled_by(4, _ => Job.random(edit rng, names)))
+
+  // A start can't be taken back, so each stop comes at a moment when nothing else happens.
+  lifetimes = List.filled_by(3, at => 1s * rng.below(10) + 100ms * (at + 1))
+  with Gate = new_gate(paths, is_recording: true), Witness = Diary {} {
+    tasks.each_index(3, at => work_until_stopped(paths, units[at], lifetimes[at]))
+
+    events = Gate.take_record() else panic("it's recording")
+    expect Gate.waiters() == []
+    for name in names {
+      runs = Witness.read().count(entry => entry == :start(name))
+      for kind in EventKind.all {
+        expect events.count(event => event.kind == kind and paths.name_of(event.step) == name)
+          == runs
+      }
+    }
+  }
+}
