@@ -23,5 +23,6 @@ SPEC.md is silent on these. Each says what the package does today.
 - A copy of a `Scheduler` counts as the same one, so it honors the tickets issued before the copy. A later ticket from one copy has `ended` in the other, unless that has issued an equal one, for the same step.
 - A description needs at least one path.
 - A thread whose turn comes just as its wait runs out goes ahead.
+- A task that a panic or a limit stops while it waits is never started. If its turn had just come, its step is recorded as started and finished, though its work may not have begun.
 - A task that's already canceled starts nothing, even if its step is allowed.
 - On a thread where several tasks wait, a step may start a little before its task is woken, so that busy threads can take turns. That's up to about 0.1 ms, or 2 ms if the thread has other work. The order of starts doesn't change.

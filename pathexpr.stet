@@ -16,6 +16,7 @@ import ./clauses
 import ./compiler
 import ./record
 import ./scheduler
+import ./stops { Stops }
 import ./tickets
 import ./wakes { CrewId, Wakes }
 
@@ -42,6 +43,7 @@ pub locked port Gate = GateState
 pub port type GateState {
   scheduler: Scheduler,
   wakes: Wakes = Wakes.new(),
+  stops: Stops = Stops.new(),
   last_loner: (Ticket, tasks.UnitId)? = none,
 }
 
@@ -59,7 +61,10 @@ fn return_pass(ticket: Ticket) uses tasks, Gate {
 }
 
 // Finishes the step now.
-pub fn Pass.leave(take self) uses Gate {}
+pub fn Pass.leave(take self) uses tasks, Gate {
+  return_pass(@ticket)  // This is quicker than running the cleanup.
+  @cancel_cleanup()
+}
 
 // The failure of a wait that ran out of time or was canceled. The step took no permissions, and
 // isn't in the record. `holds` is what held it at that moment.
@@ -77,8 +82,10 @@ NotStarted is Shown {
 // `work` ends. `timeout` limits only the wait, and with 0s it goes ahead only if it needn't wait.
 pub fn run<R: Any, E>(step: Step, timeout: Duration = forever, work: fn() -> R fails E) -> R
     fails E | NotStarted uses tasks, Gate {
-  _pass = enter(step, timeout)
-  work()
+  pass = enter(step, timeout)
+  result = work()
+  pass.leave()
+  result
 }
 
 // Like `run`, but the step lasts until the Pass is dropped, or its `leave` is called.
@@ -135,9 +142,13 @@ fn enter_by(step: Step, only_waits: Bool, wait: fn(Ticket, Wait) -> Bool) -> Pas
 
   // This comes before the wait, so that a task that's stopped in line leaves it.
   pass = Pass { ticket }
-  if in_line is some(how) and not wait(ticket, how) {
-    // If its turn came as the wait ran out, it goes ahead, since a start can't be taken back.
-    if Gate.withdraw(ticket, step, why_wait_ended()) is some(refusal) { fail refusal }
+  how = in_line else return pass
+  saw_start = wait(ticket, how)
+  if how.end_wake is some(end_wake) { end_wake.cancel() }
+
+  // If its turn came as the wait ran out, it goes ahead, since a start can't be taken back.
+  if not saw_start and Gate.withdraw(ticket, step, why_wait_ended()) is some(refusal) {
+    fail refusal
   }
 
   pass
@@ -155,7 +166,7 @@ pub fn GateState.waiters(self) -> List<Waiter> { @scheduler.waiters() }
 pub fn GateState.take_record(edit self) -> List<Event>? { @scheduler.take_record() }
 
 // Only a lookout has `max_looks`.
-internal data Wait { key: tasks.Notify, max_looks: Int? }
+internal data Wait { key: tasks.Notify, max_looks: Int?, end_wake: tasks.EndWake? }
 
 // Returns a ticket, with how to wait if it's in line. Returns none for
 // another description's step.
@@ -164,20 +175,19 @@ internal fn GateState.request(edit self, step: Step, only_waits: Bool) -> (Ticke
   if not @scheduler.paths.has(step) { return none }
   ticket = @scheduler.request(step)
   if @has_started(ticket) { return (ticket, none) }
-  crew = if only_waits { @crew_for(ticket) } else { none }
+  unit = tasks.current_unit()
+  crew = if only_waits { @crew_for(ticket, unit) } else { none }
   key = @wakes.enlist(ticket.slot, crew)
   max_looks = if crew is some(id) { @wakes.post_lookout(ticket.slot, id) } else { none }
-  (ticket, Wait { key, max_looks })
+  (ticket, Wait { key, max_looks, end_wake: @stops.enlist(ticket.slot, unit, key) })
 }
 
 // Returns the calling task's crew. A unit of work gets one when two of its tasks are seen waiting.
-fn GateState.crew_for(edit self, ticket: Ticket) -> CrewId? uses tasks {
+fn GateState.crew_for(edit self, ticket: Ticket, unit: tasks.UnitId) -> CrewId? uses tasks {
+  if @wakes.crew_of(unit) is some(crew) { return crew }
+
   // Looking at every wait would slow down threads that only ever have one task.
-  is_sampled = ticket.number % 4096 < 64
-  if not is_sampled and not @wakes.has_crews() { return none }
-  unit = tasks.current_unit()
-  crew = @wakes.crew_of(unit)
-  if crew is not none or not is_sampled { return crew }
+  if ticket.number % 4096 >= 64 { return none }
   (other, other_unit) = try replace(edit @last_loner, (ticket, unit))
   if other_unit == unit and @scheduler.status(other) == :waiting {
     @wakes.add_crew(unit)
@@ -230,6 +240,7 @@ internal fn GateState.leave(edit self, ticket: Ticket) -> Bool uses tasks {
 
   if not @scheduler.has(ticket) { return false }
   if @has_started(ticket) {
+    if @stops.has_news() { @withdraw_stopped() }
     started = @scheduler.finish_running(ticket)
     for at in 0..started.size() { @wakes.ring(started.at(at).slot) }
   } else {
@@ -237,4 +248,11 @@ internal fn GateState.leave(edit self, ticket: Ticket) -> Bool uses tasks {
   }
 
   true
+}
+
+// Takes stopped tasks out of line, since a step that started for one would never be done.
+fn GateState.withdraw_stopped(edit self) uses tasks {
+  for ticket in @scheduler.waiting_tickets() {
+    if @stops.has_stopped(ticket.slot) { _ = @scheduler.withdraw(ticket) }
+  }
 }

@@ -483,7 +483,12 @@ test "whenever units are stopped, just the steps whose work began are recorded" 
 
   // A start can't be taken back, so each stop comes at a moment when nothing else happens.
   lifetimes = List.filled_by(3, at => 1s * rng.below(10) + 100ms * (at + 1))
-  with Gate = new_gate(paths, is_recording: true), Witness = Diary {} {
+  gate = GateState {
+    scheduler: Scheduler.new(paths, is_recording: true),
+    stops: Stops.new(waits_per_regular: [1, 3, 4096][rng.below(3)]),
+  }
+
+  with Gate = gate, Witness = Diary {} {
     tasks.each_index(3, at => work_until_stopped(paths, units[at], lifetimes[at]))
 
     events = Gate.take_record() else panic("it's recording")

@@ -77,9 +77,11 @@ internal fn Scheduler.prefetch(self, slot: u32) {
   for chains in @paths.chains_of(slot) { @dispatcher.ledger.counters.prefetch(chains.on_finish) }
 }
 
+internal fn Scheduler.waiting_tickets(self) -> List<Ticket> { @dispatcher.tickets.all_waiting() }
+
 // Returns the operations that are in line, oldest first.
 pub fn Scheduler.waiters(self) -> List<Waiter> {
-  @dispatcher.tickets.all_waiting().map(ticket => {
+  @waiting_tickets().map(ticket => {
     Waiter { step: @paths.step_at(ticket.step), number: ticket.number }
   })
 }

@@ -52,8 +52,6 @@ internal type Wakes {
 
 internal fn Wakes.new(pace: Pace = Pace {}) -> Wakes { Wakes { pace } }
 
-internal fn Wakes.has_crews(self) -> Bool { not @units.is_empty() }
-
 internal fn Wakes.crew_of(self, unit: UnitId) -> CrewId? { CrewId(try @units.find(unit)) }
 
 // Returns none if there's no room for another crew.
