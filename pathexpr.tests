@@ -247,6 +247,21 @@ test "a pass can't finish someone else's step at another gate" {
   expect not here.leave(stray) and here.has_started(ticket)
 }
 
+test "leaving at another gate panics" {
+  sim.allow_panics(2)
+  paths = compile("path 1:(a) end")
+  expect tasks.isolated(() => {
+    gate = new_gate(paths)
+    with Gate = copy gate {
+      stray = enter(paths.step("a"))
+      with Gate = copy gate {
+        _inside = enter(paths.step("a"))
+        stray.leave()
+      }
+    }
+  }) fails tasks.StopReport { reason: :panic, .. }
+}
+
 test "a task that's canceled as its turn comes doesn't strand those that start with it" {
   sim.set_max_delay(0ms)
   paths = compile("path 1:([stamp], change_die) end")
