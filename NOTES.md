@@ -21,6 +21,7 @@ SPEC.md is silent on these. Each says what the package does today.
 ## Other rules
 - A limit of 0 is accepted, and locks its steps out.
 - A copy of a `Scheduler` counts as the same one, so it honors the tickets issued before the copy. A later ticket from one copy has `ended` in the other, unless that has issued an equal one, for the same step.
+- A gate can't be copied. Call `new_gate` for each.
 - A description needs at least one path.
 - A thread whose turn comes just as its wait runs out goes ahead.
 - A task that a panic or a limit stops while it waits is never started. If its turn had just come, its step is recorded as started and finished, though its work may not have begun.

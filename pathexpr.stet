@@ -39,8 +39,9 @@ pub fn compile(description: Str) -> Paths fails scan.ParseError { Paths.compile(
 // each program declares, so that a Pass's cleanup can name it.
 pub locked port Gate = GateState
 
+// It's unique because a copy would issue the same passes, and accept this one's.
 // `last_loner` is the latest operation that waited with no crew, and its task's unit of work.
-pub port type GateState {
+pub unique port type GateState {
   scheduler: Scheduler,
   wakes: Wakes = Wakes.new(),
   stops: Stops = Stops.new(),

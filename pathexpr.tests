@@ -251,10 +251,9 @@ test "leaving at another gate panics" {
   sim.allow_panics(2)
   paths = compile("path 1:(a) end")
   expect tasks.isolated(() => {
-    gate = new_gate(paths)
-    with Gate = copy gate {
+    with Gate = new_gate(paths) {
       stray = enter(paths.step("a"))
-      with Gate = copy gate {
+      with Gate = new_gate(paths) {
         _inside = enter(paths.step("a"))
         stray.leave()
       }
