@@ -44,6 +44,11 @@ test "a mistake is reported where it is" {
   expect reading("path a; [b, a] end") == "1:13 this path already names `a`, so use a second path"
 }
 
+test "a comment doesn't swallow the path after a lone carriage return" {
+  expect reading("path load; stamp end # in order\rpath 1:(stamp, change_die) end\r")
+    == "1:32 a comment has to end with a line feed"
+}
+
 test "a span covers its brackets, and none of the space around them" {
   description = "path  (a, b) ; 2:(c)  end"
   path = parse(description)[0]
