@@ -26,6 +26,7 @@ test reading {
   "path[a]end path(a)end"                        => "<burst a> and a"
   "path paths; ending end"                       => "<paths then ending>"
   "# Prägen\r\npath a; # first\r\n b end # last" => "<a then b>"
+  "path a end # last\r"                          => "a"
   "path 9223372036854775807:(a) end"             => "<9223372036854775807 of a>"
 }
 
@@ -47,6 +48,19 @@ test "a mistake is reported where it is" {
 test "a comment doesn't swallow the path after a lone carriage return" {
   expect reading("path load; stamp end # in order\rpath 1:(stamp, change_die) end\r")
     == "1:32 a comment has to end with a line feed"
+}
+
+test "whatever an editor shows as the end of a comment's line, no path is lost" {
+  // This has each character that Unicode says must break a line.
+  line_end = each("\n", "\r\n", "\r\r\n", "\r", "\u{b}", "\u{c}", "\u{85}", "\u{2028}", "\u{2029}")
+  comment = each("#", "# in order ", "# Prägen # 2")
+  text = "# a press\npath a; b end {comment}{line_end}path 1:(a, b) end{each("", "\n")}"
+  expect reading(text)
+    == if line_end.ends_with("\n") {
+      "<a then b> and <1 of <a or b>>"
+    } else {
+      "2:{15 + comment.char_count()} a comment has to end with a line feed"
+    }
 }
 
 test "a span covers its brackets, and none of the space around them" {
