@@ -31,6 +31,10 @@ pub type Form =
 // Returns each path's expression, in the order that they're written.
 pub fn parse(description: Str) -> List<Expression> fails scan.ParseError {
   var input = scan.new(description, scan.Comments { line: "#" })
+  if find_false_comment_end(description) is some(at) {
+    fail input.error_at(at, "a comment has to end with a line feed")
+  }
+
   var paths = List<Expression>()
   loop {
     if not input.eat_keyword("path", name_bytes) { fail input.error("expected `path`") }
@@ -39,6 +43,31 @@ pub fn parse(description: Str) -> List<Expression> fails scan.ParseError {
     if not input.eat_keyword("end", name_bytes) { fail input.error("expected `,`, `;` or `end`") }
     if input.skip_to_token() is none { return paths }
   }
+}
+
+// Finds where a comment goes on past a character that some editors show as the end of its line.
+// Their users would take the rest for rules that are in force.
+fn find_false_comment_end(description: Str) -> Size? {
+  var at: Size = 0, is_in_comment = false, false_end: Size? = none
+  for char in description.chars {
+    match char {
+      '\n' => {
+        is_in_comment = false
+        false_end = none
+      }
+      '\r' | '\u{b}' | '\u{c}' | '\u{85}' | '\u{2028}' | '\u{2029}' => if is_in_comment {
+        false_end = at
+      }
+      ' ' | '\t' => {}
+      _ if false_end is not none => return false_end
+      '#' => is_in_comment = true
+      else => {}
+    }
+
+    at += char.utf8_size()
+  }
+
+  none
 }
 
 // `names` has the steps that this path has named so far, and `depth` counts the open brackets.
