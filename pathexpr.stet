@@ -173,6 +173,12 @@ internal data Wait { key: tasks.Notify, max_looks: Int?, end_wake: tasks.EndWake
 // another description's step.
 internal fn GateState.request(edit self, step: Step, only_waits: Bool) -> (Ticket, Wait?)?
     uses tasks {
+  claim (result is not none) == (old @scheduler).paths.has(step)
+  claim if result is some((issued, wait)) {
+    issued.step == step.index
+      and @scheduler.status(issued) == if wait is none { :running } else { :waiting }
+  }
+
   if not @scheduler.paths.has(step) { return none }
   ticket = @scheduler.request(step)
   if @has_started(ticket) { return (ticket, none) }
@@ -201,17 +207,23 @@ fn GateState.has_started(self, ticket: Ticket) -> Bool { @scheduler.status(ticke
 
 // For a task that has been woken. Returns whether its operation has started.
 internal fn GateState.arrive(edit self, ticket: Ticket) -> Bool uses tasks {
+  claim result == (@scheduler.status(ticket) == :running) and identical(@scheduler, old @scheduler)
+
   @wakes.arrive(ticket.slot, slot => @scheduler.prefetch(slot))
   @has_started(ticket)
 }
 
 // Like `arrive`, for a lookout.
 internal fn GateState.end_lookout(edit self, ticket: Ticket, looks: Int) -> Bool uses tasks {
+  claim result == (@scheduler.status(ticket) == :running) and identical(@scheduler, old @scheduler)
+
   @wakes.judge_lookout(ticket.slot, looks, @scheduler.requests_after(ticket))
   @arrive(ticket)
 }
 
 internal fn GateState.holds_while_waiting(self, ticket: Ticket, step: Step) -> List<Hold>? {
+  claim (result is none) == (@scheduler.status(ticket) == :running)
+
   if @has_started(ticket) { none } else { @holds(step) }
 }
 
@@ -222,8 +234,14 @@ internal fn GateState.withdraw(
   step: Step,
   reason: tasks.CancelReason,
 ) -> NotStarted? uses tasks {
+  claim (result is none) == ((old @scheduler).status(ticket) == :running)
+  claim @scheduler.status(ticket) == if result is none { :running } else { :ended }
+  claim @scheduler.has_same_permissions_as(old @scheduler)
+
   @wakes.pass_on(ticket.slot, _ => {})
-  if @scheduler.withdraw(ticket) { @explain_refusal(step, reason) } else { none }
+  if @has_started(ticket) { return none }
+  _ = @scheduler.withdraw(ticket)
+  @explain_refusal(step, reason)
 }
 
 internal fn GateState.explain_refusal(self, step: Step, reason: tasks.CancelReason) -> NotStarted {
@@ -237,6 +255,11 @@ internal fn GateState.leave(edit self, ticket: Ticket) -> Bool uses tasks {
   claim if result { @scheduler.status(ticket) == :ended }
   claim if not result or (old @scheduler).status(ticket) == :ended {
     identical(@scheduler, old @scheduler)
+  }
+
+  // Nobody else's step is finished while they're inside it.
+  claim every other: Ticket {
+    if other != ticket and (old @scheduler).is_running(other) { @scheduler.is_running(other) }
   }
 
   if not @scheduler.has(ticket) { return false }
@@ -253,6 +276,11 @@ internal fn GateState.leave(edit self, ticket: Ticket) -> Bool uses tasks {
 
 // Takes stopped tasks out of line, since a step that started for one would never be done.
 fn GateState.withdraw_stopped(edit self) uses tasks {
+  claim @scheduler.has_same_permissions_as(old @scheduler)
+  claim every ticket: Ticket {
+    @scheduler.is_running(ticket) == (old @scheduler).is_running(ticket)
+  }
+
   for ticket in @scheduler.waiting_tickets() {
     if @stops.has_stopped(ticket.slot) { _ = @scheduler.withdraw(ticket) }
   }

@@ -167,7 +167,11 @@ spec fn Scheduler.allows(self, step: u32) -> Bool {
   ledger.allows(@paths, @dispatcher.ledger.history, step)
 }
 
-spec fn Scheduler.has_same_permissions_as(self, earlier: Scheduler) -> Bool {
+internal spec fn Scheduler.is_running(self, ticket: Ticket) -> Bool {
+  @dispatcher.tickets.status_of(ticket) == :running
+}
+
+internal spec fn Scheduler.has_same_permissions_as(self, earlier: Scheduler) -> Bool {
   @dispatcher.ledger.has_same_permissions_as(earlier.dispatcher.ledger)
 }
 
