@@ -91,6 +91,14 @@ pub fn run<R: Any, E>(step: Step, timeout: Duration = forever, work: fn() -> R f
 
 // Like `run`, but the step lasts until the Pass is dropped, or its `leave` is called.
 pub fn enter(step: Step, timeout: Duration = forever) -> Pass fails NotStarted uses tasks, Gate {
+  // A thread goes ahead only once the gate has said that it started.
+  claim if succeeds {
+    Gate.request returned some((_, none))
+      or Gate.arrive returned true
+      or Gate.end_lookout returned true
+      or Gate.withdraw returned none
+  }
+
   enter_by(step, only_waits: timeout > 0s, (ticket, wait) => {
     if wait.max_looks is some(max_looks) {
       return tasks.limit_waits(timeout, () => {
@@ -105,6 +113,8 @@ pub fn enter(step: Step, timeout: Duration = forever) -> Pass fails NotStarted u
 
 // Returns whether the operation started in time. The gate must have only just found it held.
 fn await_start(ticket: Ticket, key: tasks.Notify, timeout: Duration) -> Bool uses tasks, Gate {
+  claim if result { Gate.arrive returned true }
+
   var has_waited = false  // The first test needn't take the lock.
   key.wait_until(timeout, () => replace(edit has_waited, true) and Gate.arrive(ticket))
 }
@@ -119,6 +129,12 @@ pub fn enter_reporting(
   report: fn([Hold]),
 ) -> Pass fails NotStarted uses tasks, Gate {
   require interval > 0s
+  claim if succeeds {
+    Gate.request returned some((_, none))
+      or Gate.arrive returned true
+      or Gate.holds_while_waiting returned none
+      or Gate.withdraw returned none
+  }
 
   enter_by(step, only_waits: false, (ticket, wait) => tasks.limit_waits(timeout, () => {
     while Gate.holds_while_waiting(ticket, step) is some(holds) {
