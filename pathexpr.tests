@@ -312,11 +312,14 @@ test "a slow report doesn't hold up the tasks that start with its own" {
 test "tasks are woken in more units of work than there are crews, as those come and go" {
   paths = compile("path 2:(a) end")
   with Gate = new_gate(paths, is_recording: true) {
+    // Crews form only once in a few thousand requests, so a shorter run wouldn't use them all.
     tasks.each_index(120, max_tasks: 40, _ => tasks.isolated(() => {
-      tasks.each_index(3, _ => run(paths.step("a"), () => pause(1ms)))
+      tasks.each_index(3, _ => {
+        for _ in 0..200 { run(paths.step("a"), () => pause(1ms)) }
+      })
     }))
 
-    expect Gate.take_record()?.size == 720
+    expect Gate.take_record()?.size == 2 * 120 * 3 * 200
   }
 }
 
