@@ -1,0 +1,137 @@
+// Writes descriptions as a person might, with long sequences, few parentheses and comments
+// anywhere, and notes what has to hold each step at first. That checks the parser too.
+
+import random
+import ./compiler { Paths }
+import ./scheduler { Scheduler }
+
+// `plain` is the text with one space for each run of spaces and comments. `holds` has an item for
+// each step, whose name ends with its position.
+type Writer {
+  rng: random.Rng,
+  text: Text = "",
+  plain: Text = "",
+  path: Int = 0,
+  holds: List<Hold?> = [],
+}
+
+// Where a clause begins, and how many steps come before it.
+data Mark { line: Int, column: Int, offset: Size, steps: Size }
+
+fn Writer.add(edit self, token: Str) {
+  @text.add(token)
+  @plain.add(token)
+}
+
+fn Writer.add_gap(edit self) {
+  gap = ["", "", " ", "\t ", "\n", "\r\n  ", "# end; [é\n"][@rng.below(7)]
+  @text.add(gap)
+  if gap != "" { @plain.add(" ") }
+}
+
+fn Writer.add_between_gaps(edit self, token: Str) {
+  @add_gap()
+  @add(token)
+  @add_gap()
+}
+
+fn Writer.mark(self) -> Mark {
+  Mark {
+    line: @text.count("\n") + 1,
+    column: @text.size - (@text.bytes.find_last('\n') else -1),
+    offset: @plain.size,
+    steps: @holds.size,
+  }
+}
+
+// Notes that the clause that ends here holds the steps from `first` on, unless an inner one does.
+fn Writer.hold(edit self, start: Mark, first: Size, reason: HoldReason) {
+  hold = Hold {
+    path: @path,
+    line: start.line,
+    column: start.column,
+    text: @plain[start.offset..],
+    reason,
+  }
+
+  for edit held in @holds[first..] {
+    if held is none { held = hold }
+  }
+}
+
+fn Writer.add_choice(edit self, depth: Size) {
+  @add_sequence(depth)
+  for _ in 0..@rng.below(3) {
+    @add_between_gaps(",")
+    @add_sequence(depth)
+  }
+}
+
+fn Writer.add_sequence(edit self, depth: Size) {
+  var earlier = @mark()
+  @add_item(depth)
+  for _ in 0..@rng.below(4) {
+    stage: Text = @plain[earlier.offset..]
+    @add_between_gaps(";")
+    later = @mark()
+    @add_item(depth)
+    @hold(earlier, later.steps, :awaiting(stage))
+    earlier = later
+  }
+}
+
+fn Writer.add_item(edit self, depth: Size) {
+  match if depth == 0 { 3 } else { @rng.below(6) } {
+    0 => @add_group(depth - 1)
+    1 => @add_bracketed("[", "]", depth - 1)
+    2 => {
+      (start, limit) = (@mark(), @rng.below(2))
+      @add("{limit}")
+      @add_between_gaps(":")
+      @add_bracketed("(", ")", depth - 1)
+      if limit == 0 { @hold(start, start.steps, :full(0)) }
+    }
+    else => {
+      @add("{["a", "_", "End", "end", "path"][@rng.below(5)]}{@holds.size}")
+      @holds.push(none)
+    }
+  }
+}
+
+// Parentheses that have only a limit in them count as part of its clause.
+fn Writer.add_group(edit self, depth: Size) {
+  start = @mark()
+  @add_bracketed("(", ")", depth)
+  inside: Text = @plain[start.offset + 1..@plain.size - 1].trim()
+  for edit held in @holds {
+    if held is some(hold) and hold.reason == :full(0) and hold.text == inside {
+      held = Hold { ..hold, line: start.line, column: start.column, text: @plain[start.offset..] }
+    }
+  }
+}
+
+fn Writer.add_bracketed(edit self, open: Str, close: Str, depth: Size) {
+  @add(open)
+  @add_gap()
+  @add_choice(depth)
+  @add_gap()
+  @add(close)
+}
+
+test "a held step is told its clause's words, place and reason, however it's laid out" (seed: u32) {
+  var writer = Writer { rng: random.new(seed) }
+  for path in 1..=2 {
+    writer.path = path
+    writer.add_between_gaps("path ")
+    writer.add_choice(2)
+    writer.add_between_gaps(" end ")
+  }
+
+  line = Scheduler.new(Paths.compile(writer.text))
+  names = line.paths.step_names()
+  expect names.size == writer.holds.size
+  for at, name in names {
+    expect line.holds(line.paths.step(name))
+      == if writer.holds[at] is some(hold) { [hold] } else { [] }
+  }
+}
