@@ -519,3 +519,13 @@ test "whenever units are stopped, just the steps whose work began are recorded" 
     }
   }
 }
+
+test "a unit that waits once and then ends costs no search for stopped tasks" {
+  paths = compile("path 1:(a) end")
+  before = tasks.end_wake_count()
+  with Gate = new_gate(paths) {
+    tasks.each_index(3, _ => tasks.isolated(() => run(paths.step("a"), () => pause(1s))))
+  }
+
+  expect tasks.end_wake_count() == before
+}
