@@ -8,6 +8,8 @@ SPEC.md is silent on these. Each says what the package does today.
 3. **Has a step finished if its work failed or panicked?** Yes. The other choice would hold its permissions forever. So after a failed `load`, a `stamp` may start, and the program has to know that there's no blank.
 4. **Does the blank that's being stamped count as waiting?** In `2:(load; stamp)` it does, since a limit counts from the first start to the last finish.
 5. **May one path name a step twice?** No. The published readings disagree, and under one of them `1:(a; a)` blocks forever. Several paths may name the same step.
+6. **Is a copy of a `Scheduler` the same scheduler?** Yes, so that a simulation can try two futures with the tickets that it has. A later ticket from one copy has `ended` in the other, unless that has issued an equal one, for the same step. Then it silently stands for that operation. The other choice is to forbid copies, as for a gate.
+7. **Can descriptions come from someone hostile?** It assumes not. A `Step` is matched to its description by a 64-bit hash, and two texts with the same hash can be made in seconds. If a program then mixes up their steps, it enters the wrong step, or the whole process ends. The other choice is an id for each `compile`, but then two compiles of one text couldn't share steps.
 
 ## Rules that always hold
 1. The recorded order of starts and finishes satisfies every path, and a step's work runs only between its start and its finish.
@@ -20,7 +22,6 @@ SPEC.md is silent on these. Each says what the package does today.
 
 ## Other rules
 - A limit of 0 is accepted, and locks its steps out.
-- A copy of a `Scheduler` counts as the same one, so it honors the tickets issued before the copy. A later ticket from one copy has `ended` in the other, unless that has issued an equal one, for the same step.
 - A gate can't be copied. Call `new_gate` for each.
 - A description needs at least one path.
 - A thread whose turn comes just as its wait runs out goes ahead.

@@ -76,6 +76,11 @@ A ticket works only with the scheduler that issued it. Any other panics, and `li
 ## Speed
 Each limit, `;` and burst is one counter, however large the limit. Entering a step touches only the counters around its name, and a finish looks only at steps that waited on a counter that it refilled.
 
+Three things cost more in a large description, and the gate is locked meanwhile:
+- Naming a clause takes about 1 ms for each megabyte of its text, and a wait that times out names each that held it.
+- A finish may look at every step that waited on a counter, if a burst takes from it or other paths hold them too.
+- The first finish after a waiting task is stopped looks at every step and everyone in line.
+
 bench/shop.stet runs a shop of 113 paths and 288 steps, with a worker for each step, through 19 million operations. These times are on four cores. Those with several threads can vary by a factor of three, with how far apart the cores are.
 
 | | |
@@ -108,23 +113,26 @@ These hold of a `Scheduler`, which the gate runs under its lock, for every descr
 - Only a running operation can be finished, and only a waiting one withdrawn. Any other attempt changes nothing. No call changes another operation, except by starting it in its turn.
 - Testing and taking a step's permissions allocates no memory.
 
-Of the gate, it's proved only that leaving it ends the operation, and that leaving again, or at another gate, changes nothing in the scheduler. That a dropped pass always leaves is only tested.
+These are proved of the gate, in pathexpr.stet:
+- It says that an operation has started just when the scheduler has started it, and `enter` returns a pass only after such an answer. That it asks about its own operation is only tested.
+- Leaving ends the operation, and no other that's running. Leaving again, or at another gate, changes nothing in the scheduler.
+- Giving up takes no permissions, and adds nothing to the record.
 
 The proofs stop in three places:
 - They begin at the trees that the parser returns, so they don't show that it reads the text correctly.
-- They end at the scheduler's answers, so they don't show that a thread waits for its start, or is woken after it.
+- They end at the gate's answers, so they don't show that a thread is woken after its start, that `run` keeps its pass while it works, or that a dropped pass leaves.
 - They cover calls that return. It isn't proved that every call does, without a panic.
 
 ## What's only tested
 - The parser, and its errors.
 - Which clauses `holds` names and how they're worded, and the list that `waiters` returns.
-- Everything about threads: waking, timeouts, cancels, and finishing after a failure or a panic. These run under simulated orders of threads, and test/real_threads.stet runs a press line on six real ones, and 120 tasks on four.
+- The rest of what threads do: waking, timeouts, cancels, finishing after a failure or a panic, and taking a stopped task out of line. These run under simulated orders of threads, and test/real_threads.stet runs a press line on six real ones, and 120 tasks on four.
 
 The proved rules are tested too, which checks meaning.stet and shows that calls return. Random descriptions and calls are compared with a slow model, which judges whole histories (model.tests). Longer runs, large counts and the press shop are compared with a plain scheduler (agreement.tests).
 
 ## What's checked at run time
 Each of these panics if it's false.
 - A ticket or a pass belongs to the scheduler or gate where it's used.
-- A step came from the same description, going by a 64-bit hash of its text.
+- A step came from the same description, going by a 64-bit hash of its text. That catches a mix-up, but not two texts that were made to have the same hash.
 - A finish never takes a burst's count below zero. The proof that no count is negative rests on this check.
 - No path names a step twice. The parser refuses that with an error, and the compiler checks it again, since its proof needs it.
