@@ -1,6 +1,6 @@
 // Ties each counter back to the words that it was compiled from, to explain a wait.
 
-import ./syntax { Limit, Span }
+import ./syntax { BatchSize, Limit, Span }
 
 // A clause that keeps a step from starting. For a sequence, it's the two stages on either side of
 // the `;` that's in the way. `text` is the clause on one line, with no comments. `path`, `line` and
@@ -25,7 +25,7 @@ Hold is Shown {
 // Where a counter came from. It keeps no text, since nested clauses would each need a copy.
 internal data Clause { span: Span, kind: ClauseKind }
 
-internal type ClauseKind = limit(Limit) | follows(Span) | burst
+internal type ClauseKind = limit(Limit) | follows(Span) | burst | batch(BatchSize)
 
 internal fn Clause.initial_count(self) -> Limit {
   if @kind is :limit(limit) { limit } else { 0 }
@@ -54,7 +54,7 @@ internal fn Source.explain(self, clause: Clause) -> Hold {
     reason: match clause.kind {
       :limit(limit) => :full(limit)
       :follows(stage) => :awaiting(@quote(stage))
-      :burst => panic("a burst's own counter never holds a step")
+      :burst | :batch(_) => panic("a burst's or a batch's own counter never holds a step")
     },
   }
 }

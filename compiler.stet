@@ -4,6 +4,7 @@ part proofs/compiler
 
 import fnv
 import scan
+import ./batches { Batch }
 import ./clauses { Clause, Hold, Source }
 import ./counters { Chains, CounterId, Counters, Link, chain_end, leads_to, touches }
 import ./meaning { counts_for, holds }
@@ -165,7 +166,13 @@ internal fn Paths.lot_of(self, id: CounterId) -> u32 {
 internal fn Paths.initial_counters(self) -> Counters {
   claim @are_counts_after(result.counts(), [])
 
-  Counters.new(@wording.clauses.map(clause => clause.initial_count()))
+  batches_end = (@links.find_last_where(link => link.is_batch) else -1) + 1
+  Counters.new(
+    @wording.clauses.map(clause => clause.initial_count()),
+    @wording.clauses[..batches_end].map(clause => {
+      Batch.new(if clause.kind is :batch(size) { size } else { 1 })
+    }),
+  )
 }
 
 pub fn Paths.step(self, name: Str) -> Step fails UnknownStep {
@@ -221,6 +228,8 @@ fn Draft.add(edit self, expression: Expression, path: u32, outer: Chains) {
     :limit(limit, inner) =>
       @add(inner, path, @enclose(Clause { span, kind: :limit(limit) }, inner, path, outer))
     :burst(inner) => @add(inner, path, @enclose(Clause { span, kind: :burst }, inner, path, outer))
+    :batch(size, inner) =>
+      @add(inner, path, @enclose(Clause { span, kind: :batch(size) }, inner, path, outer))
   }
 }
 
@@ -296,7 +305,7 @@ fn Draft.add_sequence(edit self, stages: [Expression], path: u32, outer: Chains)
   @add(stages[stages.size - 1], path, Chains { on_start, on_finish: outer.on_finish })
 }
 
-// Adds the counter of a limit or a burst, and returns the chains for what's inside it.
+// Adds the counter of a limit, a burst or a batch, and returns the chains for what's inside it.
 inline fn Draft.enclose(
   edit self,
   clause: Clause,
@@ -307,9 +316,10 @@ inline fn Draft.enclose(
   proved require @is_in_path(outer, path)
 
   is_burst = clause.kind is :burst
+  is_batch = clause.kind is :batch(_)
   limit = clause.initial_count()
   id = @add_counter(
-    Link { outward: outer, role: if is_burst { :burst } else { :untaken } },
+    Link { outward: outer, role: if is_burst { :burst } else { :untaken }, is_batch },
     clause,
     proof_only(Purpose { path, outward: outer, starter: inner, finisher: inner, is_burst, limit }),
   )

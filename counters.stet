@@ -1,7 +1,7 @@
 // The counters that a description compiles to, and what a step does to them as it starts and
 // finishes. Nothing here waits.
 //
-// Each limit, each `;` and each burst has one counter:
+// Each limit, each `;`, each burst and each batch has one counter:
 //
 // | Clause  | Its count is                        | Starting the clause | Finishing it  |
 // | `n:(e)` | how many more may start             | takes one           | gives one     |
@@ -9,11 +9,13 @@
 // | `[e]`   | how many are in the burst           | adds one            | removes one   |
 //
 // A counter links to the next one outward, so the work for one path is a walk along a *chain*. It
-// stops early at a burst, for all but the first step to join it and the last to leave. Steps share
-// the outer parts of their chains, which keeps the compiled form as small as the text.
+// stops early at a burst, for all but the first step to join it and the last to leave. A batch's
+// counter has a `Batch`, which says whether the walk goes on. Steps share the outer parts of their
+// chains, which keeps the compiled form as small as the text.
 
 part proofs/counters
 
+import ./batches { Batch }
 import ./few { Few }
 import ./record { EventKind }
 
@@ -27,7 +29,10 @@ internal const chain_end = u32.max_value()
 internal data Chains { on_start: CounterId = chain_end, on_finish: CounterId = chain_end }
 
 // The part of a counter that never changes.
-internal data Link { outward: Chains = Chains {}, role: Role = :untaken }
+internal data Link { outward: Chains = Chains {}, role: Role = :untaken, is_batch: Bool = false }
+
+// Whether a step may get in here on the permissions that an earlier one took.
+internal fn Link.is_group(self) -> Bool { @role is :burst or @is_batch }
 
 // A burst's own counter holds nobody. Any other is taken from by a `sole` step, which is given, or
 // is `shared` by several, and those counters are numbered from 0. It's only `untaken` until the
@@ -41,8 +46,13 @@ const full_cell = i8.max_value()
 // A count of zero that some step is waiting on.
 const awaited: i8 = -1
 
-// `surplus` has what a full cell has no room for.
-internal type Counters { cells: List<i8>, surplus: List<Int> }
+// `surplus` has what a full cell has no room for. `batches` has an item for each counter up to the
+// last batch's, though only a batch's is used.
+internal type Counters {
+  cells: List<i8>,
+  surplus: List<Int>,
+  internal readonly batches: List<Batch>,
+}
   claim @cells.size == @surplus.size
   claim every id in 0..@cells.size {
     @cells[id] >= awaited and @surplus[id] >= 0 and (@surplus[id] == 0 or @cells[id] == full_cell)
@@ -65,13 +75,14 @@ internal spec fn Counters.is_awaited(self, id: Int) -> Bool {
   @cells.get(id) == awaited
 }
 
-internal fn Counters.new(counts: [Int]) -> Counters {
+internal fn Counters.new(counts: [Int], take batches: List<Batch>) -> Counters {
   proved require every count in counts { count >= 0 }
   claim result.counts() == counts
 
   Counters {
     cells: counts.map(count => i8(min(count, full_cell))),
     surplus: counts.map(count => max(count - full_cell, 0)),
+    batches,
   }
 }
 
@@ -132,6 +143,8 @@ internal inline fn Counters.blocker_in(self, links: [Link], chains: Chains) -> C
     link = links[id]
     if link.role is :burst {
       if not @is_zero(id) { return none }
+    } else if link.is_batch {
+      if @batches[id].filled() > 0 { return none }
     } else if @is_zero(id) {
       return id
     }
@@ -194,7 +207,13 @@ inline fn Counters.take_along(edit self, links: [Link], chains: Chains) {
     invariant is_walked(@counts(), links, before, :started, chains.on_start, id)
 
     link = links[id]
-    if link.role is not :burst { @remove_one(id) } else if @add_one(id) > 0 { break }
+    if link.role is :burst {
+      if @add_one(id) > 0 { break }
+    } else if link.is_batch {
+      if not @batches[id].start() { break }
+    } else {
+      @remove_one(id)
+    }
 
     id = link.outward.on_start
   }
@@ -225,6 +244,8 @@ internal inline fn Counters.give_permissions(
       if link.role is :burst {
         @remove_one(id)
         if not @is_zero(id) { break }
+      } else if link.is_batch {
+        if not @batches[id].finish() { break }
       } else if @add_one(id) == awaited {
         refilled.push(id)
       }

@@ -15,9 +15,9 @@ internal type Lots {
   is_in_lot: List<Bool>,  // for each step
 }
 
-// If a burst takes from a lot's counter, then one step can let others in without leaving them
-// anything, so a refill has to look at all of them.
-type Lot { steps: Line = Line {}, feeds_burst: Bool = false }
+// If a burst or a batch takes from a lot's counter, then one step can let others in without leaving
+// them anything, so a refill has to look at all of them.
+type Lot { steps: Line = Line {}, feeds_group: Bool = false }
 
 // Steps in order of age.
 internal type Line { heap: Heap<Parked> = Heap() }
@@ -70,65 +70,65 @@ internal fn Lots.new(paths: Paths) -> Lots {
   claim every parked: Parked { not result.has(parked) }
 
   var lots = List.filled_by(paths.shared_count, _ => Lot {})
-  feeds_burst = burst_feeders(paths.links)
+  feeds_group = group_feeders(paths.links)
   for id, link in paths.links {
     invariant every done in 0..id {
-      if paths.links[done].role is :shared(lot) { lots[lot].feeds_burst == feeds_burst[done] }
+      if paths.links[done].role is :shared(lot) { lots[lot].feeds_group == feeds_group[done] }
     }
 
-    if link.role is :shared(lot) { lots[lot].feeds_burst = feeds_burst[id] }
+    if link.role is :shared(lot) { lots[lot].feeds_group = feeds_group[id] }
   }
 
   Lots { lots, is_in_lot: List.filled(paths.step_count(), false) }
 }
 
-// Says of each counter whether a burst takes from it.
-fn burst_feeders(links: [Link]) -> List<Bool> {
+// Says of each counter whether a burst or a batch takes from it.
+fn group_feeders(links: [Link]) -> List<Bool> {
   proved require are_ordered(links)
   claim result.size == links.size
   claim every id in 0..links.size { result[id] or is_direct(links, id) }
 
-  var feeds_burst = List.filled(links.size, false)
+  var feeds_group = List.filled(links.size, false)
 
   // A counter only links to earlier ones, so one pass carries the mark along each chain.
   for id, link in reverse links {
     next = link.outward.on_start
-    if next != chain_end and (link.role is :burst or feeds_burst[id]) { feeds_burst[next] = true }
+    if next != chain_end and (link.is_group() or feeds_group[id]) { feeds_group[next] = true }
   }
 
   prove every id in 0..links.size {
     every inner in 0..links.size {
-      if inner != id and leads_to(links, :started, inner, id) and links[inner].role is :burst {
-        feeds_burst[id]
+      if inner != id and leads_to(links, :started, inner, id) and links[inner].is_group() {
+        feeds_group[id]
       }
     }
   } by {
-    is_carried_along(links, feeds_burst, inner, id)
+    is_carried_along(links, feeds_group, inner, id)
   }
 
-  feeds_burst
+  feeds_group
 }
 
-spec fn is_carried_on(links: [Link], feeds_burst: [Bool], id: Int) -> Bool {
-  require 0 <= id < links.size, feeds_burst.size == links.size
+spec fn is_carried_on(links: [Link], feeds_group: [Bool], id: Int) -> Bool {
+  require 0 <= id < links.size, feeds_group.size == links.size
 
   next = links[id].outward.on_start
-  if next < id and (links[id].role is :burst or feeds_burst[id]) { feeds_burst[next] }
+  if next < id and (links[id].is_group() or feeds_group[id]) { feeds_group[next] }
 }
 
-proof fn is_carried_along(links: [Link], feeds_burst: [Bool], from: Int, to: Int) {
-  require feeds_burst.size == links.size,
-    every id in 0..links.size { is_carried_on(links, feeds_burst, id) }
+proof fn is_carried_along(links: [Link], feeds_group: [Bool], from: Int, to: Int) {
+  require feeds_group.size == links.size,
+    every id in 0..links.size { is_carried_on(links, feeds_group, id) }
   claim if from != to
       and leads_to(links, :started, from, to)
-      and (links[from].role is :burst or feeds_burst[from]) {
-    feeds_burst[to]
+      and (links[from].is_group() or feeds_group[from]) {
+    feeds_group[to]
   }
 
   decreases max(from, 0)
 
   if links.get(from) is some(link) and link.outward.on_start < from {
-    is_carried_along(links, feeds_burst, link.outward.on_start, to)
+    is_carried_along(links, feeds_group, link.outward.on_start, to)
   }
 }
 
@@ -183,7 +183,7 @@ internal inline fn Lots.release(edit self, paths: Paths, id: CounterId, edit can
   }
 
   edit lot = @lots[paths.lot_of(id)]
-  if lot.feeds_burst {
+  if lot.feeds_group {
     for at, parked in lot.steps.heap.unordered() {
       invariant every step in 0..@is_in_lot.size {
         if @is_in_lot[step] {
@@ -231,7 +231,7 @@ internal spec fn Lots.is_valid(self, paths: Paths) -> Bool {
     })
     and (every id, link in paths.links {
       if link.role is :shared(at) {
-        at < @lots.size and (@lots[at].feeds_burst or is_direct(paths.links, id))
+        at < @lots.size and (@lots[at].feeds_group or is_direct(paths.links, id))
       }
     })
     and every step, is_in_lot in @is_in_lot {

@@ -29,7 +29,7 @@ internal spec fn holds(expression: Expression, history: [Happening]) -> Bool {
     :sequence(stages) => (every stage in stages { holds(stage, history) })
       and every at in 1..stages.size { follows(stages[at - 1], stages[at], history) }
     :limit(limit, inner) => holds(inner, history) and under_way(inner, history) <= limit
-    :burst(inner) => holds(inner, history)
+    :burst(inner) | :batch(_, inner) => holds(inner, history)
   }
 }
 
@@ -68,6 +68,10 @@ internal spec fn counts_for(expression: Expression, history: [Happening], next: 
     // A burst starts with the first one in, and finishes with the last one out.
     :burst(inner) => counts_for(inner, history, next)
       and under_way(inner, history) == if next.kind == :started { 0 } else { 1 }
+
+    // Batches of 40 start with the 1st start, the 41st and so on, and finish with each 40th finish.
+    :batch(size, inner) => counts_for(inner, history, next)
+      and (times(inner, next.kind, history) + Int(next.kind == :finished)) % size == 0
   }
 }
 
@@ -78,6 +82,6 @@ spec fn weight(expression: Expression) -> Int {
   match expression.form {
     :step(_) => 1
     :choice(parts) | :sequence(parts) => 1 + parts.sum(part => weight(part))
-    :limit(_, inner) | :burst(inner) => 1 + weight(inner)
+    :limit(_, inner) | :burst(inner) | :batch(_, inner) => 1 + weight(inner)
   }
 }

@@ -3,7 +3,13 @@
 
 import random
 
-pub type Tree = step(Text) | either(Tree, Tree) | then(Tree, Tree) | limit(Int, Tree) | burst(Tree)
+pub type Tree =
+  | step(Text)
+  | either(Tree, Tree)
+  | then(Tree, Tree)
+  | limit(Int, Tree)
+  | burst(Tree)
+  | batch(Int, Tree)
 
 pub type Happening = start(Text) | finish(Text)
 
@@ -19,6 +25,7 @@ pub fn Tree.text(self) -> Text {
     :then(a, b) => "({a.text()}; {b.text()})"
     :limit(n, inner) => "{n}:({inner.text()})"
     :burst(inner) => "[{inner.text()}]"
+    :batch(n, inner) => "{n}*({inner.text()})"
   }
 }
 
@@ -40,7 +47,7 @@ pub fn broken_clause(tree: Tree, history: [Happening]) -> Text? {
     :then(a, b) =>
       broken_clause(a, history) else broken_clause(b, history) else "{a.text()}; {b.text()}"
     :limit(_, inner) => broken_clause(inner, history) else tree.text()
-    :burst(inner) => broken_clause(inner, history)
+    :burst(inner) | :batch(_, inner) => broken_clause(inner, history)
   }
 }
 
@@ -88,6 +95,11 @@ fn tallies(tree: Tree, history: [Happening]) -> List<Tally>? {
         at => is_busy[at] and not is_busy[at + 1],
       )
     }
+
+    // Each n count as one, from the first of their starts to the last of their finishes.
+    :batch(n, inner) => (try tallies(inner, history)).map(tally => {
+      Tally { starts: tally.starts.ceil_div(n), finishes: tally.finishes / n }
+    })
   }
 }
 
@@ -121,12 +133,13 @@ pub fn random_paths(edit rng: random.Rng) -> List<Tree> {
 }
 
 fn random_tree(edit rng: random.Rng, names: [Text]) -> Tree {
-  match rng.below(8) {
+  match rng.below(9) {
     0 | 1 | 2 => {
       limit = [0, 1, 1, 1, 1, 1, 1, 1, 1, 1, 1, 2, 2, 2, 2, 3][rng.below(16)]
       :limit(limit, random_tree(edit rng, names))
     }
     3 => :burst(random_tree(edit rng, names))
+    4 => :batch(1 + rng.below(3), random_tree(edit rng, names))
     _ if names.size == 1 => :step(names[0])
     else => {
       cut = 1 + rng.below(names.size - 1)

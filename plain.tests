@@ -4,7 +4,40 @@
 
 import ./syntax { Expression }
 
-data Counter { count: Int, is_burst: Bool = false }
+// A batch's `count` is how many more may join the one that's filling.
+data Counter { count: Int = 0, kind: Kind = :permits, finished: Int = 0 }
+
+type Kind = permits | burst | batch(Int)
+
+// Returns whether the next counter sees the start.
+fn Counter.start(edit self) -> Bool {
+  before = @count
+  match @kind {
+    :permits => @count -= 1
+    :burst => @count += 1
+    :batch(size) => @count = if before == 0 { size - 1 } else { before - 1 }
+  }
+
+  @kind is :permits or before == 0
+}
+
+// Returns whether the next counter sees the finish.
+fn Counter.finish(edit self) -> Bool {
+  match @kind {
+    :permits => {
+      @count += 1
+      true
+    }
+    :burst => {
+      @count -= 1
+      @count == 0
+    }
+    :batch(size) => {
+      @finished = if @finished == size - 1 { 0 } else { @finished + 1 }
+      @finished == 0
+    }
+  }
+}
 
 // The counters that a step meets in one path, from the inside out.
 data Chains { on_start: List<Size> = [], on_finish: List<Size> = [] }
@@ -30,7 +63,8 @@ fn Line.add(edit self, expression: Expression, outer: Chains) {
     :step(name) => @steps.get_or_insert(name, []).push(outer)
     :choice(options) => for option in options { @add(option, outer) }
     :limit(count, inner) => @add(inner, @enclose(Counter { count }, outer))
-    :burst(inner) => @add(inner, @enclose(Counter { count: 0, is_burst: true }, outer))
+    :burst(inner) => @add(inner, @enclose(Counter { kind: :burst }, outer))
+    :batch(size, inner) => @add(inner, @enclose(Counter { kind: :batch(size) }, outer))
     :sequence(stages) => {
       first = @counters.size
       @counters.grow_by(stages.size - 1, Counter { count: 0 })
@@ -52,9 +86,9 @@ fn Line.enclose(edit self, counter: Counter, outer: Chains) -> Chains {
 
 fn Line.is_held_by(self, chains: Chains) -> Bool {
   for id in chains.on_start {
-    Counter { count, is_burst } = @counters[id]
-    if is_burst and count > 0 { return false }
-    if not is_burst and count == 0 { return true }
+    Counter { count, kind, .. } = @counters[id]
+    if kind is not :permits and count > 0 { return false }
+    if kind is :permits and count == 0 { return true }
   }
 
   false
@@ -80,9 +114,7 @@ pub fn Line.withdraw(edit self, number: Int) {
 pub fn Line.finish(edit self, name: Str) -> List<Operation> {
   for chains in @steps.get(name) else panic("it's a step") {
     for id in chains.on_finish {
-      edit counter = @counters[id]
-      counter.count += if counter.is_burst { -1 } else { 1 }
-      if counter.is_burst and counter.count > 0 { break }
+      if not @counters[id].finish() { break }
     }
   }
 
@@ -95,9 +127,7 @@ fn Line.start_allowed(edit self) -> List<Operation> {
     operation = @waiting.remove(at)
     for chains in @steps.get(operation.name) else panic("it's a step") {
       for id in chains.on_start {
-        edit counter = @counters[id]
-        counter.count += if counter.is_burst { 1 } else { -1 }
-        if counter.is_burst and counter.count > 1 { break }
+        if not @counters[id].start() { break }
       }
     }
 

@@ -4,7 +4,9 @@
 //     path        = "path" choice "end"
 //     choice      = sequence { "," sequence }
 //     sequence    = item { ";" item }
-//     item        = name | number ":" "(" choice ")" | "[" choice "]" | "(" choice ")"
+//     item        = name | limit | batch | "[" choice "]" | "(" choice ")"
+//     limit       = number ":" "(" choice ")"
+//     batch       = number "*" "(" choice ")"
 
 import scan { Scanner }
 
@@ -20,6 +22,7 @@ pub data Span { start: Size, end: Size }
 pub data Expression { span: Span, form: Form }
 
 pub type Limit = Int where it >= 0
+pub type BatchSize = Int where it >= 1
 
 pub type Form =
   | step(Text)
@@ -27,6 +30,7 @@ pub type Form =
   | sequence(List<Expression>)
   | limit(Limit, Expression)
   | burst(Expression)
+  | batch(BatchSize, Expression)
 
 // Returns each path's expression, in the order that they're written.
 pub fn parse(description: Str) -> List<Expression> fails scan.ParseError {
@@ -100,7 +104,13 @@ fn parse_item(edit input: Scanner, edit names: Set<Text>, depth: Size) -> Expres
     some('(') => take parse_bracketed(edit input, edit names, depth, "(", ")").form
     some('[') => :burst(parse_bracketed(edit input, edit names, depth, "[", "]"))
     some('0'..='9') => {
-      limit = parse_limit(edit input)
+      number = input.eat_word(digits).to_int()
+      if input.eat_token("*") {
+        return parse_batch(edit input, edit names, depth, start, number)
+      }
+
+      limit = number else fail input.error_at(start, "the limit is too large")
+      if not input.eat_token(":") { fail input.error("expected `:` after a limit") }
       :limit(limit, parse_bracketed(edit input, edit names, depth, "(", ")"))
     }
     else => :step(parse_name(edit input, edit names))
@@ -122,12 +132,18 @@ fn parse_bracketed(
   inner
 }
 
-// Reads a number and its colon.
-fn parse_limit(edit input: Scanner) -> Limit fails scan.ParseError {
-  start = input.offset()
-  limit = input.eat_word(digits).to_int() else fail input.error_at(start, "the limit is too large")
-  if not input.eat_token(":") { fail input.error("expected `:` after a limit") }
-  limit
+// Reads what follows a `*`. The `number` before that is at `start`, and is none if it's too large.
+fn parse_batch(
+  edit input: Scanner,
+  edit names: Set<Text>,
+  depth: Size,
+  start: Size,
+  number: Int?,
+) -> Expression fails scan.ParseError {
+  size = number else fail input.error_at(start, "the count is too large")
+  if size == 0 { fail input.error_at(start, "a batch's count can't be 0") }
+  inner = parse_bracketed(edit input, edit names, depth, "(", ")")
+  Expression { span: Span { start, end: input.offset() }, form: :batch(size, inner) }
 }
 
 fn parse_name(edit input: Scanner, edit names: Set<Text>) -> Text fails scan.ParseError {

@@ -8,6 +8,7 @@ fn shape(expression: Expression) -> Text {
     :sequence(stages) => "<{stages.map(stage => shape(stage)).join(" then ")}>"
     :limit(limit, inner) => "<{limit} of {shape(inner)}>"
     :burst(inner) => "<burst {shape(inner)}>"
+    :batch(size, inner) => "<{size} times {shape(inner)}>"
   }
 }
 
@@ -28,6 +29,8 @@ test reading {
   "# Prägen\r\npath a; # first\r\n b end # last" => "<a then b>"
   "path a end # last\r"                          => "a"
   "path 9223372036854775807:(a) end"             => "<9223372036854775807 of a>"
+  "path a; 04 * (b, c); d end"                   => "<a then <4 times <b or c>> then d>"
+  "path 9223372036854775807*(a) end"             => "<9223372036854775807 times a>"
 }
 
 test "a mistake is reported where it is" {
@@ -43,6 +46,13 @@ test "a mistake is reported where it is" {
   expect reading("path 2:a end") == "1:8 expected `(`"
   expect reading("path 9223372036854775808:(a) end") == "1:6 the limit is too large"
   expect reading("path a; [b, a] end") == "1:13 this path already names `a`, so use a second path"
+}
+
+test "a mistake in a batch is reported where it is" {
+  expect reading("path 0*(a) end") == "1:6 a batch's count can't be 0"
+  expect reading("path a;\n 00 *(b) end") == "2:2 a batch's count can't be 0"
+  expect reading("path 9223372036854775808*(a) end") == "1:6 the count is too large"
+  expect reading("path 2*a end") == "1:8 expected `(`"
 }
 
 test "a comment doesn't swallow the path after a lone carriage return" {
