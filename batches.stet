@@ -1,27 +1,50 @@
 // Counts the members of a batch clause, and says which of them the clauses around it see.
+//
+// The clause's counter has one permission, which keeps its members and its closing step apart. The
+// members share it as a burst does, so the first in takes it and the last out gives it back. The
+// closing step takes it alone.
 
 import ./syntax { BatchSize }
 
+// `started` and `finished` count the members since the closing step last finished.
 internal type Batch {
   internal readonly size: BatchSize,
+  internal readonly closer: u32?,
   internal readonly started: Int = 0,
   internal readonly finished: Int = 0,
 } where 0 <= finished <= started
 
-internal fn Batch.new(size: BatchSize) -> Batch { Batch { size } }
+internal fn Batch.new(size: BatchSize, closer: u32?) -> Batch { Batch { size, closer } }
 
 // How many have started in the batch that's filling.
 internal fn Batch.filled(self) -> Int { @started % @size }
 
+// Whether no member is under way.
+internal fn Batch.is_idle(self) -> Bool { @started == @finished }
+
+internal fn Batch.needs_permission(self, step: u32) -> Bool { step == @closer or @is_idle() }
+
+// Whether a start of this step would begin a batch.
+internal fn Batch.is_opened_by(self, step: u32) -> Bool { step != @closer and @filled() == 0 }
+
 // Counts a start, and returns whether it begins a batch.
-internal fn Batch.start(edit self) -> Bool {
-  is_first = @filled() == 0
-  @started += 1
+internal fn Batch.start(edit self, step: u32) -> Bool {
+  is_first = @is_opened_by(step)
+  if step != @closer { @started += 1 }
   is_first
 }
 
 // Counts a finish, and returns whether it ends a batch.
-internal fn Batch.finish(edit self) -> Bool {
+internal fn Batch.finish(edit self, step: u32) -> Bool {
+  if step == @closer { return @close() }
   @finished += 1
   @finished % @size == 0
+}
+
+fn Batch.close(edit self) -> Bool {
+  require @is_idle()
+
+  is_part_filled = @filled() > 0
+  self = Batch.new(@size, @closer)
+  is_part_filled
 }

@@ -71,3 +71,73 @@ test "opening a batch lets in its other steps, oldest first, until it's full" {
   expect line.perform("shear") == waiting[..3]
   expect line.perform("shear") == waiting[3..]
 }
+
+const bins = "path 1:(3*(stamp) until end_run; change_bin) end"
+
+test "a closing step waits for the members, holds new ones, and ends a part-filled batch" {
+  clause = "`3*(stamp) until end_run` (path 1, line 1, column 9)"
+  var line = scheduler_for(bins)
+  _ = line.perform("stamp")
+  second = line.begin("stamp")
+  (change, end_run) = (line.queue("change_bin"), line.queue("end_run"))
+  expect line.told("end_run") == ["{clause} is waiting for `stamp` to finish"]
+  expect line.finish(second) == [end_run]
+
+  third = line.queue("stamp")
+  expect line.told(each("stamp", "end_run")) == ["{clause} is waiting for `end_run` to finish"]
+  expect line.finish(end_run) == [change]
+  expect line.finish(change) == [third]
+}
+
+test "the clauses around a batch neither hold its closing step nor see it close nothing" {
+  var line = scheduler_for(bins)
+  for name in ["stamp", "stamp", "stamp", "end_run", "change_bin"] { _ = line.perform(name) }
+  _ = line.queue("change_bin")
+  expect line.perform("end_run") == []
+}
+
+test "a step that a closing step and an outer clause both hold is told each in turn" {
+  var line = scheduler_for(bins)
+  for _ in 0..3 { _ = line.perform("stamp") }
+  (end_run, stamp) = (line.begin("end_run"), line.queue("stamp"))
+  expect line.holds(line.paths.step("stamp")).map(hold => hold.reason) == [:awaiting("end_run")]
+  expect line.finish(end_run) == []
+  expect line.holds(line.paths.step("stamp")).map(hold => hold.reason) == [:full(1)]
+  expect line.perform("change_bin") == [stamp]
+}
+
+test "a closed batch counts as one in the batch around it, and other paths count on" {
+  var line = scheduler_for("path 2*(3*(stamp) until end_bin); ship end path 5*(stamp); oil end")
+  (ship, oil) = (line.queue("ship"), line.queue("oil"))
+  expect line.perform("stamp") == [] and line.perform("end_bin") == []
+  for _ in 0..2 { expect line.perform("stamp") == [] }
+  expect line.perform("stamp") == [ship]
+  expect line.perform("stamp") == [oil]
+}
+
+test "one step closes a batch in each of two paths, and takes neither while it waits" {
+  var line = scheduler_for("path 3*(a) until stop; x end path 3*(b) until stop; y end")
+  expect line.paths.step_names() == ["a", "stop", "x", "b", "y"]
+  b = line.begin("b")
+  (y, x, stop) = (line.queue("y"), line.queue("x"), line.queue("stop"))
+  expect line.perform("a") == []
+  expect line.finish(b) == [stop]
+  expect line.finish(stop) == [y, x]
+}
+
+test "once a closing step finishes, members join each other past the next closing step" {
+  var line = scheduler_for("path 2*(a, b) until stop end")
+  first_stop = line.begin("stop")
+  (a, stop, b) = (line.queue("a"), line.queue("stop"), line.queue("b"))
+  expect line.finish(first_stop) == [a, b]
+  expect line.finish(a) == [] and line.finish(b) == [stop]
+}
+
+test "a closing step waits for a member that's under way, though none of its steps is running" {
+  inner = each("a; b", "2*(a, b)")
+  var line = scheduler_for("path 5*({inner}) until stop end")
+  _ = line.perform("a")
+  stop = line.queue("stop")
+  expect line.holds(line.paths.step("stop")).map(hold => hold.reason) == [:awaiting(inner)]
+  expect line.perform("b") == [stop]
+}

@@ -9,6 +9,7 @@ pub data Hold { path: Int, line: Int, column: Int, text: Text, reason: HoldReaso
 
 // - `full`: the clause has as many under way as its limit, which is given.
 // - `awaiting`: every finish of the earlier stage, whose text is given, has already been followed.
+//   For a batch, the text is its closing step if that's running, and otherwise what it counts.
 pub type HoldReason = full(Int) | awaiting(Text)
 
 Hold is Shown {
@@ -22,13 +23,20 @@ Hold is Shown {
   }
 }
 
-// Where a counter came from. It keeps no text, since nested clauses would each need a copy.
+// Where a counter came from. It has spans and not text, since nested clauses would each need a
+// copy.
 internal data Clause { span: Span, kind: ClauseKind }
 
-internal type ClauseKind = limit(Limit) | follows(Span) | burst | batch(BatchSize)
+internal type ClauseKind = limit(Limit) | follows(Span) | burst | batch(Box<BatchClause>)
+
+internal data BatchClause { size: BatchSize, inner: Span, closer: Text? }
 
 internal fn Clause.initial_count(self) -> Limit {
-  if @kind is :limit(limit) { limit } else { 0 }
+  match @kind {
+    :limit(limit) => limit
+    :batch(_) => 1
+    :follows(_) | :burst => 0
+  }
 }
 
 // A description's text, and the offsets at which its lines and its paths' expressions begin.
@@ -43,7 +51,8 @@ internal fn Source.new(text: Str, take path_starts: List<Size>) -> Source {
   Source { text, line_starts, path_starts }
 }
 
-internal fn Source.explain(self, clause: Clause) -> Hold {
+// `is_closing` says of a batch whether its closing step is running.
+internal fn Source.explain(self, clause: Clause, is_closing: Bool) -> Hold {
   start = clause.span.start
   line = @line_starts.partition_point(at => at <= start)
   Hold {
@@ -54,7 +63,9 @@ internal fn Source.explain(self, clause: Clause) -> Hold {
     reason: match clause.kind {
       :limit(limit) => :full(limit)
       :follows(stage) => :awaiting(@quote(stage))
-      :burst | :batch(_) => panic("a burst's or a batch's own counter never holds a step")
+      :batch(batch) if is_closing => :awaiting(batch.closer else panic("it has a closing step"))
+      :batch(batch) => :awaiting(@quote(batch.inner))
+      :burst => panic("a burst's own counter never holds a step")
     },
   }
 }

@@ -5,7 +5,7 @@ part proofs/compiler
 import fnv
 import scan
 import ./batches { Batch }
-import ./clauses { Clause, Hold, Source }
+import ./clauses { BatchClause, Clause, Hold, Source }
 import ./counters { Chains, CounterId, Counters, Link, chain_end, leads_to, touches }
 import ./meaning { counts_for, holds }
 import ./record { EventKind }
@@ -169,10 +169,14 @@ internal fn Paths.initial_counters(self) -> Counters {
   batches_end = (@links.find_last_where(link => link.is_batch) else -1) + 1
   Counters.new(
     @wording.clauses.map(clause => clause.initial_count()),
-    @wording.clauses[..batches_end].map(clause => {
-      Batch.new(if clause.kind is :batch(size) { size } else { 1 })
-    }),
+    @wording.clauses[..batches_end].map(clause => @wording.initial_batch(clause)),
   )
+}
+
+fn Wording.initial_batch(self, clause: Clause) -> Batch {
+  :batch(batch) = clause.kind else return Batch.new(1, none)
+  closer = batch.closer else return Batch.new(batch.size, none)
+  Batch.new(batch.size, @step_indexes.get(closer) else panic("a closing step is a step"))
 }
 
 pub fn Paths.step(self, name: Str) -> Step fails UnknownStep {
@@ -196,9 +200,10 @@ pub fn Paths.name_of(self, step: Step) -> Str {
   @wording.names[step.index]
 }
 
-// Describes the clause that a limit's or a sequence's counter came from.
-internal fn Paths.explain(self, id: CounterId) -> Hold {
-  @wording.source.explain(@wording.clauses[id])
+// Describes the clause that a counter came from, once that has run out.
+internal fn Paths.explain(self, id: CounterId, state: Counters) -> Hold {
+  is_closing = @links[id].is_batch and state.batches[id].is_idle()
+  @wording.source.explain(@wording.clauses[id], is_closing)
 }
 
 fn Draft.compile(expressions: [Expression], take source: Source) -> Draft {
@@ -228,8 +233,12 @@ fn Draft.add(edit self, expression: Expression, path: u32, outer: Chains) {
     :limit(limit, inner) =>
       @add(inner, path, @enclose(Clause { span, kind: :limit(limit) }, inner, path, outer))
     :burst(inner) => @add(inner, path, @enclose(Clause { span, kind: :burst }, inner, path, outer))
-    :batch(size, inner) =>
-      @add(inner, path, @enclose(Clause { span, kind: :batch(size) }, inner, path, outer))
+    :batch(size, inner, closer) => {
+      batch = Box.of(BatchClause { size, inner: inner.span, closer })
+      inside = @enclose(Clause { span, kind: :batch(batch) }, inner, path, outer)
+      @add(inner, path, inside)
+      if closer is some(name) { @add_mention(name, path, inside) }
+    }
   }
 }
 
@@ -308,7 +317,7 @@ fn Draft.add_sequence(edit self, stages: [Expression], path: u32, outer: Chains)
 // Adds the counter of a limit, a burst or a batch, and returns the chains for what's inside it.
 inline fn Draft.enclose(
   edit self,
-  clause: Clause,
+  take clause: Clause,
   inner: Expression,
   path: u32,
   outer: Chains,
@@ -329,7 +338,7 @@ inline fn Draft.enclose(
 fn Draft.add_counter(
   edit self,
   link: Link,
-  clause: Clause,
+  take clause: Clause,
   purpose: ProofOnly<Purpose>,
 ) -> CounterId {
   proved require @is_in_path(link.outward, purpose.path)

@@ -10,11 +10,12 @@ fn refused(description: Str, script: Str) -> Text {
   var state = paths.initial_counters(), running = List<Text>(), names = List<Text>()
   for word in script.words() {
     name: Text = word.trim_chars(ascii_set("+-"))
-    chains = paths.chains_of(paths.step(name).index)
+    step = paths.step(name).index
+    chains = paths.chains_of(step)
     if word.starts_with("-") {
       running.remove(running.find(name) else fail BadScript { word })
-      _ = state.give_permissions(paths.links, chains)
-    } else if state.take_permissions(paths.links, chains) is none {
+      _ = state.give_permissions(paths.links, step, chains)
+    } else if state.take_permissions(paths.links, step, chains) is none {
       running.push(name)
     } else {
       names.push(name)
@@ -60,14 +61,14 @@ test "the counters allow exactly the starts that the model does" (seed: u32) {
   for _ in 0..60 {
     if not running.is_empty() and rng.below(5) < 2 {
       step = running.swap_remove(rng.below(running.size))
-      _ = state.give_permissions(paths.links, paths.chains_of(step))
+      _ = state.give_permissions(paths.links, step, paths.chains_of(step))
       history.push(:finish(paths.wording.names[step]))
       continue
     }
 
     step = u32(rng.below(paths.step_count()))
     before = copy state
-    has_started = state.take_permissions(paths.links, paths.chains_of(step)) is none
+    has_started = state.take_permissions(paths.links, step, paths.chains_of(step)) is none
     expect has_started == model.satisfies(trees, history + [:start(paths.wording.names[step])])
     if has_started {
       history.push(:start(paths.wording.names[step]))

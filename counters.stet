@@ -7,11 +7,15 @@
 // | `n:(e)` | how many more may start             | takes one           | gives one     |
 // | `a; b`  | how many a's no b has followed yet  | b takes one         | a gives one   |
 // | `[e]`   | how many are in the burst           | adds one            | removes one   |
+// | `n*(e)` | 1 unless it's in use (batches.stet) | may take it         | may give it   |
 //
 // A counter links to the next one outward, so the work for one path is a walk along a *chain*. It
 // stops early at a burst, for all but the first step to join it and the last to leave. A batch's
 // counter has a `Batch`, which says whether the walk goes on. Steps share the outer parts of their
 // chains, which keeps the compiled form as small as the text.
+//
+// Below, `step` is a step's chains, and `who` is its index, by which a batch knows its closing
+// step.
 
 part proofs/counters
 
@@ -126,7 +130,12 @@ inline fn Counters.remove_one(edit self, id: CounterId) {
 
 // Returns the counter that keeps a step from starting in one path, if there is one. Of several,
 // it's the innermost.
-internal inline fn Counters.blocker_in(self, links: [Link], chains: Chains) -> CounterId? {
+internal inline fn Counters.blocker_in(
+  self,
+  links: [Link],
+  who: u32,
+  chains: Chains,
+) -> CounterId? {
   proved require are_ordered(links)
   claim if result is some(id) { is_in_way(links, @counts(), chains, id) }
   claim every other in 0..links.size {
@@ -144,7 +153,8 @@ internal inline fn Counters.blocker_in(self, links: [Link], chains: Chains) -> C
     if link.role is :burst {
       if not @is_zero(id) { return none }
     } else if link.is_batch {
-      if @batches[id].filled() > 0 { return none }
+      if @is_zero(id) and @batches[id].needs_permission(who) { return id }
+      if not @batches[id].is_opened_by(who) { return none }
     } else if @is_zero(id) {
       return id
     }
@@ -160,6 +170,7 @@ internal inline fn Counters.blocker_in(self, links: [Link], chains: Chains) -> C
 internal inline fn Counters.take_permissions(
   edit self,
   links: [Link],
+  who: u32,
   step: [Chains],
 ) -> CounterId? {
   spec before = (old self).counts()
@@ -178,7 +189,7 @@ internal inline fn Counters.take_permissions(
   claim never allocates
 
   for chains in step {
-    if @blocker_in(links, chains) is some(blocker) { return blocker }
+    if @blocker_in(links, who, chains) is some(blocker) { return blocker }
   }
 
   for at, chains in step {
@@ -187,13 +198,13 @@ internal inline fn Counters.take_permissions(
 
     spec earlier = @counts()
     proof one_more_chain(links, before, earlier, :started, step, at)
-    @take_along(links, chains)
+    @take_along(links, who, chains)
   }
 
   none
 }
 
-inline fn Counters.take_along(edit self, links: [Link], chains: Chains) {
+inline fn Counters.take_along(edit self, links: [Link], who: u32, chains: Chains) {
   spec before = (old self).counts()
 
   proved require are_ordered(links) and before.size == links.size
@@ -210,7 +221,8 @@ inline fn Counters.take_along(edit self, links: [Link], chains: Chains) {
     if link.role is :burst {
       if @add_one(id) > 0 { break }
     } else if link.is_batch {
-      if not @batches[id].start() { break }
+      if @batches[id].needs_permission(who) { @remove_one(id) }
+      if not @batches[id].start(who) { break }
     } else {
       @remove_one(id)
     }
@@ -224,6 +236,7 @@ inline fn Counters.take_along(edit self, links: [Link], chains: Chains) {
 internal inline fn Counters.give_permissions(
   edit self,
   links: [Link],
+  who: u32,
   step: [Chains],
 ) -> Few<CounterId> {
   spec before = (old self).counts()
@@ -245,7 +258,9 @@ internal inline fn Counters.give_permissions(
         @remove_one(id)
         if not @is_zero(id) { break }
       } else if link.is_batch {
-        if not @batches[id].finish() { break }
+        is_last = @batches[id].finish(who)
+        if @batches[id].is_idle() and @add_one(id) == awaited { refilled.push(id) }
+        if not is_last { break }
       } else if @add_one(id) == awaited {
         refilled.push(id)
       }

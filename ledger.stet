@@ -50,7 +50,7 @@ internal inline fn Ledger.start(edit self, paths: Paths, step: u32, number: Int)
   }
 
   spec before = self
-  blocker = @counters.take_permissions(paths.links, paths.chains_of(step))
+  blocker = @counters.take_permissions(paths.links, step, paths.chains_of(step))
   proof compiler.counts_tell_what_is_allowed(
     paths,
     before.counters.counts(),
@@ -88,7 +88,7 @@ internal inline fn Ledger.finish(
   }
 
   spec before = @counters.counts()
-  refilled = @counters.give_permissions(paths.links, paths.chains_of(step))
+  refilled = @counters.give_permissions(paths.links, step, paths.chains_of(step))
   entry = Entry { kind: :finished, step, number }
   proof stays_valid(paths, @history, entry, before, @counters.counts())
   proof finish_opens_no_burst(paths, before, @counters.counts(), step)

@@ -82,13 +82,13 @@ internal fn Lots.new(paths: Paths) -> Lots {
   Lots { lots, is_in_lot: List.filled(paths.step_count(), false) }
 }
 
-// Says of each counter whether a burst or a batch takes from it.
+// Says of each counter whether a burst or a batch takes from it. A batch takes from its own.
 fn group_feeders(links: [Link]) -> List<Bool> {
   proved require are_ordered(links)
   claim result.size == links.size
   claim every id in 0..links.size { result[id] or is_direct(links, id) }
 
-  var feeds_group = List.filled(links.size, false)
+  var feeds_group = links.map(link => link.is_batch)
 
   // A counter only links to earlier ones, so one pass carries the mark along each chain.
   for id, link in reverse links {
@@ -161,7 +161,7 @@ internal inline fn Lots.is_empty_at(self, paths: Paths, id: CounterId) -> Bool {
 }
 
 // Makes a candidate of the oldest step in a lot. The others needn't be looked at unless it leaves
-// something for them, or a burst takes from the counter.
+// something for them, or a burst or a batch takes from the counter.
 internal inline fn Lots.release(edit self, paths: Paths, id: CounterId, edit candidates: Line) {
   proved require @is_valid(paths)
   claim @is_valid(paths)

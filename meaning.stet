@@ -29,7 +29,12 @@ internal spec fn holds(expression: Expression, history: [Happening]) -> Bool {
     :sequence(stages) => (every stage in stages { holds(stage, history) })
       and every at in 1..stages.size { follows(stages[at - 1], stages[at], history) }
     :limit(limit, inner) => holds(inner, history) and under_way(inner, history) <= limit
-    :burst(inner) | :batch(_, inner) => holds(inner, history)
+    :burst(inner) => holds(inner, history)
+
+    // A closing step runs beside no member, and not beside itself.
+    :batch(_, inner, closer) => holds(inner, history)
+      and running(closer, history)
+        <= if has_members_under_way(inner, closer, history) { 0 } else { 1 }
   }
 }
 
@@ -69,10 +74,46 @@ internal spec fn counts_for(expression: Expression, history: [Happening], next: 
     :burst(inner) => counts_for(inner, history, next)
       and under_way(inner, history) == if next.kind == :started { 0 } else { 1 }
 
+    // A closing step's finish ends a batch that's part-filled.
+    :batch(size, inner, closer) if next.name == closer =>
+      next.kind == :finished and members(inner, closer, :started, history) % size != 0
+
     // Batches of 40 start with the 1st start, the 41st and so on, and finish with each 40th finish.
-    :batch(size, inner) => counts_for(inner, history, next)
-      and (times(inner, next.kind, history) + Int(next.kind == :finished)) % size == 0
+    :batch(size, inner, closer) => counts_for(inner, history, next)
+      and (members(inner, closer, next.kind, history) + Int(next.kind == :finished)) % size == 0
   }
+}
+
+// How many members of a batch have started, or finished, since its closing step last finished.
+internal spec fn members(
+  inner: Expression,
+  closer: Text?,
+  kind: EventKind,
+  history: [Happening],
+) -> Int {
+  claim result >= 0
+  decreases (weight(inner), history.size, 1)
+
+  last = history.last() else return 0
+  before = history[..history.size - 1]
+  if last.name == closer and last.kind == :finished { return 0 }
+  members(inner, closer, kind, before)
+    + Int(last.name != closer and last.kind == kind and counts_for(inner, before, last))
+}
+
+internal spec fn has_members_under_way(
+  inner: Expression,
+  closer: Text?,
+  history: [Happening],
+) -> Bool {
+  members(inner, closer, :started, history) > members(inner, closer, :finished, history)
+}
+
+// How many operations of a closing step have started and not finished.
+internal spec fn running(closer: Text?, history: [Happening]) -> Int {
+  last = history.last() else return 0
+  running(closer, history[..history.size - 1])
+    + if last.name != closer { 0 } else if last.kind == :started { 1 } else { -1 }
 }
 
 // This is only here to show that the recursion above ends.
@@ -82,6 +123,6 @@ spec fn weight(expression: Expression) -> Int {
   match expression.form {
     :step(_) => 1
     :choice(parts) | :sequence(parts) => 1 + parts.sum(part => weight(part))
-    :limit(_, inner) | :burst(inner) | :batch(_, inner) => 1 + weight(inner)
+    :limit(_, inner) | :burst(inner) | :batch(_, inner, _) => 1 + weight(inner)
   }
 }

@@ -9,7 +9,7 @@ pub type Tree =
   | then(Tree, Tree)
   | limit(Int, Tree)
   | burst(Tree)
-  | batch(Int, Tree)
+  | batch(Int, Tree, Text?)
 
 pub type Happening = start(Text) | finish(Text)
 
@@ -25,7 +25,8 @@ pub fn Tree.text(self) -> Text {
     :then(a, b) => "({a.text()}; {b.text()})"
     :limit(n, inner) => "{n}:({inner.text()})"
     :burst(inner) => "[{inner.text()}]"
-    :batch(n, inner) => "{n}*({inner.text()})"
+    :batch(n, inner, none) => "{n}*({inner.text()})"
+    :batch(n, inner, some(closer)) => "{n}*({inner.text()}) until {closer}"
   }
 }
 
@@ -46,8 +47,8 @@ pub fn broken_clause(tree: Tree, history: [Happening]) -> Text? {
     :either(a, b) => broken_clause(a, history) else broken_clause(b, history)
     :then(a, b) =>
       broken_clause(a, history) else broken_clause(b, history) else "{a.text()}; {b.text()}"
-    :limit(_, inner) => broken_clause(inner, history) else tree.text()
-    :burst(inner) | :batch(_, inner) => broken_clause(inner, history)
+    :limit(_, inner) | :batch(_, inner, _) => broken_clause(inner, history) else tree.text()
+    :burst(inner) => broken_clause(inner, history)
   }
 }
 
@@ -96,11 +97,36 @@ fn tallies(tree: Tree, history: [Happening]) -> List<Tally>? {
       )
     }
 
-    // Each n count as one, from the first of their starts to the last of their finishes.
-    :batch(n, inner) => (try tallies(inner, history)).map(tally => {
-      Tally { starts: tally.starts.ceil_div(n), finishes: tally.finishes / n }
-    })
+    :batch(n, inner, closer) => batch_tallies(n, closer, try tallies(inner, history), history)
   }
+}
+
+// One batch's members. Closing it cuts its `room` down to those that it has.
+data Bin { room: Int, starts: Int = 0, finishes: Int = 0 }
+
+// Deals the members out to bins. Seen from outside, each bin is one start and then one finish.
+fn batch_tallies(n: Int, closer: Text?, inside: [Tally], history: [Happening]) -> List<Tally>? {
+  var bins = List<Bin>(), is_closing = false, all: List<Tally> = [Tally {}]
+  for at, happening in history {
+    if happening is :start(name) and name == closer {
+      if is_closing or inside[at].active() > 0 { return none }
+      is_closing = true
+    } else if happening is :finish(name) and name == closer {
+      is_closing = false
+      for edit bin in bins { bin.room = bin.starts }
+    } else if inside[at + 1].starts > inside[at].starts {
+      if is_closing { return none }
+      if bins.all(bin => bin.starts == bin.room) { bins.push(Bin { room: n }) }
+      bins[bins.size - 1].starts += 1
+    } else if inside[at + 1].finishes > inside[at].finishes {
+      oldest = bins.find_where(bin => bin.finishes < bin.room) else panic("a member has started")
+      bins[oldest].finishes += 1
+    }
+
+    all.push(Tally { starts: bins.size, finishes: bins.count(bin => bin.finishes == bin.room) })
+  }
+
+  all
 }
 
 fn running_tallies(
@@ -133,13 +159,14 @@ pub fn random_paths(edit rng: random.Rng) -> List<Tree> {
 }
 
 fn random_tree(edit rng: random.Rng, names: [Text]) -> Tree {
-  match rng.below(9) {
+  match rng.below(10) {
     0 | 1 | 2 => {
       limit = [0, 1, 1, 1, 1, 1, 1, 1, 1, 1, 1, 2, 2, 2, 2, 3][rng.below(16)]
       :limit(limit, random_tree(edit rng, names))
     }
     3 => :burst(random_tree(edit rng, names))
-    4 => :batch(1 + rng.below(3), random_tree(edit rng, names))
+    4 => :batch(1 + rng.below(3), random_tree(edit rng, names), none)
+    5 if names.size > 1 => :batch(1 + rng.below(3), random_tree(edit rng, names[1..]), names[0])
     _ if names.size == 1 => :step(names[0])
     else => {
       cut = 1 + rng.below(names.size - 1)
@@ -159,4 +186,13 @@ test "the model agrees with histories that were judged by hand" {
   expect satisfies([readers], [:start("r"), :start("r"), :finish("r"), :finish("r"), :start("w")])
   expect not satisfies([readers], [:start("r"), :start("r"), :finish("r"), :start("w")])
   expect not satisfies([readers], [:start("w"), :start("r")])
+
+  bin = Tree.then(:batch(2, :step("a"), "c"), :step("b"))
+  one: List<Happening> = [:start("a"), :finish("a")]
+  close: List<Happening> = [:start("c"), :finish("c")]
+  expect satisfies([bin], one + one + [:start("b")])
+    and satisfies([bin], one + close + [:start("b")])
+  expect not satisfies([bin], one + [:start("b")]) and not satisfies([bin], close + [:start("b")])
+  expect not satisfies([bin], [:start("a"), :start("c")])
+  expect not satisfies([bin], [:start("c"), :start(each("a", "c"))])
 }

@@ -5,13 +5,20 @@
 import ./syntax { Expression }
 
 // A batch's `count` is how many more may join the one that's filling.
-data Counter { count: Int = 0, kind: Kind = :permits, finished: Int = 0 }
+data Counter {
+  count: Int = 0,
+  kind: Kind = :permits,
+  finished: Int = 0,
+  under_way: Int = 0,
+  is_closing: Bool = false,
+}
 
 type Kind = permits | burst | batch(Int)
 
 // Returns whether the next counter sees the start.
 fn Counter.start(edit self) -> Bool {
   before = @count
+  @under_way += 1
   match @kind {
     :permits => @count -= 1
     :burst => @count += 1
@@ -23,6 +30,13 @@ fn Counter.start(edit self) -> Bool {
 
 // Returns whether the next counter sees the finish.
 fn Counter.finish(edit self) -> Bool {
+  if @is_closing {
+    is_part_filled = @count > 0
+    self = Counter { kind: @kind }
+    return is_part_filled
+  }
+
+  @under_way -= 1
   match @kind {
     :permits => {
       @count += 1
@@ -39,8 +53,8 @@ fn Counter.finish(edit self) -> Bool {
   }
 }
 
-// The counters that a step meets in one path, from the inside out.
-data Chains { on_start: List<Size> = [], on_finish: List<Size> = [] }
+// The counters that a step meets in one path, from the inside out, and the batch that it `closes`.
+data Chains { on_start: List<Size> = [], on_finish: List<Size> = [], closes: Size? = none }
 
 pub data Operation { name: Text, number: Int }
 
@@ -64,7 +78,14 @@ fn Line.add(edit self, expression: Expression, outer: Chains) {
     :choice(options) => for option in options { @add(option, outer) }
     :limit(count, inner) => @add(inner, @enclose(Counter { count }, outer))
     :burst(inner) => @add(inner, @enclose(Counter { kind: :burst }, outer))
-    :batch(size, inner) => @add(inner, @enclose(Counter { kind: :batch(size) }, outer))
+    :batch(size, inner, closer) => {
+      closes = @counters.size
+      inside = @enclose(Counter { kind: :batch(size) }, outer)
+      @add(inner, inside)
+      if closer is some(name) {
+        @steps.get_or_insert(name, []).push(Chains { on_finish: inside.on_finish, closes })
+      }
+    }
     :sequence(stages) => {
       first = @counters.size
       @counters.grow_by(stages.size - 1, Counter { count: 0 })
@@ -85,8 +106,13 @@ fn Line.enclose(edit self, counter: Counter, outer: Chains) -> Chains {
 }
 
 fn Line.is_held_by(self, chains: Chains) -> Bool {
+  if chains.closes is some(id) {
+    return @counters[id].is_closing or @counters[id].under_way > 0
+  }
+
   for id in chains.on_start {
-    Counter { count, kind, .. } = @counters[id]
+    Counter { count, kind, is_closing, .. } = @counters[id]
+    if is_closing { return true }
     if kind is not :permits and count > 0 { return false }
     if kind is :permits and count == 0 { return true }
   }
@@ -126,6 +152,7 @@ fn Line.start_allowed(edit self) -> List<Operation> {
   while @waiting.find_where(operation => @hold_count(operation.name) == 0) is some(at) {
     operation = @waiting.remove(at)
     for chains in @steps.get(operation.name) else panic("it's a step") {
+      if chains.closes is some(id) { @counters[id].is_closing = true }
       for id in chains.on_start {
         if not @counters[id].start() { break }
       }

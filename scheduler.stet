@@ -101,8 +101,9 @@ pub fn Scheduler.holds(self, step: Step) -> List<Hold> {
   claim result.is_empty() == @allows(step.index)
 
   proof ledger.blocks_just_what_is_not_allowed(@dispatcher.ledger, @paths, step.index)
+  counters = @dispatcher.ledger.counters
   @paths.chains_of(step.index).filter_map(chains => {
-    @paths.explain(try @dispatcher.ledger.counters.blocker_in(@paths.links, chains))
+    @paths.explain(try counters.blocker_in(@paths.links, step.index, chains), counters)
   })
 }
 

@@ -6,7 +6,7 @@
 //     sequence    = item { ";" item }
 //     item        = name | limit | batch | "[" choice "]" | "(" choice ")"
 //     limit       = number ":" "(" choice ")"
-//     batch       = number "*" "(" choice ")"
+//     batch       = number "*" "(" choice ")" [ "until" name ]
 
 import scan { Scanner }
 
@@ -30,7 +30,7 @@ pub type Form =
   | sequence(List<Expression>)
   | limit(Limit, Expression)
   | burst(Expression)
-  | batch(BatchSize, Expression)
+  | batch(BatchSize, Expression, Text?)  // The text is the closing step's name.
 
 // Returns each path's expression, in the order that they're written.
 pub fn parse(description: Str) -> List<Expression> fails scan.ParseError {
@@ -113,7 +113,7 @@ fn parse_item(edit input: Scanner, edit names: Set<Text>, depth: Size) -> Expres
       if not input.eat_token(":") { fail input.error("expected `:` after a limit") }
       :limit(limit, parse_bracketed(edit input, edit names, depth, "(", ")"))
     }
-    else => :step(parse_name(edit input, edit names))
+    else => :step(parse_name(edit input, edit names, "a step's name, a limit, `(` or `[`"))
   }
 
   Expression { span: Span { start, end: input.offset() }, form }
@@ -143,14 +143,22 @@ fn parse_batch(
   size = number else fail input.error_at(start, "the count is too large")
   if size == 0 { fail input.error_at(start, "a batch's count can't be 0") }
   inner = parse_bracketed(edit input, edit names, depth, "(", ")")
-  Expression { span: Span { start, end: input.offset() }, form: :batch(size, inner) }
+  var span = Span { start, end: input.offset() }, closer: Text? = none
+  if input.eat_keyword("until", name_bytes) {
+    closer = parse_name(edit input, edit names, "a step's name after `until`")
+    span.end = input.offset()
+  }
+
+  Expression { span, form: :batch(size, inner, closer) }
 }
 
-fn parse_name(edit input: Scanner, edit names: Set<Text>) -> Text fails scan.ParseError {
+fn parse_name(edit input: Scanner, edit names: Set<Text>, expected: Str) -> Text
+    fails scan.ParseError {
+  first = input.skip_to_token()
   start = input.offset()
   name: Text = input.eat_word(name_bytes)
-  if name is "" | "path" | "end" {
-    fail input.error_at(start, "expected a step's name, a limit, `(` or `[`")
+  if name is "" | "path" | "end" or first is some('0'..='9') {
+    fail input.error_at(start, "expected {expected}")
   }
 
   // Entry tests all of a step's counters before it changes any. That's only sound if the step

@@ -8,7 +8,8 @@ fn shape(expression: Expression) -> Text {
     :sequence(stages) => "<{stages.map(stage => shape(stage)).join(" then ")}>"
     :limit(limit, inner) => "<{limit} of {shape(inner)}>"
     :burst(inner) => "<burst {shape(inner)}>"
-    :batch(size, inner) => "<{size} times {shape(inner)}>"
+    :batch(size, inner, none) => "<{size} times {shape(inner)}>"
+    :batch(size, inner, some(closer)) => "<{size} times {shape(inner)} closed by {closer}>"
   }
 }
 
@@ -31,6 +32,11 @@ test reading {
   "path 9223372036854775807:(a) end"             => "<9223372036854775807 of a>"
   "path a; 04 * (b, c); d end"                   => "<a then <4 times <b or c>> then d>"
   "path 9223372036854775807*(a) end"             => "<9223372036854775807 times a>"
+  "path 2*(a), 3*(b)until c; d end"              => "<<2 times a> or <<3 times b closed by c> then d>>"
+  "path 2*(3*(a) until b) until c end"           => "<2 times <3 times a closed by b> closed by c>"
+  "path 2*(a) until until end"                   => "<2 times a closed by until>"
+  "path 2*(until) until a end"                   => "<2 times until closed by a>"
+  "path 2*(a); until end"                        => "<<2 times a> then until>"
 }
 
 test "a mistake is reported where it is" {
@@ -53,6 +59,21 @@ test "a mistake in a batch is reported where it is" {
   expect reading("path a;\n 00 *(b) end") == "2:2 a batch's count can't be 0"
   expect reading("path 9223372036854775808*(a) end") == "1:6 the count is too large"
   expect reading("path 2*a end") == "1:8 expected `(`"
+  expect reading("path 2*(a) until end") == "1:18 expected a step's name after `until`"
+  expect reading("path 2*(a) until (b) end") == "1:18 expected a step's name after `until`"
+  expect reading("path 2*(a) until 3b end") == "1:18 expected a step's name after `until`"
+  expect reading("path 2*(a) untilb end") == "1:12 expected `,`, `;` or `end`"
+  expect reading("path 2:(a) until b end") == "1:12 expected `,`, `;` or `end`"
+  expect reading("path (2*(a)) until b end") == "1:14 expected `,`, `;` or `end`"
+  expect reading("path 2*(a) until b until c end") == "1:20 expected `,`, `;` or `end`"
+}
+
+test "a path can't name its closing step again" {
+  again = "this path already names `a`, so use a second path"
+  expect reading("path 2*(a) until a end") == "1:18 {again}"
+  expect reading("path a; 2*(b) until a end") == "1:21 {again}"
+  expect reading("path 2*(b) until a; a end") == "1:21 {again}"
+  expect reading("path 2*(b) until a, 2*(c) until\n a end") == "2:2 {again}"
 }
 
 test "a comment doesn't swallow the path after a lone carriage return" {
