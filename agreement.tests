@@ -61,6 +61,7 @@ fn Both.withdraw(edit self, at: Size) {
 
 fn Both.compare_lists(edit self) {
   expect @tuned.take_record() == replace(edit @expected_record, [])
+  expect @tuned.progress().map(batch => (batch.started, batch.count)) == @line.progress()
   expect @tuned.waiters() == @line.waiting.map(operation => {
     Waiter { step: @tuned.paths.step(operation.name), number: operation.number }
   })

@@ -21,21 +21,27 @@ fn Scheduler.perform(edit self, name: Str) -> List<Ticket> { @finish(@begin(name
 
 fn Scheduler.told(self, name: Str) -> List<Text> { @holds(@paths.step(name)).map(hold => "{hold}") }
 
+fn Scheduler.fills(self) -> Text {
+  @progress().map(batch => "{batch.started} of {batch.count}").join(", ")
+}
+
 test "one sheet gives four blanks" {
   var line = scheduler_for("path shear; 4*(stamp) end")
   stamps = List.filled_by(6, _ => line.queue("stamp"))
-  expect line.perform("shear") == stamps[..4]
+  expect line.perform("shear") == stamps[..4] and line.fills() == "0 of 4"
   expect line.told("stamp")
     == ["`shear; 4*(stamp)` (path 1, line 1, column 6) is waiting for `shear` to finish"]
 
-  expect line.perform("shear") == stamps[4..]
+  expect line.perform("shear") == stamps[4..] and line.fills() == "2 of 4"
 }
 
 test "a die lasts 500 strokes" {
   var line = scheduler_for("path 1:(500*(stamp); change_die) end")
   change = line.queue("change_die")
   for _ in 0..499 { expect line.perform("stamp") == [] }
+  expect line.fills() == "499 of 500"
   last = line.begin("stamp")
+  expect line.fills() == "0 of 500"
   next = line.queue("stamp")
   expect line.told("stamp")
     == ["`1:(500*(stamp); change_die)` (path 1, line 1, column 6) is at its limit of 1"]
@@ -59,7 +65,7 @@ test "a step that another path holds, and that gives up, takes no place in a bat
   var line = scheduler_for("path shear; 2*(stamp) end path 1:(stamp, change_die) end")
   _ = line.perform("shear")
   change = line.begin("change_die")
-  expect line.withdraw(line.queue("stamp"))
+  expect line.withdraw(line.queue("stamp")) and line.fills() == "0 of 2"
   expect line.finish(change) == []
   for _ in 0..2 { _ = line.perform("stamp") }
   _ = line.queue("stamp")
@@ -85,8 +91,9 @@ test "a closing step waits for the members, holds new ones, and ends a part-fill
 
   third = line.queue("stamp")
   expect line.told(each("stamp", "end_run")) == ["{clause} is waiting for `end_run` to finish"]
-  expect line.finish(end_run) == [change]
-  expect line.finish(change) == [third]
+  expect line.fills() == "2 of 3"
+  expect line.finish(end_run) == [change] and line.fills() == "0 of 3"
+  expect line.finish(change) == [third] and line.fills() == "1 of 3"
 }
 
 test "the clauses around a batch neither hold its closing step nor see it close nothing" {
@@ -110,8 +117,9 @@ test "a closed batch counts as one in the batch around it, and other paths count
   var line = scheduler_for("path 2*(3*(stamp) until end_bin); ship end path 5*(stamp); oil end")
   (ship, oil) = (line.queue("ship"), line.queue("oil"))
   expect line.perform("stamp") == [] and line.perform("end_bin") == []
+  expect line.fills() == "1 of 2, 0 of 3, 1 of 5"
   for _ in 0..2 { expect line.perform("stamp") == [] }
-  expect line.perform("stamp") == [ship]
+  expect line.perform("stamp") == [ship] and line.fills() == "0 of 2, 0 of 3, 4 of 5"
   expect line.perform("stamp") == [oil]
 }
 
@@ -140,4 +148,29 @@ test "a closing step waits for a member that's under way, though none of its ste
   stop = line.queue("stop")
   expect line.holds(line.paths.step("stop")).map(hold => hold.reason) == [:awaiting(inner)]
   expect line.perform("b") == [stop]
+}
+
+test "huge counts nest, though no number could hold their product" {
+  n = each(1_000_000_000, Int.max_value())
+  var line = scheduler_for("path until; {n}*({n}*({n}*(a))) end")
+  expect line.paths.links.size == 4
+  for name in ["until", "a"] { _ = line.perform(name) }
+  expect line.fills() == "1 of {n}, 1 of {n}, 1 of {n}"
+}
+
+test "progress gives each batch's text and place, and a copy counts for itself" {
+  var line = scheduler_for("""
+    path 1:(a) end
+    path 2*(3*(a)  # a bin
+      until b) ; c end
+    """)
+  fork = copy line
+  _ = line.perform("a")
+  expect line.progress().map(batch => "{batch}") == [
+    "`2*(3*(a) until b)` (path 2, line 2, column 6) is at 1 of 2",
+    "`3*(a) until b` (path 2, line 2, column 9) is at 1 of 3",
+  ]
+
+  expect fork.fills() == "0 of 2, 0 of 3"
+  expect scheduler_for("path 1:([a]; b) end").progress() == []
 }

@@ -1,5 +1,6 @@
-// Ties each counter back to the words that it was compiled from, to explain a wait.
+// Ties each counter back to the words that it was compiled from, to explain a wait or a batch.
 
+import ./batches { Batch }
 import ./syntax { BatchSize, Limit, Span }
 
 // A clause that keeps a step from starting. For a sequence, it's the two stages on either side of
@@ -20,6 +21,16 @@ Hold is Shown {
     }
 
     "`{@text}` (path {@path}, line {@line}, column {@column}) {why}"
+  }
+}
+
+// A batch clause, whose text and place are given as in a `Hold`. `started` is how many have started
+// in the batch that's filling, so it's always less than `count`.
+pub data Progress { path: Int, line: Int, column: Int, text: Text, count: Int, started: Int }
+
+Progress is Shown {
+  fn text(self) -> Text {
+    "`{@text}` (path {@path}, line {@line}, column {@column}) is at {@started} of {@count}"
   }
 }
 
@@ -53,12 +64,11 @@ internal fn Source.new(text: Str, take path_starts: List<Size>) -> Source {
 
 // `is_closing` says of a batch whether its closing step is running.
 internal fn Source.explain(self, clause: Clause, is_closing: Bool) -> Hold {
-  start = clause.span.start
-  line = @line_starts.partition_point(at => at <= start)
+  (path, line, column) = @place_of(clause.span.start)
   Hold {
-    path: @path_starts.partition_point(at => at <= start),
+    path,
     line,
-    column: start - @line_starts[line - 1] + 1,  // Outside comments, a description is all ASCII.
+    column,
     text: @quote(clause.span),
     reason: match clause.kind {
       :limit(limit) => :full(limit)
@@ -68,6 +78,18 @@ internal fn Source.explain(self, clause: Clause, is_closing: Bool) -> Hold {
       :burst => panic("a burst's own counter never holds a step")
     },
   }
+}
+
+internal fn Source.progress(self, span: Span, batch: Batch) -> Progress {
+  (path, line, column) = @place_of(span.start)
+  Progress { path, line, column, text: @quote(span), count: batch.size, started: batch.filled() }
+}
+
+// Returns an offset's path, line and column.
+fn Source.place_of(self, start: Size) -> (Int, Int, Int) {
+  line = @line_starts.partition_point(at => at <= start)
+  column = start - @line_starts[line - 1] + 1  // Outside comments, a description is all ASCII.
+  (@path_starts.partition_point(at => at <= start), line, column)
 }
 
 fn Source.quote(self, span: Span) -> Text {

@@ -1,5 +1,6 @@
 // Writes descriptions as a person might, with long sequences, few parentheses and comments
-// anywhere, and notes what has to hold each step at first. That checks the parser too.
+// anywhere, and notes what has to hold each step at first, and where each batch is. That checks the
+// parser too.
 
 import random
 import ./compiler { Paths }
@@ -13,6 +14,8 @@ type Writer {
   plain: Text = "",
   path: Int = 0,
   holds: List<Hold?> = [],
+  closers: Set<Int> = Set(),
+  batches: List<Progress> = [],
 }
 
 // Where a clause begins, and how many steps come before it.
@@ -54,8 +57,8 @@ fn Writer.hold(edit self, start: Mark, first: Size, reason: HoldReason) {
     reason,
   }
 
-  for edit held in @holds[first..] {
-    if held is none { held = hold }
+  for at in first..@holds.size {
+    if @holds[at] is none and not @closers.has(at) { @holds[at] = hold }
   }
 }
 
@@ -81,7 +84,7 @@ fn Writer.add_sequence(edit self, depth: Size) {
 }
 
 fn Writer.add_item(edit self, depth: Size) {
-  match if depth == 0 { 3 } else { @rng.below(6) } {
+  match if depth == 0 { 4 } else { @rng.below(7) } {
     0 => @add_group(depth - 1)
     1 => @add_bracketed("[", "]", depth - 1)
     2 => {
@@ -91,14 +94,39 @@ fn Writer.add_item(edit self, depth: Size) {
       @add_bracketed("(", ")", depth - 1)
       if limit == 0 { @hold(start, start.steps, :full(0)) }
     }
-    else => {
-      @add("{["a", "_", "End", "end", "path"][@rng.below(5)]}{@holds.size}")
-      @holds.push(none)
-    }
+    3 => @add_batch(depth - 1)
+    else => @add_name()
   }
 }
 
-// Parentheses that have only a limit in them count as part of its clause.
+fn Writer.add_name(edit self) {
+  @add("{["a", "_", "End", "end", "path", "until"][@rng.below(6)]}{@holds.size}")
+  @holds.push(none)
+}
+
+fn Writer.add_batch(edit self, depth: Size) {
+  (start, count, position) = (@mark(), 1 + @rng.below(500), @batches.size)
+  @add("{count}")
+  @add_between_gaps("*")
+  @add_bracketed("(", ")", depth)
+  if @rng.below(2) == 0 {
+    @add_between_gaps("until")
+    if not @plain.ends_with(" ") { @add(" ") }
+    @closers.add(@holds.size)
+    @add_name()
+  }
+
+  @batches.insert(position, Progress {
+    path: @path,
+    line: start.line,
+    column: start.column,
+    text: @plain[start.offset..],
+    count,
+    started: 0,
+  })
+}
+
+// Parentheses that have only a limit or a batch in them count as part of its clause.
 fn Writer.add_group(edit self, depth: Size) {
   start = @mark()
   @add_bracketed("(", ")", depth)
@@ -106,6 +134,17 @@ fn Writer.add_group(edit self, depth: Size) {
   for edit held in @holds {
     if held is some(hold) and hold.reason == :full(0) and hold.text == inside {
       held = Hold { ..hold, line: start.line, column: start.column, text: @plain[start.offset..] }
+    }
+  }
+
+  for edit batch in @batches {
+    if batch.text == inside {
+      batch = Progress {
+        ..batch,
+        line: start.line,
+        column: start.column,
+        text: @plain[start.offset..],
+      }
     }
   }
 }
@@ -130,6 +169,7 @@ test "a held step is told its clause's words, place and reason, however it's lai
   line = Scheduler.new(Paths.compile(writer.text))
   names = line.paths.step_names()
   expect names.size == writer.holds.size
+  expect line.progress() == writer.batches
   for at, name in names {
     expect line.holds(line.paths.step(name))
       == if writer.holds[at] is some(hold) { [hold] } else { [] }

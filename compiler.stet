@@ -5,7 +5,7 @@ part proofs/compiler
 import fnv
 import scan
 import ./batches { Batch }
-import ./clauses { BatchClause, Clause, Hold, Source }
+import ./clauses { BatchClause, Clause, Hold, Progress, Source }
 import ./counters { Chains, CounterId, Counters, Link, chain_end, leads_to, touches }
 import ./meaning { counts_for, holds }
 import ./record { EventKind }
@@ -204,6 +204,18 @@ pub fn Paths.name_of(self, step: Step) -> Str {
 internal fn Paths.explain(self, id: CounterId, state: Counters) -> Hold {
   is_closing = @links[id].is_batch and state.batches[id].is_idle()
   @wording.source.explain(@wording.clauses[id], is_closing)
+}
+
+// A batch's counter is added before those inside it, so they're in the order of the text.
+internal fn Paths.progress(self, state: Counters) -> List<Progress> {
+  var all = List<Progress>()
+  for id, batch in state.batches {
+    if @links[id].is_batch {
+      all.push(@wording.source.progress(@wording.clauses[id].span, batch))
+    }
+  }
+
+  all
 }
 
 fn Draft.compile(expressions: [Expression], take source: Source) -> Draft {

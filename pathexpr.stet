@@ -25,6 +25,7 @@ pub type Step = compiler.Step
 pub type UnknownStep = compiler.UnknownStep
 pub type Hold = clauses.Hold
 pub type HoldReason = clauses.HoldReason
+pub type Progress = clauses.Progress
 pub type Scheduler = scheduler.Scheduler
 pub type Event = record.Event
 pub type EventKind = record.EventKind
@@ -175,6 +176,9 @@ fn why_wait_ended() -> tasks.CancelReason uses tasks { tasks.cancel_reason() els
 
 // Returns what keeps a step from starting now, which is nothing if it's allowed.
 pub fn GateState.holds(self, step: Step) -> List<Hold> { @scheduler.holds(step) }
+
+// Returns how far each batch clause has got, in the order that they begin in the text.
+pub fn GateState.progress(self) -> List<Progress> { @scheduler.progress() }
 
 // Returns the operations that are in line, oldest first.
 pub fn GateState.waiters(self) -> List<Waiter> { @scheduler.waiters() }

@@ -529,3 +529,36 @@ test "a unit that waits once and then ends costs no search for stopped tasks" {
 
   expect tasks.end_wake_count() == before
 }
+
+test "a stamp that gives up takes no place in a batch" {
+  paths = compile("path shear; 2*(stamp) end path 1:(stamp, change_die) end")
+  stamp = paths.step("stamp")
+  with Gate = new_gate(paths) {
+    run(paths.step("shear"), () => {})
+    change = enter(paths.step("change_die"))
+    expect enter(stamp, 1s) fails NotStarted { reason: :timed_out, .. }
+    change.leave()
+    for started in 0..2 {
+      expect Gate.progress()
+        == [Progress { path: 1, line: 1, column: 13, text: "2*(stamp)", count: 2, started }]
+      run(stamp, 0s, () => {})
+    }
+
+    expect enter(stamp, 1s) fails NotStarted { reason: :timed_out, .. }
+  }
+}
+
+test "threads are woken as a run is closed and its bin is changed" {
+  sim.set_max_delay(0ms)
+  paths = compile("path 1:(3*(stamp) until end_run; change_bin) end")
+  with Gate = new_gate(paths, is_recording: true) {
+    arrivals = [("stamp", 0s), ("change_bin", 1s), ("end_run", 2s), ("stamp", 15s)]
+    _ = tasks.map(arrivals, ((name, delay)) => {
+      pause(delay)
+      run(paths.step(name), () => pause(10s))
+    })
+
+    expect recorded(paths)
+      == "+stamp -stamp +end_run -end_run +change_bin -change_bin +stamp -stamp"
+  }
+}

@@ -125,6 +125,14 @@ pub fn Line.hold_count(self, name: Str) -> Int {
   (@steps.get(name) else panic("it's a step")).count(chains => @is_held_by(chains))
 }
 
+// Returns how many have started in each batch that's filling, and its count.
+pub fn Line.progress(self) -> List<(Int, Int)> {
+  @counters.filter_map(counter => {
+    :batch(size) = counter.kind else return none
+    (if counter.count == 0 { 0 } else { size - counter.count }, size)
+  })
+}
+
 // Returns whether the operation started.
 pub fn Line.request(edit self, name: Str) -> Bool {
   @waiting.push(Operation { name, number: @next_number })

@@ -20,6 +20,7 @@ pub type Step = compiler.Step
 pub type UnknownStep = compiler.UnknownStep
 pub type Hold = clauses.Hold
 pub type HoldReason = clauses.HoldReason
+pub type Progress = clauses.Progress
 pub type Event = record.Event
 pub type EventKind = record.EventKind
 pub type Ticket = tickets.Ticket
@@ -106,6 +107,9 @@ pub fn Scheduler.holds(self, step: Step) -> List<Hold> {
     @paths.explain(try counters.blocker_in(@paths.links, step.index, chains), counters)
   })
 }
+
+// Returns how far each batch clause has got, in the order that they begin in the text.
+pub fn Scheduler.progress(self) -> List<Progress> { @paths.progress(@dispatcher.ledger.counters) }
 
 // Starts an operation if every path allows it, and otherwise puts it in line. `status` says which.
 pub fn Scheduler.request(edit self, step: Step) -> Ticket {
