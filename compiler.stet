@@ -19,6 +19,7 @@ pub type Paths {
   wording: Frozen<Wording>,
   internal readonly links: List<Link>,  // for each counter
   internal readonly shared_count: u32,
+  internal readonly batches_end: Size,  // No counter from here on is a batch's.
 
   // A step has an item of `chains` for each path that names it. Those of step `i` lie between
   // `chain_bounds[i]` and the next bound.
@@ -29,6 +30,7 @@ pub type Paths {
   wiring: ProofOnly<Wiring>,
 }
   claim @has_wiring() and @has_apart_chains() and @has_roles()
+  claim every id in @batches_end..@links.size { not @links[id].is_batch }
 
 // What it takes to name steps and explain waits. That's most of a compiled description, and
 // entering a step needs none of it, so copies share it.
@@ -96,6 +98,7 @@ fn Paths.of(
   check_named_once(mentions)
   spec bare = links
   shared_count = roles.assign(edit links, mentions)
+  batches_end = (links.find_last_where(link => link.is_batch) else -1) + 1
   chain_bounds = bounds_of(mentions, wording.names.size)
   chains = mentions.map(mention => mention.chains)
   paths = Paths {
@@ -103,6 +106,7 @@ fn Paths.of(
     wording: Frozen.of(wording),
     links,
     shared_count,
+    batches_end,
     chains,
     chain_bounds,
     expressions,
@@ -149,6 +153,8 @@ fn bounds_of(sorted: [Mention], step_count: Size) -> List<u32> {
   bounds
 }
 
+internal fn Paths.has_batches(self) -> Bool { @batches_end > 0 }
+
 internal fn Paths.step_count(self) -> Size { @wording.names.size }
 
 // Returns where a step's chains begin, for each path that names it, in order.
@@ -166,10 +172,9 @@ internal fn Paths.lot_of(self, id: CounterId) -> u32 {
 internal fn Paths.initial_counters(self) -> Counters {
   claim @are_counts_after(result.counts(), [])
 
-  batches_end = (@links.find_last_where(link => link.is_batch) else -1) + 1
   Counters.new(
     @wording.clauses.map(clause => clause.initial_count()),
-    @wording.clauses[..batches_end].map(clause => @wording.initial_batch(clause)),
+    @wording.clauses[..@batches_end].map(clause => @wording.initial_batch(clause)),
   )
 }
 

@@ -15,7 +15,7 @@
 // chains, which keeps the compiled form as small as the text.
 //
 // Below, `step` is a step's chains, and `who` is its index, by which a batch knows its closing
-// step.
+// step. Where `has_batches` is a literal false, a walk is compiled with no tests for batches.
 
 part proofs/counters
 
@@ -135,6 +135,7 @@ internal inline fn Counters.blocker_in(
   links: [Link],
   who: u32,
   chains: Chains,
+  has_batches: Bool = true,
 ) -> CounterId? {
   proved require are_ordered(links)
   claim if result is some(id) { is_in_way(links, @counts(), chains, id) }
@@ -152,7 +153,7 @@ internal inline fn Counters.blocker_in(
     link = links[id]
     if link.role is :burst {
       if not @is_zero(id) { return none }
-    } else if link.is_batch {
+    } else if has_batches and link.is_batch {
       if @is_zero(id) and @batches[id].needs_permission(who) { return id }
       if not @batches[id].is_opened_by(who) { return none }
     } else if @is_zero(id) {
@@ -172,6 +173,7 @@ internal inline fn Counters.take_permissions(
   links: [Link],
   who: u32,
   step: [Chains],
+  has_batches: Bool = true,
 ) -> CounterId? {
   spec before = (old self).counts()
 
@@ -189,7 +191,7 @@ internal inline fn Counters.take_permissions(
   claim never allocates
 
   for chains in step {
-    if @blocker_in(links, who, chains) is some(blocker) { return blocker }
+    if @blocker_in(links, who, chains, has_batches) is some(blocker) { return blocker }
   }
 
   for at, chains in step {
@@ -198,13 +200,19 @@ internal inline fn Counters.take_permissions(
 
     spec earlier = @counts()
     proof one_more_chain(links, before, earlier, :started, step, at)
-    @take_along(links, who, chains)
+    @take_along(links, who, chains, has_batches)
   }
 
   none
 }
 
-inline fn Counters.take_along(edit self, links: [Link], who: u32, chains: Chains) {
+inline fn Counters.take_along(
+  edit self,
+  links: [Link],
+  who: u32,
+  chains: Chains,
+  has_batches: Bool,
+) {
   spec before = (old self).counts()
 
   proved require are_ordered(links) and before.size == links.size
@@ -220,7 +228,7 @@ inline fn Counters.take_along(edit self, links: [Link], who: u32, chains: Chains
     link = links[id]
     if link.role is :burst {
       if @add_one(id) > 0 { break }
-    } else if link.is_batch {
+    } else if has_batches and link.is_batch {
       if @batches[id].needs_permission(who) { @remove_one(id) }
       if not @batches[id].start(who) { break }
     } else {
@@ -238,6 +246,7 @@ internal inline fn Counters.give_permissions(
   links: [Link],
   who: u32,
   step: [Chains],
+  has_batches: Bool = true,
 ) -> Few<CounterId> {
   spec before = (old self).counts()
 
@@ -257,7 +266,7 @@ internal inline fn Counters.give_permissions(
       if link.role is :burst {
         @remove_one(id)
         if not @is_zero(id) { break }
-      } else if link.is_batch {
+      } else if has_batches and link.is_batch {
         is_last = @batches[id].finish(who)
         if @batches[id].is_idle() and @add_one(id) == awaited { refilled.push(id) }
         if not is_last { break }

@@ -50,7 +50,12 @@ internal inline fn Ledger.start(edit self, paths: Paths, step: u32, number: Int)
   }
 
   spec before = self
-  blocker = @counters.take_permissions(paths.links, step, paths.chains_of(step))
+  blocker = if paths.has_batches() {
+    @counters.take_permissions(paths.links, step, paths.chains_of(step))
+  } else {
+    @counters.take_permissions(paths.links, step, paths.chains_of(step), has_batches: false)
+  }
+
   proof compiler.counts_tell_what_is_allowed(
     paths,
     before.counters.counts(),
@@ -88,7 +93,12 @@ internal inline fn Ledger.finish(
   }
 
   spec before = @counters.counts()
-  refilled = @counters.give_permissions(paths.links, step, paths.chains_of(step))
+  refilled = if paths.has_batches() {
+    @counters.give_permissions(paths.links, step, paths.chains_of(step))
+  } else {
+    @counters.give_permissions(paths.links, step, paths.chains_of(step), has_batches: false)
+  }
+
   entry = Entry { kind: :finished, step, number }
   proof stays_valid(paths, @history, entry, before, @counters.counts())
   proof finish_opens_no_burst(paths, before, @counters.counts(), step)

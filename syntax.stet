@@ -145,6 +145,7 @@ fn parse_batch(
   inner = parse_bracketed(edit input, edit names, depth, "(", ")")
   var span = Span { start, end: input.offset() }, closer: Text? = none
   if input.eat_keyword("until", name_bytes) {
+    _ = input.skip_to_token()
     closer = parse_name(edit input, edit names, "a step's name after `until`")
     span.end = input.offset()
   }
@@ -154,10 +155,9 @@ fn parse_batch(
 
 fn parse_name(edit input: Scanner, edit names: Set<Text>, expected: Str) -> Text
     fails scan.ParseError {
-  first = input.skip_to_token()
   start = input.offset()
   name: Text = input.eat_word(name_bytes)
-  if name is "" | "path" | "end" or first is some('0'..='9') {
+  if name is "" | "path" | "end" or name[0].is_digit() {
     fail input.error_at(start, "expected {expected}")
   }
 
