@@ -46,6 +46,29 @@ fn time_press_line() {
   }
 }
 
+fn time_bins() {
+  paths = pathexpr.compile("path 1:(40*(stamp) until end_run; change_bin) end")
+  steps = List.filled(40, paths.step("stamp")) + [paths.step("change_bin")]
+  rounds = 250_000
+  with Gate = pathexpr.new_gate(paths) {
+    time("a step that fills bins of 40, through the gate", steps.size * rounds, () => {
+      for _ in 0..rounds {
+        for step in steps {
+          pathexpr.run(step, () => {})
+        }
+      }
+    })
+  }
+}
+
+fn time_progress() {
+  description = List.filled_by(size, i => "path 40*(stamp{i}) until end_run{i} end").join("\n")
+  line = Scheduler.new(pathexpr.compile(description))
+  time("listing a batch's progress, of {size}", size, () => {
+    if line.progress().size != size { panic("a batch is missing") }
+  })
+}
+
 fn time_compiling() {
   description = List.filled_by(size, i => "path 1000000:(put{i}; [get{i}]) end").join("\n")
   time("compiling a path, of {size}", size, () => { _ = pathexpr.compile(description) })
@@ -81,6 +104,8 @@ fn time_crowd(count: Int) {
 
 fn main() {
   time_press_line()
+  time_bins()
+  time_progress()
   time_compiling()
   time_handoffs("a handoff among {size} waiting steps", exclusive_steps(size, false))
   time_handoffs("a handoff among 5000 waiting bursts", exclusive_steps(5000, true))

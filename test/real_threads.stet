@@ -1,6 +1,6 @@
 // Runs a press line on real threads, which the other tests only simulate, and checks the record
 // against the line's rules in plain words. Then it runs many presses with many tasks on each
-// thread, and tries a very large description.
+// thread, tries a very large description, and counts strokes and bins in batches.
 
 import cores
 import pathexpr { Event, Gate, NotStarted, Paths, Scheduler }
@@ -106,8 +106,79 @@ fn run_long_sequence() {
   }
 }
 
+fn run_die_life() {
+  paths = pathexpr.compile("path 1:(500*(stamp); change_die) end")
+  (stamp, change_die) = (paths.step("stamp"), paths.step("change_die"))
+  with Gate = pathexpr.new_gate(paths, is_recording: true) {
+    cores.each(5, core => {
+      (step, count) = if core < 4 { (stamp, 500) } else { (change_die, 4) }
+      for _ in 0..count {
+        pathexpr.run(step, 1m, () => {})
+      }
+    })
+
+    record = Gate.take_record() else panic("the gate is recording")
+    check(record.size == 4 * 1002, "each step is recorded")
+    for life in record.chunks(1002) {
+      for at, kind in pathexpr.EventKind.all {
+        strokes = life[..1000].count(event => event.step == stamp and event.kind == kind)
+        check(strokes == 500, "a die makes 500 whole strokes")
+        change = life[1000 + at]
+        check(change.step == change_die and change.kind == kind, "a worn die is changed")
+      }
+    }
+  }
+}
+
+// Runs are ended at any moment while three threads stamp. A bin is changed before it's used.
+fn run_bins() {
+  paths = pathexpr.compile("path 1:(change_bin; 40*(stamp) until end_run) end")
+  change_bin = paths.step("change_bin")
+  with Gate = pathexpr.new_gate(paths, is_recording: true) {
+    cores.each(
+      4,
+      core => tasks.cancel_when(
+        () => work(paths, if core < 3 { "stamp" } else { "end_run" }),
+        () => loop {
+          pathexpr.run(change_bin, () => {}) catch NotStarted(_) { return }
+        },
+      ),
+    )
+
+    in_bin = check_bins(paths, Gate.take_record() else panic("the gate is recording"))
+    check(Gate.progress().map(batch => batch.started) == [in_bin], "progress follows the record")
+  }
+}
+
+// Returns how many parts are in the bin that's still filling.
+fn check_bins(paths: Paths, record: [Event]) -> Int {
+  var room = 0, stamps = Tally {}, is_ending = false
+  for event in record {
+    match (paths.name_of(event.step), event.kind) {
+      ("stamp", :started) => {
+        check(room > 0 and not is_ending, "a part goes in an open bin that has room")
+        room -= 1
+        stamps.started += 1
+      }
+      ("stamp", :finished) => stamps.finished += 1
+      ("end_run", kind) => {
+        check(stamps.running() == 0, "a run ends between strokes")
+        is_ending = kind == :started
+        if kind == :finished and room < 40 { room = 0 }
+      }
+      (_, :started) => check(room == 0 and stamps.running() == 0, "only a finished bin is changed")
+      (_, :finished) => room = 40
+    }
+  }
+
+  check(stamps == Tally { started: 3 * rounds, finished: 3 * rounds }, "each step is recorded")
+  (40 - room) % 40
+}
+
 fn main() {
   run_press_line()
   run_many_presses()
   run_long_sequence()
+  run_die_life()
+  run_bins()
 }
