@@ -4,6 +4,7 @@
 // members share it as a burst does, so the first in takes it and the last out gives it back. The
 // closing step takes it alone.
 
+import ./counters { Move }
 import ./syntax { BatchSize }
 
 // `started` and `finished` count the members since the closing step last finished.
@@ -47,4 +48,43 @@ fn Batch.close(edit self) -> Bool {
   is_part_filled = @filled() > 0
   self = Batch.new(@size, @closer)
   is_part_filled
+}
+
+// A Batch as proofs see it, with no limit on its numbers.
+internal spec data Tally {
+  size: BatchSize = 1,
+  closer: u32? = none,
+  started: Int = 0,
+  finished: Int = 0,
+}
+
+internal spec fn Batch.tally(self) -> Tally {
+  Tally { size: @size, closer: @closer, started: @started, finished: @finished }
+}
+
+internal spec fn Tally.after(self, move: Move) -> Tally {
+  match (move.who == @closer, move.kind) {
+    (false, :started) => Tally { ..self, started: @started + 1 }
+    (false, :finished) => Tally { ..self, finished: @finished + 1 }
+    (true, :started) => self
+    (true, :finished) => Tally { ..self, started: 0, finished: 0 }
+  }
+}
+
+// Whether the clauses around the batch would see this.
+internal spec fn Tally.passes(self, move: Move) -> Bool {
+  match (move.who == @closer, move.kind) {
+    (false, :started) => @started % @size == 0
+    (false, :finished) => (@finished + 1) % @size == 0
+    (true, :started) => false
+    (true, :finished) => @started % @size != 0
+  }
+}
+
+// How many permissions this gives to the batch's counter, less those that it takes.
+internal spec fn Tally.change(self, move: Move) -> Int {
+  after = @after(move)
+  Int(@started > @finished)
+    - Int(after.started > after.finished)
+    + if move.who == @closer { move.change() } else { 0 }
 }

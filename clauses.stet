@@ -50,6 +50,14 @@ internal fn Clause.initial_count(self) -> Limit {
   }
 }
 
+internal spec fn Clause.batch_size(self) -> BatchSize? {
+  if @kind is :batch(batch) { batch.size } else { none }
+}
+
+internal spec fn Clause.closer(self) -> Text? {
+  if @kind is :batch(batch) { batch.closer } else { none }
+}
+
 // A description's text, and the offsets at which its lines and its paths' expressions begin.
 internal type Source { text: Text, line_starts: List<Size>, path_starts: List<Size> }
 

@@ -6,11 +6,13 @@ import fnv
 import scan
 import ./batches { Batch }
 import ./clauses { BatchClause, Clause, Hold, Progress, Source }
-import ./counters { Chains, CounterId, Counters, Link, chain_end, leads_to, touches }
+import ./counters {
+  Chains, Count, CounterId, Counters, Link, Move, chain_end, leads_to, starting, touches,
+}
 import ./meaning { counts_for, holds }
 import ./record { EventKind }
 import ./roles
-import ./syntax { Expression, Span }
+import ./syntax { BatchSize, Expression, Span }
 import ./wiring { Leaf, Probe, Purpose, Wiring }
 
 // A compiled description. It never changes, so any number of threads can read it.
@@ -30,7 +32,8 @@ pub type Paths {
   wiring: ProofOnly<Wiring>,
 }
   claim @has_wiring() and @has_apart_chains() and @has_roles()
-  claim every id in @batches_end..@links.size { not @links[id].is_batch }
+  claim @batches_end <= @links.size
+    and every id in @batches_end..@links.size { not @links[id].is_batch }
 
 // What it takes to name steps and explain waits. That's most of a compiled description, and
 // entering a step needs none of it, so copies share it.
@@ -179,6 +182,9 @@ internal fn Paths.initial_counters(self) -> Counters {
 }
 
 fn Wording.initial_batch(self, clause: Clause) -> Batch {
+  claim result.size == (clause.batch_size() else 1) and result.started == 0
+  claim @is_named(result.closer, clause.closer())
+
   :batch(batch) = clause.kind else return Batch.new(1, none)
   closer = batch.closer else return Batch.new(batch.size, none)
   Batch.new(batch.size, @step_indexes.get(closer) else panic("a closing step is a step"))
@@ -250,12 +256,7 @@ fn Draft.add(edit self, expression: Expression, path: u32, outer: Chains) {
     :limit(limit, inner) =>
       @add(inner, path, @enclose(Clause { span, kind: :limit(limit) }, inner, path, outer))
     :burst(inner) => @add(inner, path, @enclose(Clause { span, kind: :burst }, inner, path, outer))
-    :batch(size, inner, closer) => {
-      batch = Box.of(BatchClause { size, inner: inner.span, closer })
-      inside = @enclose(Clause { span, kind: :batch(batch) }, inner, path, outer)
-      @add(inner, path, inside)
-      if closer is some(name) { @add_mention(name, path, inside) }
-    }
+    :batch(size, inner, closer) => @add_batch(span, size, inner, closer, path, outer)
   }
 }
 
@@ -331,6 +332,29 @@ fn Draft.add_sequence(edit self, stages: [Expression], path: u32, outer: Chains)
   @add(stages[stages.size - 1], path, Chains { on_start, on_finish: outer.on_finish })
 }
 
+fn Draft.add_batch(
+  edit self,
+  span: Span,
+  size: BatchSize,
+  inner: Expression,
+  closer: Text?,
+  path: u32,
+  outer: Chains,
+) {
+  proved require @is_in_path(outer, path)
+  claim @wiring.adds(
+    old @wiring,
+    outer,
+    probe => meaning.counts_for_batch(size, inner, closer, probe.history, probe.next),
+    probe => holds(inner, probe.history) and meaning.closes_alone(inner, closer, probe.history),
+  )
+
+  batch = Box.of(BatchClause { size, inner: inner.span, closer })
+  inside = @enclose(Clause { span, kind: :batch(batch) }, inner, path, outer)
+  @add(inner, path, inside)
+  if closer is some(name) { @add_mention(name, path, inside) }
+}
+
 // Adds the counter of a limit, a burst or a batch, and returns the chains for what's inside it.
 inline fn Draft.enclose(
   edit self,
@@ -347,7 +371,18 @@ inline fn Draft.enclose(
   id = @add_counter(
     Link { outward: outer, role: if is_burst { :burst } else { :untaken }, is_batch },
     clause,
-    proof_only(Purpose { path, outward: outer, starter: inner, finisher: inner, is_burst, limit }),
+    proof_only(
+      Purpose {
+        path,
+        outward: outer,
+        starter: inner,
+        finisher: inner,
+        is_burst,
+        limit,
+        batch_size: clause.batch_size(),
+        closer: clause.closer(),
+      }
+    ),
   )
   Chains { on_start: id, on_finish: id }
 }
@@ -378,6 +413,11 @@ spec fn is_built_for(purpose: Purpose, link: Link, clause: Clause) -> Bool {
   link.outward == purpose.outward
     and (link.role is :burst) == purpose.is_burst
     and clause.initial_count() == purpose.limit
+    and (clause.kind is :burst) == purpose.is_burst
+    and (clause.kind is :batch(_)) == link.is_batch
+    and clause.batch_size() == purpose.batch_size
+    and clause.closer() == purpose.closer
+    and (not link.is_batch or identical(purpose.starter, purpose.finisher))
     and (not purpose.is_burst or purpose.limit == 0)
 }
 
@@ -386,4 +426,8 @@ spec fn Wording.is_step(self, mention: Mention, leaf: Leaf) -> Bool {
     and @names[mention.step] == leaf.name
     and mention.path == leaf.path
     and mention.chains == leaf.chains
+}
+
+spec fn Wording.is_named(self, step: u32?, name: Text?) -> Bool {
+  if step is some(index) { index < @names.size and @names[index] == name } else { name is none }
 }

@@ -19,7 +19,7 @@
 
 part proofs/counters
 
-import ./batches { Batch }
+import ./batches { Batch, Tally }
 import ./few { Few }
 import ./record { EventKind }
 
@@ -57,31 +57,47 @@ internal type Counters {
   surplus: List<Int>,
   internal readonly batches: List<Batch>,
 }
-  claim @cells.size == @surplus.size
+  claim @cells.size == @surplus.size and @batches.size <= @cells.size
   claim every id in 0..@cells.size {
     @cells[id] >= awaited and @surplus[id] >= 0 and (@surplus[id] == 0 or @cells[id] == full_cell)
   }
 
-// The count that each cell and its surplus stand for.
-internal spec fn Counters.counts(self) -> [Int] {
+// All that a counter holds. `value` is the count that its cell and its surplus stand for.
+internal spec data Count { value: Int, batch: Tally }
+
+internal spec fn Count.is_possible(self) -> Bool {
+  @value >= 0 and 0 <= @batch.finished <= @batch.started
+}
+
+internal spec fn Counters.counts(self) -> [Count] {
   opaque
 
   claim result.size == @cells.size
-  claim every id in 0..result.size { result[id] == max(@cells[id], 0) + @surplus[id] }
-  claim every count in result { count >= 0 }
+  claim every id in 0..result.size { result[id] == @count_at(id) }
+  claim every count in result { count.is_possible() }
 
-  range_list(0, @cells.size).map(id => max(@cells[id], 0) + @surplus[id])
+  range_list(0, @cells.size).map(id => @count_at(id))
+}
+
+spec fn Counters.count_at(self, id: Int) -> Count {
+  require 0 <= id < @cells.size
+
+  Count {
+    value: max(@cells[id], 0) + @surplus[id],
+    batch: if id < @batches.size { @batches[id].tally() } else { Tally {} },
+  }
 }
 
 internal spec fn Counters.is_awaited(self, id: Int) -> Bool {
-  claim if result { 0 <= id < @counts().size and @counts()[id] == 0 }
+  claim if result { 0 <= id < @counts().size and @counts()[id].value == 0 }
 
   @cells.get(id) == awaited
 }
 
 internal fn Counters.new(counts: [Int], take batches: List<Batch>) -> Counters {
-  proved require every count in counts { count >= 0 }
-  claim result.counts() == counts
+  proved require batches.size <= counts.size and every count in counts { count >= 0 }
+  claim result.counts().size == counts.size and identical(result.batches, old batches)
+  claim every id, count in counts { result.counts()[id].value == count }
 
   Counters {
     cells: counts.map(count => i8(min(count, full_cell))),
@@ -91,7 +107,7 @@ internal fn Counters.new(counts: [Int], take batches: List<Batch>) -> Counters {
 }
 
 internal fn Counters.is_zero(self, id: CounterId) -> Bool {
-  claim id < @counts().size and result == (@counts()[id] == 0)
+  claim id < @counts().size and result == (@counts()[id].value == 0)
 
   @cells[id] <= 0
 }
@@ -112,7 +128,7 @@ internal inline fn Counters.await_refill(edit self, id: CounterId) {
 // Returns what the cell held before.
 inline fn Counters.add_one(edit self, id: CounterId) -> i8 {
   claim @has_added(1, id, old self)
-  claim (result > 0) == ((old self).counts()[id] > 0)
+  claim (result > 0) == ((old self).counts()[id].value > 0)
     and (result == awaited) == (old self).is_awaited(id)
 
   cell = @cells[id]
@@ -128,6 +144,26 @@ inline fn Counters.remove_one(edit self, id: CounterId) {
   if cell == full_cell and @surplus[id] > 0 { @surplus[id] -= 1 } else { @cells[id] = cell - 1 }
 }
 
+// Returns whether the start begins a batch.
+inline fn Counters.start_in_batch(edit self, id: CounterId, who: u32) -> Bool {
+  claim @has_counted_in_batch(starting(who), id, old self)
+  claim result == (old self).counts()[id].batch.passes(starting(who))
+  claim @is_awaited(id) == (old self).is_awaited(id)
+
+  if @batches[id].needs_permission(who) { @remove_one(id) }
+  @batches[id].start(who)
+}
+
+// Returns whether the finish ends a batch, and whether it's a refill that was awaited.
+inline fn Counters.finish_in_batch(edit self, id: CounterId, who: u32) -> (Bool, Bool) {
+  claim @has_counted_in_batch(finishing(who), id, old self)
+  claim result.0 == (old self).counts()[id].batch.passes(finishing(who))
+  claim Int(result.1) == Int((old self).is_awaited(id)) - Int(@is_awaited(id))
+
+  is_last = @batches[id].finish(who)
+  (is_last, @batches[id].is_idle() and @add_one(id) == awaited)
+}
+
 // Returns the counter that keeps a step from starting in one path, if there is one. Of several,
 // it's the innermost.
 internal inline fn Counters.blocker_in(
@@ -138,16 +174,17 @@ internal inline fn Counters.blocker_in(
   has_batches: Bool = true,
 ) -> CounterId? {
   proved require are_ordered(links)
-  claim if result is some(id) { is_in_way(links, @counts(), chains, id) }
+  proved require has_batches or every link in links { not link.is_batch }
+  claim if result is some(id) { is_in_way(links, @counts(), who, chains, id) }
   claim every other in 0..links.size {
-    if is_in_way(links, @counts(), chains, other) { result is some(id) and id >= other }
+    if is_in_way(links, @counts(), who, chains, other) { result is some(id) and id >= other }
   }
 
   var id = chains.on_start
   while id != chain_end {
     invariant every other in 0..links.size {
-      is_in_way(links, @counts(), chains, other)
-        == is_in_way(links, @counts(), Chains { on_start: id }, other)
+      is_in_way(links, @counts(), who, chains, other)
+        == is_in_way(links, @counts(), who, Chains { on_start: id }, other)
     }
 
     link = links[id]
@@ -178,12 +215,13 @@ internal inline fn Counters.take_permissions(
   spec before = (old self).counts()
 
   proved require are_ordered(links) and are_apart(links, step) and before.size == links.size
-  claim (result is none) == every id in 0..links.size { not blocks(links, before, step, id) }
+  proved require has_batches or every link in links { not link.is_batch }
+  claim (result is none) == every id in 0..links.size { not blocks(links, before, who, step, id) }
   claim if result is some(id) {
-    blocks(links, before, step, id) and identical(self, old self)
+    blocks(links, before, who, step, id) and identical(self, old self)
   }
 
-  claim if result is none { is_after(@counts(), links, before, :started, step) }
+  claim if result is none { is_after(@counts(), links, before, starting(who), step) }
   claim every id in 0..links.size {
     if links[id].role is not :burst { @is_awaited(id) == (old self).is_awaited(id) }
   }
@@ -196,10 +234,10 @@ internal inline fn Counters.take_permissions(
 
   for at, chains in step {
     // No counter is in two paths, so each walk finds its counts as they were at first.
-    invariant is_after(@counts(), links, before, :started, step[..at])
+    invariant is_after(@counts(), links, before, starting(who), step[..at])
 
     spec earlier = @counts()
-    proof one_more_chain(links, before, earlier, :started, step, at)
+    proof one_more_chain(links, before, earlier, starting(who), step, at)
     @take_along(links, who, chains, has_batches)
   }
 
@@ -216,21 +254,21 @@ inline fn Counters.take_along(
   spec before = (old self).counts()
 
   proved require are_ordered(links) and before.size == links.size
-  claim is_walked(@counts(), links, before, :started, chains.on_start, chain_end)
+  proved require has_batches or every link in links { not link.is_batch }
+  claim is_walked(@counts(), links, before, starting(who), chains.on_start, chain_end)
   claim every id in 0..links.size {
     if links[id].role is not :burst { @is_awaited(id) == (old self).is_awaited(id) }
   }
 
   var id = chains.on_start
   while id != chain_end {
-    invariant is_walked(@counts(), links, before, :started, chains.on_start, id)
+    invariant is_walked(@counts(), links, before, starting(who), chains.on_start, id)
 
     link = links[id]
     if link.role is :burst {
       if @add_one(id) > 0 { break }
     } else if has_batches and link.is_batch {
-      if @batches[id].needs_permission(who) { @remove_one(id) }
-      if not @batches[id].start(who) { break }
+      if not @start_in_batch(id, who) { break }
     } else {
       @remove_one(id)
     }
@@ -251,24 +289,25 @@ internal inline fn Counters.give_permissions(
   spec before = (old self).counts()
 
   proved require are_ordered(links) and are_apart(links, step) and before.size == links.size
-  claim is_after(@counts(), links, before, :finished, step)
+  proved require has_batches or every link in links { not link.is_batch }
+  claim is_after(@counts(), links, before, finishing(who), step)
   claim @has_reported(result.items(), links, old self)
 
   var refilled = Few<CounterId>.new()
   for at, chains in step {
     spec earlier = @counts()
-    proof one_more_chain(links, before, earlier, :finished, step, at)
+    proof one_more_chain(links, before, earlier, finishing(who), step, at)
     var id = chains.on_finish
     while id != chain_end {
-      invariant is_walked(@counts(), links, earlier, :finished, chains.on_finish, id)
+      invariant is_walked(@counts(), links, earlier, finishing(who), chains.on_finish, id)
 
       link = links[id]
       if link.role is :burst {
         @remove_one(id)
         if not @is_zero(id) { break }
       } else if has_batches and link.is_batch {
-        is_last = @batches[id].finish(who)
-        if @batches[id].is_idle() and @add_one(id) == awaited { refilled.push(id) }
+        (is_last, was_awaited) = @finish_in_batch(id, who)
+        if was_awaited { refilled.push(id) }
         if not is_last { break }
       } else if @add_one(id) == awaited {
         refilled.push(id)
@@ -281,84 +320,131 @@ internal inline fn Counters.give_permissions(
   refilled
 }
 
+// A start or a finish of the step whose index is `who`.
+internal spec data Move { kind: EventKind, who: u32 }
+
+internal spec fn starting(who: u32) -> Move { Move { kind: :started, who } }
+
+internal spec fn finishing(who: u32) -> Move { Move { kind: :finished, who } }
+
+// A start takes one permission, and a finish gives one.
+internal spec fn Move.change(self) -> Int {
+  if @kind == :started { -1 } else { 1 }
+}
+
 internal spec fn Chains.toward(self, kind: EventKind) -> CounterId {
   if kind == :started { @on_start } else { @on_finish }
 }
 
 // Whether a start or a finish that comes to the counter `from` goes on to the counter `to`.
-internal spec fn reaches(
-  links: [Link],
-  counts: [Int],
-  kind: EventKind,
-  from: Int,
-  to: Int,
-) -> Bool {
+internal spec fn reaches(links: [Link], counts: [Count], move: Move, from: Int, to: Int) -> Bool {
   claim if result {
-    0 <= to <= from < links.size and leads_to(links, kind, from, to)
+    0 <= to <= from < links.size and leads_to(links, move.kind, from, to)
   }
 
   decreases max(from, 0)
 
   link = links.get(from) else return false
-  next = link.outward.toward(kind)
+  next = link.outward.toward(move.kind)
   from == to
-    or (passes(links, counts, kind, from)
+    or (passes(links, counts, move, from)
       and next < from
-      and reaches(links, counts, kind, next, to))
+      and reaches(links, counts, move, next, to))
 }
 
-// Only the first start and the last finish get past a burst.
-internal spec fn passes(links: [Link], counts: [Int], kind: EventKind, id: Int) -> Bool {
+// Only the first start and the last finish get past a burst or a batch.
+internal spec fn passes(links: [Link], counts: [Count], move: Move, id: Int) -> Bool {
   require 0 <= id < links.size
 
-  links[id].role is not :burst
-    or (counts.get(id) is some(count) and count == Int(kind == :finished))
+  count = counts.get(id) else return false
+  if links[id].role is :burst { return count.value == Int(move.kind == :finished) }
+  not links[id].is_batch or count.batch.passes(move)
 }
 
 // Whether a step's start or finish would come to this counter, in any of its paths.
 internal spec fn touches(
   links: [Link],
-  counts: [Int],
-  kind: EventKind,
+  counts: [Count],
+  move: Move,
   step: [Chains],
   id: Int,
 ) -> Bool {
-  any chains in step { reaches(links, counts, kind, chains.toward(kind), id) }
+  any chains in step { reaches(links, counts, move, chains.toward(move.kind), id) }
 }
 
 // Whether a start along these chains would have to take from this counter, which has run out.
-internal spec fn is_in_way(links: [Link], counts: [Int], chains: Chains, id: Int) -> Bool {
-  reaches(links, counts, :started, chains.on_start, id) and is_spent(links, counts, id)
+internal spec fn is_in_way(
+  links: [Link],
+  counts: [Count],
+  who: u32,
+  chains: Chains,
+  id: Int,
+) -> Bool {
+  reaches(links, counts, starting(who), chains.on_start, id)
+    and needs(links, counts, who, id)
+    and is_spent(links, counts, id)
 }
 
 // The same, in any of a step's paths.
-internal spec fn blocks(links: [Link], counts: [Int], step: [Chains], id: Int) -> Bool {
-  touches(links, counts, :started, step, id) and is_spent(links, counts, id)
+internal spec fn blocks(links: [Link], counts: [Count], who: u32, step: [Chains], id: Int) -> Bool {
+  touches(links, counts, starting(who), step, id)
+    and needs(links, counts, who, id)
+    and is_spent(links, counts, id)
 }
 
-internal spec fn is_spent(links: [Link], counts: [Int], id: Int) -> Bool {
-  0 <= id < links.size and id < counts.size and links[id].role is not :burst and counts[id] == 0
+// Whether a start that comes to this counter needs a permission of its own there.
+internal spec fn needs(links: [Link], counts: [Count], who: u32, id: Int) -> Bool {
+  0 <= id < links.size
+    and id < counts.size
+    and (not links[id].is_batch
+      or counts[id].batch.closer == who
+      or counts[id].batch.started == counts[id].batch.finished)
+}
+
+// Whether this is the counter of a batch, and `who` is its closing step.
+internal spec fn closes(links: [Link], counts: [Count], who: u32, id: Int) -> Bool {
+  0 <= id < links.size
+    and id < counts.size
+    and links[id].role is not :burst
+    and links[id].is_batch
+    and counts[id].batch.closer == who
+}
+
+internal spec fn is_spent(links: [Link], counts: [Count], id: Int) -> Bool {
+  0 <= id < links.size
+    and id < counts.size
+    and links[id].role is not :burst
+    and counts[id].value == 0
 }
 
 // Whether `counts` is `before`, with a step's start or finish counted once at each counter that it
 // touches, and nowhere else.
 internal spec fn is_after(
-  counts: [Int],
+  counts: [Count],
   links: [Link],
-  before: [Int],
-  kind: EventKind,
+  before: [Count],
+  move: Move,
   step: [Chains],
 ) -> Bool {
   counts.size == links.size and before.size == links.size and every id in 0..links.size {
     counts[id]
-      == before[id]
-        + if touches(links, before, kind, step, id) { change_at(links[id], kind) } else { 0 }
+      == if touches(links, before, move, step, id) {
+        before[id].after(links[id], move)
+      } else {
+        before[id]
+      }
   }
 }
 
 // This is the table at the top of the file.
-internal spec fn change_at(link: Link, kind: EventKind) -> Int {
-  if (link.role is :burst) == (kind == :started) { 1 } else { -1 }
+internal spec fn Count.after(self, link: Link, move: Move) -> Count {
+  if link.role is :burst {
+    Count { ..self, value: @value - move.change() }
+  } else if link.is_batch {
+    Count { value: @value + @batch.change(move), batch: @batch.after(move) }
+  } else {
+    Count { ..self, value: @value + move.change() }
+  }
 }
 
 // Whether a mark has been lost only where its counter was refilled, and `refilled` has just those.

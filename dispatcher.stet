@@ -1,8 +1,8 @@
 // Decides which operations start, and when.
 //
 // Between calls, no waiting operation is allowed to start. A start never frees another operation:
-// a burst opens only if the rest of its chain would have let any of its members in. So a newcomer
-// that's allowed can start at once, and only a finish has to look at the queues.
+// a burst or a batch opens only if the rest of its chain would have let any of its members in. So a
+// newcomer that's allowed can start at once, and only a finish has to look at the queues.
 //
 // Operations of one step are allowed or held together, so only the oldest of each is looked at. A
 // step that has any waiting is *parked* at one counter that holds it, and is left alone until that

@@ -4,7 +4,10 @@
 part proofs/ledger
 
 import ./compiler { Paths }
-import ./counters { CounterId, Counters, Link, is_after, is_spent, leads_to, reaches, touches }
+import ./counters {
+  Count, CounterId, Counters, Link, Move, closes, finishing, is_after, is_spent, leads_to, needs,
+  passes, reaches, starting, touches,
+}
 import ./few { Few }
 import ./meaning { Happening }
 import ./record { Entry, Event, Record }
@@ -65,7 +68,7 @@ internal inline fn Ledger.start(edit self, paths: Paths, step: u32, number: Int)
   if blocker is none {
     entry = Entry { kind: :started, step, number }
     proof stays_valid(paths, @history, entry, before.counters.counts(), @counters.counts())
-    proof start_frees_nobody(paths, before.counters.counts(), @counters.counts(), step)
+    proof start_frees_nobody(paths, @history, before.counters.counts(), @counters.counts(), step)
     @note(entry)
   }
 
@@ -101,7 +104,7 @@ internal inline fn Ledger.finish(
 
   entry = Entry { kind: :finished, step, number }
   proof stays_valid(paths, @history, entry, before, @counters.counts())
-  proof finish_opens_no_burst(paths, before, @counters.counts(), step)
+  proof finish_opens_no_group(paths, before, @counters.counts(), step)
   @note(entry)
   refilled
 }
@@ -166,11 +169,11 @@ internal spec fn Ledger.is_awaited(self, paths: Paths, id: CounterId) -> Bool {
   @counters.is_awaited(id) and @is_spent(paths, id)
 }
 
-// Whether no burst takes from this counter, so that a step which meets it always does.
+// Whether no burst or batch takes from this counter, so that a step which meets it always does.
 internal spec fn is_direct(links: [Link], id: Int) -> Bool {
   opaque
-  every inner in 0..links.size {
-    if inner != id and leads_to(links, :started, inner, id) { links[inner].role is not :burst }
+  not (0 <= id < links.size and links[id].is_batch) and every inner in 0..links.size {
+    if inner != id and leads_to(links, :started, inner, id) { not links[inner].is_group() }
   }
 }
 

@@ -2,7 +2,7 @@
 // trees, and knows nothing of counters or queues. None of it is built.
 
 import ./record { EventKind }
-import ./syntax { Expression }
+import ./syntax { BatchSize, Expression }
 
 // A start or a finish of the step that has this name.
 internal spec data Happening { kind: EventKind, name: Text }
@@ -30,12 +30,13 @@ internal spec fn holds(expression: Expression, history: [Happening]) -> Bool {
       and every at in 1..stages.size { follows(stages[at - 1], stages[at], history) }
     :limit(limit, inner) => holds(inner, history) and under_way(inner, history) <= limit
     :burst(inner) => holds(inner, history)
-
-    // A closing step runs beside no member, and not beside itself.
-    :batch(_, inner, closer) => holds(inner, history)
-      and running(closer, history)
-        <= if has_members_under_way(inner, closer, history) { 0 } else { 1 }
+    :batch(_, inner, closer) => holds(inner, history) and closes_alone(inner, closer, history)
   }
+}
+
+// Whether a closing step is running beside no member, and not beside itself.
+internal spec fn closes_alone(inner: Expression, closer: Text?, history: [Happening]) -> Bool {
+  running(closer, history) <= if has_members_under_way(inner, closer, history) { 0 } else { 1 }
 }
 
 // Whether the later stage has started no more often than the earlier one has finished.
@@ -73,14 +74,28 @@ internal spec fn counts_for(expression: Expression, history: [Happening], next: 
     // A burst starts with the first one in, and finishes with the last one out.
     :burst(inner) => counts_for(inner, history, next)
       and under_way(inner, history) == if next.kind == :started { 0 } else { 1 }
+    :batch(size, inner, closer) => counts_for_batch(size, inner, closer, history, next)
+  }
+}
 
-    // A closing step's finish ends a batch that's part-filled.
-    :batch(size, inner, closer) if next.name == closer =>
-      next.kind == :finished and members(inner, closer, :started, history) % size != 0
+// Batches of 40 start with the 1st start, the 41st and so on, and finish with each 40th finish. A
+// closing step's finish ends one that's part-filled.
+internal spec fn counts_for_batch(
+  size: BatchSize,
+  inner: Expression,
+  closer: Text?,
+  history: [Happening],
+  next: Happening,
+) -> Bool {
+  decreases (weight(inner), history.size, 2)
 
-    // Batches of 40 start with the 1st start, the 41st and so on, and finish with each 40th finish.
-    :batch(size, inner, closer) => counts_for(inner, history, next)
-      and (members(inner, closer, next.kind, history) + Int(next.kind == :finished)) % size == 0
+  if next.name == closer {
+    return next.kind == :finished and members(inner, closer, :started, history) % size != 0
+  }
+
+  counts_for(inner, history, next) and match next.kind {
+    :started => members(inner, closer, :started, history) % size == 0
+    :finished => (members(inner, closer, :finished, history) + 1) % size == 0
   }
 }
 

@@ -57,11 +57,12 @@ internal fn assign(edit links: List<Link>, mentions: [Mention]) -> u32 {
   shared_count
 }
 
-// Whether only the roles of limits and sequences differ.
+// Whether only the roles of limits, sequences and batches differ.
 internal spec fn have_same_shape(links: [Link], bare: [Link]) -> Bool {
   links.size == bare.size and every id in 0..links.size {
     links[id].outward == bare[id].outward
       and (links[id].role is :burst) == (bare[id].role is :burst)
+      and links[id].is_batch == bare[id].is_batch
   }
 }
 

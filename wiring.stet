@@ -3,11 +3,11 @@
 
 import ./counters { Chains, chain_end }
 import ./meaning { Happening, counts_for, times }
-import ./syntax { Expression }
+import ./syntax { BatchSize, Expression }
 
 // A counter, which is in the given `path`. It's meant to see each start of `starter` and each
-// finish of `finisher`. Those are the two sides of a `;`, or are both the inside of a limit or a
-// burst.
+// finish of `finisher`. Those are the two sides of a `;`, or are both the inside of a limit, a
+// burst or a batch. A batch's counter also sees its `closer`.
 internal spec data Purpose {
   path: Int,
   outward: Chains,
@@ -15,6 +15,8 @@ internal spec data Purpose {
   finisher: Expression,
   is_burst: Bool = false,
   limit: Int = 0,
+  batch_size: BatchSize? = none,
+  closer: Text? = none,
 }
 
 // A place where a path names a step.
@@ -26,19 +28,30 @@ internal spec data Wiring { purposes: List<Purpose> = [], leaves: List<Leaf> = [
 internal spec data Probe { history: List<Happening>, next: Happening }
 
 internal spec fn Purpose.count_after(self, history: [Happening]) -> Int {
+  if @batch_size is not none {
+    return @limit
+      - Int(meaning.has_members_under_way(@starter, @closer, history))
+      - meaning.running(@closer, history)
+  }
+
   under_way = times(@starter, :started, history) - times(@finisher, :finished, history)
   if @is_burst { under_way } else { @limit - under_way }
 }
 
 internal spec fn Purpose.should_see(self, probe: Probe) -> Bool {
-  counts_for(
-    if probe.next.kind == :started { @starter } else { @finisher },
-    probe.history,
-    probe.next,
-  )
+  probe.next.name == @closer
+    or counts_for(
+      if probe.next.kind == :started { @starter } else { @finisher },
+      probe.history,
+      probe.next,
+    )
 }
 
 internal spec fn Purpose.passes_on(self, probe: Probe) -> Bool {
+  if @batch_size is some(size) {
+    return meaning.counts_for_batch(size, @starter, @closer, probe.history, probe.next)
+  }
+
   @should_see(probe)
     and (not @is_burst or @count_after(probe.history) == Int(probe.next.kind == :finished))
 }
@@ -54,10 +67,18 @@ internal spec fn Wiring.sends(self, probe: Probe, id: Int) -> Bool {
     }
 }
 
-// Whether a history leaves no limit or `;` with a count below zero.
+// Whether a history leaves no limit, `;` or batch with a count below zero.
 internal spec fn Wiring.affords(self, history: [Happening]) -> Bool {
   opaque
   every purpose in @purposes { purpose.is_burst or purpose.count_after(history) >= 0 }
+}
+
+// Whether a counter's closing step, if it has one, has a chain that begins there.
+internal spec fn Wiring.has_closer(self, id: Int) -> Bool {
+  opaque
+  if @purposes.get(id)?.closer is some(name) {
+    any leaf in @leaves { leaf.name == name and leaf.chains.on_start == id }
+  }
 }
 
 // Whether each link goes to an earlier counter in the same path.
@@ -81,6 +102,7 @@ internal spec fn Wiring.implements(self, paths: [Expression]) -> Bool {
   (every probe: Probe {
     every id in 0..@purposes.size { @sends(probe, id) == @purposes[id].should_see(probe) }
   })
+    and (every id in 0..@purposes.size { @has_closer(id) })
     and every probe: Probe {
       @affords(probe.history) == meaning.all_hold(paths, probe.history)
     }
@@ -95,11 +117,13 @@ internal spec fn Wiring.adds(
   is_sent: fn(Probe) -> Bool,
   holds: fn(Probe) -> Bool,
 ) -> Bool {
-  @extends(earlier, outer, is_sent, holds) and every probe: Probe {
-    every id in earlier.purposes.size..@purposes.size {
-      @sends(probe, id) == @purposes[id].should_see(probe)
+  @extends(earlier, outer, is_sent, holds)
+    and (every id in earlier.purposes.size..@purposes.size { @has_closer(id) })
+    and every probe: Probe {
+      every id in earlier.purposes.size..@purposes.size {
+        @sends(probe, id) == @purposes[id].should_see(probe)
+      }
     }
-  }
 }
 
 // Whether this is `earlier` with the first stages of a sequence, and a counter after each. The last
@@ -122,11 +146,13 @@ internal spec fn Wiring.adds_stages(
       probe => (every i in 0..count { meaning.holds(stages[i], probe.history) })
         and every i in 1..count + 1 { meaning.follows(stages[i - 1], stages[i], probe.history) },
     )
+    and (every id in earlier.purposes.size..@purposes.size { @has_closer(id) })
     and (if count == 0 {
       on_start == outer.on_start and @purposes.size == earlier.purposes.size
     } else {
       earlier.purposes.size <= on_start < @purposes.size
         and identical(@purposes[on_start].starter, stages[count])
+        and @purposes[on_start].closer is none
     })
     and every probe: Probe {
       every id in earlier.purposes.size..@purposes.size {
@@ -147,6 +173,7 @@ internal spec fn Wiring.extends(
 ) -> Bool {
   earlier.purposes.size <= @purposes.size
     and (every id in 0..earlier.purposes.size { identical(@purposes[id], earlier.purposes[id]) })
+    and (every id in 0..earlier.purposes.size { @has_closer(id) or not earlier.has_closer(id) })
     and (every probe: Probe {
       @affords(probe.history) == (earlier.affords(probe.history) and holds(probe))
     })

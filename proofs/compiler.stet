@@ -19,14 +19,35 @@ internal spec fn Paths.happening(self, kind: EventKind, step: Int) -> meaning.Ha
 }
 
 // Whether each count is what its clause has seen of a history.
-internal spec fn Paths.are_counts_after(self, counts: [Int], history: [meaning.Happening]) -> Bool {
+internal spec fn Paths.are_counts_after(
+  self,
+  counts: [Count],
+  history: [meaning.Happening],
+) -> Bool {
   opaque
 
   claim if result { counts.size == @links.size }
 
   counts.size == @links.size
     and counts.size == @wiring.purposes.size
-    and every id in 0..counts.size { counts[id] == @wiring.purposes[id].count_after(history) }
+    and every id in 0..counts.size { @is_count_after(counts[id], @wiring.purposes[id], history) }
+}
+
+spec fn Paths.is_count_after(
+  self,
+  count: Count,
+  purpose: Purpose,
+  history: [meaning.Happening],
+) -> Bool {
+  opaque
+  batch = count.batch
+  count.value == purpose.count_after(history)
+    and if purpose.batch_size is some(size) {
+      batch.size == size
+        and @wording.is_named(batch.closer, purpose.closer)
+        and batch.started == meaning.members(purpose.starter, purpose.closer, :started, history)
+        and batch.finished == meaning.members(purpose.starter, purpose.closer, :finished, history)
+    }
 }
 
 // Whether the links and each step's chains are those of a wiring that's right for the paths.
@@ -152,15 +173,37 @@ proof fn stays_in_path(wiring: Wiring, links: [Link], kind: EventKind, from: Int
   }
 }
 
-// The paths hold just when no limit or `;` has a count below zero.
+// A closing step comes to its batch's counter before any other.
+internal proof fn closers_begin_at_their_batches(
+  paths: Paths,
+  counts: [Count],
+  history: [meaning.Happening],
+  step: u32,
+  id: Int,
+) {
+  require paths.are_counts_after(counts, history), counters.closes(paths.links, counts, step, id)
+  claim every chains in paths.chains_for(step) {
+    if leads_to(paths.links, :started, chains.on_start, id) { chains.on_start == id }
+  }
+
+  prove step < paths.step_count() and paths.wiring.purposes[id].closer == paths.wording.names[step]
+  prove paths.wiring.has_closer(id)
+  prove any chains in paths.chains_for(step) {
+    chains.on_start == id and leads_to(paths.links, :started, chains.toward(:started), id)
+  }
+
+  prove counters.are_apart(paths.links, paths.chains_for(step))
+}
+
+// The paths hold just when no limit, `;` or batch has a count below zero.
 internal proof fn counts_tell_what_holds(
   paths: Paths,
-  counts: [Int],
+  counts: [Count],
   history: [meaning.Happening],
 ) {
   require paths.are_counts_after(counts, history)
   claim meaning.all_hold(paths.expressions, history)
-    == every id in 0..counts.size { paths.links[id].role is :burst or counts[id] >= 0 }
+    == every id in 0..counts.size { paths.links[id].role is :burst or counts[id].value >= 0 }
 
   probe = Probe { history, next: paths.happening(:started, 0) }
   unfold paths.has_wiring()
@@ -172,73 +215,120 @@ internal proof fn counts_tell_what_holds(
 // The paths allow a step just when no counter blocks it.
 internal proof fn counts_tell_what_is_allowed(
   paths: Paths,
-  counts: [Int],
+  counts: [Count],
   history: [meaning.Happening],
   step: u32,
 ) {
   require paths.are_counts_after(counts, history),
     step < paths.step_count(),
-    every count in counts { count >= 0 }
+    every count in counts { count.is_possible() }
   claim meaning.allows(paths.expressions, history, paths.happening(:started, step).name)
     == every id in 0..counts.size {
-      not counters.blocks(paths.links, counts, paths.chains_for(step), id)
+      not counters.blocks(paths.links, counts, step, paths.chains_for(step), id)
     }
 
   after = range_list(0, counts.size).map(id => {
-    counts[id]
-      + if touches(paths.links, counts, :started, paths.chains_for(step), id) {
-        counters.change_at(paths.links[id], :started)
-      } else {
-        0
-      }
+    if touches(paths.links, counts, starting(step), paths.chains_for(step), id) {
+      counts[id].after(paths.links[id], starting(step))
+    } else {
+      counts[id]
+    }
   })
 
-  counts_follow_history(paths, counts, after, history, :started, step)
+  counts_follow_history(paths, counts, after, history, starting(step))
   counts_tell_what_holds(paths, after, history + [paths.happening(:started, step)])
 }
 
 // Walking a step's chains leaves the counts that the longer history calls for.
 internal proof fn counts_follow_history(
   paths: Paths,
-  before: [Int],
-  after: [Int],
+  before: [Count],
+  after: [Count],
   history: [meaning.Happening],
-  kind: EventKind,
-  step: u32,
+  move: Move,
 ) {
-  require paths.are_counts_after(before, history), step < paths.step_count()
-  require counters.is_after(after, paths.links, before, kind, paths.chains_for(step))
-  claim paths.are_counts_after(after, history + [paths.happening(kind, step)])
+  require paths.are_counts_after(before, history), move.who < paths.step_count()
+  require counters.is_after(after, paths.links, before, move, paths.chains_for(move.who))
+  claim paths.are_counts_after(after, history + [paths.happening(move.kind, move.who)])
 
-  touches_what_should_see(paths, before, history, kind, step, 0)
+  touches_what_should_see(paths, before, history, move, 0)
+  longer = history + [paths.happening(move.kind, move.who)]
+  prove every id in 0..after.size {
+    paths.is_count_after(after[id], paths.wiring.purposes[id], longer)
+  } by {
+    acts_as_meant(paths, before, history, move, id)
+  }
+}
+
+// A counter passes on what its purpose says that it should, and its count keeps up with the
+// history.
+proof fn acts_as_meant(
+  paths: Paths,
+  counts: [Count],
+  history: [meaning.Happening],
+  move: Move,
+  id: Int,
+) {
+  require 0 <= id < counts.size, counts.size == paths.wiring.purposes.size
+  require paths.are_counts_after(counts, history), move.who < paths.step_count()
+
+  spec purpose = paths.wiring.purposes[id]
+  spec probe = Probe { history, next: paths.happening(move.kind, move.who) }
+
+  claim purpose.passes_on(probe)
+    == (purpose.should_see(probe) and counters.passes(paths.links, counts, move, id))
+  claim paths.is_count_after(
+    if purpose.should_see(probe) { counts[id].after(paths.links[id], move) } else { counts[id] },
+    purpose,
+    history + [probe.next],
+  )
+
+  prove is_built_for(purpose, paths.links[id], paths.wording.clauses[id])
+  prove paths.is_count_after(counts[id], purpose, history)
+  longer = history + [probe.next]
+  prove longer[..longer.size - 1] == history
+  if purpose.batch_size is not none {
+    prove (move.who == counts[id].batch.closer) == (probe.next.name == purpose.closer)
+    unfold meaning.members(purpose.starter, purpose.closer, :started, longer)
+    unfold meaning.members(purpose.starter, purpose.closer, :finished, longer)
+    unfold meaning.running(purpose.closer, longer)
+  }
 }
 
 // A walk comes to just the counters that should see it. This goes from the inner counters outward.
 proof fn touches_what_should_see(
   paths: Paths,
-  counts: [Int],
+  counts: [Count],
   history: [meaning.Happening],
-  kind: EventKind,
-  step: u32,
+  move: Move,
   lowest: Int,
 ) {
-  require paths.are_counts_after(counts, history), step < paths.step_count(), lowest >= 0
+  require paths.are_counts_after(counts, history), move.who < paths.step_count(), lowest >= 0
   require paths.wiring.purposes.size == paths.links.size
   claim every id in lowest..paths.links.size {
-    touches(paths.links, counts, kind, paths.chains_for(step), id)
-      == paths.wiring.purposes[id].should_see(Probe { history, next: paths.happening(kind, step) })
+    touches(paths.links, counts, move, paths.chains_for(move.who), id)
+      == paths.wiring.purposes[id].should_see(Probe {
+        history,
+        next: paths.happening(move.kind, move.who),
+      })
   }
 
   decreases max(paths.links.size - lowest, 0)
 
   if lowest < paths.links.size {
-    touches_what_should_see(paths, counts, history, kind, step, lowest + 1)
-    (links, chains, wiring) = (paths.links, paths.chains_for(step), paths.wiring)
-    probe = Probe { history, next: paths.happening(kind, step) }
-    counters.comes_by_a_link(links, counts, kind, chains, lowest)
+    touches_what_should_see(paths, counts, history, move, lowest + 1)
+    (links, chains, wiring) = (paths.links, paths.chains_for(move.who), paths.wiring)
+    probe = Probe { history, next: paths.happening(move.kind, move.who) }
+    counters.comes_by_a_link(links, counts, move, chains, lowest)
+    prove every id, purpose in wiring.purposes {
+      purpose.passes_on(probe)
+        == (purpose.should_see(probe) and counters.passes(links, counts, move, id))
+    } by {
+      acts_as_meant(paths, counts, history, move, id)
+    }
 
     // The walk goes where the wiring sends it, and the compiler proved that that's where it should.
-    prove touches(links, counts, kind, chains, lowest) == wiring.sends(probe, lowest)
+    prove touches(links, counts, move, chains, lowest) == wiring.sends(probe, lowest)
     prove wiring.sends(probe, lowest) == wiring.purposes[lowest].should_see(probe)
   }
 }

@@ -39,28 +39,44 @@ spec fn Counters.has_added(self, amount: Int, id: Int, earlier: Counters) -> Boo
   0 <= id < @counts().size
     and @counts().size == earlier.counts().size
     and every other in 0..@counts().size {
-      @counts()[other] == earlier.counts()[other] + (if other == id { amount } else { 0 })
+      before = earlier.counts()[other]
+      @counts()[other]
+          == (if other == id { Count { ..before, value: before.value + amount } } else { before })
         and @is_awaited(other) == (other != id and earlier.is_awaited(other))
+    }
+}
+
+spec fn Counters.has_counted_in_batch(self, move: Move, id: Int, earlier: Counters) -> Bool {
+  Count { value, batch } = earlier.counts().get(id) else return false
+  @counts().size == earlier.counts().size
+    and @counts()[id] == Count { value: value + batch.change(move), batch: batch.after(move) }
+    and every other in 0..@counts().size {
+      other == id
+        or (@counts()[other] == earlier.counts()[other]
+          and @is_awaited(other) == earlier.is_awaited(other))
     }
 }
 
 // Whether a walk that began at `from` has got as far as `at`, and has yet to count there.
 spec fn is_walked(
-  counts: [Int],
+  counts: [Count],
   links: [Link],
-  before: [Int],
-  kind: EventKind,
+  before: [Count],
+  move: Move,
   from: Int,
   at: Int,
 ) -> Bool {
   counts.size == links.size and before.size == links.size and every id in 0..links.size {
     if at != chain_end and id <= at {
       counts[id] == before[id]
-        and reaches(links, before, kind, from, id) == reaches(links, before, kind, at, id)
+        and reaches(links, before, move, from, id) == reaches(links, before, move, at, id)
     } else {
       counts[id]
-        == before[id]
-          + if reaches(links, before, kind, from, id) { change_at(links[id], kind) } else { 0 }
+        == if reaches(links, before, move, from, id) {
+          before[id].after(links[id], move)
+        } else {
+          before[id]
+        }
     }
   }
 }
@@ -68,105 +84,105 @@ spec fn is_walked(
 // The walks that are done haven't changed where the next one goes.
 proof fn one_more_chain(
   links: [Link],
-  before: [Int],
-  now: [Int],
-  kind: EventKind,
+  before: [Count],
+  now: [Count],
+  move: Move,
   step: [Chains],
   at: Int,
 ) {
   require 0 <= at < step.size,
     are_apart(links, step),
-    is_after(now, links, before, kind, step[..at])
+    is_after(now, links, before, move, step[..at])
   claim every id in 0..links.size {
-    now[id]
-        + (if reaches(links, now, kind, step[at].toward(kind), id) {
-          change_at(links[id], kind)
-        } else {
-          0
-        })
-      == before[id]
-        + (if touches(links, before, kind, step[..at + 1], id) {
-          change_at(links[id], kind)
-        } else {
-          0
-        })
+    walked = if reaches(links, now, move, step[at].toward(move.kind), id) {
+      now[id].after(links[id], move)
+    } else {
+      now[id]
+    }
+
+    walked
+      == if touches(links, before, move, step[..at + 1], id) {
+        before[id].after(links[id], move)
+      } else {
+        before[id]
+      }
   }
 
-  from = step[at].toward(kind)
+  from = step[at].toward(move.kind)
 
   prove every id in 0..links.size {
-    reaches(links, now, kind, from, id) == reaches(links, before, kind, from, id)
+    reaches(links, now, move, from, id) == reaches(links, before, move, from, id)
   } by {
-    same_walk(links, before, now, kind, from, id)
+    same_walk(links, before, now, move, from, id)
   }
 }
 
-proof fn same_walk(links: [Link], before: [Int], now: [Int], kind: EventKind, from: Int, to: Int) {
+proof fn same_walk(links: [Link], before: [Count], now: [Count], move: Move, from: Int, to: Int) {
   require before.size == links.size, now.size == links.size
   require every id in 0..links.size {
-    if leads_to(links, kind, from, id) { now[id] == before[id] }
+    if leads_to(links, move.kind, from, id) { now[id] == before[id] }
   }
 
-  claim reaches(links, now, kind, from, to) == reaches(links, before, kind, from, to)
+  claim reaches(links, now, move, from, to) == reaches(links, before, move, from, to)
   decreases max(from, 0)
 
-  if links.get(from) is some(link) and link.outward.toward(kind) < from {
-    same_walk(links, before, now, kind, link.outward.toward(kind), to)
+  if links.get(from) is some(link) and link.outward.toward(move.kind) < from {
+    same_walk(links, before, now, move, link.outward.toward(move.kind), to)
   }
 }
 
 // Whether a step's start or finish comes to `inner`, which passes it straight to `id`.
 internal spec fn is_passed_on(
   links: [Link],
-  counts: [Int],
-  kind: EventKind,
+  counts: [Count],
+  move: Move,
   step: [Chains],
   inner: Int,
   id: Int,
 ) -> Bool {
   require 0 <= inner < links.size
 
-  links[inner].outward.toward(kind) == id
-    and passes(links, counts, kind, inner)
-    and touches(links, counts, kind, step, inner)
+  links[inner].outward.toward(move.kind) == id
+    and passes(links, counts, move, inner)
+    and touches(links, counts, move, step, inner)
 }
 
 // A counter is touched by the step itself, or by way of one further in.
 internal proof fn comes_by_a_link(
   links: [Link],
-  counts: [Int],
-  kind: EventKind,
+  counts: [Count],
+  move: Move,
   step: [Chains],
   id: Int,
 ) {
   require are_ordered(links), 0 <= id < links.size
-  claim touches(links, counts, kind, step, id)
-    == ((any chains in step { chains.toward(kind) == id })
-      or any inner in 0..links.size { is_passed_on(links, counts, kind, step, inner, id) })
+  claim touches(links, counts, move, step, id)
+    == ((any chains in step { chains.toward(move.kind) == id })
+      or any inner in 0..links.size { is_passed_on(links, counts, move, step, inner, id) })
 
   prove every chains in step {
-    reaches(links, counts, kind, chains.toward(kind), id)
-      == ends_by_a_link(links, counts, kind, chains.toward(kind), id)
+    reaches(links, counts, move, chains.toward(move.kind), id)
+      == ends_by_a_link(links, counts, move, chains.toward(move.kind), id)
   } by {
-    has_a_last_link(links, counts, kind, chains.toward(kind), id)
+    has_a_last_link(links, counts, move, chains.toward(move.kind), id)
   }
 }
 
-spec fn ends_by_a_link(links: [Link], counts: [Int], kind: EventKind, from: Int, to: Int) -> Bool {
+spec fn ends_by_a_link(links: [Link], counts: [Count], move: Move, from: Int, to: Int) -> Bool {
   from == to or any inner in 0..links.size {
-    links[inner].outward.toward(kind) == to
-      and passes(links, counts, kind, inner)
-      and reaches(links, counts, kind, from, inner)
+    links[inner].outward.toward(move.kind) == to
+      and passes(links, counts, move, inner)
+      and reaches(links, counts, move, from, inner)
   }
 }
 
-proof fn has_a_last_link(links: [Link], counts: [Int], kind: EventKind, from: Int, to: Int) {
+proof fn has_a_last_link(links: [Link], counts: [Count], move: Move, from: Int, to: Int) {
   require are_ordered(links), 0 <= to < links.size
-  claim reaches(links, counts, kind, from, to) == ends_by_a_link(links, counts, kind, from, to)
+  claim reaches(links, counts, move, from, to) == ends_by_a_link(links, counts, move, from, to)
   decreases max(from, 0)
 
   if links.get(from) is some(link) {
-    next = link.outward.toward(kind)
-    if next < from { has_a_last_link(links, counts, kind, next, to) }
+    next = link.outward.toward(move.kind)
+    if next < from { has_a_last_link(links, counts, move, next, to) }
   }
 }

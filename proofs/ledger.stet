@@ -2,7 +2,7 @@
 
 part of ledger
 
-internal spec fn are_valid(paths: Paths, counts: [Int], history: [Entry]) -> Bool {
+internal spec fn are_valid(paths: Paths, counts: [Count], history: [Entry]) -> Bool {
   opaque
 
   claim if result {
@@ -14,9 +14,11 @@ internal spec fn are_valid(paths: Paths, counts: [Int], history: [Entry]) -> Boo
     and meaning.satisfies(paths.expressions, story_of(paths, history))
 }
 
-internal spec fn meets(paths: Paths, counts: [Int], step: u32, id: CounterId) -> Bool {
+internal spec fn meets(paths: Paths, counts: [Count], step: u32, id: CounterId) -> Bool {
   opaque
-  step < paths.step_count() and touches(paths.links, counts, :started, paths.chains_for(step), id)
+  step < paths.step_count()
+    and touches(paths.links, counts, starting(step), paths.chains_for(step), id)
+    and needs(paths.links, counts, step, id)
 }
 
 // A counter that has run out holds each step that meets it, and its role covers them.
@@ -37,7 +39,7 @@ internal proof fn blocks_just_what_is_not_allowed(ledger: Ledger, paths: Paths, 
   require ledger.is_valid(paths)
   claim if step < paths.step_count() {
     allows(paths, ledger.history, step) == every id in 0..paths.links.size {
-      not counters.blocks(paths.links, ledger.counters.counts(), paths.chains_for(step), id)
+      not counters.blocks(paths.links, ledger.counters.counts(), step, paths.chains_for(step), id)
     }
   }
 
@@ -51,25 +53,48 @@ internal proof fn blocks_just_what_is_not_allowed(ledger: Ledger, paths: Paths, 
   }
 }
 
-proof fn stays_valid(paths: Paths, history: [Entry], entry: Entry, before: [Int], after: [Int]) {
+proof fn stays_valid(
+  paths: Paths,
+  history: [Entry],
+  entry: Entry,
+  before: [Count],
+  after: [Count],
+) {
   require are_valid(paths, before, history),
     entry.step < paths.step_count(),
-    every count in after { count >= 0 }
-  require is_after(after, paths.links, before, entry.kind, paths.chains_for(entry.step))
+    every count in after { count.is_possible() }
+  require is_after(
+    after,
+    paths.links,
+    before,
+    Move { kind: entry.kind, who: entry.step },
+    paths.chains_for(entry.step),
+  )
   claim are_valid(paths, after, history + [entry])
 
   story = story_of(paths, history)
   longer = story + [paths.happening(entry.kind, entry.step)]
-  compiler.counts_follow_history(paths, before, after, story, entry.kind, entry.step)
+  compiler.counts_follow_history(paths, before, after, story, Move {
+    kind: entry.kind,
+    who: entry.step,
+  })
+
   compiler.counts_tell_what_holds(paths, after, longer)
 }
 
-// A burst between a step and a counter that has run out can't open, since its opener would be held
-// by that counter too.
-proof fn start_frees_nobody(paths: Paths, before: [Int], after: [Int], step: u32) {
-  require is_after(after, paths.links, before, :started, paths.chains_for(step))
+// A burst or a batch between a step and a counter that has run out can't open, since its opener
+// would be held by that counter too.
+proof fn start_frees_nobody(
+  paths: Paths,
+  history: [Entry],
+  before: [Count],
+  after: [Count],
+  step: u32,
+) {
+  require are_valid(paths, before, history)
+  require is_after(after, paths.links, before, starting(step), paths.chains_for(step))
   require every id in 0..paths.links.size {
-    not counters.blocks(paths.links, before, paths.chains_for(step), id)
+    not counters.blocks(paths.links, before, step, paths.chains_for(step), id)
   }
 
   claim every other: u32 {
@@ -80,30 +105,71 @@ proof fn start_frees_nobody(paths: Paths, before: [Int], after: [Int], step: u32
       }
     }
   } by {
-    links = paths.links
-    prove every inner in 0..links.size {
-      if inner != id
-          and reaches(links, before, :started, inner, id)
-          and links[inner].role is :burst {
-        after[inner] == 0
-      }
-    } by {
-      prove every chains in paths.chains_for(step) {
-        if reaches(links, before, :started, chains.on_start, inner) {
-          reaches(links, before, :started, chains.on_start, id)
-        }
-      } by {
-        reaches_on(links, before, chains.on_start, inner, id)
-      }
+    closes_at_once(paths, history, before, step)
+    closes_at_once(paths, history, before, other)
+    if not closes(paths.links, before, other, id) {
+      opens_no_group(paths.links, before, after, step, paths.chains_for(step), other, id)
+      still_meets(paths, before, after, other, id)
     }
-
-    still_meets(paths, before, after, other, id)
   }
 }
 
-proof fn finish_opens_no_burst(paths: Paths, before: [Int], after: [Int], step: u32) {
-  require is_after(after, paths.links, before, :finished, paths.chains_for(step)),
-    every count in after { count >= 0 }
+// Whether the only batch on a chain that `who` may close is at its very beginning.
+spec fn closes_only_first(links: [Link], counts: [Count], who: u32, first: Int) -> Bool {
+  every id in 0..links.size {
+    if leads_to(links, :started, first, id) and closes(links, counts, who, id) { id == first }
+  }
+}
+
+proof fn closes_at_once(paths: Paths, history: [Entry], counts: [Count], step: u32) {
+  require are_valid(paths, counts, history)
+  claim every chains in paths.chains_for(step) {
+    closes_only_first(paths.links, counts, step, chains.on_start)
+  }
+
+  prove every id in 0..paths.links.size {
+    if closes(paths.links, counts, step, id) {
+      every chains in paths.chains_for(step) {
+        if leads_to(paths.links, :started, chains.on_start, id) { chains.on_start == id }
+      }
+    }
+  } by {
+    compiler.closers_begin_at_their_batches(paths, counts, story_of(paths, history), step, id)
+  }
+}
+
+proof fn opens_no_group(
+  links: [Link],
+  before: [Count],
+  after: [Count],
+  who: u32,
+  step: [counters.Chains],
+  other: u32,
+  id: Int,
+) {
+  require is_after(after, links, before, starting(who), step)
+  require every chains in step { closes_only_first(links, before, who, chains.on_start) }
+  require needs(links, before, other, id), not closes(links, before, other, id)
+  require is_spent(links, before, id) or is_direct(links, id),
+    not counters.blocks(links, before, who, step, id)
+  claim keep_groups_closed(links, before, after, other, id) and needs(links, after, other, id)
+
+  prove every inner in 0..links.size {
+    every chains in step {
+      if reaches(links, before, starting(who), chains.on_start, inner)
+          and reaches(links, before, starting(other), inner, id)
+          and not closes(links, before, who, chains.on_start) {
+        reaches(links, before, starting(who), chains.on_start, id)
+      }
+    }
+  } by {
+    reaches_on(links, before, who, other, chains.on_start, inner, id)
+  }
+}
+
+proof fn finish_opens_no_group(paths: Paths, before: [Count], after: [Count], step: u32) {
+  require is_after(after, paths.links, before, finishing(step), paths.chains_for(step)),
+    every count in after { count.is_possible() }
   claim every other: u32 {
     every id: CounterId {
       if meets(paths, before, other, id) { meets(paths, after, other, id) }
@@ -113,41 +179,78 @@ proof fn finish_opens_no_burst(paths: Paths, before: [Int], after: [Int], step: 
   }
 }
 
-proof fn still_meets(paths: Paths, before: [Int], after: [Int], step: u32, id: CounterId) {
-  require keep_bursts_closed(paths.links, before, after, id)
+proof fn still_meets(paths: Paths, before: [Count], after: [Count], step: u32, id: CounterId) {
+  require keep_groups_closed(paths.links, before, after, step, id),
+    needs(paths.links, after, step, id)
   claim if meets(paths, before, step, id) { meets(paths, after, step, id) }
 
   prove every chains in paths.chains_for(step) {
-    if reaches(paths.links, before, :started, chains.on_start, id) {
-      reaches(paths.links, after, :started, chains.on_start, id)
+    if reaches(paths.links, before, starting(step), chains.on_start, id) {
+      reaches(paths.links, after, starting(step), chains.on_start, id)
     }
   } by {
-    still_reaches(paths.links, before, after, chains.on_start, id)
+    still_reaches(paths.links, before, after, step, chains.on_start, id)
   }
 }
 
-// Whether each burst that passed starts on to this counter still does.
-spec fn keep_bursts_closed(links: [Link], before: [Int], after: [Int], id: Int) -> Bool {
-  after.size == links.size and every inner in 0..links.size {
-    if inner != id and reaches(links, before, :started, inner, id) and links[inner].role is :burst {
-      after[inner] == 0
+// Whether each burst or batch that passed a step's starts on to this counter still does.
+spec fn keep_groups_closed(
+  links: [Link],
+  before: [Count],
+  after: [Count],
+  who: u32,
+  id: Int,
+) -> Bool {
+  every inner in 0..links.size {
+    if inner != id and reaches(links, before, starting(who), inner, id) {
+      passes(links, after, starting(who), inner)
     }
   }
 }
 
-proof fn still_reaches(links: [Link], before: [Int], after: [Int], from: Int, to: Int) {
-  require keep_bursts_closed(links, before, after, to)
-  claim if reaches(links, before, :started, from, to) { reaches(links, after, :started, from, to) }
+proof fn still_reaches(
+  links: [Link],
+  before: [Count],
+  after: [Count],
+  who: u32,
+  from: Int,
+  to: Int,
+) {
+  require keep_groups_closed(links, before, after, who, to)
+  claim if reaches(links, before, starting(who), from, to) {
+    reaches(links, after, starting(who), from, to)
+  }
+
   decreases max(from, 0)
 
   if links.get(from) is some(link) and link.outward.on_start < from {
-    still_reaches(links, before, after, link.outward.on_start, to)
+    still_reaches(links, before, after, who, link.outward.on_start, to)
   }
 }
 
-proof fn reaches_on(links: [Link], counts: [Int], first: Int, second: Int, third: Int) {
-  claim if reaches(links, counts, :started, first, second)
-      and reaches(links, counts, :started, second, third) {
-    reaches(links, counts, :started, first, third)
+// A start that closes nothing on its way gets as far as any other's would.
+proof fn reaches_on(
+  links: [Link],
+  counts: [Count],
+  who: u32,
+  other: u32,
+  first: Int,
+  second: Int,
+  third: Int,
+) {
+  require every id in 0..links.size {
+    if leads_to(links, :started, first, id) { not closes(links, counts, who, id) }
+  }
+
+  claim if reaches(links, counts, starting(who), first, second)
+      and reaches(links, counts, starting(other), second, third) {
+    reaches(links, counts, starting(who), first, third)
+  }
+
+  decreases max(first, 0)
+
+  if links.get(first) is some(link) and link.outward.on_start < first {
+    next = link.outward.on_start
+    reaches_on(links, counts, who, other, next, min(second, next), third)
   }
 }
