@@ -1,0 +1,85 @@
+// The inductions behind the laws of batches.
+
+part of proved
+
+spec fn BatchOf.filled(self, history: [Happening]) -> Int {
+  members(@inner, @closer, :started, history) % @size
+}
+
+spec fn BatchOf.emptied(self, history: [Happening]) -> Int {
+  members(@inner, @closer, :finished, history) % @size
+}
+
+proof fn wraps_around(count: Int, size: Int) {
+  require count >= 0, size >= 1
+  claim (count + 1) % size == if count % size == size - 1 { 0 } else { count % size + 1 }
+}
+
+// Counting afresh forgets no member that's under way.
+proof fn members_are_under_way(batch: BatchOf, history: [Happening]) {
+  require batch.is_obeyed(history)
+  claim under_way(batch.inner, history)
+    == members(batch.inner, batch.closer, :started, history)
+      - members(batch.inner, batch.closer, :finished, history)
+  claim under_way(batch.inner, history) >= 0
+    and meaning.closes_alone(batch.inner, batch.closer, history)
+
+  if history.size > 0 { members_are_under_way(batch, history[..history.size - 1]) }
+}
+
+proof fn starts_add_up(batch: BatchOf, history: [Happening]) {
+  spec fills = batch.fills(history)
+
+  require batch.is_obeyed(history)
+
+  claim fills.sum() == times(batch.inner, :started, history)
+  claim fills.size == times(batch.whole(), :started, history)
+  claim every fill in fills { 1 <= fill <= batch.size }
+  claim if batch.filled(history) > 0 { fills.last() == batch.filled(history) }
+
+  if history.size > 0 {
+    before = history[..history.size - 1]
+    starts_add_up(batch, before)
+    wraps_around(members(batch.inner, batch.closer, :started, before), batch.size)
+  }
+}
+
+proof fn finishes_add_up(batch: BatchOf, history: [Happening]) {
+  spec fills = batch.fills(history)
+  spec done = times(batch.whole(), :finished, history)
+  spec full_end = fills.size - Int(batch.filled(history) > 0)
+
+  require batch.is_obeyed(history)
+
+  claim 0 <= done <= full_end
+    and times(batch.inner, :finished, history) == fills[..done].sum() + batch.emptied(history)
+    and every at in done..full_end { fills[at] == batch.size }
+  claim if history.last() is some(last) and last.kind == :finished {
+    if last.name == batch.closer {
+      done == fills.size
+    } else if counts_for(batch.whole(), history[..history.size - 1], last) {
+      fills.get(done - 1) == batch.size
+    }
+  }
+
+  if history.size > 0 {
+    before = history[..history.size - 1]
+    finishes_add_up(batch, before)
+    starts_add_up(batch, before)
+    members_are_under_way(batch, before)
+    wraps_around(members(batch.inner, batch.closer, :started, before), batch.size)
+    wraps_around(members(batch.inner, batch.closer, :finished, before), batch.size)
+    sum_has_its_part(batch.fills(before), times(batch.whole(), :finished, before))
+  }
+}
+
+proof fn sum_has_its_part(fills: [Int], at: Int) {
+  require 0 <= at <= fills.size, every fill in fills { fill >= 1 }
+  claim if at < fills.size {
+    fills[..at + 1].sum() == fills[..at].sum() + fills[at]
+      and fills[..at + 1].sum() + (fills.size - at - 1) <= fills.sum()
+  }
+
+  claim if at + 1 == fills.size { fills.sum() == fills[..at].sum() + fills[at] }
+  claim if at == fills.size { fills.sum() == fills[..at].sum() }
+}
