@@ -174,3 +174,16 @@ test "progress gives each batch's text and place, and a copy counts for itself" 
   expect fork.fills() == "0 of 2, 0 of 3"
   expect scheduler_for("path 1:([a]; b) end").progress() == []
 }
+
+test "closing steps end batches that are nested as deep as brackets go" {
+  closers = List.filled_by(200, at => "end{at}")
+  var line = scheduler_for("path {"2*(".repeat(200)}a) until {closers.join(") until ")}; ship end")
+  ship = line.queue("ship")
+  a = line.begin("a")
+  waiting = closers.reversed().map(name => line.queue(name)).reversed() + [ship]
+  expect line.finish(a) == [waiting[0]]
+  for at in 0..200 {
+    expect line.progress().sum(batch => batch.started) == 200 - at
+    expect line.finish(waiting[at]) == [waiting[at + 1]]
+  }
+}

@@ -38,17 +38,28 @@ pub fn satisfies(paths: [Tree], history: [Happening]) -> Bool {
   paths.all(path => tallies(path, history) is not none)
 }
 
-// Returns the text of the clause that a history breaks, in a path. It's the innermost, since what
+// A clause's text, and what it's waiting for, unless it's a limit.
+pub data Breach { text: Text, awaited: Text? = none }
+
+// Returns the clause that a history's last start breaks, in a path. It's the innermost, since what
 // a clause sees is only defined once those inside it hold.
-pub fn broken_clause(tree: Tree, history: [Happening]) -> Text? {
+pub fn broken_clause(tree: Tree, history: [Happening]) -> Breach? {
   if tallies(tree, history) is not none { return none }
   match tree {
     :step(_) => none
     :either(a, b) => broken_clause(a, history) else broken_clause(b, history)
-    :then(a, b) =>
-      broken_clause(a, history) else broken_clause(b, history) else "{a.text()}; {b.text()}"
-    :limit(_, inner) | :batch(_, inner, _) => broken_clause(inner, history) else tree.text()
-    :burst(inner) => broken_clause(inner, history)
+    :then(a, b) => broken_clause(a, history)
+      else broken_clause(b, history)
+      else Breach { text: "{a.text()}; {b.text()}", awaited: a.text() }
+    :limit(_, inner) => broken_clause(inner, history) else Breach { text: tree.text() }
+    :burst(inner) | :batch(_, inner, none) => broken_clause(inner, history)
+    :batch(_, inner, some(closer)) => {
+      before = history[..history.size - 1]
+      is_closing = before.count(entry => entry == :start(closer))
+        > before.count(entry => entry == :finish(closer))
+      awaited = if is_closing { closer } else { inner.text() }
+      broken_clause(inner, history) else Breach { text: tree.text(), awaited }
+    }
   }
 }
 

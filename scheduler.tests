@@ -3,7 +3,7 @@ import sim
 import tasks
 import ./clauses { Hold }
 import ./compiler { Paths }
-import ./model { Happening, Tree }
+import ./model { Breach, Happening, Tree }
 import ./tickets { Ticket }
 
 fn scheduler_for(description: Str) -> Scheduler { Scheduler.new(Paths.compile(description)) }
@@ -218,14 +218,17 @@ test "the clauses that are named are those that starting would break" (seed: u32
   for _ in 0..30 {
     act_on_both(edit rng, edit line, edit plain)
     for name in line.paths.step_names() {
-      var broken = List<(Int, Text)>()
+      var broken = List<(Int, Breach)>()
       for at, tree in plain.trees {
-        if model.broken_clause(tree, plain.history + [:start(name)]) is some(text) {
-          broken.push((at + 1, text))
+        if model.broken_clause(tree, plain.history + [:start(name)]) is some(breach) {
+          broken.push((at + 1, breach))
         }
       }
 
-      expect line.holds(line.paths.step(name)).map(hold => (hold.path, hold.text)) == broken
+      expect broken == line.holds(line.paths.step(name)).map(hold => {
+        awaited: Text? = if hold.reason is :awaiting(text) { text } else { none }
+        (hold.path, Breach { text: hold.text, awaited })
+      })
     }
   }
 }
