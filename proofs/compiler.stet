@@ -186,8 +186,6 @@ internal proof fn closers_begin_at_their_batches(
     if leads_to(paths.links, :started, chains.on_start, id) { chains.on_start == id }
   }
 
-  prove step < paths.step_count() and paths.wiring.purposes[id].closer == paths.wording.names[step]
-  prove paths.wiring.has_closer(id)
   prove any chains in paths.chains_for(step) {
     chains.on_start == id and leads_to(paths.links, :started, chains.toward(:started), id)
   }
@@ -252,47 +250,6 @@ internal proof fn counts_follow_history(
   claim paths.are_counts_after(after, history + [paths.happening(move.kind, move.who)])
 
   touches_what_should_see(paths, before, history, move, 0)
-  longer = history + [paths.happening(move.kind, move.who)]
-  prove every id in 0..after.size {
-    paths.is_count_after(after[id], paths.wiring.purposes[id], longer)
-  } by {
-    acts_as_meant(paths, before, history, move, id)
-  }
-}
-
-// A counter passes on what its purpose says that it should, and its count keeps up with the
-// history.
-proof fn acts_as_meant(
-  paths: Paths,
-  counts: [Count],
-  history: [meaning.Happening],
-  move: Move,
-  id: Int,
-) {
-  require 0 <= id < counts.size, counts.size == paths.wiring.purposes.size
-  require paths.are_counts_after(counts, history), move.who < paths.step_count()
-
-  spec purpose = paths.wiring.purposes[id]
-  spec probe = Probe { history, next: paths.happening(move.kind, move.who) }
-
-  claim purpose.passes_on(probe)
-    == (purpose.should_see(probe) and counters.passes(paths.links, counts, move, id))
-  claim paths.is_count_after(
-    if purpose.should_see(probe) { counts[id].after(paths.links[id], move) } else { counts[id] },
-    purpose,
-    history + [probe.next],
-  )
-
-  prove is_built_for(purpose, paths.links[id], paths.wording.clauses[id])
-  prove paths.is_count_after(counts[id], purpose, history)
-  longer = history + [probe.next]
-  prove longer[..longer.size - 1] == history
-  if purpose.batch_size is not none {
-    prove (move.who == counts[id].batch.closer) == (probe.next.name == purpose.closer)
-    unfold meaning.members(purpose.starter, purpose.closer, :started, longer)
-    unfold meaning.members(purpose.starter, purpose.closer, :finished, longer)
-    unfold meaning.running(purpose.closer, longer)
-  }
 }
 
 // A walk comes to just the counters that should see it. This goes from the inner counters outward.
@@ -320,15 +277,11 @@ proof fn touches_what_should_see(
     (links, chains, wiring) = (paths.links, paths.chains_for(move.who), paths.wiring)
     probe = Probe { history, next: paths.happening(move.kind, move.who) }
     counters.comes_by_a_link(links, counts, move, chains, lowest)
-    prove every id, purpose in wiring.purposes {
-      purpose.passes_on(probe)
-        == (purpose.should_see(probe) and counters.passes(links, counts, move, id))
-    } by {
-      acts_as_meant(paths, counts, history, move, id)
-    }
 
-    // The walk goes where the wiring sends it, and the compiler proved that that's where it should.
+    // The walk goes where the wiring sends it.
     prove touches(links, counts, move, chains, lowest) == wiring.sends(probe, lowest)
+
+    // The compiler proved that that's where it should go.
     prove wiring.sends(probe, lowest) == wiring.purposes[lowest].should_see(probe)
   }
 }

@@ -106,7 +106,6 @@ proof fn start_frees_nobody(
     }
   } by {
     closes_at_once(paths, history, before, step)
-    closes_at_once(paths, history, before, other)
     if not closes(paths.links, before, other, id) {
       opens_no_group(paths.links, before, after, step, paths.chains_for(step), other, id)
       still_meets(paths, before, after, other, id)

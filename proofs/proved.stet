@@ -40,7 +40,6 @@ proof fn starts_add_up(batch: BatchOf, history: [Happening]) {
   if history.size > 0 {
     before = history[..history.size - 1]
     starts_add_up(batch, before)
-    wraps_around(members(batch.inner, batch.closer, :started, before), batch.size)
   }
 }
 
