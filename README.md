@@ -36,8 +36,25 @@ A description is one or more of `path … end`, and all of them have to hold. `#
 | `a, b` | Choice. Either one counts, for the clauses around it. It binds more loosely than `;`. |
 | `3:(e)` | Limit. At most three of `e` are under way, each from its first start to its last finish. |
 | `[e]` | Burst. Any number of `e` may overlap, and the clauses around it see one start and one finish, from the first in to the last out. |
+| `40*(e)` | Batch. Each 40 of `e` count as one. The clauses around it see the 1st, 41st, 81st… start, and the 40th, 80th… finish. |
+| `40*(e) until c` | A batch that the step `c` can close early. |
 
 So `1:(a, b)` is mutual exclusion, `1:(a; b)` is strict alternation, and `1:([read], write)` is many readers or one writer. Parentheses group, and brackets of any kind nest up to 200 deep. A path may name a step once, and any number of paths may name the same step.
+
+## Batches
+```
+path shear; 4*(stamp) end                          # One sheet gives four blanks.
+path 1:(40*(stamp) until end_run; change_bin) end  # A bin takes 40 parts, or fewer at a run's end.
+path 1:(500*(stamp) until crack; change_die) end   # A die lasts 500 strokes, unless it cracks.
+```
+
+By itself a batch holds nobody, so its members may overlap, and so may batches. Here it's the `1:( )` that keeps the 41st stamp waiting until the bin has been changed. A count is at least 1, and may be as large as a limit.
+
+A *closing step*, such as `end_run`, is entered and recorded like any other. The clauses around its batch never hold it. It starts only while no member is under way and it isn't already running, and no member starts while it runs. When it finishes, so does a part-filled batch, and counting begins afresh. If none is part-filled, the clauses around see nothing, so an empty bin isn't changed. Other paths may name the same step, also to close their own batches. Anywhere but after a batch, `until` is an ordinary name.
+
+`progress()`, on a gate or a scheduler, lists the batch clauses in the order that they begin in the text. Each `Progress` has its `text`, `path`, `line`, `column` and `count`, and how many have `started` in the batch that's filling. That returns to 0 when the last member starts, or the closing step finishes. It prints like this:
+
+    `40*(stamp) until end_run` (path 2, line 2, column 9) is at 17 of 40
 
 ## The calls
 | Call | What it does |
@@ -49,6 +66,7 @@ So `1:(a, b)` is mutual exclusion, `1:(a; b)` is strict alternation, and `1:([re
 | `enter(step, timeout)` | Waits in the same way, and returns a `Pass`. The step finishes at `pass.leave()`, or when the pass is dropped. |
 | `enter_reporting(step, timeout, interval, report)` | Like `enter`, and calls `report` with the clauses that hold the thread, at once and after each `interval`. |
 | `Gate.holds(step)`, `Gate.waiters()` | Say what holds a step now, and who's in line, oldest first. |
+| `Gate.progress()` | Says how far each batch has got. |
 | `Gate.take_record()` | Returns the starts and finishes since the last call. The record grows until you take it. |
 
 A wait that times out or is canceled fails with `NotStarted`, which lists the clauses that held it:
@@ -68,17 +86,19 @@ expect line.finish(loading) == [stamping]  // These are the operations that it l
 A ticket works only with the scheduler that issued it. Any other panics, and `line.has(ticket)` tests for that. `Scheduler.new` uses `tasks`, only to get the id that tells them apart.
 
 ## Take care
-- The oldest *allowed* operation goes first, so a burst that never goes quiet keeps a die change waiting.
-- A step finishes even if its work fails or panics, so the next in its sequence may start.
+- The oldest *allowed* operation goes first, so a burst that never goes quiet keeps a die change waiting. A batch whose members always overlap does the same to its closing step.
+- A step finishes even if its work fails or panics, so the next in its sequence may start, and it counts in its batch.
+- A part-filled batch keeps what it took from the clauses around it, until it fills or is closed.
 - Paths that contradict each other, or a step entered inside one that excludes it, wait forever. Nothing detects that, but a timeout names the clauses.
 - One gate is in force at a time, the nearest `with`. Put all the paths that your threads share in one description.
 
 ## Speed
-Each limit, `;` and burst is one counter, however large the limit. Entering a step touches only the counters around its name, and a finish looks only at steps that waited on a counter that it refilled.
+Each limit, `;`, burst and batch is one counter, however large its number. Entering a step touches only the counters around its name, and a finish looks only at steps that waited on a counter that it refilled.
 
-Three things cost more in a large description, and the gate is locked meanwhile:
+Four things cost more in a large description, and the gate is locked meanwhile:
 - Naming a clause takes about 1 ms for each megabyte of its text, and a wait that times out names each that held it.
-- A finish may look at every step that waited on a counter, if a burst takes from it or other paths hold them too.
+- A finish may look at every step that waited on a counter, if a burst or a batch takes from it or other paths hold them too.
+- `progress` names every batch clause, at about 0.1 µs for a short one.
 - The first finish after a waiting task is stopped looks at every step and everyone in line.
 
 bench/shop.stet runs a shop of 113 paths and 288 steps, with a worker for each step, through 19 million operations. These times are on four cores. Those with several threads can vary by a factor of three, with how far apart the cores are.
@@ -98,12 +118,13 @@ These are from bench/main.stet:
 |-|-|
 | Entering and leaving a step of the press line, with no wait | 35 ns, or 16 ns in a `Scheduler` |
 | The same on two threads that wait for each other | 0.15 to 0.4 µs |
+| Entering and leaving a step that fills bins of 40 | The same as a step of the press line |
 | Passing a permission on, with 100,000 different steps in line | 0.1 µs |
-| The same when a burst shares that permission | 20 ns for each different step in line |
+| The same when a burst or a batch shares that permission | 20 ns for each different step in line |
 | Compiling 100,000 paths | 0.08 s |
 
 ## What's proved
-These hold of a `Scheduler`, which the gate runs under its lock, for every description and every order of calls. The claims are in scheduler.stet. They judge by meaning.stet, which says what a path means in terms of starts and finishes, and knows nothing of counters or queues.
+These hold of a `Scheduler`, which the gate runs under its lock, for every description, with or without batches, and every order of calls. The claims are in scheduler.stet. They judge by meaning.stet, which says what a path means in terms of starts and finishes, and knows nothing of counters or queues.
 - The order of starts and finishes satisfies every path, at every moment.
 - A request starts at once exactly when every path allows its step, and `holds` is empty just then.
 - A step takes its permissions from all of its paths, or from none. Each count is always what the starts and finishes so far have left, however large it gets. A request that has to wait takes nothing and adds nothing to the record, and nor does withdrawing it.
@@ -118,6 +139,11 @@ These are proved of the gate, in pathexpr.stet:
 - Leaving ends the operation, and no other that's running. Leaving again, or at another gate, changes nothing in the scheduler.
 - Giving up takes no permissions, and adds nothing to the record.
 
+These are proved of what meaning.stet says a batch is, in proved.stet. They hold of any history that satisfies the clause, given that nothing finishes before it starts and that the closing step isn't also a member. That a scheduler's history meets those two conditions isn't part of the proof.
+- Each member is in one batch. No batch is empty or has more than its count, and the clauses around it see it start once.
+- They see it finish once, just when its count have finished or it has been closed.
+- A closing step runs beside no member, and not beside itself.
+
 The proofs stop in three places:
 - They begin at the trees that the parser returns, so they don't show that it reads the text correctly.
 - They end at the gate's answers, so they don't show that a thread is woken after its start, that `run` keeps its pass while it works, or that a dropped pass leaves.
@@ -125,8 +151,8 @@ The proofs stop in three places:
 
 ## What's only tested
 - The parser, and its errors.
-- Which clauses `holds` names and how they're worded, and the list that `waiters` returns.
-- The rest of what threads do: waking, timeouts, cancels, finishing after a failure or a panic, and taking a stopped task out of line. These run under simulated orders of threads, and test/real_threads.stet runs a press line on six real ones, and 120 tasks on four.
+- Which clauses `holds` names and how they're worded, and the lists that `waiters` and `progress` return.
+- The rest of what threads do: waking, timeouts, cancels, finishing after a failure or a panic, and taking a stopped task out of line. These run under simulated orders of threads, and test/real_threads.stet runs a press line on six real ones, 120 tasks on four, die life on five and bins on four.
 
 The proved rules are tested too, which checks meaning.stet and shows that calls return. Random descriptions and calls are compared with a slow model, which judges whole histories (model.tests). Longer runs, large counts and the press shop are compared with a plain scheduler (agreement.tests).
 
@@ -134,5 +160,5 @@ The proved rules are tested too, which checks meaning.stet and shows that calls 
 Each of these panics if it's false.
 - A ticket or a pass belongs to the scheduler or gate where it's used.
 - A step came from the same description, going by a 64-bit hash of its text. That catches a mix-up, but not two texts that were made to have the same hash.
-- A finish never takes a burst's count below zero. The proof that no count is negative rests on this check.
+- A finish never takes a burst's count below zero, gives a batch more finishes than starts, or closes one that has a member under way. The proofs rest on these checks.
 - No path names a step twice. The parser refuses that with an error, and the compiler checks it again, since its proof needs it.
