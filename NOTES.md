@@ -1,7 +1,8 @@
 # Notes
 
 ## Open questions
-There are none.
+- What should `from` mean after a `;`, as in `1:(shear; 4*(stamp) from 2)`? The ticket has no such case. For now the last shift did that shear, so two stamps need none, none is owed, and the `1:( )` is full until they finish.
+- What should happen if more is carried over than a limit allows, as in `1:(3*(a) from 1, 3*(b) from 1)` or `0:(3*(a) from 1)`? Having it all under way would break rule 1, so for now the description is refused, at the limit's line and column.
 
 ## Rules that always hold
 1. The recorded order of starts and finishes satisfies every path, and a step's work runs only between its start and its finish.
@@ -10,9 +11,10 @@ There are none.
 4. Nobody is kept waiting once the paths allow their step.
 5. A blocked thread is told the clauses that really hold it, one for each path that does.
 6. A step that started finishes exactly once, however its work ends.
-7. A compiled description grows with its text, and never with its limits, its batches' counts or its number of states.
-8. A batch is never empty, and never has more than its count. The clauses around it see it start once, and see it finish once, just when that many have finished or it has been closed.
+7. A compiled description grows with its text, and never with its limits, its batches' counts or its number of states. A large number after `from` costs no more time or memory than a small one.
+8. A batch is never empty, and never has more than its count. The clauses around it see it start once, and see it finish once, just when that many have finished or it has been closed. One that's carried over has already started.
 9. A closing step never runs beside a member of its batch, or beside itself. The clauses around the batch never hold it.
+10. What is carried over counts once, in its clause's first batch alone.
 
 ## Other rules
 - The notation is that of open path expressions, as in Path Pascal. So a comma alone excludes nothing, and a choice of one at a time is `1:(a, b)`.
@@ -22,14 +24,15 @@ There are none.
 - A path may name a step only once, even as a closing step. Several paths may name the same step.
 - A copy of a `Scheduler` is the same scheduler, so a simulation can try two futures with the tickets that it has. A later ticket from one copy has `ended` in the other, unless that has issued an equal one, for the same step. Then it stands for that operation.
 - Descriptions are trusted. A `Step` is matched to its description by a 64-bit hash, so a program that mixes up the steps of two texts that were made to have the same hash enters the wrong step, or ends the process.
-- A limit of 0 is accepted, and locks its steps out.
+- A limit of 0 is accepted, and locks its steps out. So nothing can be carried over inside it.
 - A gate can't be copied. Call `new_gate` for each.
 - A description needs at least one path.
 - A thread whose turn comes just as its wait runs out goes ahead.
 - A task that a panic or a limit stops while it waits is never started. If its turn had just come, its step is recorded as started and finished, though its work may not have begun.
 - A task that's already canceled starts nothing, even if its step is allowed.
 - On a thread where several tasks wait, a step may start a little before its task is woken, so that busy threads can take turns. That's up to about 0.1 ms, or 2 ms if the thread has other work. The order of starts doesn't change.
-- `until` has to come right after its batch's own `)`, so `(2*(a)) until b` is refused.
+- `from`, and then `until`, have to come right after their batch's own `)`, so `(2*(a)) from 1` and `(2*(a)) until b` are refused.
 - Parentheses that have only a limit or a batch in them count as part of its clause's text and place.
 - A step that both a running closing step and an outer clause hold is told the batch, which is the innermost.
 - A part-filled batch is under way for the clauses around it. So the closing step of an outer batch waits until the inner one has filled or been closed.
+- Each batch that's carried over is under way separately, even in two stages of one sequence. If an outer batch has no room for them all, the rest begin its next one, so `2*(3*(a) from 1, 3*(b) from 1) from 1` begins with two under way, at 1 of 2.
