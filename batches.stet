@@ -5,20 +5,29 @@
 // closing step takes it alone.
 
 import ./counters { Move }
-import ./syntax { BatchSize }
+import ./syntax { BatchSize, Carried }
 
-// `started` and `finished` count the members since the closing step last finished.
+// `started` and `finished` count the members since the closing step last finished. Until it
+// first does, they include what was carried over. That may nearly fill an Int, so they're u64s.
 internal type Batch {
   internal readonly size: BatchSize,
   internal readonly closer: u32?,
-  internal readonly started: Int = 0,
-  internal readonly finished: Int = 0,
+  internal readonly started: u64 = 0,
+  internal readonly finished: u64 = 0,
 } where 0 <= finished <= started
 
-internal fn Batch.new(size: BatchSize, closer: u32?) -> Batch { Batch { size, closer } }
+// `carried` members have started and finished, and `begun` more are under way.
+internal fn Batch.new(
+  size: BatchSize,
+  closer: u32?,
+  carried: Carried = 0,
+  begun: Size = 0,
+) -> Batch {
+  Batch { size, closer, started: u64(carried) + u64(begun), finished: u64(carried) }
+}
 
 // How many have started in the batch that's filling.
-internal fn Batch.filled(self) -> Int { @started % @size }
+internal fn Batch.filled(self) -> Int { Int(@started % u64(@size)) }
 
 // Whether no member is under way.
 internal fn Batch.is_idle(self) -> Bool { @started == @finished }
@@ -39,7 +48,7 @@ internal fn Batch.start(edit self, step: u32) -> Bool {
 internal fn Batch.finish(edit self, step: u32) -> Bool {
   if step == @closer { return @close() }
   @finished += 1
-  @finished % @size == 0
+  @finished % u64(@size) == 0
 }
 
 fn Batch.close(edit self) -> Bool {

@@ -1,4 +1,6 @@
+import sim
 import ./compiler { Paths }
+import ./pathexpr
 import ./scheduler { Scheduler }
 import ./tickets { Ticket }
 
@@ -186,4 +188,113 @@ test "closing steps end batches that are nested as deep as brackets go" {
     expect line.progress().sum(batch => batch.started) == 200 - at
     expect line.finish(waiting[at]) == [waiting[at + 1]]
   }
+}
+
+test "a part-worn die lasts for the rest of its strokes, and the next for all of them" {
+  paths = Paths.compile("path 1:(500*(stamp) from 497; change_die) end")
+  var line = Scheduler.new(paths, is_recording: true)
+  expect line.take_record() == []
+  expect line.progress().map(batch => "{batch}")
+    == ["`500*(stamp) from 497` (path 1, line 1, column 9) is at 497 of 500"]
+
+  for strokes in [3, 500] {
+    change = line.queue("change_die")
+    for _ in 1..strokes { expect line.perform("stamp") == [] }
+    expect line.perform("stamp") == [change]
+    expect line.finish(change) == []
+  }
+
+  with pathexpr.Gate = pathexpr.new_gate(line.paths) {
+    expect pathexpr.Gate.progress().map(batch => (batch.started, batch.count)) == [(497, 500)]
+  }
+}
+
+test "a bin that's carried over can be closed before any member has run" {
+  var line = scheduler_for("path 1:(40*(stamp) from 17 until end_run; change_bin) end")
+  (change, end_run, stamp) = (line.queue("change_bin"), line.begin("end_run"), line.queue("stamp"))
+  clause = "`40*(stamp) from 17 until end_run` (path 1, line 1, column 9)"
+  expect line.told("stamp") == ["{clause} is waiting for `end_run` to finish"]
+  expect line.finish(end_run) == [change] and line.fills() == "0 of 40"
+  expect line.finish(change) == [stamp] and line.fills() == "1 of 40"
+}
+
+test "a batch that's carried over has its place in a limit, unless it's from 0" {
+  var line = scheduler_for("path 1:(3*(stamp) from 2, inspect) end")
+  inspect = line.queue("inspect")
+  expect line.told("inspect")
+    == ["`1:(3*(stamp) from 2, inspect)` (path 1, line 1, column 6) is at its limit of 1"]
+  expect line.perform("stamp") == [inspect]
+
+  var fresh = scheduler_for("path 1:(3*(stamp) from 0, inspect) end")
+  _ = fresh.begin("inspect")
+}
+
+test "the clauses inside a batch, and other paths, count nothing that it carries over" {
+  var line = scheduler_for("path 3*(load; stamp) from 2; pack end path 2*(stamp); oil end")
+  (pack, _, stamp) = (line.queue("pack"), line.queue("oil"), line.queue("stamp"))
+  expect line.told("stamp")
+    == ["`load; stamp` (path 1, line 1, column 9) is waiting for `load` to finish"]
+  expect line.perform("load") == [stamp]
+  expect line.finish(stamp) == [pack] and line.fills() == "0 of 3, 1 of 2"
+}
+
+test "a batch that's carried over is a member of the batch around it" {
+  var line = scheduler_for("path 3*(4*(stamp) from 3) from 1; ship end")
+  expect line.fills() == "2 of 3, 3 of 4"
+  ship = line.queue("ship")
+  for _ in 0..4 { expect line.perform("stamp") == [] }
+  expect line.fills() == "0 of 3, 3 of 4"
+  expect line.perform("stamp") == [ship]
+}
+
+test "a huge number is carried over at once, and counting goes on past the largest Int" {
+  n = each(1_000_000_000_000, Int.max_value())
+  var line = scheduler_for("path {n}*(from) from {n - 1}; b end")
+  b = line.queue("b")
+  expect line.perform("from") == [b]
+  _ = line.queue("b")
+  for _ in 0..3 { expect line.perform("from") == [] }
+  expect line.fills() == "3 of {n}"
+}
+
+test "a large number after `from` takes no more memory than a small one" {
+  bytes = ["000000000001", "999999999999"].map(carried => sim.bytes_allocated(() => {
+    _ = scheduler_for("path 1000000000000*(a) from {carried}; b end")
+  }))
+
+  expect bytes[0] == bytes[1]
+}
+
+test "inner batches that don't fit in the outer one's first batch begin its second" {
+  n = each(2, Int.max_value())
+  var line = scheduler_for("path 2:({n}*(2*(a) from 1, 2*(b) from 1) from {n - 1}, c) end")
+  expect line.fills() == "1 of {n}, 1 of 2, 1 of 2"
+  c = line.queue("c")
+  expect line.perform("b") == [c]
+}
+
+test "a sheet that's carried over was sheared by the last shift, and still has its place" {
+  var line = scheduler_for("path 1:(shear; 4*(stamp) from 2) end")
+  shears = List.filled_by(3, _ => line.queue("shear"))
+  for at, blanks in [2, 4, 4] {
+    for _ in 1..blanks { expect line.perform("stamp") == [] }
+    expect line.perform("stamp") == [shears[at]]
+    expect line.holds(line.paths.step("stamp")).map(hold => hold.reason) == [:awaiting("shear")]
+    expect line.finish(shears[at]) == []
+  }
+}
+
+test "a burst or a closing step waits for each of hundreds of batches that are carried over" {
+  all = List.filled_by(300, at => "2*(a{at}) from 1").join(", ")
+  var line = scheduler_for(each("path 1:([{all}], last) end", "path 7*({all}) until last end"))
+  last = line.queue("last")
+  for at in 1..300 { expect line.perform("a{at}") == [] }
+  expect line.perform("a0") == [last]
+}
+
+test "what two stages carry over stays under way until each has been through the last" {
+  var line = scheduler_for("path 1:([2*(a) from 1; 3*(b) from 2], c) end")
+  c = line.queue("c")
+  for name in ["b", "a", "b", "b"] { expect line.perform(name) == [] }
+  expect line.perform("b") == [c]
 }

@@ -1,7 +1,8 @@
 // Ties each counter back to the words that it was compiled from, to explain a wait or a batch.
 
 import ./batches { Batch }
-import ./syntax { BatchSize, Limit, Span }
+import ./meaning
+import ./syntax { BatchForm, BatchSize, Carried, Limit, Span }
 
 // A clause that keeps a step from starting. For a sequence, it's the two stages on either side of
 // the `;` that's in the way. `text` is the clause on one line, with no comments. `path`, `line` and
@@ -38,24 +39,35 @@ Progress is Shown {
 // copy.
 internal data Clause { span: Span, kind: ClauseKind }
 
-internal type ClauseKind = limit(Limit) | follows(Span) | burst | batch(Box<BatchClause>)
+internal type ClauseKind =
+  | limit(Limit, Limit)  // The second is the room that it has at the outset.
+  | follows(Span)
+  | burst(Size)  // This many are in it at the outset.
+  | batch(Box<BatchClause>)
 
-internal data BatchClause { size: BatchSize, inner: Span, closer: Text? }
+// `begun` is how many members are under way at the outset.
+internal data BatchClause {
+  size: BatchSize,
+  carried: Carried,
+  begun: Size,
+  inner: Span,
+  closer: Text?,
+}
 
 internal fn Clause.initial_count(self) -> Limit {
   match @kind {
-    :limit(limit) => limit
-    :batch(_) => 1
-    :follows(_) | :burst => 0
+    :limit(_, room) => room
+    :follows(_) => 0
+    :burst(begun) => begun
+    :batch(batch) => Int(batch.begun == 0)
   }
 }
 
-internal spec fn Clause.batch_size(self) -> BatchSize? {
-  if @kind is :batch(batch) { batch.size } else { none }
-}
-
-internal spec fn Clause.closer(self) -> Text? {
-  if @kind is :batch(batch) { batch.closer } else { none }
+internal spec fn BatchClause.is_for(self, batch: BatchForm) -> Bool {
+  @size == batch.size
+    and @carried == batch.carried
+    and @begun == meaning.begun(batch.inner.form)
+    and @closer == batch.closer
 }
 
 // A description's text, and the offsets at which its lines and its paths' expressions begin.
@@ -79,11 +91,11 @@ internal fn Source.explain(self, clause: Clause, is_closing: Bool) -> Hold {
     column,
     text: @quote(clause.span),
     reason: match clause.kind {
-      :limit(limit) => :full(limit)
+      :limit(limit, _) => :full(limit)
       :follows(stage) => :awaiting(@quote(stage))
       :batch(batch) if is_closing => :awaiting(batch.closer else panic("it has a closing step"))
       :batch(batch) => :awaiting(@quote(batch.inner))
-      :burst => panic("a burst's own counter never holds a step")
+      :burst(_) => panic("a burst's own counter never holds a step")
     },
   }
 }

@@ -12,7 +12,7 @@ import ./counters {
 import ./meaning { counts_for, holds }
 import ./record { EventKind }
 import ./roles
-import ./syntax { BatchSize, Expression, Span }
+import ./syntax { BatchForm, Expression, Span }
 import ./wiring { Leaf, Probe, Purpose, Wiring }
 
 // A compiled description. It never changes, so any number of threads can read it.
@@ -182,12 +182,16 @@ internal fn Paths.initial_counters(self) -> Counters {
 }
 
 fn Wording.initial_batch(self, clause: Clause) -> Batch {
-  claim result.size == (clause.batch_size() else 1) and result.started == 0
-  claim @is_named(result.closer, clause.closer())
+  claim if clause.kind is :batch(parts) {
+    result.size == parts.size
+      and @is_named(result.closer, parts.closer)
+      and result.started == parts.carried + parts.begun
+      and result.finished == parts.carried
+  }
 
   :batch(batch) = clause.kind else return Batch.new(1, none)
-  closer = batch.closer else return Batch.new(batch.size, none)
-  Batch.new(batch.size, @step_indexes.get(closer) else panic("a closing step is a step"))
+  closer = batch.closer.map(name => @step_indexes.get(name) else panic("a closing step is a step"))
+  Batch.new(batch.size, closer, batch.carried, batch.begun)
 }
 
 pub fn Paths.step(self, name: Str) -> Step fails UnknownStep {
@@ -253,10 +257,15 @@ fn Draft.add(edit self, expression: Expression, path: u32, outer: Chains) {
     :step(name) => @add_mention(name, path, outer)
     :choice(options) => @add_choice(options, path, outer)
     :sequence(stages) => @add_sequence(stages, path, outer)
-    :limit(limit, inner) =>
-      @add(inner, path, @enclose(Clause { span, kind: :limit(limit) }, inner, path, outer))
-    :burst(inner) => @add(inner, path, @enclose(Clause { span, kind: :burst }, inner, path, outer))
-    :batch(size, inner, closer) => @add_batch(span, size, inner, closer, path, outer)
+    :limit(limit, inner) => {
+      clause = Clause { span, kind: :limit(limit, limit - inner.begun) }
+      @add(inner, path, @enclose(clause, inner, path, outer, proof_only(none)))
+    }
+    :burst(inner) => {
+      clause = Clause { span, kind: :burst(inner.begun) }
+      @add(inner, path, @enclose(clause, inner, path, outer, proof_only(none)))
+    }
+    :batch(batch) => @add_batch(span, batch, path, outer)
   }
 }
 
@@ -332,25 +341,18 @@ fn Draft.add_sequence(edit self, stages: [Expression], path: u32, outer: Chains)
   @add(stages[stages.size - 1], path, Chains { on_start, on_finish: outer.on_finish })
 }
 
-fn Draft.add_batch(
-  edit self,
-  span: Span,
-  size: BatchSize,
-  inner: Expression,
-  closer: Text?,
-  path: u32,
-  outer: Chains,
-) {
+fn Draft.add_batch(edit self, span: Span, batch: BatchForm, path: u32, outer: Chains) {
   proved require @is_in_path(outer, path)
   claim @wiring.adds(
     old @wiring,
     outer,
-    probe => meaning.counts_for_batch(size, inner, closer, probe.history, probe.next),
-    probe => holds(inner, probe.history) and meaning.closes_alone(inner, closer, probe.history),
+    probe => meaning.counts_for_batch(batch, probe.history, probe.next),
+    probe => holds(batch.inner, probe.history) and meaning.closes_alone(batch, probe.history),
   )
 
-  batch = Box.of(BatchClause { size, inner: inner.span, closer })
-  inside = @enclose(Clause { span, kind: :batch(batch) }, inner, path, outer)
+  BatchForm { size, inner, carried, closer } = batch
+  parts = Box.of(BatchClause { size, carried, begun: inner.begun, inner: inner.span, closer })
+  inside = @enclose(Clause { span, kind: :batch(parts) }, inner, path, outer, proof_only(batch))
   @add(inner, path, inside)
   if closer is some(name) { @add_mention(name, path, inside) }
 }
@@ -362,12 +364,13 @@ inline fn Draft.enclose(
   inner: Expression,
   path: u32,
   outer: Chains,
+  batch: ProofOnly<BatchForm?>,
 ) -> Chains {
   proved require @is_in_path(outer, path)
 
-  is_burst = clause.kind is :burst
+  is_burst = clause.kind is :burst(_)
   is_batch = clause.kind is :batch(_)
-  limit = clause.initial_count()
+  initial_count = clause.initial_count()
   id = @add_counter(
     Link { outward: outer, role: if is_burst { :burst } else { :untaken }, is_batch },
     clause,
@@ -378,9 +381,8 @@ inline fn Draft.enclose(
         starter: inner,
         finisher: inner,
         is_burst,
-        limit,
-        batch_size: clause.batch_size(),
-        closer: clause.closer(),
+        initial_count,
+        batch,
       }
     ),
   )
@@ -412,13 +414,17 @@ spec fn Draft.is_in_path(self, chains: Chains, path: Int) -> Bool {
 spec fn is_built_for(purpose: Purpose, link: Link, clause: Clause) -> Bool {
   link.outward == purpose.outward
     and (link.role is :burst) == purpose.is_burst
-    and clause.initial_count() == purpose.limit
-    and (clause.kind is :burst) == purpose.is_burst
+    and clause.initial_count() == purpose.initial_count
+    and (clause.kind is :burst(_)) == purpose.is_burst
     and (clause.kind is :batch(_)) == link.is_batch
-    and clause.batch_size() == purpose.batch_size
-    and clause.closer() == purpose.closer
-    and (not link.is_batch or identical(purpose.starter, purpose.finisher))
-    and (not purpose.is_burst or purpose.limit == 0)
+    and if purpose.batch is some(batch) {
+      clause.kind is :batch(parts)
+        and parts.is_for(batch)
+        and identical(purpose.starter, batch.inner)
+        and identical(purpose.finisher, batch.inner)
+    } else {
+      not link.is_batch
+    }
 }
 
 spec fn Wording.is_step(self, mention: Mention, leaf: Leaf) -> Bool {

@@ -2,7 +2,7 @@
 // line that it searches from the front. Unlike the model, it's quick enough for long runs of large
 // descriptions. It shares only the parser with the package.
 
-import ./syntax { Expression }
+import ./syntax { BatchForm, Expression }
 
 // A batch's `count` is how many more may join the one that's filling.
 data Counter {
@@ -78,7 +78,7 @@ fn Line.add(edit self, expression: Expression, outer: Chains) {
     :choice(options) => for option in options { @add(option, outer) }
     :limit(count, inner) => @add(inner, @enclose(Counter { count }, outer))
     :burst(inner) => @add(inner, @enclose(Counter { kind: :burst }, outer))
-    :batch(size, inner, closer) => {
+    :batch(BatchForm { size, inner, closer, .. }) => {
       closes = @counters.size
       inside = @enclose(Counter { kind: :batch(size) }, outer)
       @add(inner, inside)

@@ -4,14 +4,10 @@
 part proofs/proved
 
 import ./meaning { Happening, counts_for, members, running, times, under_way }
-import ./syntax { BatchSize, Expression, Span }
+import ./syntax { BatchForm, Expression }
 
-// The clause `size*(inner) until closer`.
-pub data BatchOf { span: Span, size: BatchSize, inner: Expression, closer: Text? }
-
-spec fn BatchOf.whole(self) -> Expression {
-  Expression { span: @span, form: :batch(@size, @inner, @closer) }
-}
+// A batch clause, both as an expression and in its parts.
+pub data BatchOf { whole: Expression, form: BatchForm } where whole.form == :batch(form)
 
 // How many members each batch has had. One begins at each start that the clauses around it see.
 spec fn BatchOf.fills(self, history: [Happening]) -> [Int] {
@@ -19,8 +15,11 @@ spec fn BatchOf.fills(self, history: [Happening]) -> [Int] {
   before = history[..history.size - 1]
   fills = @fills(before)
   if last.kind == :finished { return fills }
-  if counts_for(@whole(), before, last) { return fills + [Int(counts_for(@inner, before, last))] }
-  if not counts_for(@inner, before, last) or fills.size == 0 { return fills }
+  if counts_for(@whole, before, last) {
+    return fills + [Int(counts_for(@form.inner, before, last))]
+  }
+
+  if not counts_for(@form.inner, before, last) or fills.size == 0 { return fills }
   fills.with_item_at(fills.size - 1, fills[fills.size - 1] + 1)
 }
 
@@ -30,10 +29,10 @@ spec fn BatchOf.is_obeyed(self, history: [Happening]) -> Bool {
   last = history.last() else return true
   before = history[..history.size - 1]
   @is_obeyed(before)
-    and meaning.holds(@whole(), history)
-    and under_way(@inner, history) >= 0
-    and running(@closer, history) >= 0
-    and not (last.name == @closer and counts_for(@inner, before, last))
+    and meaning.holds(@whole, history)
+    and under_way(@form.inner, history) >= 0
+    and running(@form.closer, history) >= 0
+    and not (last.name == @form.closer and counts_for(@form.inner, before, last))
 }
 
 // Each member is in one batch, each batch is seen to start once, and none is empty or overfull.
@@ -42,9 +41,9 @@ pub proof fn batches_start_once(batch: BatchOf, history: [Happening]) {
 
   require batch.is_obeyed(history)
 
-  claim fills.sum() == times(batch.inner, :started, history)
-  claim fills.size == times(batch.whole(), :started, history)
-  claim every fill in fills { 1 <= fill <= batch.size }
+  claim fills.sum() == times(batch.form.inner, :started, history)
+  claim fills.size == times(batch.whole, :started, history)
+  claim every fill in fills { 1 <= fill <= batch.form.size }
 
   starts_add_up(batch, history)
 }
@@ -52,20 +51,20 @@ pub proof fn batches_start_once(batch: BatchOf, history: [Happening]) {
 // The first `done` batches have been seen to finish, once each.
 pub proof fn batches_finish_once(batch: BatchOf, history: [Happening]) {
   spec fills = batch.fills(history)
-  spec done = times(batch.whole(), :finished, history)
+  spec done = times(batch.whole, :finished, history)
 
   require batch.is_obeyed(history)
 
   // They've had a finish for each member, and there are too few other finishes for one more.
   claim 0 <= done <= fills.size
-    and 0 <= times(batch.inner, :finished, history) - fills[..done].sum() < batch.size
+    and 0 <= times(batch.form.inner, :finished, history) - fills[..done].sum() < batch.form.size
 
   // A closing step's finish leaves none unfinished. Only that can finish one that isn't full.
   claim if history.last() is some(last) and last.kind == :finished {
-    if last.name == batch.closer {
+    if last.name == batch.form.closer {
       done == fills.size
-    } else if counts_for(batch.whole(), history[..history.size - 1], last) {
-      fills.get(done - 1) == batch.size
+    } else if counts_for(batch.whole, history[..history.size - 1], last) {
+      fills.get(done - 1) == batch.form.size
     }
   }
 
@@ -74,8 +73,8 @@ pub proof fn batches_finish_once(batch: BatchOf, history: [Happening]) {
 
 // A closing step runs beside no member, and not beside itself.
 pub proof fn batches_close_alone(batch: BatchOf, history: [Happening]) {
-  require batch.is_obeyed(history), running(batch.closer, history) > 0
-  claim running(batch.closer, history) == 1 and under_way(batch.inner, history) == 0
+  require batch.is_obeyed(history), running(batch.form.closer, history) > 0
+  claim running(batch.form.closer, history) == 1 and under_way(batch.form.inner, history) == 0
 
   members_are_under_way(batch, history)
 }

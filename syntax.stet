@@ -6,9 +6,10 @@
 //     sequence    = item { ";" item }
 //     item        = name | limit | batch | "[" choice "]" | "(" choice ")"
 //     limit       = number ":" "(" choice ")"
-//     batch       = number "*" "(" choice ")" [ "until" name ]
+//     batch       = number "*" "(" choice ")" [ "from" number ] [ "until" name ]
 
 import scan { Scanner }
+import ./meaning
 
 // This keeps the parser, and whatever walks its trees, well within a task's stack.
 const max_nesting = 200
@@ -19,10 +20,13 @@ const name_bytes = ascii_set_where(c => c is 'a'..='z' | 'A'..='Z' | '0'..='9' |
 // A range of bytes in the description.
 pub data Span { start: Size, end: Size }
 
-pub data Expression { span: Span, form: Form }
+// `begun` is how many of it are under way from the outset, because of a `from`.
+pub type Expression { pub readonly span: Span, pub readonly form: Form, pub readonly begun: Size }
+  claim @begun == meaning.begun(@form)
 
 pub type Limit = Int where it >= 0
 pub type BatchSize = Int where it >= 1
+pub type Carried = Int where it >= 0
 
 pub type Form =
   | step(Text)
@@ -30,7 +34,23 @@ pub type Form =
   | sequence(List<Expression>)
   | limit(Limit, Expression)
   | burst(Expression)
-  | batch(BatchSize, Expression, Text?)  // The text is the closing step's name.
+  | batch(BatchForm)
+
+// `size*(inner) from carried until closer`. With no `from`, `carried` is 0.
+pub data BatchForm { size: BatchSize, inner: Expression, carried: Carried, closer: Text? }
+  where carried < size
+
+inline fn Expression.new(span: Span, take form: Form) -> Expression {
+  begun: Size = match form {
+    :step(_) => 0
+    :choice(parts) | :sequence(parts) => parts.sum(part => part.begun)
+    :limit(_, inner) => inner.begun
+    :burst(inner) => min(inner.begun, 1)
+    :batch(batch) => Int((u64(batch.carried) + u64(batch.inner.begun)).ceil_div(u64(batch.size)))
+  }
+
+  Expression { span, form, begun }
+}
 
 // Returns each path's expression, in the order that they're written.
 pub fn parse(description: Str) -> List<Expression> fails scan.ParseError {
@@ -85,7 +105,7 @@ fn parse_choice(edit input: Scanner, edit names: Set<Text>, depth: Size) -> Expr
   var options: List<Expression> = [parse_sequence(edit input, edit names, depth)]
   while input.eat_token(",") { options.push(parse_sequence(edit input, edit names, depth)) }
   if options.size == 1 { return options.remove(0) }
-  Expression { span: span_of(options), form: :choice(options) }
+  Expression.new(span_of(options), :choice(options))
 }
 
 fn parse_sequence(edit input: Scanner, edit names: Set<Text>, depth: Size) -> Expression
@@ -93,7 +113,7 @@ fn parse_sequence(edit input: Scanner, edit names: Set<Text>, depth: Size) -> Ex
   var stages: List<Expression> = [parse_item(edit input, edit names, depth)]
   while input.eat_token(";") { stages.push(parse_item(edit input, edit names, depth)) }
   if stages.size == 1 { return stages.remove(0) }
-  Expression { span: span_of(stages), form: :sequence(stages) }
+  Expression.new(span_of(stages), :sequence(stages))
 }
 
 fn parse_item(edit input: Scanner, edit names: Set<Text>, depth: Size) -> Expression
@@ -101,7 +121,11 @@ fn parse_item(edit input: Scanner, edit names: Set<Text>, depth: Size) -> Expres
   first = input.skip_to_token()
   start = input.offset()
   form: Form = match first {
-    some('(') => take parse_bracketed(edit input, edit names, depth, "(", ")").form
+    some('(') => {
+      var group = parse_bracketed(edit input, edit names, depth, "(", ")")
+      group.span = Span { start, end: input.offset() }
+      return group
+    }
     some('[') => :burst(parse_bracketed(edit input, edit names, depth, "[", "]"))
     some('0'..='9') => {
       number = input.eat_word(digits).to_int()
@@ -111,12 +135,22 @@ fn parse_item(edit input: Scanner, edit names: Set<Text>, depth: Size) -> Expres
 
       limit = number else fail input.error_at(start, "the limit is too large")
       if not input.eat_token(":") { fail input.error("expected `:` after a limit") }
-      :limit(limit, parse_bracketed(edit input, edit names, depth, "(", ")"))
+      inner = parse_bracketed(edit input, edit names, depth, "(", ")")
+
+      // The path would be broken before any step had started.
+      if inner.begun > limit {
+        fail input.error_at(
+          start,
+          "`from` puts {inner.begun} under way, over this limit of {limit}",
+        )
+      }
+
+      :limit(limit, inner)
     }
     else => :step(parse_name(edit input, edit names, "a step's name, a limit, `(` or `[`"))
   }
 
-  Expression { span: Span { start, end: input.offset() }, form }
+  Expression.new(Span { start, end: input.offset() }, form)
 }
 
 fn parse_bracketed(
@@ -143,14 +177,29 @@ fn parse_batch(
   size = number else fail input.error_at(start, "the count is too large")
   if size == 0 { fail input.error_at(start, "a batch's count can't be 0") }
   inner = parse_bracketed(edit input, edit names, depth, "(", ")")
-  var span = Span { start, end: input.offset() }, closer: Text? = none
+  var span = Span { start, end: input.offset() }, carried: Carried = 0, closer: Text? = none
+  if input.eat_keyword("from", name_bytes) {
+    carried = parse_carried(edit input, size)
+    span.end = input.offset()
+  }
+
   if input.eat_keyword("until", name_bytes) {
     _ = input.skip_to_token()
     closer = parse_name(edit input, edit names, "a step's name after `until`")
     span.end = input.offset()
   }
 
-  Expression { span, form: :batch(size, inner, closer) }
+  Expression.new(span, :batch(BatchForm { size, inner, carried, closer }))
+}
+
+fn parse_carried(edit input: Scanner, size: BatchSize) -> Carried fails scan.ParseError {
+  if input.skip_to_token() is not some('0'..='9') {
+    fail input.error("expected a number after `from`")
+  }
+
+  start = input.offset()
+  if input.eat_word(digits).to_int() is some(carried) and carried < size { return carried }
+  fail input.error_at(start, "the number after `from` has to be less than the count of {size}")
 }
 
 fn parse_name(edit input: Scanner, edit names: Set<Text>, expected: Str) -> Text

@@ -8,8 +8,11 @@ fn shape(expression: Expression) -> Text {
     :sequence(stages) => "<{stages.map(stage => shape(stage)).join(" then ")}>"
     :limit(limit, inner) => "<{limit} of {shape(inner)}>"
     :burst(inner) => "<burst {shape(inner)}>"
-    :batch(size, inner, none) => "<{size} times {shape(inner)}>"
-    :batch(size, inner, some(closer)) => "<{size} times {shape(inner)} closed by {closer}>"
+    :batch(BatchForm { size, inner, carried, closer }) => {
+      done: Text = if carried > 0 { " with {carried} done" } else { "" }
+      closed: Text = if closer is some(name) { " closed by {name}" } else { "" }
+      "<{size} times {shape(inner)}{done}{closed}>"
+    }
   }
 }
 
@@ -37,6 +40,12 @@ test reading {
   "path 2*(a) until until end"                   => "<2 times a closed by until>"
   "path 2*(until) until a end"                   => "<2 times until closed by a>"
   "path 2*(a); until end"                        => "<<2 times a> then until>"
+  "path 3*(a) from 2; b end"                     => "<<3 times a with 2 done> then b>"
+  "path 3*(a)from # worn\n 02 until b end"       => "<3 times a with 2 done closed by b>"
+  "path 1*(a) from 0 end"                        => "<1 times a>"
+  "path 3*(from) from 1 end"                     => "<3 times from with 1 done>"
+  "path 3*(a) from 1 until from end"             => "<3 times a with 1 done closed by from>"
+  "path 3*(a), from end path from end"           => "<<3 times a> or from> and from"
 }
 
 test "a mistake is reported where it is" {
@@ -66,6 +75,30 @@ test "a mistake in a batch is reported where it is" {
   expect reading("path 2:(a) until b end") == "1:12 expected `,`, `;` or `end`"
   expect reading("path (2*(a)) until b end") == "1:14 expected `,`, `;` or `end`"
   expect reading("path 2*(a) until b until c end") == "1:20 expected `,`, `;` or `end`"
+}
+
+test "a mistake in a `from` is reported where it is" {
+  expect reading("path 3*(a) from {each("3", "04", "9223372036854775808")} end")
+    == "1:17 the number after `from` has to be less than the count of 3"
+  expect reading("path 3*(a) from {each("end", "-1 end", "+1 end", "(1) end", "until b end", "")}")
+    == "1:17 expected a number after `from`"
+  expect reading("path 3*(a) from # 1\n b end") == "2:2 expected a number after `from`"
+  expect reading("path 3*(a) until b from 1 end") == "1:20 expected `,`, `;` or `end`"
+  expect reading("path 3:(a) from 1 end") == "1:12 expected `,`, `;` or `end`"
+  expect reading("path 3*(a) from1 end") == "1:12 expected `,`, `;` or `end`"
+  expect reading("path (3*(a)) from 1 end") == "1:14 expected `,`, `;` or `end`"
+  expect reading("path 3*(a) from 1 from 1 end") == "1:19 expected `,`, `;` or `end`"
+}
+
+test "no more can be carried over than a limit allows" {
+  expect reading("path 0:(3*(a) from 1) end") == "1:6 `from` puts 1 under way, over this limit of 0"
+  expect parse("path 0:(3*(a) from 0) end") succeeds
+
+  two = "3*(a) from 2{each(",", ";")} 3*(b) from 1"
+  over = "`from` puts 2 under way, over this limit of 1"
+  expect reading("path c;\n 1:({two}) end") == "2:2 {over}"
+  expect reading("path 1:(2*({two}) from 1) end") == "1:6 {over}"
+  expect parse("path 2:({two}) end path 1:([{two}]) end path 1:(2*({two})) end") succeeds
 }
 
 test "a path can't name its closing step again" {

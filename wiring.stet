@@ -3,20 +3,19 @@
 
 import ./counters { Chains, chain_end }
 import ./meaning { Happening, counts_for, times }
-import ./syntax { BatchSize, Expression }
+import ./syntax { BatchForm, Expression }
 
 // A counter, which is in the given `path`. It's meant to see each start of `starter` and each
 // finish of `finisher`. Those are the two sides of a `;`, or are both the inside of a limit, a
-// burst or a batch. A batch's counter also sees its `closer`.
+// burst or a batch. A batch's counter also sees its closing step.
 internal spec data Purpose {
   path: Int,
   outward: Chains,
   starter: Expression,
   finisher: Expression,
   is_burst: Bool = false,
-  limit: Int = 0,
-  batch_size: BatchSize? = none,
-  closer: Text? = none,
+  initial_count: Int = 0,
+  batch: BatchForm? = none,
 }
 
 // A place where a path names a step.
@@ -27,19 +26,21 @@ internal spec data Wiring { purposes: List<Purpose> = [], leaves: List<Leaf> = [
 // Any history at all, and something that might happen next.
 internal spec data Probe { history: List<Happening>, next: Happening }
 
+internal spec fn Purpose.closer(self) -> Text? { @batch?.closer }
+
 internal spec fn Purpose.count_after(self, history: [Happening]) -> Int {
-  if @batch_size is not none {
-    return @limit
-      - Int(meaning.has_members_under_way(@starter, @closer, history))
-      - meaning.running(@closer, history)
+  if @batch is some(batch) {
+    return 1
+      - Int(meaning.has_members_under_way(batch, history))
+      - meaning.running(batch.closer, history)
   }
 
-  under_way = times(@starter, :started, history) - times(@finisher, :finished, history)
-  if @is_burst { under_way } else { @limit - under_way }
+  added = times(@starter, :started, history) - times(@finisher, :finished, history)
+  if @is_burst { @initial_count + added } else { @initial_count - added }
 }
 
 internal spec fn Purpose.should_see(self, probe: Probe) -> Bool {
-  probe.next.name == @closer
+  probe.next.name == @closer()
     or counts_for(
       if probe.next.kind == :started { @starter } else { @finisher },
       probe.history,
@@ -48,8 +49,8 @@ internal spec fn Purpose.should_see(self, probe: Probe) -> Bool {
 }
 
 internal spec fn Purpose.passes_on(self, probe: Probe) -> Bool {
-  if @batch_size is some(size) {
-    return meaning.counts_for_batch(size, @starter, @closer, probe.history, probe.next)
+  if @batch is some(batch) {
+    return meaning.counts_for_batch(batch, probe.history, probe.next)
   }
 
   @should_see(probe)
@@ -76,7 +77,7 @@ internal spec fn Wiring.affords(self, history: [Happening]) -> Bool {
 // Whether a counter's closing step, if it has one, has a chain that begins there.
 internal spec fn Wiring.has_closer(self, id: Int) -> Bool {
   opaque
-  if @purposes.get(id)?.closer is some(name) {
+  if @purposes.get(id)?.closer() is some(name) {
     any leaf in @leaves { leaf.name == name and leaf.chains.on_start == id }
   }
 }
@@ -152,7 +153,7 @@ internal spec fn Wiring.adds_stages(
     } else {
       earlier.purposes.size <= on_start < @purposes.size
         and identical(@purposes[on_start].starter, stages[count])
-        and @purposes[on_start].closer is none
+        and @purposes[on_start].batch is none
     })
     and every probe: Probe {
       every id in earlier.purposes.size..@purposes.size {

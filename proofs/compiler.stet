@@ -42,11 +42,11 @@ spec fn Paths.is_count_after(
   opaque
   batch = count.batch
   count.value == purpose.count_after(history)
-    and if purpose.batch_size is some(size) {
-      batch.size == size
-        and @wording.is_named(batch.closer, purpose.closer)
-        and batch.started == meaning.members(purpose.starter, purpose.closer, :started, history)
-        and batch.finished == meaning.members(purpose.starter, purpose.closer, :finished, history)
+    and if purpose.batch is some(form) {
+      batch.size == form.size
+        and @wording.is_named(batch.closer, form.closer)
+        and batch.started == meaning.members(form, :started, history)
+        and batch.finished == meaning.members(form, :finished, history)
     }
 }
 

@@ -3,11 +3,11 @@
 part of proved
 
 spec fn BatchOf.filled(self, history: [Happening]) -> Int {
-  members(@inner, @closer, :started, history) % @size
+  members(@form, :started, history) % @form.size
 }
 
 spec fn BatchOf.emptied(self, history: [Happening]) -> Int {
-  members(@inner, @closer, :finished, history) % @size
+  members(@form, :finished, history) % @form.size
 }
 
 proof fn wraps_around(count: Int, size: Int) {
@@ -18,11 +18,9 @@ proof fn wraps_around(count: Int, size: Int) {
 // Counting afresh forgets no member that's under way.
 proof fn members_are_under_way(batch: BatchOf, history: [Happening]) {
   require batch.is_obeyed(history)
-  claim under_way(batch.inner, history)
-    == members(batch.inner, batch.closer, :started, history)
-      - members(batch.inner, batch.closer, :finished, history)
-  claim under_way(batch.inner, history) >= 0
-    and meaning.closes_alone(batch.inner, batch.closer, history)
+  claim under_way(batch.form.inner, history)
+    == members(batch.form, :started, history) - members(batch.form, :finished, history)
+  claim under_way(batch.form.inner, history) >= 0 and meaning.closes_alone(batch.form, history)
 
   if history.size > 0 { members_are_under_way(batch, history[..history.size - 1]) }
 }
@@ -32,9 +30,9 @@ proof fn starts_add_up(batch: BatchOf, history: [Happening]) {
 
   require batch.is_obeyed(history)
 
-  claim fills.sum() == times(batch.inner, :started, history)
-  claim fills.size == times(batch.whole(), :started, history)
-  claim every fill in fills { 1 <= fill <= batch.size }
+  claim fills.sum() == times(batch.form.inner, :started, history)
+  claim fills.size == times(batch.whole, :started, history)
+  claim every fill in fills { 1 <= fill <= batch.form.size }
   claim if batch.filled(history) > 0 { fills.last() == batch.filled(history) }
 
   if history.size > 0 {
@@ -45,19 +43,19 @@ proof fn starts_add_up(batch: BatchOf, history: [Happening]) {
 
 proof fn finishes_add_up(batch: BatchOf, history: [Happening]) {
   spec fills = batch.fills(history)
-  spec done = times(batch.whole(), :finished, history)
+  spec done = times(batch.whole, :finished, history)
   spec full_end = fills.size - Int(batch.filled(history) > 0)
 
   require batch.is_obeyed(history)
 
   claim 0 <= done <= full_end
-    and times(batch.inner, :finished, history) == fills[..done].sum() + batch.emptied(history)
-    and every at in done..full_end { fills[at] == batch.size }
+    and times(batch.form.inner, :finished, history) == fills[..done].sum() + batch.emptied(history)
+    and every at in done..full_end { fills[at] == batch.form.size }
   claim if history.last() is some(last) and last.kind == :finished {
-    if last.name == batch.closer {
+    if last.name == batch.form.closer {
       done == fills.size
-    } else if counts_for(batch.whole(), history[..history.size - 1], last) {
-      fills.get(done - 1) == batch.size
+    } else if counts_for(batch.whole, history[..history.size - 1], last) {
+      fills.get(done - 1) == batch.form.size
     }
   }
 
@@ -66,9 +64,9 @@ proof fn finishes_add_up(batch: BatchOf, history: [Happening]) {
     finishes_add_up(batch, before)
     starts_add_up(batch, before)
     members_are_under_way(batch, before)
-    wraps_around(members(batch.inner, batch.closer, :started, before), batch.size)
-    wraps_around(members(batch.inner, batch.closer, :finished, before), batch.size)
-    sum_has_its_part(batch.fills(before), times(batch.whole(), :finished, before))
+    wraps_around(members(batch.form, :started, before), batch.form.size)
+    wraps_around(members(batch.form, :finished, before), batch.form.size)
+    sum_has_its_part(batch.fills(before), times(batch.whole, :finished, before))
   }
 }
 
