@@ -1,3 +1,4 @@
+import random
 import sim
 import ./compiler { Paths }
 import ./pathexpr
@@ -297,4 +298,41 @@ test "what two stages carry over stays under way until each has been through the
   c = line.queue("c")
   for name in ["b", "a", "b", "b"] { expect line.perform(name) == [] }
   expect line.perform("b") == [c]
+}
+
+// Each `@` stands where a `from` would, and the steps are what the last shift did.
+const handovers: List<(Text, Text)> = [
+  ("path 1:(5*(a)@ until c; b) end", "a a c b a a a"),
+  ("path 1:(b; 5*(a)@ until c) end", "b a a"),
+  ("path 2:(2*(a)@; b; 3*(c)@, d) end", "a a b c c a"),
+  ("path 1:([a; 3*(b)@ until c], d) end", "a b"),
+  ("path 1:(3*(2:(a; b))@ until c; d) end", "a b a b"),
+]
+
+test "a shift that begins from the last one's progress goes on just as that one would" (seed: u32) {
+  var rng = random.new(seed)
+  (template, script) = handovers[rng.below(handovers.size)]
+  var last_shift = scheduler_for(template.replace("@", "")), description = ""
+  for name in script.words() { _ = last_shift.perform(name) }
+  for at, piece in template.split('@').list() {
+    description.add(piece)
+    if last_shift.progress().get(at) is some(batch) { description.add(" from {batch.started}") }
+  }
+
+  var next_shift = scheduler_for(description), issued = List<(Ticket, Ticket)>()
+  names = next_shift.paths.step_names()
+  for _ in 0..100 {
+    running = issued.filter(pair => last_shift.status(pair.0) == :running)
+    if not running.is_empty() and rng.below(3) > 0 {
+      pair = running[rng.below(running.size)]
+      _ = (last_shift.finish(pair.0), next_shift.finish(pair.1))
+    } else {
+      name = names[rng.below(names.size)]
+      first = last_shift.request(last_shift.paths.step(name))
+      issued.push((first, next_shift.request(next_shift.paths.step(name))))
+    }
+
+    expect issued.all(pair => last_shift.status(pair.0) == next_shift.status(pair.1))
+    expect last_shift.fills() == next_shift.fills()
+  }
 }

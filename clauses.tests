@@ -7,15 +7,17 @@ import ./compiler { Paths }
 import ./scheduler { Scheduler }
 
 // `plain` is the text with one space for each run of spaces and comments. `holds` has an item for
-// each step, whose name ends with its position.
+// each step, whose name ends with its position. `exempt` has the steps that no clause further out
+// can hold: closing steps, and those that join a batch that's carried over.
 type Writer {
   rng: random.Rng,
   text: Text = "",
   plain: Text = "",
   path: Int = 0,
   holds: List<Hold?> = [],
-  closers: Set<Int> = Set(),
+  exempt: Set<Int> = Set(),
   batches: List<Progress> = [],
+  may_carry: Bool = true,  // The other tests carry batches over inside limits, bursts and batches.
 }
 
 // Where a clause begins, and how many steps come before it.
@@ -38,6 +40,11 @@ fn Writer.add_between_gaps(edit self, token: Str) {
   @add_gap()
 }
 
+fn Writer.add_keyword(edit self, word: Str) {
+  @add_between_gaps(word)
+  if not @plain.ends_with(" ") { @add(" ") }
+}
+
 fn Writer.mark(self) -> Mark {
   Mark {
     line: @text.count("\n") + 1,
@@ -58,7 +65,7 @@ fn Writer.hold(edit self, start: Mark, first: Size, reason: HoldReason) {
   }
 
   for at in first..@holds.size {
-    if @holds[at] is none and not @closers.has(at) { @holds[at] = hold }
+    if @holds[at] is none and not @exempt.has(at) { @holds[at] = hold }
   }
 }
 
@@ -86,12 +93,12 @@ fn Writer.add_sequence(edit self, depth: Size) {
 fn Writer.add_item(edit self, depth: Size) {
   match if depth == 0 { 4 } else { @rng.below(7) } {
     0 => @add_group(depth - 1)
-    1 => @add_bracketed("[", "]", depth - 1)
+    1 => @add_counted("[", "]", depth - 1)
     2 => {
       (start, limit) = (@mark(), @rng.below(2))
       @add("{limit}")
       @add_between_gaps(":")
-      @add_bracketed("(", ")", depth - 1)
+      @add_counted("(", ")", depth - 1)
       if limit == 0 { @hold(start, start.steps, :full(0)) }
     }
     3 => @add_batch(depth - 1)
@@ -100,7 +107,7 @@ fn Writer.add_item(edit self, depth: Size) {
 }
 
 fn Writer.add_name(edit self) {
-  @add("{["a", "_", "End", "end", "path", "until"][@rng.below(6)]}{@holds.size}")
+  @add("{["a", "_", "End", "end", "path", "until", "from"][@rng.below(7)]}{@holds.size}")
   @holds.push(none)
 }
 
@@ -108,11 +115,20 @@ fn Writer.add_batch(edit self, depth: Size) {
   (start, count, position) = (@mark(), 1 + @rng.below(500), @batches.size)
   @add("{count}")
   @add_between_gaps("*")
-  @add_bracketed("(", ")", depth)
+  @add_counted("(", ")", depth)
+  var started = 0
   if @rng.below(2) == 0 {
-    @add_between_gaps("until")
-    if not @plain.ends_with(" ") { @add(" ") }
-    @closers.add(@holds.size)
+    if @may_carry { started = @rng.below(count) }
+    @add_keyword("from")
+    @add("{started}")
+    if started > 0 {
+      for at in start.steps..@holds.size { @exempt.add(at) }
+    }
+  }
+
+  if @rng.below(2) == 0 {
+    @add_keyword("until")
+    @exempt.add(@holds.size)
     @add_name()
   }
 
@@ -122,7 +138,7 @@ fn Writer.add_batch(edit self, depth: Size) {
     column: start.column,
     text: @plain[start.offset..],
     count,
-    started: 0,
+    started,
   })
 }
 
@@ -147,6 +163,13 @@ fn Writer.add_group(edit self, depth: Size) {
       }
     }
   }
+}
+
+// Writes the inside of a limit, a burst or a batch.
+fn Writer.add_counted(edit self, open: Str, close: Str, depth: Size) {
+  could_carry = replace(edit @may_carry, false)
+  @add_bracketed(open, close, depth)
+  @may_carry = could_carry
 }
 
 fn Writer.add_bracketed(edit self, open: Str, close: Str, depth: Size) {

@@ -78,3 +78,15 @@ test "the counters allow exactly the starts that the model does" (seed: u32) {
     }
   }
 }
+
+test "a path is refused just when the model says that it's broken from the outset" (seed: u32) {
+  var rng = random.new(seed)
+  for _ in 0..30 {
+    tree = model.random_path(edit rng)
+    if model.satisfies([tree], []) {
+      expect Paths.compile(model.description_of([tree])) succeeds
+    } else {
+      expect Paths.compile(model.description_of([tree])) fails scan.ParseError { .. }
+    }
+  }
+}

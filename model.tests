@@ -9,7 +9,7 @@ pub type Tree =
   | then(Tree, Tree)
   | limit(Int, Tree)
   | burst(Tree)
-  | batch(Int, Tree, Text?)
+  | batch(Int, Tree, Int?, Text?)  // Its parts are in the order that they're written.
 
 pub type Happening = start(Text) | finish(Text)
 
@@ -25,8 +25,12 @@ pub fn Tree.text(self) -> Text {
     :then(a, b) => "({a.text()}; {b.text()})"
     :limit(n, inner) => "{n}:({inner.text()})"
     :burst(inner) => "[{inner.text()}]"
-    :batch(n, inner, none) => "{n}*({inner.text()})"
-    :batch(n, inner, some(closer)) => "{n}*({inner.text()}) until {closer}"
+    :batch(n, inner, carried, closer) => {
+      var text = "{n}*({inner.text()})"
+      if carried is some(count) { text.add(" from {count}") }
+      if closer is some(name) { text.add(" until {name}") }
+      text
+    }
   }
 }
 
@@ -52,8 +56,8 @@ pub fn broken_clause(tree: Tree, history: [Happening]) -> Breach? {
       else broken_clause(b, history)
       else Breach { text: "{a.text()}; {b.text()}", awaited: a.text() }
     :limit(_, inner) => broken_clause(inner, history) else Breach { text: tree.text() }
-    :burst(inner) | :batch(_, inner, none) => broken_clause(inner, history)
-    :batch(_, inner, some(closer)) => {
+    :burst(inner) | :batch(_, inner, _, none) => broken_clause(inner, history)
+    :batch(_, inner, _, some(closer)) => {
       before = history[..history.size - 1]
       is_closing = before.count(entry => entry == :start(closer))
         > before.count(entry => entry == :finish(closer))
@@ -68,6 +72,7 @@ pub fn broken_clause(tree: Tree, history: [Happening]) -> Breach? {
 fn tallies(tree: Tree, history: [Happening]) -> List<Tally>? {
   match tree {
     :step(name) => running_tallies(
+      Tally {},
       history.size,
       at => history[at] == :start(name),
       at => history[at] == :finish(name),
@@ -82,14 +87,19 @@ fn tallies(tree: Tree, history: [Happening]) -> List<Tally>? {
       })
     }
 
-    // The second part has never started more often than the first has finished.
+    // The second part has never started more often than the first has finished. What it carries
+    // over went through the first part in an earlier shift.
     :then(first, second) => {
       (a, b) = (try tallies(first, history), try tallies(second, history))
+      earlier = b[0].starts
       for at in 0..a.size {
-        if b[at].starts > a[at].finishes { return none }
+        if b[at].starts > earlier + a[at].finishes { return none }
       }
 
-      List.filled_by(a.size, at => Tally { starts: a[at].starts, finishes: b[at].finishes })
+      List.filled_by(a.size, at => Tally {
+        starts: earlier + a[at].starts,
+        finishes: b[at].finishes,
+      })
     }
 
     // No more than n are under way at once.
@@ -102,13 +112,15 @@ fn tallies(tree: Tree, history: [Happening]) -> List<Tally>? {
     :burst(inner) => {
       is_busy = (try tallies(inner, history)).map(tally => tally.active() > 0)
       running_tallies(
+        Tally { starts: Int(is_busy[0]) },
         history.size,
         at => not is_busy[at] and is_busy[at + 1],
         at => is_busy[at] and not is_busy[at + 1],
       )
     }
 
-    :batch(n, inner, closer) => batch_tallies(n, closer, try tallies(inner, history), history)
+    :batch(n, inner, carried, closer) =>
+      batch_tallies(n, carried else 0, closer, try tallies(inner, history), history)
   }
 }
 
@@ -116,8 +128,21 @@ fn tallies(tree: Tree, history: [Happening]) -> List<Tally>? {
 data Bin { room: Int, starts: Int = 0, finishes: Int = 0 }
 
 // Deals the members out to bins. Seen from outside, each bin is one start and then one finish.
-fn batch_tallies(n: Int, closer: Text?, inside: [Tally], history: [Happening]) -> List<Tally>? {
-  var bins = List<Bin>(), is_closing = false, all: List<Tally> = [Tally {}]
+fn batch_tallies(
+  n: Int,
+  carried: Int,
+  closer: Text?,
+  inside: [Tally],
+  history: [Happening],
+) -> List<Tally>? {
+  var bins = List<Bin>()
+  if carried > 0 {
+    bins.push(Bin { room: n, starts: carried, finishes: carried })
+  }
+
+  for _ in 0..inside[0].starts { add_member(edit bins, n) }
+
+  var is_closing = false, all: List<Tally> = [Tally { starts: bins.size }]
   for at, happening in history {
     if happening is :start(name) and name == closer {
       if is_closing or inside[at].active() > 0 { return none }
@@ -127,8 +152,7 @@ fn batch_tallies(n: Int, closer: Text?, inside: [Tally], history: [Happening]) -
       for edit bin in bins { bin.room = bin.starts }
     } else if inside[at + 1].starts > inside[at].starts {
       if is_closing { return none }
-      if bins.all(bin => bin.starts == bin.room) { bins.push(Bin { room: n }) }
-      bins[bins.size - 1].starts += 1
+      add_member(edit bins, n)
     } else if inside[at + 1].finishes > inside[at].finishes {
       oldest = bins.find_where(bin => bin.finishes < bin.room) else panic("a member has started")
       bins[oldest].finishes += 1
@@ -140,12 +164,18 @@ fn batch_tallies(n: Int, closer: Text?, inside: [Tally], history: [Happening]) -
   all
 }
 
+fn add_member(edit bins: List<Bin>, room: Int) {
+  if bins.all(bin => bin.starts == bin.room) { bins.push(Bin { room }) }
+  bins[bins.size - 1].starts += 1
+}
+
 fn running_tallies(
+  outset: Tally,
   size: Size,
   starts_at: fn(Int) -> Bool,
   finishes_at: fn(Int) -> Bool,
 ) -> List<Tally> {
-  var all: List<Tally> = [Tally {}]
+  var all: List<Tally> = [outset]
   for at in 0..size {
     all.push(Tally {
       starts: all[at].starts + Int(starts_at(at)),
@@ -160,13 +190,26 @@ fn running_tallies(
 pub fn random_paths(edit rng: random.Rng) -> List<Tree> {
   var paths = List<Tree>()
   for _ in 0..1 + rng.below(3) {
-    var names: List<Text> = ["a", "b", "c", "d", "e"]
-    rng.shuffle(edit names)
-    used = 1 + rng.below(names.size)
-    paths.push(random_tree(edit rng, names[..used]))
+    var path = random_path(edit rng)
+    while not satisfies([path], []) { path = random_path(edit rng) }
+    paths.push(path)
   }
 
   paths
+}
+
+// It may carry over more than a limit allows, so that it's broken from the outset.
+pub fn random_path(edit rng: random.Rng) -> Tree {
+  var names: List<Text> = ["a", "b", "c", "d", "e"]
+  rng.shuffle(edit names)
+  used = 1 + rng.below(names.size)
+  random_tree(edit rng, names[..used])
+}
+
+fn random_batch(edit rng: random.Rng, names: [Text], closer: Text?) -> Tree {
+  n = 1 + rng.below(3)
+  carried: Int? = if rng.below(3) > 0 { rng.below(n) } else { none }
+  :batch(n, random_tree(edit rng, names), carried, closer)
 }
 
 fn random_tree(edit rng: random.Rng, names: [Text]) -> Tree {
@@ -176,8 +219,8 @@ fn random_tree(edit rng: random.Rng, names: [Text]) -> Tree {
       :limit(limit, random_tree(edit rng, names))
     }
     3 => :burst(random_tree(edit rng, names))
-    4 => :batch(1 + rng.below(3), random_tree(edit rng, names), none)
-    5 if names.size > 1 => :batch(1 + rng.below(3), random_tree(edit rng, names[1..]), names[0])
+    4 => random_batch(edit rng, names, none)
+    5 if names.size > 1 => random_batch(edit rng, names[1..], names[0])
     _ if names.size == 1 => :step(names[0])
     else => {
       cut = 1 + rng.below(names.size - 1)
@@ -198,7 +241,7 @@ test "the model agrees with histories that were judged by hand" {
   expect not satisfies([readers], [:start("r"), :start("r"), :finish("r"), :start("w")])
   expect not satisfies([readers], [:start("w"), :start("r")])
 
-  bin = Tree.then(:batch(2, :step("a"), "c"), :step("b"))
+  bin = Tree.then(:batch(2, :step("a"), none, "c"), :step("b"))
   one: List<Happening> = [:start("a"), :finish("a")]
   close: List<Happening> = [:start("c"), :finish("c")]
   expect satisfies([bin], one + one + [:start("b")])
@@ -206,4 +249,13 @@ test "the model agrees with histories that were judged by hand" {
   expect not satisfies([bin], one + [:start("b")]) and not satisfies([bin], close + [:start("b")])
   expect not satisfies([bin], [:start("a"), :start("c")])
   expect not satisfies([bin], [:start("c"), :start(each("a", "c"))])
+
+  worn = Tree.batch(2, :step("a"), 1, "c")
+  expect satisfies([:then(worn, :step("b"))], each(one, close) + [:start("b")])
+  expect not satisfies([:then(worn, :step("b"))], one + one + [:start("b"), :start("b")])
+  expect not satisfies([:limit(0, worn)], [])
+
+  sheet = Tree.limit(1, :then(:step("b"), worn))
+  expect satisfies([sheet], one + [:start("b")])
+  expect not satisfies([sheet], [:start("b")]) and not satisfies([sheet], one + [:start("a")])
 }

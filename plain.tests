@@ -54,7 +54,13 @@ fn Counter.finish(edit self) -> Bool {
 }
 
 // The counters that a step meets in one path, from the inside out, and the batch that it `closes`.
-data Chains { on_start: List<Size> = [], on_finish: List<Size> = [], closes: Size? = none }
+// `around` has each limit, burst and batch that the step is written inside.
+data Chains {
+  on_start: List<Size> = [],
+  on_finish: List<Size> = [],
+  closes: Size? = none,
+  around: List<Size> = [],
+}
 
 pub data Operation { name: Text, number: Int }
 
@@ -78,9 +84,10 @@ fn Line.add(edit self, expression: Expression, outer: Chains) {
     :choice(options) => for option in options { @add(option, outer) }
     :limit(count, inner) => @add(inner, @enclose(Counter { count }, outer))
     :burst(inner) => @add(inner, @enclose(Counter { kind: :burst }, outer))
-    :batch(BatchForm { size, inner, closer, .. }) => {
+    :batch(BatchForm { size, inner, carried, closer }) => {
       closes = @counters.size
       inside = @enclose(Counter { kind: :batch(size) }, outer)
+      @carry_over(carried, inside.around)
       @add(inner, inside)
       if closer is some(name) {
         @steps.get_or_insert(name, []).push(Chains { on_finish: inside.on_finish, closes })
@@ -93,6 +100,7 @@ fn Line.add(edit self, expression: Expression, outer: Chains) {
         @add(stage, Chains {
           on_start: if at == 0 { outer.on_start } else { [first + at - 1] },
           on_finish: if at == stages.size - 1 { outer.on_finish } else { [first + at] },
+          around: outer.around,
         })
       }
     }
@@ -102,7 +110,22 @@ fn Line.add(edit self, expression: Expression, outer: Chains) {
 fn Line.enclose(edit self, counter: Counter, outer: Chains) -> Chains {
   own: List<Size> = [@counters.size]
   @counters.push(counter)
-  Chains { on_start: own + outer.on_start, on_finish: own + outer.on_finish }
+  Chains {
+    on_start: own + outer.on_start,
+    on_finish: own + outer.on_finish,
+    around: own + outer.around,
+  }
+}
+
+// Starts and finishes members one at a time, at a batch's counter, which is the first of `around`.
+fn Line.carry_over(edit self, count: Int, around: [Size]) {
+  for _ in 0..count {
+    for id in around {
+      if not @counters[id].start() { break }
+    }
+
+    _ = @counters[around[0]].finish()
+  }
 }
 
 fn Line.is_held_by(self, chains: Chains) -> Bool {
