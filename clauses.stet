@@ -63,11 +63,14 @@ internal fn Clause.initial_count(self) -> Limit {
   }
 }
 
-internal spec fn BatchClause.is_for(self, batch: BatchForm) -> Bool {
-  @size == batch.size
-    and @carried == batch.carried
-    and @begun == meaning.begun(batch.inner.form)
-    and @closer == batch.closer
+// Whether this is the clause of that batch, or else neither is a batch.
+internal spec fn Clause.is_for(self, batch: BatchForm?) -> Bool {
+  :batch(parts) = @kind else return batch is none
+  batch is some(form)
+    and parts.size == form.size
+    and parts.carried == form.carried
+    and parts.begun == meaning.begun(form.inner.form)
+    and parts.closer == form.closer
 }
 
 // A description's text, and the offsets at which its lines and its paths' expressions begin.

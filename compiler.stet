@@ -367,6 +367,7 @@ inline fn Draft.enclose(
   batch: ProofOnly<BatchForm?>,
 ) -> Chains {
   proved require @is_in_path(outer, path)
+  proved require clause.is_for(batch) and if batch is some(form) { identical(inner, form.inner) }
 
   is_burst = clause.kind is :burst(_)
   is_batch = clause.kind is :batch(_)
@@ -417,13 +418,9 @@ spec fn is_built_for(purpose: Purpose, link: Link, clause: Clause) -> Bool {
     and clause.initial_count() == purpose.initial_count
     and (clause.kind is :burst(_)) == purpose.is_burst
     and (clause.kind is :batch(_)) == link.is_batch
+    and clause.is_for(purpose.batch)
     and if purpose.batch is some(batch) {
-      clause.kind is :batch(parts)
-        and parts.is_for(batch)
-        and identical(purpose.starter, batch.inner)
-        and identical(purpose.finisher, batch.inner)
-    } else {
-      not link.is_batch
+      identical(purpose.starter, batch.inner) and identical(purpose.finisher, batch.inner)
     }
 }
 
