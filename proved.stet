@@ -3,15 +3,24 @@
 
 part proofs/proved
 
-import ./meaning { Happening, counts_for, members, running, times, under_way }
+import ./meaning { Happening, begun, counts_for, members, running, times, under_way }
 import ./syntax { BatchForm, Expression }
 
 // A batch clause, both as an expression and in its parts.
 pub data BatchOf { whole: Expression, form: BatchForm } where whole.form == :batch(form)
 
+// How many members started before the outset.
+spec fn BatchOf.head_start(self) -> Int { @form.carried + begun(@form.inner.form) }
+
+// Deals members out to batches, filling each in turn.
+spec fn BatchOf.dealt(self, count: Int) -> [Int] {
+  if count <= 0 { return [] }
+  [min(count, @form.size)] + @dealt(count - @form.size)
+}
+
 // How many members each batch has had. One begins at each start that the clauses around it see.
 spec fn BatchOf.fills(self, history: [Happening]) -> [Int] {
-  last = history.last() else return []
+  last = history.last() else return @dealt(@head_start())
   before = history[..history.size - 1]
   fills = @fills(before)
   if last.kind == :finished { return fills }
@@ -41,9 +50,12 @@ pub proof fn batches_start_once(batch: BatchOf, history: [Happening]) {
 
   require batch.is_obeyed(history)
 
-  claim fills.sum() == times(batch.form.inner, :started, history)
-  claim fills.size == times(batch.whole, :started, history)
+  claim fills.sum() == batch.head_start() + times(batch.form.inner, :started, history)
+  claim fills.size == begun(batch.whole.form) + times(batch.whole, :started, history)
   claim every fill in fills { 1 <= fill <= batch.form.size }
+
+  // What's carried over is in that sum once, and the first batch has it all.
+  claim batch.form.carried == 0 or fills[0] >= batch.form.carried
 
   starts_add_up(batch, history)
 }
@@ -57,7 +69,9 @@ pub proof fn batches_finish_once(batch: BatchOf, history: [Happening]) {
 
   // They've had a finish for each member, and there are too few other finishes for one more.
   claim 0 <= done <= fills.size
-    and 0 <= times(batch.form.inner, :finished, history) - fills[..done].sum() < batch.form.size
+    and 0
+      <= batch.form.carried + times(batch.form.inner, :finished, history) - fills[..done].sum()
+      < batch.form.size
 
   // A closing step's finish leaves none unfinished. Only that can finish one that isn't full.
   claim if history.last() is some(last) and last.kind == :finished {
@@ -69,6 +83,23 @@ pub proof fn batches_finish_once(batch: BatchOf, history: [Happening]) {
   }
 
   finishes_add_up(batch, history)
+}
+
+// Whether there's a `from` above 0 anywhere in an expression.
+spec fn carries_over(expression: Expression) -> Bool {
+  match expression.form {
+    :step(_) => false
+    :choice(parts) | :sequence(parts) => any part in parts { carries_over(part) }
+    :limit(_, inner) | :burst(inner) => carries_over(inner)
+    :batch(batch) => batch.carried > 0 or carries_over(batch.inner)
+  }
+}
+
+// A batch that's carried over is under way from the outset, in each clause around it and no other.
+pub proof fn batches_begin_under_way(clause: Expression) {
+  claim (under_way(clause, []) > 0) == carries_over(clause)
+
+  begins_by_carrying(clause)
 }
 
 // A closing step runs beside no member, and not beside itself.
