@@ -562,3 +562,51 @@ test "threads are woken as a run is closed and its bin is changed" {
       == "+stamp -stamp +end_run -end_run +change_bin -change_bin +stamp -stamp"
   }
 }
+
+test "each new gate begins with the worn die, however far another has got" {
+  paths = compile("path 1:(3*(stamp) from 2; change_die) end")
+  simulate(
+    () => for _ in 0..2 {
+      with Gate = new_gate(paths, is_recording: true) {
+        _ = tasks.map(
+          ["stamp", "change_die", "stamp"],
+          name => run(paths.step(name), () => pause(1s)),
+        )
+        expect recorded(paths) == "+stamp -stamp +change_die -change_die +stamp -stamp"
+        expect Gate.progress().map(batch => batch.started) == [1]
+      }
+    }
+  )
+}
+
+test "a busy press starves its closing step, unless that's entered with the feed stopped" {
+  sim.set_max_delay(0ms)
+  paths = compile("""
+    path 1:(500*(2:(load; stamp)) until crack; change_die) end
+    path 1:(load, stop_feed) end
+    """)
+  (crack, stop_feed) = (paths.step("crack"), paths.step("stop_feed"))
+  (stops_feed, more_strokes) = each((false, 487), (true, 2))
+  with Gate = new_gate(paths, is_recording: true) {
+    _ = tasks.map([("load", 1s), ("stamp", 4s), ("crack", 55s)], ((name, time)) => {
+      if name != "crack" {
+        for _ in 0..500 {
+          run(paths.step(name), 1m, () => pause(time)) catch NotStarted(_) { break }
+        }
+
+        return
+      }
+
+      pause(time)
+      _ = Gate.take_record()
+      if stops_feed {
+        run(stop_feed, () => run(crack, () => {}))
+      } else {
+        run(crack, () => {})
+      }
+    })
+
+    expect recorded(paths).count("-stamp") == more_strokes
+    expect Gate.holds(paths.step("change_die")) == []
+  }
+}

@@ -106,26 +106,30 @@ fn run_long_sequence() {
   }
 }
 
-fn run_die_life() {
-  paths = pathexpr.compile("path 1:(500*(stamp); change_die) end")
+// The first die has already made `worn` strokes.
+fn run_die_life(worn: Int) {
+  wear: Text = if worn > 0 { " from {worn}" } else { "" }
+  paths = pathexpr.compile("path 1:(500*(stamp){wear}; change_die) end")
   (stamp, change_die) = (paths.step("stamp"), paths.step("change_die"))
   with Gate = pathexpr.new_gate(paths, is_recording: true) {
     cores.each(5, core => {
-      (step, count) = if core < 4 { (stamp, 500) } else { (change_die, 4) }
+      (step, count) = if core < 4 { (stamp, 500 - worn / 4) } else { (change_die, 4) }
       for _ in 0..count {
         pathexpr.run(step, 1m, () => {})
       }
     })
 
-    record = Gate.take_record() else panic("the gate is recording")
-    check(record.size == 4 * 1002, "each step is recorded")
-    for life in record.chunks(1002) {
+    var record = Gate.take_record() else panic("the gate is recording")
+    check(record.size == 4 * 1002 - 2 * worn, "each step is recorded")
+    for life in [500 - worn, 500, 500, 500] {
       for at, kind in pathexpr.EventKind.all {
-        strokes = life[..1000].count(event => event.step == stamp and event.kind == kind)
-        check(strokes == 500, "a die makes 500 whole strokes")
-        change = life[1000 + at]
+        strokes = record[..2 * life].count(event => event.step == stamp and event.kind == kind)
+        check(strokes == life, "a die makes 500 whole strokes")
+        change = record[2 * life + at]
         check(change.step == change_die and change.kind == kind, "a worn die is changed")
       }
+
+      record.remove_range(0, 2 * life + 2)
     }
   }
 }
@@ -179,6 +183,7 @@ fn main() {
   run_press_line()
   run_many_presses()
   run_long_sequence()
-  run_die_life()
+  run_die_life(0)
+  run_die_life(320)
   run_bins()
 }
