@@ -37,6 +37,7 @@ A description is one or more of `path … end`, and all of them have to hold. `#
 | `3:(e)` | Limit. At most three of `e` are under way, each from its first start to its last finish. |
 | `[e]` | Burst. Any number of `e` may overlap, and the clauses around it see one start and one finish, from the first in to the last out. |
 | `40*(e)` | Batch. Each 40 of `e` count as one. The clauses around it see the 1st, 41st, 81st… start, and the 40th, 80th… finish. |
+| `40*(e) from 17` | A batch clause whose first batch begins with 17 done. |
 | `40*(e) until c` | A batch that the step `c` can close early. |
 
 So `1:(a, b)` is mutual exclusion, `1:(a; b)` is strict alternation, and `1:([read], write)` is many readers or one writer. Parentheses group, and brackets of any kind nest up to 200 deep. A path may name a step once, and any number of paths may name the same step.
@@ -55,6 +56,35 @@ A *closing step*, such as `end_run`, is entered and recorded like any other. The
 `progress()`, on a gate or a scheduler, lists the batch clauses in the order that they begin in the text. Each `Progress` has its `text`, `path`, `line`, `column` and `count`, and how many have `started` in the batch that's filling. That returns to 0 when the last member starts, or the closing step finishes. It prints like this:
 
     `40*(stamp) until end_run` (path 2, line 2, column 9) is at 17 of 40
+
+### Beginning where the last shift ended
+```
+path 1:(500*(stamp) from 320 until crack; change_die) end  # This die has 180 strokes left.
+```
+
+Each new gate or scheduler begins with a part-filled batch, in which 320 have started and finished. Its progress is 320 of 500, and the clauses around it have it under way from the outset. It finishes after 180 more, or when `crack` does, even if nothing has been stamped. Later batches count from 0. The clauses inside the batch, and other paths, count none of the 320, and they aren't in the record.
+
+`from` and its number come right after the batch's `)`, before any `until`. The number has to be less than the count, and `from 0` changes nothing. Anywhere else, `from` is an ordinary name.
+
+- After a `;`, the batch is already past the earlier stages. So `1:(shear; 4*(stamp) from 1)` allows three stamps with no shear, and the first shear waits for them.
+- Inside another batch, it's a member that has started. So the outer clause of `3*(4*(stamp) from 3) from 1` begins at 2 of 3. When you copy a number from `progress()`, leave out the members that haven't finished.
+- A description that carries over more than a limit allows, such as `1:(3*(a) from 1, 3*(b) from 1)`, is refused at that limit.
+
+### A starved closing step
+A closing step waits until no member is under way, and new members may pass it meanwhile. With only the first path below, a busy press always has a blank in it, so a die that cracks at 13 strokes may take all 487 that are left. Add a step that stops the feed:
+
+```
+path 1:(500*(2:(load; stamp)) until crack; change_die) end
+path 1:(load, stop_feed) end
+```
+
+Then enter `crack` inside it:
+
+```
+pathexpr.run(stop_feed, () => pathexpr.run(crack, () => Console.print("the die has cracked")))
+```
+
+Nothing is loaded while `stop_feed` runs, so the die then stamps only the blanks that are in the press, which is at most 2. The second path also keeps loads to one at a time.
 
 ## The calls
 | Call | What it does |
@@ -86,14 +116,14 @@ expect line.finish(loading) == [stamping]  // These are the operations that it l
 A ticket works only with the scheduler that issued it. Any other panics, and `line.has(ticket)` tests for that. `Scheduler.new` uses `tasks`, only to get the id that tells them apart.
 
 ## Take care
-- The oldest *allowed* operation goes first, so a burst that never goes quiet keeps a die change waiting. A batch whose members always overlap does the same to its closing step.
+- The oldest *allowed* operation goes first, so a burst that never goes quiet keeps a die change waiting. A batch whose members always overlap does the same to its closing step, unless you [stop the feed](#a-starved-closing-step).
 - A step finishes even if its work fails or panics, so the next in its sequence may start, and it counts in its batch.
 - A part-filled batch keeps what it took from the clauses around it, until it fills or is closed.
 - Paths that contradict each other, or a step entered inside one that excludes it, wait forever. Nothing detects that, but a timeout names the clauses.
 - One gate is in force at a time, the nearest `with`. Put all the paths that your threads share in one description.
 
 ## Speed
-Each limit, `;`, burst and batch is one counter, however large its number. Entering a step touches only the counters around its name, and a finish looks only at steps that waited on a counter that it refilled.
+Each limit, `;`, burst and batch is one counter, however large its numbers. Entering a step touches only the counters around its name, and a finish looks only at steps that waited on a counter that it refilled.
 
 Four things cost more in a large description, and the gate is locked meanwhile:
 - Naming a clause takes about 1 ms for each megabyte of its text, and a wait that times out names each that held it.
@@ -124,10 +154,10 @@ These are from bench/main.stet:
 | Compiling 100,000 paths | 0.08 s |
 
 ## What's proved
-These hold of a `Scheduler`, which the gate runs under its lock, for every description, with or without batches, and every order of calls. The claims are in scheduler.stet. They judge by meaning.stet, which says what a path means in terms of starts and finishes, and knows nothing of counters or queues.
+These hold of a `Scheduler`, which the gate runs under its lock, for every description, with or without batches and `from`, and every order of calls. The claims are in scheduler.stet. They judge by meaning.stet, which says what a path means in terms of starts and finishes, and knows nothing of counters or queues.
 - The order of starts and finishes satisfies every path, at every moment.
 - A request starts at once exactly when every path allows its step, and `holds` is empty just then.
-- A step takes its permissions from all of its paths, or from none. Each count is always what the starts and finishes so far have left, however large it gets. A request that has to wait takes nothing and adds nothing to the record, and nor does withdrawing it.
+- A step takes its permissions from all of its paths, or from none. Each count is always what any `from` and the starts and finishes so far have left, however large it gets. A request that has to wait takes nothing and adds nothing to the record, and nor does withdrawing it.
 - Each operation that a finish lets start is the oldest waiting one that the paths allow at that moment. `finish` returns just those, in order. A newcomer is younger than all that are waiting.
 - Nobody waits once the paths allow their step. Each waiting step is parked at a counter that holds it, and that's marked so that its refill is noticed.
 - `take_record` returns exactly the starts and finishes since the last call, in order.
@@ -140,9 +170,11 @@ These are proved of the gate, in pathexpr.stet:
 - Giving up takes no permissions, and adds nothing to the record.
 
 These are proved of what meaning.stet says a batch is, in proved.stet. They hold of any history that satisfies the clause, given that nothing finishes before it starts and that the closing step isn't also a member. That a scheduler's history meets those two conditions isn't part of the proof.
-- Each member is in one batch. No batch is empty or has more than its count, and the clauses around it see it start once.
+- Each member is in one batch. No batch is empty or has more than its count, and the clauses around it see it start once, or have it under way from the outset.
 - They see it finish once, just when its count have finished or it has been closed.
 - A closing step runs beside no member, and not beside itself.
+- What `from` carries over counts once, in its clause's first batch alone.
+- A clause has something under way at the outset just when there's a `from` above 0 in it.
 
 The proofs stop in three places:
 - They begin at the trees that the parser returns, so they don't show that it reads the text correctly.
@@ -151,6 +183,8 @@ The proofs stop in three places:
 
 ## What's only tested
 - The parser, and its errors.
+- That a large number after `from` takes no more memory than a small one, and that counting on from it doesn't overflow. Its time was measured by hand.
+- The remedy for a starved closing step.
 - Which clauses `holds` names and how they're worded, and the lists that `waiters` and `progress` return.
 - The rest of what threads do: waking, timeouts, cancels, finishing after a failure or a panic, and taking a stopped task out of line. These run under simulated orders of threads, and test/real_threads.stet runs a press line on six real ones, 120 tasks on four, die life on five and bins on four.
 
@@ -161,4 +195,4 @@ Each of these panics if it's false.
 - A ticket or a pass belongs to the scheduler or gate where it's used.
 - A step came from the same description, going by a 64-bit hash of its text. That catches a mix-up, but not two texts that were made to have the same hash.
 - A finish never takes a burst's count below zero, gives a batch more finishes than starts, or closes one that has a member under way. The proofs rest on these checks.
-- No path names a step twice. The parser refuses that with an error, and the compiler checks it again, since its proof needs it.
+- No path names a step twice, or carries over more than a limit allows. The parser refuses those with an error, and the compiler checks them again, since its proof needs them.
