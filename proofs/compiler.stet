@@ -189,8 +189,6 @@ internal proof fn closers_begin_at_their_batches(
   prove any chains in paths.chains_for(step) {
     chains.on_start == id and leads_to(paths.links, :started, chains.toward(:started), id)
   }
-
-  prove counters.are_apart(paths.links, paths.chains_for(step))
 }
 
 // The paths hold just when no limit, `;` or batch has a count below zero.
