@@ -67,7 +67,7 @@ Each new gate or scheduler begins with a part-filled batch, in which 320 have st
 `from` and its number come right after the batch's `)`, before any `until`. The number has to be less than the count, and `from 0` changes nothing. Anywhere else, `from` is an ordinary name.
 
 - After a `;`, the batch is already past the earlier stages. So `1:(shear; 4*(stamp) from 1)` allows three stamps with no shear, and the first shear waits for them.
-- Inside another batch, it's a member that has started. So the outer clause of `3*(4*(stamp) from 3) from 1` begins at 2 of 3. When you copy a number from `progress()`, leave out the members that haven't finished.
+- Inside another batch, it's a member that has started. So the outer clause of `3*(4*(stamp) from 3) from 1` begins at 2 of 3. The number after `from` counts only the members that have finished, while `progress()` counts all that have started.
 - A description that carries over more than a limit allows, such as `1:(3*(a) from 1, 3*(b) from 1)`, is refused at that limit.
 
 ### A starved closing step
