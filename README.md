@@ -154,32 +154,32 @@ These are from bench/main.stet:
 | Compiling 100,000 paths | 0.08 s |
 
 ## What's proved
-These hold of a `Scheduler`, which the gate runs under its lock, for every description, with or without batches and `from`, and every order of calls. The claims are in scheduler.stet. They judge by meaning.stet, which says what a path means in terms of starts and finishes, and knows nothing of counters or queues.
+These hold of a `Scheduler`, which the gate runs under its lock, for every description and every order of calls. The claims are in scheduler.stet, and meaning.stet defines what it is to satisfy a path.
 - The order of starts and finishes satisfies every path, at every moment.
 - A request starts at once exactly when every path allows its step, and `holds` is empty just then.
-- A step takes its permissions from all of its paths, or from none. Each count is always what any `from` and the starts and finishes so far have left, however large it gets. A request that has to wait takes nothing and adds nothing to the record, and nor does withdrawing it.
+- A step takes its permissions from all of its paths, or from none. A request that has to wait takes nothing and adds nothing to the record, and nor does withdrawing it.
 - Each operation that a finish lets start is the oldest waiting one that the paths allow at that moment. `finish` returns just those, in order. A newcomer is younger than all that are waiting.
-- Nobody waits once the paths allow their step. Each waiting step is parked at a counter that holds it, and that's marked so that its refill is noticed.
-- `take_record` returns exactly the starts and finishes since the last call, in order.
+- No operation is left waiting once the paths allow its step.
+- If it's recording, `take_record` returns exactly the starts and finishes since the last call, in order.
 - Only a running operation can be finished, and only a waiting one withdrawn. Any other attempt changes nothing. No call changes another operation, except by starting it in its turn.
-- Testing and taking a step's permissions allocates no memory.
+- Testing and taking a step's permissions allocates no memory. The rest of a request may, for its ticket or the record.
 
 These are proved of the gate, in pathexpr.stet:
-- It says that an operation has started just when the scheduler has started it, and `enter` returns a pass only after such an answer. That it asks about its own operation is only tested.
+- It says that an operation has started just when the scheduler has started it, and `enter` returns a pass only after such an answer. That `enter` asks about its own operation is only tested.
 - Leaving ends the operation, and no other that's running. Leaving again, or at another gate, changes nothing in the scheduler.
-- Giving up takes no permissions, and adds nothing to the record.
+- Taking a waiting operation out of line uses no permissions, and adds nothing to the record. It isn't proved that a cancel or a timeout takes it out before its turn comes. Today its step may still run and be recorded, as REVIEWS.md shows.
 
-These are proved of what meaning.stet says a batch is, in proved.stet. They hold of any history that satisfies the clause, given that nothing finishes before it starts and that the closing step isn't also a member. That a scheduler's history meets those two conditions isn't part of the proof.
-- Each member is in one batch. No batch is empty or has more than its count, and the clauses around it see it start once, or have it under way from the outset.
-- They see it finish once, just when its count have finished or it has been closed.
+These are proved of batches, in proved.stet. They assume that nothing finishes before it starts, and that a closing step isn't also a member of its batch. The package enforces both, but that isn't part of this proof.
+- Each member is in one batch. No batch is empty or has more than its count. The clauses around it see it start once, or have it under way from the outset.
+- The clauses around a batch see it finish once, just when enough members have finished or it has been closed. Where batches overlap, the finishes of a later one's members count too.
 - A closing step runs beside no member, and not beside itself.
 - What `from` carries over counts once, in its clause's first batch alone.
 - A clause has something under way at the outset just when there's a `from` above 0 in it.
 
 The proofs stop in three places:
-- They begin at the trees that the parser returns, so they don't show that it reads the text correctly.
-- They end at the gate's answers, so they don't show that a thread is woken after its start, that `run` keeps its pass while it works, or that a dropped pass leaves.
-- They cover calls that return. It isn't proved that every call does, without a panic.
+- They begin after the description has been parsed, so they don't show that its text is read correctly.
+- They end at the gate's answers. So they don't show that a thread is woken after its start, that `run` keeps its pass while it works, or that dropping a pass finishes its step.
+- They cover only calls that return, and don't rule out a panic, such as an overflow, or a call that never ends.
 
 ## What's only tested
 - The parser, and its errors.
