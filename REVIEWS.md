@@ -46,3 +46,61 @@ These follow the ticket, README.md or NOTES.md, but could hurt a user. Each was 
 - A part-worn press on 2, 4, 12 and 40 real threads, with four tasks on each, through 1.6 million operations a run, with 5 µs timeouts among them. No wake was lost, and the record's size and the progress were right.
 - Entering a step from a stopped task's cleanup and from `as_cleanup`, timeouts of 0s and below, `Gate.holds` with another description's step, and README.md's first example in a program that adds the package.
 - Two shapes take quadratic time, but only at sizes beyond a real shop. Finishing a stamp at each of 40,000 presses, while their shared closing step waits, took 5.6 s (0.25 s for 10,000). Serving 10,000 different steps that wait at one `1:(1*(…))` took 4.4 s, a cost that README.md gives.
+
+## 2027-01-08, second review, of 7e2e562
+The code is the same as in the review above. This one looked mostly at work that a panic or a limit stops, at passes, and at the remedy for a starved closing step.
+
+### Bug: a step that panicked stays unfinished, so another task's cleanup can't enter its own
+```
+import pathexpr { Gate, Step }
+import tasks
+
+unique type Setter { park: Step } cleanup park_tools(park)
+
+fn park_tools(park: Step) {
+  pathexpr.run(park, () => Console.print("parked")) catch e { Console.print("{e}") }
+}
+
+fn main() {
+  paths = pathexpr.compile("path 1:(stamp, park) end")
+  (stamp, park) = (paths.step("stamp"), paths.step("park"))
+  with Gate = pathexpr.new_gate(paths) {
+    tasks.isolated(() => tasks.each_index(2, at => {
+      if at == 0 {
+        pathexpr.run(stamp, () => if tasks.sleep(100ms) is :woke { panic("the die broke") })
+      } else {
+        _setter = Setter { park }
+        _ = tasks.sleep(1s)
+      }
+    })) catch _ { Console.print("the shift was stopped") }
+  }
+}
+```
+
+**The right answer** is `parked`, after 0.1 s. README.md says that a step finishes even if its work panics, so nothing is left to exclude `park`. Its warning about a step that's entered inside one that excludes it doesn't apply, since the setter's task is inside no step.
+
+**What it did,** in five runs of five: it stalled for 5 s, until the cleanup's time ran out. `park` never ran, and it printed this:
+
+    `park` timed out: `1:(stamp, park)` (path 1, line 1, column 6) is at its limit of 1
+
+- A stamp on another thread, outside the stopped work, was held for those 5 s too. It was held for 3 s when the cleanup entered no step, and just slept that long.
+- With five setters, it stalled for 25 s, and none parked. With `tasks.uncanceled(30s, …)` around the `run`, it stalled for all 30 s.
+- A limit on CPU time, in place of the panic, did the same.
+- It did park at once when the stamp failed instead of panicking, when the `Setter` was made before the stamp was entered, and with std's semaphore in place of the gate.
+
+### For the owner to decide
+These follow SPEC.md, README.md or NOTES.md, but could hurt a user. Each was tried.
+1. **Stopping the feed may not save a cracked die.** `stop_feed` waits behind every older load that's allowed. In README.md's remedy, with loads of 4 ms, stamps of 1 ms and a crack at 13 of 500, the die took 2 more strokes with one loading task, 11 with 10, and 101 with 100. With a task for each of 500 blanks, it took all that were left. With the two times swapped, it took 2. README.md's "at most 2" counts only from when `stop_feed` starts.
+2. **A step can starve with no burst or batch.** Under `path 1:(stamp1, change_die) end path 1:(stamp2, change_die) end`, with the presses never idle together, a die change was still waiting after a million strokes. "Take care" names only bursts and batches. The die change in README.md's first example starved for 2 million operations, as it warns.
+3. **One panic can record many steps that were never done.** Under `path 1:([load], change_die) end path load; stamp end`, 100 tasks wait to load while a sibling changes the die, and it panics just after leaving. No load's work ran, but 100 were recorded, and 100 stamps were then allowed. NOTES.md allows this of a task whose turn had just come.
+4. **Paths that contradict each other can end the process.** Under `path a; b end path b; a end`, when the only task ran `a` with no timeout, the runtime reported a deadlock and exited with 101. README.md says that it waits forever, and that nothing detects it.
+5. **A ticket from one copy of a `Scheduler` can finish another copy's operation.** Copy a new one, and request `a` in each. The first's ticket then finishes the second's `a`, with no warning.
+
+### Tried, with no bug found
+- Millions of operations on one and four real threads, in up to 48 units of work at once, with others nested in them, which panicked at random. They mixed timeouts, deadlines, `enter_reporting`, and cleanups that wait at a path of their own. No wake was lost, and nothing stayed held or in line.
+- About 2,600 stops by a limit on CPU time or memory, on up to 12 threads, and with a step in up to 500,000 paths. None lost a permission.
+- Passes that are handed between threads through a locked value, whose giver or taker panics, or that are left at another gate. Also 200,000 passes held at once, and then dropped or stopped.
+- 50,000 tasks in line that are let in, time out, report or are stopped together. None of that was slow.
+- A record of 700,000 events over 70,000 steps, which finish far out of order and so overflow its packed form. Every event came back right.
+- A caller's own tests, plain and under `simulate`, of up to 60,000 operations, which is long enough for lookouts. All passed, and the plain ones' simulated times were exact.
+- Descriptions with a byte order mark, a NUL, a vertical tab or a no-break space. Each is refused at its place.
