@@ -1,8 +1,7 @@
 # Notes
 
 ## Open questions
-- What should `from` mean after a `;`, as in `1:(shear; 4*(stamp) from 2)`? The ticket has no such case. For now the last shift did that shear, so two stamps need none, none is owed, and the `1:( )` is full until they finish.
-- What should happen if more is carried over than a limit allows, as in `1:(3*(a) from 1, 3*(b) from 1)` or `0:(3*(a) from 1)`? Having it all under way would break rule 1, so for now the description is refused, at the limit's line and column.
+None.
 
 ## Rules that always hold
 1. The recorded order of starts and finishes satisfies every path, and a step's work runs only between its start and its finish.
