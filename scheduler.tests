@@ -1,4 +1,5 @@
 import random
+import scan
 import sim
 import tasks
 import ./clauses { Hold }
@@ -238,4 +239,25 @@ test "starting and finishing allocate nothing, once there's a slot" {
   step = line.paths.step("a")
   _ = line.finish(line.request(step))
   expect sim.bytes_allocated(() => { _ = line.finish(line.request(step)) }) == 0
+}
+
+test "a description may begin with a byte order mark" {
+  expect scheduler_for("\u{feff}path load; stamp end").why("stamp")
+    == ["`load; stamp` (path 1, line 1, column 6) is waiting for `load` to finish"]
+  expect Paths.compile("\u{feff}path a; end") fails scan.ParseError { line: 1, column: 9, .. }
+  expect Paths.compile(each("\u{feff}", "\u{feff}\u{feff}path a end")) fails scan.ParseError {
+    line: 1,
+    column: 1,
+    ..,
+  }
+
+  // Anywhere else, it's like any other character that isn't ASCII.
+  expect Paths.compile(" \u{feff}path a end") fails scan.ParseError { line: 1, column: 2, .. }
+  expect Paths.compile("path a end\n\u{feff}path b end") fails scan.ParseError {
+    line: 2,
+    column: 1,
+    ..,
+  }
+
+  expect Paths.compile("path a end # \u{feff}") succeeds
 }
