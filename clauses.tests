@@ -3,6 +3,7 @@
 // parser too.
 
 import random
+import scan
 import ./compiler { Paths }
 import ./scheduler { Scheduler }
 
@@ -180,7 +181,7 @@ fn Writer.add_bracketed(edit self, open: Str, close: Str, depth: Size) {
   @add(close)
 }
 
-test "a held step is told its clause's words, place and reason, however it's laid out" (seed: u32) {
+fn write_two_paths(seed: u32) -> Writer {
   var writer = Writer { rng: random.new(seed) }
   for path in 1..=2 {
     writer.path = path
@@ -189,7 +190,12 @@ test "a held step is told its clause's words, place and reason, however it's lai
     writer.add_between_gaps(" end ")
   }
 
-  line = Scheduler.new(Paths.compile(writer.text))
+  writer
+}
+
+test "a held step is told its clause's words, place and reason, however it's laid out" (seed: u32) {
+  writer = write_two_paths(seed)
+  line = Scheduler.new(Paths.compile(each("", "\u{feff}") + writer.text))
   names = line.paths.step_names()
   expect names.size == writer.holds.size
   expect line.progress() == writer.batches
@@ -197,4 +203,16 @@ test "a held step is told its clause's words, place and reason, however it's lai
     expect line.holds(line.paths.step(name))
       == if writer.holds[at] is some(hold) { [hold] } else { [] }
   }
+}
+
+fn mistake_in(description: Str) -> scan.ParseError? {
+  _ = Paths.compile(description) catch e { return e }
+  none
+}
+
+test "a byte order mark changes nothing about a mistake but its offset in bytes" (seed: u32) {
+  var writer = write_two_paths(seed)
+  text = writer.text.first_bytes(writer.rng.below(writer.text.size)) + each("", "?", "#\rb")
+  expect mistake_in("\u{feff}{text}")
+    == mistake_in(text).map(e => scan.ParseError { ..e, offset: e.offset + 3 })
 }
