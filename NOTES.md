@@ -26,6 +26,7 @@ None.
 - A limit of 0 is accepted, and locks its steps out. So nothing can be carried over inside it.
 - A gate can't be copied. Call `new_gate` for each.
 - A description needs at least one path.
+- A text is the same description with or without its byte order mark, so the two share their steps. A mistake's `offset` still counts the mark's three bytes.
 - A thread whose turn comes just as its wait runs out goes ahead.
 - A task that a panic or a limit stops while it waits is never started. If its turn had just come, its step is recorded as started and finished, though its work may not have begun.
 - A task that's already canceled starts nothing, even if its step is allowed.

@@ -27,7 +27,7 @@ fn main() {
 Add it to a program with `stet add DIR toolroom/pathexpr`, and put `may use tasks` below its entry in package.stet. demo/main.stet is a longer example, which prints what holds each thread and the recorded order. Build it with `stet build demo/main.stet -o tmp/demo`.
 
 ## The notation
-A description is one or more of `path … end`, and all of them have to hold. `#` begins a comment, which runs to the next line feed. One that goes on past another kind of line break, such as a lone carriage return, is refused.
+A description is one or more of `path … end`, and all of them have to hold. `#` begins a comment, which runs to the next line feed. One that goes on past another kind of line break, such as a lone carriage return, is refused. One byte order mark at the very beginning is ignored, and counts in no column.
 
 | Write | It means |
 |-|-|

@@ -83,8 +83,9 @@ pub fn Paths.compile(description: Str) -> Paths fails scan.ParseError {
   }
 
   expressions = syntax.parse(description)
-  source = Source.new(description, expressions.map(expression => expression.span.start))
-  Paths.of(Draft.compile(expressions, source), fnv.hash_64(description), proof_only(expressions))
+  text = syntax.without_mark(description)
+  source = Source.new(text, expressions.map(expression => expression.span.start))
+  Paths.of(Draft.compile(expressions, source), fnv.hash_64(text), proof_only(expressions))
 }
 
 fn Paths.of(

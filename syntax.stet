@@ -17,7 +17,7 @@ const max_nesting = 200
 const digits = ascii_set("0123456789")
 const name_bytes = ascii_set_where(c => c is 'a'..='z' | 'A'..='Z' | '0'..='9' | '_')
 
-// A range of bytes in the description.
+// A range of bytes in the description, counting from after any byte order mark.
 pub data Span { start: Size, end: Size }
 
 // `begun` is how many of it are under way from the outset, because of a `from`.
@@ -54,6 +54,16 @@ inline fn Expression.new(span: Span, take form: Form) -> Expression {
 
 // Returns each path's expression, in the order that they're written.
 pub fn parse(description: Str) -> List<Expression> fails scan.ParseError {
+  text = without_mark(description)
+  parse_paths(text) catch e {
+    fail scan.ParseError { ..e, offset: e.offset + description.size - text.size }
+  }
+}
+
+// Some editors begin a file with a byte order mark, which they don't show.
+pub fn without_mark(description: Str) -> Str { description.trim_prefix("\u{feff}") }
+
+fn parse_paths(description: Str) -> List<Expression> fails scan.ParseError {
   var input = scan.new(description, scan.Comments { line: "#" })
   if find_false_comment_end(description) is some(at) {
     fail input.error_at(at, "a comment has to end with a line feed")
