@@ -336,3 +336,37 @@ test "a shift that begins from the last one's progress goes on just as that one 
     expect last_shift.fills() == next_shift.fills()
   }
 }
+
+fn Scheduler.readings(self) -> List<Text> { @progress().map(batch => "{batch}") }
+
+fn gate_readings() -> List<Text> { pathexpr.Gate.progress().map(batch => "{batch}") }
+
+test "a worn-out die reads as waiting for its change, in a scheduler and at a gate" {
+  new_die = "`500*(stamp) from 499` (path 1, line 1, column 9) is at 0 of 500"
+  worn_out = "{new_die}, with 1 waiting for `change_die`"
+  var line = scheduler_for("path 1:(500*(stamp) from 499; change_die) end")
+  with pathexpr.Gate = pathexpr.new_gate(line.paths) {
+    stamp = line.begin("stamp")
+    pass = pathexpr.enter(line.paths.step("stamp"))
+    expect line.readings() == [new_die] and gate_readings() == [new_die]
+
+    _ = line.finish(stamp)
+    pass.leave()
+    expect line.readings() == [worn_out] and gate_readings() == [worn_out]
+
+    _ = line.begin("change_die")
+    _change = pathexpr.enter(line.paths.step("change_die"))
+    expect line.readings() == [new_die] and gate_readings() == [new_die]
+  }
+}
+
+test "bins that are full or closed read as waiting, until their packing starts" {
+  clause = "`3*(stamp) until end_run` (path 1, line 1, column 6)"
+  var line = scheduler_for("path 3*(stamp) until end_run; 1:(pack) end")
+  for _ in 0..7 { _ = line.perform("stamp") }
+  expect line.readings() == ["{clause} is at 1 of 3, with 2 waiting for `1:(pack)`"]
+  _ = line.perform("end_run")
+  expect line.readings() == ["{clause} is at 0 of 3, with 3 waiting for `1:(pack)`"]
+  _ = line.begin("pack")
+  expect line.readings() == ["{clause} is at 0 of 3, with 2 waiting for `1:(pack)`"]
+}
