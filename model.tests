@@ -67,6 +67,31 @@ pub fn broken_clause(tree: Tree, history: [Happening]) -> Breach? {
   }
 }
 
+// How many of a clause's batches have finished that the stage after its `;` hasn't started on.
+pub data Backlog { count: Int = 0, stage: Text = "" }
+
+// Returns each batch clause's backlog, in the order that they're written. `next` is the stage after
+// the tree, if a `;` comes right after it.
+pub fn backlogs(tree: Tree, next: Tree?, history: [Happening]) -> List<Backlog> {
+  match tree {
+    :step(_) => []
+    :either(a, b) => backlogs(a, none, history) + backlogs(b, none, history)
+    :then(a, b) => backlogs(a, b, history) + backlogs(b, none, history)
+    :limit(_, inner) | :burst(inner) => backlogs(inner, none, history)
+    :batch(_, inner, _, _) => {
+      own = if next is some(stage) { backlog(tree, stage, history) } else { Backlog {} }
+      [own] + backlogs(inner, none, history)
+    }
+  }
+}
+
+fn backlog(batch: Tree, stage: Tree, history: [Happening]) -> Backlog {
+  made = tallies(batch, history) else panic("the history satisfies the batch")
+  used = tallies(stage, history) else panic("the history satisfies the stage")
+  started_on = used[history.size].starts - used[0].starts
+  Backlog { count: made[history.size].finishes - started_on, stage: stage.text() }
+}
+
 // Returns the tree's tally before the history and after each happening in it, or none if the
 // history ever breaks one of the tree's clauses.
 fn tallies(tree: Tree, history: [Happening]) -> List<Tally>? {
@@ -206,13 +231,13 @@ pub fn random_path(edit rng: random.Rng) -> Tree {
   random_tree(edit rng, names[..used])
 }
 
-fn random_batch(edit rng: random.Rng, names: [Text], closer: Text?) -> Tree {
+pub fn random_batch(edit rng: random.Rng, names: [Text], closer: Text?) -> Tree {
   n = 1 + rng.below(3)
   carried: Int? = if rng.below(3) > 0 { rng.below(n) } else { none }
   :batch(n, random_tree(edit rng, names), carried, closer)
 }
 
-fn random_tree(edit rng: random.Rng, names: [Text]) -> Tree {
+pub fn random_tree(edit rng: random.Rng, names: [Text]) -> Tree {
   match rng.below(10) {
     0 | 1 | 2 => {
       limit = [0, 1, 1, 1, 1, 1, 1, 1, 1, 1, 1, 2, 2, 2, 2, 3][rng.below(16)]

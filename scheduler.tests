@@ -234,6 +234,26 @@ test "the clauses that are named are those that starting would break" (seed: u32
   }
 }
 
+test "progress shows each finished batch until the stage after its `;` starts on it" (seed: u32) {
+  var rng = random.new(seed)
+  bins = Tree.then(
+    model.random_batch(edit rng, ["f", "g"], "h"),
+    model.random_tree(edit rng, ["i", "j"]),
+  )
+  var plain = PlainScheduler { trees: model.random_paths(edit rng) + [bins] }
+  var line = scheduler_for(model.description_of(plain.trees))
+  for _ in 0..50 {
+    act_on_both(edit rng, edit line, edit plain)
+    backlogs = plain.trees.flat_map(tree => model.backlogs(tree, none, plain.history))
+    expect line.progress().size == backlogs.size
+    for at, batch in line.progress() {
+      model.Backlog { count, stage } = backlogs[at]
+      ending: Text = if count > 0 { ", with {count} waiting for `{stage}`" } else { "" }
+      expect "{batch}".ends_with("is at {batch.started} of {batch.count}{ending}")
+    }
+  }
+}
+
 test "starting and finishing allocate nothing, once there's a slot" {
   var line = scheduler_for("path 2:([a], b) end path 1:(a) end")
   step = line.paths.step("a")
