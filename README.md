@@ -57,6 +57,10 @@ A *closing step*, such as `end_run`, is entered and recorded like any other. The
 
     `40*(stamp) until end_run` (path 2, line 2, column 9) is at 17 of 40
 
+If a `;` comes right after the clause, `waiting` is how many of its batches have finished that the next stage hasn't started on. For any other clause it's 0. While it's above 0, `waiting_for` has that stage's text, and a worn-out die prints like this:
+
+    `500*(stamp) until crack` (path 3, line 3, column 9) is at 0 of 500, with 1 waiting for `change_die`
+
 ### Beginning where the last shift ended
 ```
 path 1:(500*(stamp) from 320 until crack; change_die) end  # This die has 180 strokes left.
@@ -69,6 +73,12 @@ Each new gate or scheduler begins with a part-filled batch, in which 320 have st
 - After a `;`, the batch is already past the earlier stages. So `1:(shear; 4*(stamp) from 1)` allows three stamps with no shear, and the first shear waits for them.
 - Inside another batch, it's a member that has started. So the outer clause of `3*(4*(stamp) from 3) from 1` begins at 2 of 3. The number after `from` counts only the members that have finished, while `progress()` counts all that have started.
 - A description that carries over more than a limit allows, such as `1:(3*(a) from 1, 3*(b) from 1)`, is refused at that limit.
+
+**`from` can't carry over a change that's owed.** A worn-out die or a full bin is at 0, and `from 0` begins a new one. So before a shift hands over, let its steps finish, and do those changes until every `waiting` is 0. Progress doesn't show a change that's owed:
+- while the batch's last members are still running, or once the next stage has started, even if that hasn't finished;
+- at a stage after the next, such as `fit_die` in `500*(stamp); remove_die; fit_die`;
+- if the `;` comes after something that only has the batch inside it, as in `1:(500*(stamp)); change_die` or `(load; 500*(stamp)); change_die`;
+- if the change comes first, as in `1:(change_bin; 40*(stamp))`. There a new shift begins with a change anyway.
 
 ### A starved closing step
 A closing step waits until no member is under way, and new members may pass it meanwhile. With only the first path below, a busy press always has a blank in it, so a die that cracks at 13 strokes may take all 487 that are left. Add a step that stops the feed:

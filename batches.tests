@@ -370,3 +370,21 @@ test "bins that are full or closed read as waiting, until their packing starts" 
   _ = line.begin("pack")
   expect line.readings() == ["{clause} is at 0 of 3, with 2 waiting for `1:(pack)`"]
 }
+
+// Returns how many batches of each clause are waiting after 600 of `a`.
+fn waiting_in(path: Str) -> List<Int> {
+  var line = scheduler_for("path {path} end")
+  for _ in 0..600 { _ = line.perform("a") }
+  line.progress().map(batch => batch.waiting)
+}
+
+test waiting_in {
+  "2*(a); b"           => [300]
+  "c, ((2*(a))); b; d" => [300]
+  "3*(2*(a)); b"       => [100, 0]
+  "(2*(a), c); b"      => [0]
+  "(c, 2*(a)); b"      => [0]
+  "1:(2*(a)); b"       => [0]
+  "[2*(a)]; b"         => [0]
+  "a; 2*(b)"           => [0]
+}

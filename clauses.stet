@@ -27,11 +27,30 @@ Hold is Shown {
 
 // A batch clause, whose text and place are given as in a `Hold`. `started` is how many have started
 // in the batch that's filling, so it's always less than `count`.
-pub data Progress { path: Int, line: Int, column: Int, text: Text, count: Int, started: Int }
+//
+// If a `;` comes right after the clause, `waiting` is how many of its batches have finished that
+// the next stage hasn't started on. Otherwise it's 0. While it's above 0, `waiting_for` is that
+// stage.
+pub data Progress {
+  path: Int,
+  line: Int,
+  column: Int,
+  text: Text,
+  count: Int,
+  started: Int,
+  waiting: Int = 0,
+  waiting_for: Text? = none,
+}
 
 Progress is Shown {
   fn text(self) -> Text {
-    "`{@text}` (path {@path}, line {@line}, column {@column}) is at {@started} of {@count}"
+    ending: Text = if @waiting_for is some(stage) {
+      ", with {@waiting} waiting for `{stage}`"
+    } else {
+      ""
+    }
+
+    "`{@text}` (path {@path}, line {@line}, column {@column}) is at {@started} of {@count}{ending}"
   }
 }
 
@@ -41,8 +60,8 @@ internal data Clause { span: Span, kind: ClauseKind }
 
 internal type ClauseKind =
   | limit(Limit, Limit)  // The second is the room that it has at the outset.
-  | follows(Span)
-  | burst(Size)  // This many are in it at the outset.
+  | follows(Span, Span)  // These are the stages on either side of the `;`.
+  | burst(Size)          // This many are in it at the outset.
   | batch(Box<BatchClause>)
 
 // `begun` is how many members are under way at the outset.
@@ -57,7 +76,7 @@ internal data BatchClause {
 internal fn Clause.initial_count(self) -> Limit {
   match @kind {
     :limit(_, room) => room
-    :follows(_) => 0
+    :follows(_, _) => 0
     :burst(begun) => begun
     :batch(batch) => Int(batch.begun == 0)
   }
@@ -95,7 +114,7 @@ internal fn Source.explain(self, clause: Clause, is_closing: Bool) -> Hold {
     text: @quote(clause.span),
     reason: match clause.kind {
       :limit(limit, _) => :full(limit)
-      :follows(stage) => :awaiting(@quote(stage))
+      :follows(stage, _) => :awaiting(@quote(stage))
       :batch(batch) if is_closing => :awaiting(batch.closer else panic("it has a closing step"))
       :batch(batch) => :awaiting(@quote(batch.inner))
       :burst(_) => panic("a burst's own counter never holds a step")
@@ -103,9 +122,21 @@ internal fn Source.explain(self, clause: Clause, is_closing: Bool) -> Hold {
   }
 }
 
-internal fn Source.progress(self, span: Span, batch: Batch) -> Progress {
+// One or more finished batches that a stage hasn't started on.
+internal data Backlog { count: Int, stage: Span }
+
+internal fn Source.progress(self, span: Span, batch: Batch, backlog: Backlog?) -> Progress {
   (path, line, column) = @place_of(span.start)
-  Progress { path, line, column, text: @quote(span), count: batch.size, started: batch.filled() }
+  Progress {
+    path,
+    line,
+    column,
+    text: @quote(span),
+    count: batch.size,
+    started: batch.filled(),
+    waiting: backlog?.count else 0,
+    waiting_for: backlog.map(owed => @quote(owed.stage)),
+  }
 }
 
 // Returns an offset's path, line and column.

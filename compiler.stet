@@ -5,7 +5,7 @@ part proofs/compiler
 import fnv
 import scan
 import ./batches { Batch }
-import ./clauses { BatchClause, Clause, Hold, Progress, Source }
+import ./clauses { Backlog, BatchClause, Clause, Hold, Progress, Source }
 import ./counters {
   Chains, Count, CounterId, Counters, Link, Move, chain_end, leads_to, starting, touches,
 }
@@ -227,11 +227,19 @@ internal fn Paths.progress(self, state: Counters) -> List<Progress> {
   var all = List<Progress>()
   for id, batch in state.batches {
     if @links[id].is_batch {
-      all.push(@wording.source.progress(@wording.clauses[id].span, batch))
+      all.push(@wording.source.progress(@wording.clauses[id].span, batch, @backlog_of(id, state)))
     }
   }
 
   all
+}
+
+// The counter of a `;` is added just before those of the stage that it comes after.
+fn Paths.backlog_of(self, batch: Size, state: Counters) -> Backlog? {
+  between = try CounterId.of(batch - 1)
+  :follows(earlier, stage) = @wording.clauses[between].kind else return none
+  if earlier != @wording.clauses[batch].span or state.is_zero(between) { return none }
+  Backlog { count: state.value(between), stage }
 }
 
 fn Draft.compile(expressions: [Expression], take source: Source) -> Draft {
@@ -332,7 +340,7 @@ fn Draft.add_sequence(edit self, stages: [Expression], path: u32, outer: Chains)
     span = Span { start: stage.span.start, end: stages[at + 1].span.end }
     between = @add_counter(
       Link {},
-      Clause { span, kind: :follows(stage.span) },
+      Clause { span, kind: :follows(stage.span, stages[at + 1].span) },
       proof_only(Purpose { path, outward: Chains {}, starter: stages[at + 1], finisher: stage }),
     )
     @add(stage, path, Chains { on_start, on_finish: between })

@@ -112,6 +112,12 @@ internal fn Counters.is_zero(self, id: CounterId) -> Bool {
   @cells[id] <= 0
 }
 
+internal fn Counters.value(self, id: CounterId) -> Int {
+  claim id < @counts().size and result == @counts()[id].value
+
+  Int(max(@cells[id], 0)) + @surplus[id]
+}
+
 internal fn Counters.prefetch(self, id: CounterId) { @cells.prefetch(id) }
 
 // Has `give_permissions` report the next refill of a counter that has run out.

@@ -248,6 +248,7 @@ test "progress shows each finished batch until the stage after its `;` starts on
     expect line.progress().size == backlogs.size
     for at, batch in line.progress() {
       model.Backlog { count, stage } = backlogs[at]
+      expect batch.waiting == count
       ending: Text = if count > 0 { ", with {count} waiting for `{stage}`" } else { "" }
       expect "{batch}".ends_with("is at {batch.started} of {batch.count}{ending}")
     }
