@@ -1,5 +1,6 @@
 // Tries README.md's remedy for a starved closing step, with any number of loading tasks.
 
+import random
 import sim
 import tasks
 import ./pathexpr { Gate, NotStarted, Paths, run }
@@ -62,4 +63,17 @@ fn Press.strokes_after_crack(self) -> Int {
 
 test "a cracked die takes at most two more strokes, with few loaders or many" {
   expect Press { loaders: each(1, 10, 100, 500) }.strokes_after_crack() <= 2
+}
+
+test "that holds whatever the loaders, their speed and the moment of the crack" (seed: u32) {
+  var rng = random.new(seed)
+  press = Press {
+    loaders: 1 + rng.below(60),
+    load_time: 1ms * rng.below(6),
+    stamp_time: 1ms * (1 + rng.below(5)),
+    cracks_at: 1 + rng.below(30),
+    delay: 1ms * rng.below(10),
+  }
+
+  expect press.strokes_after_crack() <= 2
 }
