@@ -81,20 +81,23 @@ Each new gate or scheduler begins with a part-filled batch, in which 320 have st
 - if the change comes first, as in `1:(change_bin; 40*(stamp))`. There a new shift begins with a change anyway.
 
 ### A starved closing step
-A closing step waits until no member is under way, and new members may pass it meanwhile. With only the first path below, a busy press always has a blank in it, so a die that cracks at 13 strokes may take all 487 that are left. Add a step that stops the feed:
+A closing step waits until no member is under way, and new members may pass it meanwhile. With only the first path below, a busy press always has a blank in it, so a die that cracks at 13 strokes may take all 487 that are left. Add a step that stops the feed, and one that keeps the loaders from queuing ahead of it:
 
 ```
 path 1:(500*(2:(load; stamp)) until crack; change_die) end
 path 1:(load, stop_feed) end
+path 1:(feed) end
 ```
 
-Then enter `crack` inside it:
+Then enter every load inside `feed`, and `crack` inside `stop_feed`:
 
 ```
+pathexpr.run(feed, () => pathexpr.run(load, () => Console.print("loading a blank")))
+
 pathexpr.run(stop_feed, () => pathexpr.run(crack, () => Console.print("the die has cracked")))
 ```
 
-Nothing is loaded while `stop_feed` runs, so the die then stamps only the blanks that are in the press, which is at most 2. The second path also keeps loads to one at a time.
+From the moment that you ask for `stop_feed`, the die stamps only the blanks that are in the press, which is at most 2, however many loaders there are. They wait at `feed`, so `stop_feed` waits only for the load that's under way, and nothing is loaded while it runs. Without `feed`, it would wait behind every older load. The remedy also keeps loads to one at a time.
 
 ## The calls
 | Call | What it does |

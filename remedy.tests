@@ -8,11 +8,14 @@ import ./pathexpr { Gate, NotStarted, Paths, run }
 const rules = """
   path 1:(500*(2:(load; stamp)) until crack; change_die) end
   path 1:(load, stop_feed) end
+  path 1:(feed) end
   """
 
 fn pause(time: Duration) { _ = tasks.sleep(time) }
 
-fn load_blank(paths: Paths, time: Duration) { run(paths.step("load"), () => pause(time)) }
+fn load_blank(paths: Paths, time: Duration) {
+  run(paths.step("feed"), () => run(paths.step("load"), () => pause(time)))
+}
 
 // The die cracks once `cracks_at` blanks have started, and the feed is stopped `delay` later.
 data Press {
