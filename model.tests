@@ -231,13 +231,21 @@ pub fn random_path(edit rng: random.Rng) -> Tree {
   random_tree(edit rng, names[..used])
 }
 
-pub fn random_batch(edit rng: random.Rng, names: [Text], closer: Text?) -> Tree {
+// Returns a batch with a stage after it, over names that `random_paths` doesn't use.
+pub fn random_bins(edit rng: random.Rng) -> Tree {
+  loop {
+    path = Tree.then(random_batch(edit rng, ["f", "g"], "h"), random_tree(edit rng, ["i", "j"]))
+    if satisfies([path], []) { return path }
+  }
+}
+
+fn random_batch(edit rng: random.Rng, names: [Text], closer: Text?) -> Tree {
   n = 1 + rng.below(3)
   carried: Int? = if rng.below(3) > 0 { rng.below(n) } else { none }
   :batch(n, random_tree(edit rng, names), carried, closer)
 }
 
-pub fn random_tree(edit rng: random.Rng, names: [Text]) -> Tree {
+fn random_tree(edit rng: random.Rng, names: [Text]) -> Tree {
   match rng.below(10) {
     0 | 1 | 2 => {
       limit = [0, 1, 1, 1, 1, 1, 1, 1, 1, 1, 1, 2, 2, 2, 2, 3][rng.below(16)]

@@ -236,11 +236,7 @@ test "the clauses that are named are those that starting would break" (seed: u32
 
 test "progress shows each finished batch until the stage after its `;` starts on it" (seed: u32) {
   var rng = random.new(seed)
-  bins = Tree.then(
-    model.random_batch(edit rng, ["f", "g"], "h"),
-    model.random_tree(edit rng, ["i", "j"]),
-  )
-  var plain = PlainScheduler { trees: model.random_paths(edit rng) + [bins] }
+  var plain = PlainScheduler { trees: model.random_paths(edit rng) + [model.random_bins(edit rng)] }
   var line = scheduler_for(model.description_of(plain.trees))
   for _ in 0..50 {
     act_on_both(edit rng, edit line, edit plain)
