@@ -1,0 +1,120 @@
+// Stops a line of tasks in each way that there is, and looks at what runs afterward.
+
+import cores
+import sim
+import tasks
+import ./pathexpr { Gate, NotStarted, Paths, Step, enter, enter_reporting, run }
+
+fn pause(time: Duration) { _ = tasks.sleep(time) }
+
+// What the tasks themselves did, or were told.
+locked port Witness = Diary { note, count }
+
+type Diary { entries: List<Text> = [] }
+
+fn Diary.note(edit self, take entry: Text) { @entries.push(entry) }
+
+fn Diary.count(self, beginning: Str) -> Int {
+  @entries.count(entry => entry.starts_with(beginning))
+}
+
+type Way = by_run | by_pass | reporting
+
+fn Way.run<E>(self, step: Step, timeout: Duration, work: fn() fails E) fails E | NotStarted {
+  if self == :by_run { return run(step, timeout, work) }
+  _pass = if self == :by_pass {
+    enter(step, timeout)
+  } else {
+    enter_reporting(step, timeout, 30ms, holds => { expect not holds.is_empty() })
+  }
+
+  work()
+}
+
+const die_life = "path 1:(500*(1:(stamp)); change_die) end"
+
+data Jam {}
+
+// Has each of `count` tasks run a stamp of 1 s. With `jams`, the first fails after 100 ms.
+fn stamp_in_turn(stamp: Step, count: Int, way: Way, jams: Bool = false) {
+  tasks.each_index(
+    count,
+    at => way.run(stamp, forever, () => {
+      Witness.note("ran")
+      if jams and at == 0 {
+        pause(100ms)
+        fail Jam {}
+      }
+
+      pause(1s)
+    }) catch NotStarted(refusal) {
+      Witness.note("{refusal}")
+    },
+  ) catch Jam(_) {}
+}
+
+// Checks that of 100 stamps, the rest were told `refusal` and left no trace.
+fn expect_stopped(stamp: Step, most_stamps: Int, refusal: Str) {
+  stamps = Witness.count("ran")
+  expect 1 <= stamps <= most_stamps and Witness.count(refusal) == 100 - stamps
+  expect Gate.take_record()?.size == 2 * stamps and Gate.progress()[0].started == stamps
+  expect Gate.waiters() == []
+  expect enter(stamp, 0s) succeeds
+}
+
+type Cause = cancel | deadline | jam
+
+test "a line of tasks that's canceled doesn't go on stamping" {
+  paths = pathexpr.compile(die_life)
+  (stamp, way, cause) = (paths.step("stamp"), each(Way.all), each(Cause.all))
+  with Gate = pathexpr.new_gate(paths, is_recording: true), Witness = Diary {} {
+    match cause {
+      :cancel => tasks.cancel_when(() => stamp_in_turn(stamp, 100, way), () => pause(100ms))
+      :deadline => tasks.limit_waits(100ms, () => stamp_in_turn(stamp, 100, way))
+      :jam => stamp_in_turn(stamp, 100, way, jams: true)
+    }
+
+    ending = if cause == :deadline { "timed out" } else { "was canceled" }
+    expect_stopped(stamp, 2, "`stamp` {ending}: `1:(stamp)`")
+  }
+}
+
+test "when four threads are canceled together, at most one more stamp runs on each" {
+  paths = pathexpr.compile(die_life)
+  stamp = paths.step("stamp")
+  with Gate = pathexpr.new_gate(paths, is_recording: true), Witness = Diary {} {
+    simulate(
+      only: [],
+      () => tasks.cancel_when(
+        () => cores.each(4, _ => stamp_in_turn(stamp, 25, :by_run)),
+        () => pause(100ms),
+      ),
+    )
+    expect_stopped(stamp, 5, "`stamp` was canceled")
+  }
+}
+
+test "waits time out behind a stamp that computes, and the turn goes to the next" {
+  sim.set_max_delay(0ms)
+  paths = pathexpr.compile("path 1:(stamp) end")
+  (stamp, way) = (paths.step("stamp"), each(Way.all))
+  with Gate = pathexpr.new_gate(paths, is_recording: true), Witness = Diary {} {
+    tasks.each_index(
+      101,
+      at => way.run(stamp, if 0 < at < 100 { 100ms } else { forever }, () => {
+        Witness.note("ran {at}")
+        if at == 0 {
+          pause(10ms)
+          sim.block_core(200ms)
+        }
+      }) catch NotStarted(refusal) {
+        Witness.note("{refusal}")
+      },
+    )
+
+    expect Witness.count(
+      "`stamp` timed out: `1:(stamp)` (path 1, line 1, column 6) is at its limit of 1"
+    ) == 99
+    expect Witness.count("ran 100") == 1 and Gate.take_record()?.size == 4
+  }
+}
