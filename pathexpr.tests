@@ -610,3 +610,87 @@ test "a busy press starves its closing step, unless that's entered with the feed
     expect Gate.holds(paths.step("change_die")) == []
   }
 }
+
+// One request for a step. It had to start by `limit`, and `turn` is when the gate started it.
+data Attempt { unit: Int, limit: MonotonicTime, turn: MonotonicTime? = none }
+
+// Has each attempt, by its operation's number.
+shared port Attempts = Logbook { add, note_turn, get }
+
+type Logbook { attempts: List<Attempt> = [] }
+
+fn Logbook.add(edit self, attempt: Attempt) -> Int {
+  @attempts.push(attempt)
+  @attempts.size - 1
+}
+
+fn Logbook.note_turn(edit self, number: Int, time: MonotonicTime) { @attempts[number].turn = time }
+
+fn Logbook.get(self, number: Int) -> Attempt { @attempts[number] }
+
+// Returns the attempts that the gate has just started.
+fn note_turns() -> List<Attempt> {
+  (Gate.take_record() else panic("it's recording")).filter_map(event => {
+    if event.kind != :started { return none }
+    Attempts.note_turn(event.number, Clock.monotonic())
+    expect Clock.monotonic() <= Attempts.get(event.number).limit
+    Attempts.get(event.number)
+  })
+}
+
+// Asks for a step with a drawn timeout and deadline. Its work may both sleep and compute.
+fn attempt(edit rng: random.Rng, step: Step, unit: Int) {
+  timeout = [0ms, 3ms, 8ms, 20ms, 1h, 1h][rng.below(6)]
+  deadline = [2ms, 9ms, 2h, 2h][rng.below(4)]
+  tasks.limit_waits(deadline, () => {
+    if not tasks.may_wait() { return }
+    limit = Clock.monotonic() + min(timeout, tasks.deadline_left())
+    number = Attempts.add(Attempt { unit, limit })
+    pass = (if rng.below(4) > 0 {
+      enter(step, timeout)
+    } else {
+      enter_reporting(step, timeout, timeout / 3 + 1ms, holds => { expect not holds.is_empty() })
+    }) catch NotStarted(refusal) {
+      expect Attempts.get(number).turn is none and not refusal.holds.is_empty()
+      expect Clock.monotonic() >= limit or refusal.reason == :by_sibling
+      return
+    }
+
+    _ = note_turns()
+    expect Attempts.get(number).turn is some(turn) and Clock.monotonic() - turn < 1m
+    was_canceled = tasks.cancel_reason() == :by_sibling
+    pause(1ms * rng.below(4))
+    if rng.below(3) == 0 { sim.block_core(1ms * rng.below(15)) }
+    pass.leave()
+    next = note_turns()
+    expect not was_canceled or next.all(other => other.unit != unit)
+  })
+}
+
+test "no turn comes after a wait's time is up, or passes from one canceled wait to another" (
+  seed: u32,
+) {
+  sim.set_max_delay(0ms)
+  var rng = random.new(seed)
+  paths = compile(model.description_of(model.random_paths(edit rng)))
+  steps = paths.step_names().map(name => paths.step(name))
+  lifetimes = [1ms * rng.below(40), 24h, 24h]
+  with Gate = eager_gate(paths), Attempts = Logbook {} {
+    tasks.each_index(
+      3,
+      unit => tasks.isolated(
+        () => tasks.cancel_when(
+          () => tasks.each_index(5, task => {
+            var own_rng = random.new(100 * Int(seed) + 10 * unit + task)
+            for _ in 0..6 {
+              attempt(edit own_rng, steps[own_rng.below(steps.size)], unit)
+            }
+          }),
+          () => pause(lifetimes[unit]),
+        )
+      ),
+    )
+
+    expect Gate.waiters() == []
+  }
+}
