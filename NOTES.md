@@ -14,6 +14,7 @@ None.
 8. A batch is never empty, and never has more than its count. The clauses around it see it start once, and see it finish once, just when that many have finished or it has been closed. One that's carried over has already started.
 9. A closing step never runs beside a member of its batch, or beside itself. The clauses around the batch never hold it.
 10. What is carried over counts once, in its clause's first batch alone.
+11. A wait that fails takes nothing, isn't recorded, and counts in no batch.
 
 ## Other rules
 - The notation is that of open path expressions, as in Path Pascal. So a comma alone excludes nothing, and a choice of one at a time is `1:(a, b)`.
@@ -27,7 +28,8 @@ None.
 - A gate can't be copied. Call `new_gate` for each.
 - A description needs at least one path.
 - A text is the same description with or without its byte order mark, so the two share their steps. A mistake's `offset` still counts the mark's three bytes.
-- A thread whose turn comes just as its wait runs out goes ahead.
+- A thread whose turn comes just as its wait runs out goes ahead, however late it notices. Stet gives a task's deadline only to the millisecond, so for that, "just as" lasts up to 1 ms. But if the finishing task is past its own deadline, a wait with under 1 ms left fails.
+- A canceled wait that goes ahead first pauses for about 1 ms, if anyone is still in line.
 - A task that a panic or a limit stops while it waits is never started. If its turn had just come, its step is recorded as started and finished, though its work may not have begun.
 - A task that's already canceled starts nothing, even if its step is allowed.
 - On a thread where several tasks wait, a step may start a little before its task is woken, so that busy threads can take turns. That's up to about 0.1 ms, or 2 ms if the thread has other work. The order of starts doesn't change.

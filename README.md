@@ -24,7 +24,7 @@ fn main() {
 }
 ```
 
-Add it to a program with `stet add DIR toolroom/pathexpr`, and put `may use tasks` below its entry in package.stet. demo/main.stet is a longer example, which prints what holds each thread and the recorded order. Build it with `stet build demo/main.stet -o tmp/demo`.
+Add it to a program with `stet add DIR toolroom/pathexpr`, and put `may use tasks, Clock` below its entry in package.stet. A gate reads the clock only to tell when a wait's time is up. demo/main.stet is a longer example, which prints what holds each thread and the recorded order. Build it with `stet build demo/main.stet -o tmp/demo`.
 
 ## The notation
 A description is one or more of `path … end`, and all of them have to hold. `#` begins a comment, which runs to the next line feed. One that goes on past another kind of line break, such as a lone carriage return, is refused. One byte order mark at the very beginning is ignored, and counts in no column.
@@ -116,6 +116,10 @@ A wait that times out or is canceled fails with `NotStarted`, which lists the cl
 
     `stamp` timed out: `load; stamp` (path 1, line 1, column 9) is waiting for `load` to finish
 
+It takes nothing, isn't recorded, and counts in no batch.
+- If its timeout or its task's deadline passes before its turn comes, it fails even if its thread was too busy to notice, and the turn goes to the next that's allowed. With a timeout of 0s, a step goes ahead if it needn't wait.
+- A start can't be taken back, so a wait whose turn comes before its task can hear of a cancel goes ahead. Before it does, it lets the rest of the line hear of the cancel and leave. One finish can give several their turns at once, as when it opens a burst or a batch, so work that must never begin after a cancel should test `tasks.is_canceled()`.
+
 A simulation with its own event loop can use a `Scheduler`, which has the same rules and never waits:
 
 ```
@@ -180,7 +184,7 @@ These hold of a `Scheduler`, which the gate runs under its lock, for every descr
 These are proved of the gate, in pathexpr.stet:
 - It says that an operation has started just when the scheduler has started it, and `enter` returns a pass only after such an answer. That `enter` asks about its own operation is only tested.
 - Leaving ends the operation, and no other that's running. Leaving again, or at another gate, changes nothing in the scheduler.
-- Taking a waiting operation out of line uses no permissions, and adds nothing to the record. It isn't proved that a cancel or a timeout takes it out before its turn comes. Today its step may still run and be recorded, as REVIEWS.md shows.
+- Taking a waiting operation out of line uses no permissions, and adds nothing to the record. That a cancel or a timeout takes it out before its turn comes is only tested.
 
 These are proved of batches, in proved.stet. They assume that nothing finishes before it starts, and that a closing step isn't also a member of its batch. The package enforces both, but that isn't part of this proof.
 - Each member is in one batch. No batch is empty or has more than its count. The clauses around it see it start once, or have it under way from the outset.

@@ -14,6 +14,7 @@ import scan
 import tasks
 import ./clauses
 import ./compiler
+import ./deadlines { Deadlines }
 import ./record
 import ./scheduler
 import ./stops { Stops }
@@ -42,10 +43,13 @@ pub locked port Gate = GateState
 
 // It's unique because a copy would issue the same passes, and accept this one's.
 // `last_loner` is the latest operation that waited with no crew, and its task's unit of work.
+// `overdue` has what held each wait that the gate ended, by its number, until its task asks.
 pub unique port type GateState {
   scheduler: Scheduler,
   wakes: Wakes = Wakes.new(),
   stops: Stops = Stops.new(),
+  deadlines: Deadlines = Deadlines.new(),
+  overdue: Map<Int, List<Hold>> = Map(),
   last_loner: (Ticket, tasks.UnitId)? = none,
 }
 
@@ -85,7 +89,16 @@ NotStarted is Shown {
 pub fn run<R: Any, E>(step: Step, timeout: Duration = forever, work: fn() -> R fails E) -> R
     fails E | NotStarted uses tasks, Gate {
   pass = enter(step, timeout)
-  result = work()
+
+  // After a cancel, the thread's other tasks get to leave the line before this finish starts them.
+  // A task that has a deadline doesn't ask, or `tasks.within` would take late work for cut short.
+  may_ask = tasks.deadline_left() >= forever
+  result = work() catch e {
+    if may_ask and tasks.is_canceled() { let_others_run() }
+    fail e
+  }
+
+  if may_ask and tasks.is_canceled() { let_others_run() }
   pass.leave()
   result
 }
@@ -100,7 +113,7 @@ pub fn enter(step: Step, timeout: Duration = forever) -> Pass fails NotStarted u
       or Gate.withdraw returned none
   }
 
-  enter_by(step, only_waits: timeout > 0s, (ticket, wait) => {
+  enter_by(step, timeout, only_waits: timeout > 0s, (ticket, wait) => {
     if wait.max_looks is some(max_looks) {
       return tasks.limit_waits(timeout, () => {
         looks = wakes.look_out(wait.key, max_looks)
@@ -137,7 +150,7 @@ pub fn enter_reporting(
       or Gate.withdraw returned none
   }
 
-  enter_by(step, only_waits: false, (ticket, wait) => tasks.limit_waits(timeout, () => {
+  enter_by(step, timeout, only_waits: false, (ticket, wait) => tasks.limit_waits(timeout, () => {
     while Gate.holds_while_waiting(ticket, step) is some(holds) {
       report(holds)
       if wait.key.wait_until(interval, () => Gate.arrive(ticket)) { break }
@@ -150,13 +163,13 @@ pub fn enter_reporting(
 
 // Calls `wait` if the step has to get in line. That returns whether it saw the step start.
 // `only_waits` says that it runs none of the caller's code, so it can be trusted to pass wakes on.
-fn enter_by(step: Step, only_waits: Bool, wait: fn(Ticket, Wait) -> Bool) -> Pass fails NotStarted
-    uses tasks, Gate {
+fn enter_by(step: Step, timeout: Duration, only_waits: Bool, wait: fn(Ticket, Wait) -> Bool) -> Pass
+    fails NotStarted uses tasks, Gate {
   if not tasks.may_wait() { fail Gate.explain_refusal(step, why_wait_ended()) }
 
   // The panic is out here, since one in an edit of the gate would end the whole process.
-  (ticket, in_line) =
-    Gate.request(step, only_waits) else panic("the step isn't from this gate's description")
+  (ticket, in_line) = Gate.request(step, only_waits, timeout)
+    else panic("the step isn't from this gate's description")
 
   // This comes before the wait, so that a task that's stopped in line leaves it.
   pass = Pass { ticket }
@@ -164,12 +177,26 @@ fn enter_by(step: Step, only_waits: Bool, wait: fn(Ticket, Wait) -> Bool) -> Pas
   saw_start = wait(ticket, how)
   if how.end_wake is some(end_wake) { end_wake.cancel() }
 
-  // If its turn came as the wait ran out, it goes ahead, since a start can't be taken back.
+  // If its turn came first, it goes ahead, since a start can't be taken back.
   if not saw_start and Gate.withdraw(ticket, step, why_wait_ended()) is some(refusal) {
     fail refusal
   }
 
+  if tasks.is_canceled() { let_line_hear() }
   pass
+}
+
+// A canceled wait that goes ahead mustn't pass its turn to another. So those that were canceled
+// with it get to leave the line first. The sleep is for other threads, and for any order of this
+// one's.
+fn let_line_hear() uses tasks, Gate {
+  let_others_run()
+  if Gate.has_waiters() { _ = as_cleanup(() => tasks.sleep(1ms)) }
+}
+
+// A canceled task's sleeps end at once, but it can always wait for a task that it starts.
+fn let_others_run() uses tasks {
+  tasks.each_index(1, _ => {})
 }
 
 fn why_wait_ended() -> tasks.CancelReason uses tasks { tasks.cancel_reason() else :timed_out }
@@ -186,13 +213,19 @@ pub fn GateState.waiters(self) -> List<Waiter> { @scheduler.waiters() }
 // Returns the starts and finishes since the last call, in order, or none if it isn't recording.
 pub fn GateState.take_record(edit self) -> List<Event>? { @scheduler.take_record() }
 
+internal fn GateState.has_waiters(self) -> Bool { @scheduler.has_waiters() }
+
 // Only a lookout has `max_looks`.
 internal data Wait { key: tasks.Notify, max_looks: Int?, end_wake: tasks.EndWake? }
 
 // Returns a ticket, with how to wait if it's in line. Returns none for
 // another description's step.
-internal fn GateState.request(edit self, step: Step, only_waits: Bool) -> (Ticket, Wait?)?
-    uses tasks {
+internal fn GateState.request(
+  edit self,
+  step: Step,
+  only_waits: Bool,
+  timeout: Duration = forever,
+) -> (Ticket, Wait?)? uses tasks, Clock {
   claim (result is not none) == (old @scheduler).paths.has(step)
   claim if result is some((issued, wait)) {
     issued.step == step.index
@@ -202,6 +235,7 @@ internal fn GateState.request(edit self, step: Step, only_waits: Bool) -> (Ticke
   if not @scheduler.paths.has(step) { return none }
   ticket = @scheduler.request(step)
   if @has_started(ticket) { return (ticket, none) }
+  @deadlines.add(ticket, timeout)
   unit = tasks.current_unit()
   crew = if only_waits { @crew_for(ticket, unit) } else { none }
   key = @wakes.enlist(ticket.slot, crew)
@@ -225,10 +259,14 @@ fn GateState.crew_for(edit self, ticket: Ticket, unit: tasks.UnitId) -> CrewId? 
 
 fn GateState.has_started(self, ticket: Ticket) -> Bool { @scheduler.status(ticket) == :running }
 
+// Once a wait has ended, its slot in `wakes` may be someone else's.
+fn GateState.has_ended(self, ticket: Ticket) -> Bool { @scheduler.status(ticket) == :ended }
+
 // For a task that has been woken. Returns whether its operation has started.
 internal fn GateState.arrive(edit self, ticket: Ticket) -> Bool uses tasks {
   claim result == (@scheduler.status(ticket) == :running) and identical(@scheduler, old @scheduler)
 
+  if @has_ended(ticket) { return false }
   @wakes.arrive(ticket.slot, slot => @scheduler.prefetch(slot))
   @has_started(ticket)
 }
@@ -237,6 +275,7 @@ internal fn GateState.arrive(edit self, ticket: Ticket) -> Bool uses tasks {
 internal fn GateState.end_lookout(edit self, ticket: Ticket, looks: Int) -> Bool uses tasks {
   claim result == (@scheduler.status(ticket) == :running) and identical(@scheduler, old @scheduler)
 
+  if @has_ended(ticket) { return false }
   @wakes.judge_lookout(ticket.slot, looks, @scheduler.requests_after(ticket))
   @arrive(ticket)
 }
@@ -244,7 +283,7 @@ internal fn GateState.end_lookout(edit self, ticket: Ticket, looks: Int) -> Bool
 internal fn GateState.holds_while_waiting(self, ticket: Ticket, step: Step) -> List<Hold>? {
   claim (result is none) == (@scheduler.status(ticket) == :running)
 
-  if @has_started(ticket) { none } else { @holds(step) }
+  if @has_started(ticket) { none } else { @overdue.get(ticket.number) else @holds(step) }
 }
 
 // Takes an operation out of line, and says what held it. Returns none if it has started.
@@ -258,10 +297,13 @@ internal fn GateState.withdraw(
   claim @scheduler.status(ticket) == if result is none { :running } else { :ended }
   claim @scheduler.has_same_permissions_as(old @scheduler)
 
-  @wakes.pass_on(ticket.slot, _ => {})
-  if @has_started(ticket) { return none }
+  if not @has_ended(ticket) {
+    @wakes.pass_on(ticket.slot, _ => {})
+  }
+
+  holds = try @holds_while_waiting(ticket, step)
   _ = @scheduler.withdraw(ticket)
-  @explain_refusal(step, reason)
+  NotStarted { step: @scheduler.paths.name_of(step), reason, holds }
 }
 
 internal fn GateState.explain_refusal(self, step: Step, reason: tasks.CancelReason) -> NotStarted {
@@ -270,7 +312,7 @@ internal fn GateState.explain_refusal(self, step: Step, reason: tasks.CancelReas
 
 // Ends an operation in whatever state it's in. A cleanup may run twice, so this is safe to repeat.
 // Returns false for another gate's ticket, whose number may stand for someone else here.
-internal fn GateState.leave(edit self, ticket: Ticket) -> Bool uses tasks {
+internal fn GateState.leave(edit self, ticket: Ticket) -> Bool uses tasks, Clock {
   claim result == (old @scheduler).has(ticket)
   claim if result { @scheduler.status(ticket) == :ended }
   claim if not result or (old @scheduler).status(ticket) == :ended {
@@ -285,13 +327,27 @@ internal fn GateState.leave(edit self, ticket: Ticket) -> Bool uses tasks {
   if not @scheduler.has(ticket) { return false }
   if @has_started(ticket) {
     if @stops.has_news() { @withdraw_stopped() }
+    while @deadlines.next_overdue(@scheduler) is some(late) { @withdraw_overdue(late) }
     started = @scheduler.finish_running(ticket)
     for at in 0..started.size() { @wakes.ring(started.at(at).slot) }
   } else {
     _ = @scheduler.withdraw(ticket)
+    _ = @overdue.swap_remove(ticket.number)
   }
 
   true
+}
+
+// Takes a wait out of line for its task, which its own timer will wake.
+fn GateState.withdraw_overdue(edit self, late: Ticket) uses tasks {
+  claim @scheduler.has_same_permissions_as(old @scheduler)
+  claim every ticket: Ticket {
+    @scheduler.is_running(ticket) == (old @scheduler).is_running(ticket)
+  }
+
+  @overdue[late.number] = @holds(@scheduler.paths.step_at(late.step))
+  @wakes.pass_on(late.slot, _ => {})
+  _ = @scheduler.withdraw(late)
 }
 
 // Takes stopped tasks out of line, since a step that started for one would never be done.

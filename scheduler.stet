@@ -78,6 +78,8 @@ internal fn Scheduler.prefetch(self, slot: u32) {
   for chains in @paths.chains_of(slot) { @dispatcher.ledger.counters.prefetch(chains.on_finish) }
 }
 
+internal fn Scheduler.has_waiters(self) -> Bool { @dispatcher.tickets.has_waiting() }
+
 internal fn Scheduler.waiting_tickets(self) -> List<Ticket> { @dispatcher.tickets.all_waiting() }
 
 // Returns the operations that are in line, oldest first.

@@ -87,7 +87,10 @@ test "when four threads are canceled together, at most one more stamp runs on ea
       only: [],
       () => tasks.cancel_when(
         () => cores.each(4, _ => stamp_in_turn(stamp, 25, :by_run)),
-        () => pause(100ms),
+        () => {
+          while Witness.count("ran") == 0 { pause(10ms) }  // A simulation may start threads late.
+          pause(100ms)
+        },
       ),
     )
     expect_stopped(stamp, 5, "`stamp` was canceled")
@@ -116,5 +119,45 @@ test "waits time out behind a stamp that computes, and the turn goes to the next
       "`stamp` timed out: `1:(stamp)` (path 1, line 1, column 6) is at its limit of 1"
     ) == 99
     expect Witness.count("ran 100") == 1 and Gate.take_record()?.size == 4
+  }
+}
+
+test "a die change that's stopped with a line of stamps doesn't let them all in" {
+  sim.set_max_delay(0ms)
+  paths = pathexpr.compile("path 1:(change_die; 500*(stamp)) end")
+  (deadline, cancel) = each((100ms, 1h), (forever, 100ms))
+  with Gate = pathexpr.new_gate(paths), Witness = Diary {} {
+    tasks.limit_waits(
+      deadline,
+      () => tasks.cancel_when(
+        () => tasks.each_index(2, at => {
+          if at == 0 { return run(paths.step("change_die"), () => pause(1s)) }
+          stamp_in_turn(paths.step("stamp"), 100, :by_run)
+        }),
+        () => pause(cancel),
+      ),
+    )
+
+    expect Witness.count("ran") == 0 and Witness.count("`stamp`") == 100
+  }
+}
+
+test "a wait whose turn came in time goes ahead, though its thread notices late" {
+  sim.set_max_delay(0ms)
+  paths = pathexpr.compile("path 1:(stamp) end")
+  stamp = paths.step("stamp")
+  with Gate = pathexpr.new_gate(paths) {
+    tasks.each_index(2, at => {
+      expect run(stamp, if at == 0 { 0s } else { 100ms }, () => pause(99ms)) succeeds
+      sim.block_core(200ms)
+    })
+  }
+}
+
+test "a step that computes past its deadline still counts as whole work" {
+  paths = pathexpr.compile("path stamp end")
+  with Gate = pathexpr.new_gate(paths) {
+    expect tasks.within(100ms, () => run(paths.step("stamp"), () => sim.block_core(200ms)))
+      is :whole(_)
   }
 }

@@ -122,6 +122,14 @@ fn Tickets.waiting_in(self, step: u32, slot: u32) -> Ticket {
   Ticket { number: ~@slots[slot], step, slot, owner: @owner }
 }
 
+internal fn Tickets.has_waiting(self) -> Bool {
+  for step, queue in @queues {
+    if queue.oldest is not none or @waiting_at_home(u32(step)) is not none { return true }
+  }
+
+  false
+}
+
 // Returns every waiting operation, oldest first.
 internal fn Tickets.all_waiting(self) -> List<Ticket> {
   var waiting = List<Ticket>()

@@ -1,0 +1,81 @@
+// Notices the waits whose time is up. Their own tasks can't be relied on to leave the line in time,
+// since their threads may be busy.
+//
+// Most waits end long before their deadlines, and keeping those in order would slow every one. So
+// only the deadlines before a near *horizon* are kept in order. The rest are searched as it's
+// passed.
+
+import tasks
+import ./scheduler { Scheduler }
+import ./tickets { Ticket }
+
+// A search takes about 0.3 ms for 100,000 slots.
+const search_interval = 20ms
+
+// A task is told its time left in milliseconds, rounded up, so its deadline may be noted this late.
+const rounding = 1ms
+
+data Deadline { time: MonotonicTime, ticket: Ticket }
+
+fn is_sooner(a: Deadline, b: Deadline) -> Bool { a.time < b.time }
+
+// These may be of waits that have ended. With no `horizon`, none that's in line has a deadline.
+internal type Deadlines {
+  latest: List<Deadline?> = [],  // for each slot
+  near: Heap<Deadline> = Heap(),
+  horizon: MonotonicTime? = none,
+}
+
+internal fn Deadlines.new() -> Deadlines { Deadlines {} }
+
+// Notes that the calling task is about to wait, until `timeout` or its own deadline.
+internal fn Deadlines.add(edit self, ticket: Ticket, timeout: Duration) uses tasks, Clock {
+  time_left = min(max(timeout, 0s), tasks.deadline_left())
+  if time_left >= forever { return }
+
+  now = Clock.monotonic()
+  deadline = Deadline { time: now + time_left, ticket }
+  if ticket.slot >= @latest.size { @latest.grow_to(Int(ticket.slot) + 1, none) }
+  @latest[ticket.slot] = deadline
+  if @horizon is none { @horizon = now + search_interval }
+  @keep_if_near(deadline)
+}
+
+fn Deadlines.keep_if_near(edit self, deadline: Deadline) {
+  if @horizon is some(horizon) and deadline.time <= horizon + rounding {
+    @near.push(deadline, is_sooner)
+  }
+}
+
+// Returns an operation that's still in line after its time. The caller has to take it out.
+internal inline fn Deadlines.next_overdue(edit self, line: Scheduler) -> Ticket? uses tasks, Clock {
+  horizon = try @horizon
+  now = Clock.monotonic()
+  if now > horizon { @search(line, now) }
+  while @near.peek() is some(soonest) {
+    Deadline { time, ticket } = copy soonest
+    is_waiting = line.status(ticket) == :waiting
+    if is_waiting and not has_passed(time, now) { break }
+    @near.pop(is_sooner)
+    if is_waiting { return ticket }
+  }
+
+  none
+}
+
+fn Deadlines.search(edit self, line: Scheduler, now: MonotonicTime) {
+  @near.clear()
+  @horizon = none
+  for slot in 0..@latest.size {
+    if copy @latest[slot] is some(deadline) and line.status(deadline.ticket) == :waiting {
+      @horizon = now + search_interval
+      @keep_if_near(deadline)
+    }
+  }
+}
+
+// If the calling task's own deadline has passed, one that's within the rounding is taken for the
+// same.
+fn has_passed(time: MonotonicTime, now: MonotonicTime) -> Bool uses tasks {
+  time < now or (time < now + rounding and tasks.cancel_reason() == :timed_out)
+}
