@@ -161,3 +161,63 @@ test "a step that computes past its deadline still counts as whole work" {
       is :whole(_)
   }
 }
+
+// Its cleanup runs a step, which takes `time`.
+unique type Setter { step: Step, time: Duration = 0s } cleanup park_tools(step, time)
+
+fn park_tools(step: Step, time: Duration) {
+  start = Clock.monotonic()
+  run(step, () => {
+    Witness.note("parked after {Clock.monotonic() - start}")
+    pause(time)
+  }) catch refusal {
+    Witness.note("{refusal}")
+  }
+}
+
+type Breakdown = panics | runs_away
+
+fn Breakdown.happen(self) {
+  if self == :panics { panic("the die broke") }
+  var odd = u64(1)
+  while odd != 0 { odd = odd *% 3 }
+}
+
+const cpu_limit = tasks.Limits { cpu: :total(50ms) }
+
+fn recorded(paths: Paths) -> Text {
+  record = Gate.take_record() else panic("it's recording")
+  record
+    .map(event => "{if event.kind == :started { "+" } else { "-" }}{paths.name_of(event.step)} ")
+    .join("")
+}
+
+// A stamp breaks down after 100 ms, and the setters that have come meanwhile then park.
+fn break_down(paths: Paths, breakdown: Breakdown, setters: Int) {
+  expect tasks.isolated(limits: cpu_limit, () => tasks.each_index(1 + setters, at => {
+    if at == 0 {
+      return run(paths.step("stamp"), () => if tasks.sleep(100ms) is :woke { breakdown.happen() })
+    }
+
+    _setter = Setter { step: paths.step("park") }
+    pause(1s)
+  })) fails tasks.StopReport { .. }
+}
+
+test "cleanups park at once after a stamp is stopped, behind any older stamp" {
+  sim.set_max_delay(0ms)
+  sim.allow_panics(1)
+  paths = pathexpr.compile("path 1:(stamp, park) end")
+  (breakdown, setters, outsiders) = (each(Breakdown.all), each(1, 5), each(0, 1))
+  with Gate = pathexpr.new_gate(paths, is_recording: true), Witness = Diary {} {
+    tasks.each_index(1 + outsiders, at => {
+      if at == 0 { return break_down(paths, breakdown, setters) }
+      pause(50ms)
+      run(paths.step("stamp"), () => {})
+    })
+
+    expect Witness.count("parked after 0s") == setters
+    expect recorded(paths)
+      == "+stamp -stamp ".repeat(1 + outsiders) + "+park -park ".repeat(setters)
+  }
+}
