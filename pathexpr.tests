@@ -520,6 +520,69 @@ test "whenever units are stopped, just the steps whose work began are recorded" 
   }
 }
 
+// Its cleanup parks, but only if it needn't wait.
+unique type Parking { step: Step } cleanup park_at_once(step)
+
+fn park_at_once(step: Step) {
+  run(step, 0s, () => Witness.note(:finish("parking"))) catch NotStarted(_) {}
+}
+
+// Makes a value that parks, and then runs its step until it's stopped.
+fn Job.work_and_park(self, paths: Paths) {
+  pause(@delay)
+  Witness.note(:start("parking"))
+  _parking = Parking { step: paths.step("park") }
+  step = paths.step(@name)
+  if @way == :reporting {
+    // Its turn may come during the report, and nobody has been given its pass then.
+    enter_reporting(step, _ => pause(1h)).leave()
+  }
+
+  loop { run(step, () => pause(1s + @time)) }
+}
+
+test "whatever was running or waiting when a unit was stopped, its cleanups get in" (seed: u32) {
+  sim.set_max_delay(0ms)
+  sim.allow_panics(1)
+  var rng = random.new(seed)
+  paths = compile(
+    [
+      "path 1:(a, b, park) end",
+      "path 1:([a], [b], park) end",
+      "path 2:(a, park) end path 1:([b], park) end",
+    ][rng.below(3)]
+  )
+  jobs = List.filled_by(1 + rng.below(6), _ => Job.random(edit rng, ["a", "b"]))
+  lifetime = 500ms * (1 + rng.below(20))
+  gate = GateState {
+    scheduler: Scheduler.new(paths, is_recording: true),
+    stops: Stops.new(waits_per_regular: [1, 3, 4096][rng.below(3)]),
+  }
+
+  with Gate = gate, Witness = Diary {} {
+    expect tasks.isolated(() => tasks.each_index(jobs.size + 1, at => {
+      job = jobs.get(at) else {
+        pause(lifetime)
+        panic("the unit broke")
+      }
+
+      if job.way != :in_own_unit { return job.work_and_park(paths) }
+      expect tasks.isolated(() => job.work_and_park(paths)) succeeds
+    })) fails tasks.StopReport { .. }
+
+    notes = Witness.read()
+    expect notes.count(note => note == :finish("parking"))
+      == notes.count(note => note == :start("parking"))
+
+    // Each step that started has finished just once.
+    events = Gate.take_record() else panic("it's recording")
+    numbers = EventKind.all.map(
+      kind => events.filter(event => event.kind == kind).map(event => event.number).sorted()
+    )
+    expect numbers[0] == numbers[1] and Gate.waiters() == []
+  }
+}
+
 test "a unit that waits once and then ends costs no search for stopped tasks" {
   paths = compile("path 1:(a) end")
   before = tasks.end_wake_count()
