@@ -15,6 +15,7 @@ None.
 9. A closing step never runs beside a member of its batch, or beside itself. The clauses around the batch never hold it.
 10. What is carried over counts once, in its clause's first batch alone.
 11. A wait that fails takes nothing, isn't recorded, and counts in no batch.
+12. A cleanup is never kept waiting by a `run` whose work was stopped along with it. A pass stays valid until it's left or dropped, whatever becomes of the task that got it.
 
 ## Other rules
 - The notation is that of open path expressions, as in Path Pascal. So a comma alone excludes nothing, and a choice of one at a time is `1:(a, b)`.

@@ -132,6 +132,12 @@ expect line.finish(loading) == [stamping]  // These are the operations that it l
 
 A ticket works only with the scheduler that issued it. Any other panics, and `line.has(ticket)` tests for that. `Scheduler.new` uses `tasks`, only to get the id that tells them apart.
 
+### After a panic or a limit
+When a panic or a limit stops a unit of work, its cleanups run one at a time, newest first, and one of them finishes each of its steps. So that no other cleanup waits for those, the gate finishes all the stopped steps as soon as any new request would have to wait. Older operations in line still go first.
+- **That covers steps entered by `run`,** and a call of `enter` or `enter_reporting` that hadn't returned yet.
+- **It doesn't cover a step whose `Pass` you've been given.** The gate can't tell whether you handed that on to work that's still going, so it stays valid until it's left or dropped. If the stopped work still owns it, a cleanup that the step excludes waits until it times out, unless its value was made before the step was entered. So make such values first, or use `run`.
+- **The cleanups of values made inside a stopped `run` can't rely on still being in its step.** It may finish before they run, or while they do, and other steps may then start. They can rely on its work having stopped, on its finishing just once, and on never being kept waiting by it. If a cleanup needs the press to itself, have it run a step of its own. Make its value outside `run`, since after an ordinary return or failure, the values inside are dropped before the step finishes.
+
 ## Take care
 - The oldest *allowed* operation goes first, so a burst that never goes quiet keeps a die change waiting. A batch whose members always overlap does the same to its closing step, unless you [stop the feed](#a-starved-closing-step).
 - A step finishes even if its work fails or panics, so the next in its sequence may start, and it counts in its batch.

@@ -44,10 +44,13 @@ pub locked port Gate = GateState
 // It's unique because a copy would issue the same passes, and accept this one's.
 // `last_loner` is the latest operation that waited with no crew, and its task's unit of work.
 // `overdue` has what held each wait that the gate ended, by its number, until its task asks.
+// `stopped` has the steps whose work was stopped while they ran, though some may have finished
+// since.
 pub unique port type GateState {
   scheduler: Scheduler,
   wakes: Wakes = Wakes.new(),
   stops: Stops = Stops.new(),
+  stopped: List<Ticket> = [],
   deadlines: Deadlines = Deadlines.new(),
   overdue: Map<Int, List<Hold>> = Map(),
   last_loner: (Ticket, tasks.UnitId)? = none,
@@ -60,15 +63,17 @@ pub fn new_gate(take paths: Paths, is_recording: Bool = false) -> GateState uses
 
 // Being inside a step. The step finishes when this is dropped, even by a failure or a panic.
 // That has to happen under the `with` that it came from.
-pub unique type Pass { ticket: Ticket } cleanup return_pass(ticket)
+pub unique type Pass { ticket: Ticket, end_wake: tasks.EndWake? }
+  cleanup return_pass(ticket, end_wake)
 
-fn return_pass(ticket: Ticket) uses tasks, Gate {
+fn return_pass(ticket: Ticket, end_wake: tasks.EndWake?) uses tasks, Gate {
   if not Gate.leave(ticket) { panic("the pass is from another gate") }
+  if end_wake is some(wake) { wake.cancel() }
 }
 
 // Finishes the step now.
 pub fn Pass.leave(take self) uses tasks, Gate {
-  return_pass(@ticket)  // This is quicker than running the cleanup.
+  return_pass(@ticket, @end_wake)  // This is quicker than running the cleanup.
   @cancel_cleanup()
 }
 
@@ -88,7 +93,7 @@ NotStarted is Shown {
 // `work` ends. `timeout` limits only the wait, and with 0s it goes ahead only if it needn't wait.
 pub fn run<R: Any, E>(step: Step, timeout: Duration = forever, work: fn() -> R fails E) -> R
     fails E | NotStarted uses tasks, Gate {
-  pass = enter(step, timeout)
+  pass = enter_quietly(step, timeout, stays_tied: true)
 
   // After a cancel, the thread's other tasks get to leave the line before this finish starts them.
   // A task that has a deadline doesn't ask, or `tasks.within` would take late work for cut short.
@@ -105,15 +110,22 @@ pub fn run<R: Any, E>(step: Step, timeout: Duration = forever, work: fn() -> R f
 
 // Like `run`, but the step lasts until the Pass is dropped, or its `leave` is called.
 pub fn enter(step: Step, timeout: Duration = forever) -> Pass fails NotStarted uses tasks, Gate {
+  claim if succeeds { enter_quietly returned _ }
+
+  enter_quietly(step, timeout, stays_tied: false)
+}
+
+fn enter_quietly(step: Step, timeout: Duration, stays_tied: Bool) -> Pass fails NotStarted
+    uses tasks, Gate {
   // A thread goes ahead only once the gate has said that it started.
   claim if succeeds {
-    Gate.request returned some((_, none))
+    Gate.request returned some((_, none, _))
       or Gate.arrive returned true
       or Gate.end_lookout returned true
       or Gate.withdraw returned none
   }
 
-  enter_by(step, timeout, only_waits: timeout > 0s, (ticket, wait) => {
+  enter_by(step, timeout, only_waits: timeout > 0s, stays_tied: stays_tied, (ticket, wait) => {
     if wait.max_looks is some(max_looks) {
       return tasks.limit_waits(timeout, () => {
         looks = wakes.look_out(wait.key, max_looks)
@@ -144,38 +156,50 @@ pub fn enter_reporting(
 ) -> Pass fails NotStarted uses tasks, Gate {
   require interval > 0s
   claim if succeeds {
-    Gate.request returned some((_, none))
+    Gate.request returned some((_, none, _))
       or Gate.arrive returned true
       or Gate.holds_while_waiting returned none
       or Gate.withdraw returned none
   }
 
-  enter_by(step, timeout, only_waits: false, (ticket, wait) => tasks.limit_waits(timeout, () => {
-    while Gate.holds_while_waiting(ticket, step) is some(holds) {
-      report(holds)
-      if wait.key.wait_until(interval, () => Gate.arrive(ticket)) { break }
-      if tasks.is_canceled() { return false }
-    }
+  enter_by(
+    step,
+    timeout,
+    only_waits: false,
+    stays_tied: false,
+    (ticket, wait) => tasks.limit_waits(timeout, () => {
+      while Gate.holds_while_waiting(ticket, step) is some(holds) {
+        report(holds)
+        if wait.key.wait_until(interval, () => Gate.arrive(ticket)) { break }
+        if tasks.is_canceled() { return false }
+      }
 
-    true
-  }))
+      true
+    }),
+  )
 }
 
 // Calls `wait` if the step has to get in line. That returns whether it saw the step start.
 // `only_waits` says that it runs none of the caller's code, so it can be trusted to pass wakes on.
-fn enter_by(step: Step, timeout: Duration, only_waits: Bool, wait: fn(Ticket, Wait) -> Bool) -> Pass
-    fails NotStarted uses tasks, Gate {
+// `stays_tied` says that the pass never leaves this task, so the step's work stops if the task
+// does.
+fn enter_by(
+  step: Step,
+  timeout: Duration,
+  only_waits: Bool,
+  stays_tied: Bool,
+  wait: fn(Ticket, Wait) -> Bool,
+) -> Pass fails NotStarted uses tasks, Gate {
   if not tasks.may_wait() { fail Gate.explain_refusal(step, why_wait_ended()) }
 
   // The panic is out here, since one in an edit of the gate would end the whole process.
-  (ticket, in_line) = Gate.request(step, only_waits, timeout)
+  (ticket, in_line, end_wake) = Gate.request(step, only_waits, timeout, stays_tied)
     else panic("the step isn't from this gate's description")
 
   // This comes before the wait, so that a task that's stopped in line leaves it.
-  pass = Pass { ticket }
+  pass = Pass { ticket, end_wake }
   how = in_line else return pass
   saw_start = wait(ticket, how)
-  if how.end_wake is some(end_wake) { end_wake.cancel() }
 
   // If its turn came first, it goes ahead, since a start can't be taken back.
   if not saw_start and Gate.withdraw(ticket, step, why_wait_ended()) is some(refusal) {
@@ -183,6 +207,11 @@ fn enter_by(step: Step, timeout: Duration, only_waits: Bool, wait: fn(Ticket, Wa
   }
 
   if tasks.is_canceled() { let_line_hear() }
+  if not stays_tied {
+    Gate.untie(ticket)
+    if end_wake is some(wake) { wake.cancel() }
+  }
+
   pass
 }
 
@@ -216,32 +245,62 @@ pub fn GateState.take_record(edit self) -> List<Event>? { @scheduler.take_record
 internal fn GateState.has_waiters(self) -> Bool { @scheduler.has_waiters() }
 
 // Only a lookout has `max_looks`.
-internal data Wait { key: tasks.Notify, max_looks: Int?, end_wake: tasks.EndWake? }
+internal data Wait { key: tasks.Notify, max_looks: Int? }
 
-// Returns a ticket, with how to wait if it's in line. Returns none for
+// Returns a ticket, how to wait if it's in line, and what `Stops.tie` returned. Returns none for
 // another description's step.
 internal fn GateState.request(
   edit self,
   step: Step,
   only_waits: Bool,
   timeout: Duration = forever,
-) -> (Ticket, Wait?)? uses tasks, Clock {
+  stays_tied: Bool = false,
+) -> (Ticket, Wait?, tasks.EndWake?)? uses tasks, Clock {
   claim (result is not none) == (old @scheduler).paths.has(step)
-  claim if result is some((issued, wait)) {
+  claim if result is some((issued, wait, _)) {
     issued.step == step.index
       and @scheduler.status(issued) == if wait is none { :running } else { :waiting }
   }
 
   if not @scheduler.paths.has(step) { return none }
+  if @stops.has_news_of_running() { @find_stopped() }
+  if not @stopped.is_empty() { @make_way_for(step) }
+
   ticket = @scheduler.request(step)
-  if @has_started(ticket) { return (ticket, none) }
-  @deadlines.add(ticket, timeout)
+  has_started = @has_started(ticket)
+  if has_started and not stays_tied {
+    @stops.untie(ticket.slot)
+    return (ticket, none, none)
+  }
+
   unit = tasks.current_unit()
+  end_wake = @stops.tie(ticket.slot, unit)
+  if has_started { return (ticket, none, end_wake) }
+
+  @deadlines.add(ticket, timeout)
   crew = if only_waits { @crew_for(ticket, unit) } else { none }
   key = @wakes.enlist(ticket.slot, crew)
   max_looks = if crew is some(id) { @wakes.post_lookout(ticket.slot, id) } else { none }
-  (ticket, Wait { key, max_looks, end_wake: @stops.enlist(ticket.slot, unit, key) })
+  (ticket, Wait { key, max_looks }, end_wake)
 }
+
+fn GateState.find_stopped(edit self) uses tasks {
+  @stopped = @scheduler.running_tickets().filter(ticket => @stops.has_stopped(ticket.slot))
+}
+
+// Finishes the stopped steps, if this one would have to wait. It may be for a cleanup that their
+// own are behind, and there's no telling. Any of them may hold it, by way of some other waiting
+// task.
+fn GateState.make_way_for(edit self, step: Step) uses tasks, Clock {
+  is_held = not @holds(step).is_empty()
+  while copy @stopped.last() is some(ticket) and (is_held or @has_ended(ticket)) {
+    @stopped.pop()
+    _ = @leave(ticket)
+  }
+}
+
+// Call this before giving out the pass of an operation that had to wait.
+internal fn GateState.untie(edit self, ticket: Ticket) { @stops.untie(ticket.slot) }
 
 // Returns the calling task's crew. A unit of work gets one when two of its tasks are seen waiting.
 fn GateState.crew_for(edit self, ticket: Ticket, unit: tasks.UnitId) -> CrewId? uses tasks {
@@ -326,7 +385,7 @@ internal fn GateState.leave(edit self, ticket: Ticket) -> Bool uses tasks, Clock
 
   if not @scheduler.has(ticket) { return false }
   if @has_started(ticket) {
-    if @stops.has_news() { @withdraw_stopped() }
+    if @stops.has_news_of_waiting() { @withdraw_stopped() }
     while @deadlines.next_overdue(@scheduler) is some(late) { @withdraw_overdue(late) }
     started = @scheduler.finish_running(ticket)
     for at in 0..started.size() { @wakes.ring(started.at(at).slot) }

@@ -241,8 +241,8 @@ test "another description's step panics in its caller, and the gate carries on" 
 test "a pass can't finish someone else's step at another gate" {
   paths = compile("path 1:(a) end")
   var here = new_gate(paths), there = new_gate(paths)
-  (ticket, _) = here.request(paths.step("a"), true) else panic("it's this gate's step")
-  (stray, _) = there.request(paths.step("a"), true) else panic("it's this gate's step")
+  (ticket, _, _) = here.request(paths.step("a"), true) else panic("it's this gate's step")
+  (stray, _, _) = there.request(paths.step("a"), true) else panic("it's this gate's step")
   expect stray.number == ticket.number and stray.slot == ticket.slot
   expect not here.leave(stray) and here.has_started(ticket)
 }
@@ -502,7 +502,7 @@ test "whenever units are stopped, just the steps whose work began are recorded" 
   lifetimes = List.filled_by(3, at => 1s * rng.below(10) + 100ms * (at + 1))
   gate = GateState {
     scheduler: Scheduler.new(paths, is_recording: true),
-    stops: Stops.new(waits_per_regular: [1, 3, 4096][rng.below(3)]),
+    stops: Stops.new(ties_per_regular: [1, 3, 4096][rng.below(3)]),
   }
 
   with Gate = gate, Witness = Diary {} {
@@ -556,7 +556,7 @@ test "whatever was running or waiting when a unit was stopped, its cleanups get 
   lifetime = 500ms * (1 + rng.below(20))
   gate = GateState {
     scheduler: Scheduler.new(paths, is_recording: true),
-    stops: Stops.new(waits_per_regular: [1, 3, 4096][rng.below(3)]),
+    stops: Stops.new(ties_per_regular: [1, 3, 4096][rng.below(3)]),
   }
 
   with Gate = gate, Witness = Diary {} {
@@ -567,7 +567,7 @@ test "whatever was running or waiting when a unit was stopped, its cleanups get 
       }
 
       if job.way != :in_own_unit { return job.work_and_park(paths) }
-      expect tasks.isolated(() => job.work_and_park(paths)) succeeds
+      tasks.isolated(() => job.work_and_park(paths))
     })) fails tasks.StopReport { .. }
 
     notes = Witness.read()

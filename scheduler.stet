@@ -82,6 +82,8 @@ internal fn Scheduler.has_waiters(self) -> Bool { @dispatcher.tickets.has_waitin
 
 internal fn Scheduler.waiting_tickets(self) -> List<Ticket> { @dispatcher.tickets.all_waiting() }
 
+internal fn Scheduler.running_tickets(self) -> List<Ticket> { @dispatcher.tickets.all_running() }
+
 // Returns the operations that are in line, oldest first.
 pub fn Scheduler.waiters(self) -> List<Waiter> {
   @waiting_tickets().map(ticket => {

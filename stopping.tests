@@ -3,7 +3,7 @@
 import cores
 import sim
 import tasks
-import ./pathexpr { Gate, NotStarted, Paths, Step, enter, enter_reporting, run }
+import ./pathexpr { Gate, NotStarted, Pass, Paths, Step, enter, enter_reporting, run }
 
 fn pause(time: Duration) { _ = tasks.sleep(time) }
 
@@ -219,5 +219,80 @@ test "cleanups park at once after a stamp is stopped, behind any older stamp" {
     expect Witness.count("parked after 0s") == setters
     expect recorded(paths)
       == "+stamp -stamp ".repeat(1 + outsiders) + "+park -park ".repeat(setters)
+  }
+}
+
+shared port Mailbox = Slot { put, collect }
+
+type Slot { pass: Pass? = none }
+
+fn Slot.put(edit self, take pass: Pass) { @pass = pass }
+
+fn Slot.collect(edit self) -> Pass? { @pass.take() }
+
+test "a pass that was handed on stays valid when the work that entered its step is stopped" {
+  sim.set_max_delay(0ms)
+  sim.allow_panics(1)
+  paths = pathexpr.compile("path 1:(stamp, park) end")
+  (stamp, park) = (paths.step("stamp"), paths.step("park"))
+  (wait, reports) = (each(0s, 1s), each(false, true))
+  with Gate = pathexpr.new_gate(paths, is_recording: true), Witness = Diary {} {
+    with Mailbox = Slot {} {
+      expect tasks.isolated(() => {
+        run(stamp, () => {})
+        tasks.each_index(2, at => {
+          if at == 0 {
+            return run(park, () => if wait > 0s { pause(wait) })
+          }
+
+          Mailbox.put(
+            if reports {
+              enter_reporting(stamp, _ => {})
+            } else {
+              enter(stamp)
+            }
+          )
+        })
+
+        _setter = Setter { step: park }
+        _ = tasks.all(() => { panic("the loader broke") }, () => run(park, () => {}))
+      }) fails tasks.StopReport { .. }
+
+      expect Witness.count("`park` timed out") == 1
+      expect recorded(paths) == "+stamp -stamp +park -park +stamp "
+      _ = Mailbox.collect()
+      expect recorded(paths) == "-stamp "
+    }
+  }
+}
+
+test "a stopped step lasts through its own cleanups, if nobody new has to wait" {
+  sim.set_max_delay(0ms)
+  sim.allow_panics(1)
+  paths = pathexpr.compile("path 1:(stamp) end path log end")
+  with Gate = pathexpr.new_gate(paths, is_recording: true), Witness = Diary {} {
+    tasks.each_index(2, at => {
+      pause(10ms * at)
+      tasks.isolated(() => run(paths.step("stamp"), () => if at == 0 {
+        _logger = Setter { step: paths.step("log"), time: 1s }
+        pause(1s)
+        panic("the die broke")
+      })) catch tasks.StopReport(_) {}
+    })
+
+    expect recorded(paths) == "+stamp +log -log -stamp +stamp -stamp "
+  }
+}
+
+test "a stopped step's own cleanup can enter a step that it excludes" {
+  sim.allow_panics(1)
+  paths = pathexpr.compile("path 1:(stamp, park) end")
+  with Gate = pathexpr.new_gate(paths, is_recording: true), Witness = Diary {} {
+    expect tasks.isolated(() => run(paths.step("stamp"), () => {
+      _setter = Setter { step: paths.step("park") }
+      panic("the die broke")
+    })) fails tasks.StopReport { .. }
+
+    expect recorded(paths) == "+stamp -stamp +park -park "
   }
 }

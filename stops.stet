@@ -1,50 +1,72 @@
-// Notices the waiting tasks that a panic or a limit has stopped. Their own cleanups take them out
-// of line, but others may run first, and take seconds.
+// Notices the operations whose tasks a panic or a limit has stopped. Their own cleanups end them,
+// but others may run first, and take seconds or wait for them.
 //
-// The runtime counts the ends of the units of work that ask it to. Asking for each wait is slow, so
-// a unit that waits often becomes a *regular*, and asks once for the rest of its life.
+// An operation is *tied* to its task's unit of work until its pass is given to the caller, who may
+// hand it on. The runtime counts the ends of the units that ask it to. Asking for each operation is
+// slow, so a unit that has many becomes a *regular*, and asks once for the rest of its life.
 
 import tasks { EndWake, Notify, UnitId }
 
 // This keeps the search of the regulars short.
 const max_regulars = 32
 
+// The counts are of the runtime's wakes, as of the last look at the line and at the running steps.
 internal type Stops {
-  waits_per_regular: Size,
-  units: List<UnitId> = [],  // for each slot, the one that last waited there
+  ties_per_regular: Size,
+  units: List<UnitId?> = [],  // for each slot, the one that its last operation was tied to
   regulars: List<UnitId> = [],
-  other_waits: Int = 0,  // since the last regular was made
-  end_wake_count: Int = 0,
+  other_ties: Int = 0,  // since the last regular was made
+  count_for_waiting: Int = 0,
+  count_for_running: Int = 0,
 }
 
-// Regulars are made seldom, since even the normal end of one costs a look at everyone in line.
-internal fn Stops.new(waits_per_regular: Size = 4096) -> Stops { Stops { waits_per_regular } }
+// Regulars are made seldom, since even the normal end of one costs a look at every operation.
+internal fn Stops.new(ties_per_regular: Size = 4096) -> Stops { Stops { ties_per_regular } }
 
-// Notes that the calling task is about to wait in this slot, on `key`. It has to cancel the result
-// when its wait is over.
-internal fn Stops.enlist(edit self, slot: u32, unit: UnitId, key: Notify) -> EndWake? uses tasks {
-  if @units.get(slot) != unit {  // Any write would make other threads fetch it again.
-    @units.grow_to(Int(slot) + 1, unit)
+// Ties the operation in this slot to the calling task's unit. The task has to cancel the result
+// when the operation ends or is untied.
+internal inline fn Stops.tie(edit self, slot: u32, unit: UnitId) -> EndWake? uses tasks {
+  if @unit_of(slot) != unit {  // Any write would make other threads fetch it again.
+    @units.grow_to(Int(slot) + 1, none)
     @units[slot] = unit
   }
 
   if @regulars.has(unit) { return none }
-  end_wake = key.wake_one_at_end()
-  @other_waits += 1
-  if @other_waits < @waits_per_regular or @regulars.size == max_regulars { return end_wake }
+  end_wake = Notify.new().wake_one_at_end()
+  @other_ties += 1
+  if @other_ties < @ties_per_regular or @regulars.size == max_regulars { return end_wake }
 
-  @other_waits = 0
+  @other_ties = 0
   @regulars.push(unit)
   none
 }
 
+internal inline fn Stops.untie(edit self, slot: u32) {
+  if @unit_of(slot) is not none { @units[slot] = none }
+}
+
+inline fn Stops.unit_of(self, slot: u32) -> UnitId? { try @units.get(slot) }
+
 // Whether a waiting task may have been stopped since the last call.
-internal inline fn Stops.has_news(edit self) -> Bool uses tasks {
-  count = tasks.end_wake_count()
-  if count == @end_wake_count { return false }
-  @end_wake_count = count
+internal inline fn Stops.has_news_of_waiting(edit self) -> Bool uses tasks {
+  if not catch_up(edit @count_for_waiting) { return false }
   @regulars.retain(unit => not unit.has_ended())
   true
 }
 
-internal fn Stops.has_stopped(self, slot: u32) -> Bool uses tasks { @units[slot].has_ended() }
+// Whether a running step may have been stopped since the last call.
+internal inline fn Stops.has_news_of_running(edit self) -> Bool uses tasks {
+  catch_up(edit @count_for_running)
+}
+
+// Returns whether the count was out of date.
+inline fn catch_up(edit count: Int) -> Bool uses tasks {
+  latest = tasks.end_wake_count()
+  if latest == count { return false }
+  count = latest
+  true
+}
+
+internal fn Stops.has_stopped(self, slot: u32) -> Bool uses tasks {
+  @unit_of(slot) is some(unit) and unit.has_ended()
+}

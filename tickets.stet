@@ -146,6 +146,18 @@ internal fn Tickets.all_waiting(self) -> List<Ticket> {
   waiting
 }
 
+internal fn Tickets.all_running(self) -> List<Ticket> {
+  var running = List<Ticket>()
+  for at, number in @slots {
+    if number < 0 { continue }
+    slot = u32(at)
+    step = if slot < @queues.size { slot } else { @spares[@spare_index(slot)].step }
+    running.push(Ticket { number, step, slot, owner: @owner })
+  }
+
+  running
+}
+
 internal inline fn Tickets.add_running(edit self, step: u32) -> Ticket {
   proved require @is_valid() and step < @step_count()
   claim @is_valid() and @has_issued(result, step, old self) and @status_of(result) == :running
