@@ -20,7 +20,7 @@ const max_crews = 32
 const max_crews_in_turns = 8
 
 // Turns only pay if requests come faster than threads could make them all at once.
-const looks_for_each_request = 6
+const looks_for_each_request = 12
 
 // A crew's rests from posting lookouts are counted in the times that it runs out of work.
 const longest_rest = 4095
