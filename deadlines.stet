@@ -9,7 +9,7 @@ import tasks
 import ./scheduler { Scheduler }
 import ./tickets { Ticket }
 
-// A search takes about 0.3 ms for 100,000 slots.
+// This is long beside a search of a very large line, and short beside most timeouts.
 const search_interval = 20ms
 
 // A task is told its time left in milliseconds, rounded up, so its deadline may be noted this late.
@@ -74,8 +74,8 @@ fn Deadlines.search(edit self, line: Scheduler, now: MonotonicTime) {
   }
 }
 
-// If the calling task's own deadline has passed, one that's within the rounding is taken for the
-// same.
+// Tasks often share a deadline. So once the calling task's has passed, any that's within the
+// rounding is taken to be the same one.
 fn has_passed(time: MonotonicTime, now: MonotonicTime) -> Bool uses tasks {
   time < now or (time < now + rounding and tasks.cancel_reason() == :timed_out)
 }

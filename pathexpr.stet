@@ -44,8 +44,7 @@ pub locked port Gate = GateState
 // It's unique because a copy would issue the same passes, and accept this one's.
 // `last_loner` is the latest operation that waited with no crew, and its task's unit of work.
 // `overdue` has what held each wait that the gate ended, by its number, until its task asks.
-// `stopped` has the steps whose work was stopped while they ran, though some may have finished
-// since.
+// `stopped` has the steps whose work was stopped, though some may have finished since.
 pub unique port type GateState {
   scheduler: Scheduler,
   wakes: Wakes = Wakes.new(),
@@ -115,6 +114,7 @@ pub fn enter(step: Step, timeout: Duration = forever) -> Pass fails NotStarted u
   enter_quietly(step, timeout, stays_tied: false)
 }
 
+// Enters a step with no reports.
 fn enter_quietly(step: Step, timeout: Duration, stays_tied: Bool) -> Pass fails NotStarted
     uses tasks, Gate {
   // A thread goes ahead only once the gate has said that it started.
@@ -181,8 +181,7 @@ pub fn enter_reporting(
 
 // Calls `wait` if the step has to get in line. That returns whether it saw the step start.
 // `only_waits` says that it runs none of the caller's code, so it can be trusted to pass wakes on.
-// `stays_tied` says that the pass never leaves this task, so the step's work stops if the task
-// does.
+// `stays_tied` says that the pass never leaves this task, so the step's work stops with it.
 fn enter_by(
   step: Step,
   timeout: Duration,
@@ -216,8 +215,8 @@ fn enter_by(
 }
 
 // A canceled wait that goes ahead mustn't pass its turn to another. So those that were canceled
-// with it get to leave the line first. The sleep is for other threads, and for any order of this
-// one's.
+// with it get to leave the line first. The sleep is for other threads, and because Stet doesn't
+// promise the order in which a thread's tasks run.
 fn let_line_hear() uses tasks, Gate {
   let_others_run()
   if Gate.has_waiters() { _ = as_cleanup(() => tasks.sleep(1ms)) }
@@ -288,9 +287,9 @@ fn GateState.find_stopped(edit self) uses tasks {
   @stopped = @scheduler.running_tickets().filter(ticket => @stops.has_stopped(ticket.slot))
 }
 
-// Finishes the stopped steps, if this one would have to wait. It may be for a cleanup that their
-// own are behind, and there's no telling. Any of them may hold it, by way of some other waiting
-// task.
+// Finishes the stopped steps, if this one would have to wait. There's no telling whether it's for a
+// cleanup, which their own would be waiting behind. It finishes them all, since any may hold this
+// step by way of another waiting task. Otherwise it only forgets some that have already finished.
 fn GateState.make_way_for(edit self, step: Step) uses tasks, Clock {
   is_held = not @holds(step).is_empty()
   while copy @stopped.last() is some(ticket) and (is_held or @has_ended(ticket)) {
