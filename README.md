@@ -148,33 +148,34 @@ When a panic or a limit stops a unit of work, its cleanups run one at a time, ne
 ## Speed
 Each limit, `;`, burst and batch is one counter, however large its numbers. Entering a step touches only the counters around its name, and a finish looks only at steps that waited on a counter that it refilled.
 
-Four things cost more in a large description, and the gate is locked meanwhile:
+Five things cost more in a large description, and the gate is locked meanwhile:
 - Naming a clause takes about 1 ms for each megabyte of its text, and a wait that times out names each that held it.
 - A finish may look at every step that waited on a counter, if a burst or a batch takes from it or other paths hold them too.
 - `progress` names every batch clause, at about 0.1 µs for a short one.
-- The first finish after a waiting task is stopped looks at every step and everyone in line.
+- The first request and the first finish after a task is stopped look at every step and operation.
+- While any wait has a timeout or a deadline, a finish looks at all of those once in 20 ms.
 
-bench/shop.stet runs a shop of 113 paths and 288 steps, with a worker for each step, through 19 million operations. These times are on four cores. Those with several threads can vary by a factor of three, with how far apart the cores are.
+bench/shop.stet runs a shop of 113 paths and 288 steps, with a worker for each step, through 19 million operations. These are the best times of several runs, on four cores. Those with several threads can vary by a factor of three, with how far apart the cores are.
 
 | | |
 |-|-|
-| The workers as tasks on four threads | 2.8 s |
-| The same with the record, timeouts and reports | 3.3 s |
-| One event loop with a `Scheduler` | 0.7 s |
-| One press with a thread for each step, through 6 million operations | 0.6 to 2.3 s |
+| The workers as tasks on four threads | 4.6 s |
+| The same with the record, timeouts and reports | 7.6 s |
+| One event loop with a `Scheduler` | 1.0 s |
+| One press with a thread for each step, through 6 million operations | 2.9 s |
 
-Each needs under 3 MB, apart from the record, which takes about 4 bytes for an event until you take it, and 24 after that. Threads share the gate's one lock, so more of them don't make these empty steps any faster. When threads with several tasks each keep it busy, they take turns at it, in batches.
+Each needs under 4 MB, apart from the record, which takes about 4 bytes for an event until you take it, and 24 after that. Threads share the gate's one lock, so more of them don't make these empty steps any faster. When threads with several tasks each keep it busy, they take turns at it, in batches. A wait that has a timeout or a deadline reads the clock, and so does each finish while one is in line.
 
 These are from bench/main.stet:
 
 | | |
 |-|-|
-| Entering and leaving a step of the press line, with no wait | 35 ns, or 16 ns in a `Scheduler` |
-| The same on two threads that wait for each other | 0.15 to 0.4 µs |
+| Entering and leaving a step of the press line, with no wait | 65 ns, or 22 ns in a `Scheduler` |
+| The same on two threads that wait for each other | 0.4 µs |
 | Entering and leaving a step that fills bins of 40 | The same as a step of the press line |
 | Passing a permission on, with 100,000 different steps in line | 0.1 µs |
-| The same when a burst or a batch shares that permission | 20 ns for each different step in line |
-| Compiling 100,000 paths | 0.08 s |
+| The same when a burst or a batch shares that permission | 35 ns for each different step in line |
+| Compiling 100,000 paths | 0.09 s |
 
 ## What's proved
 These hold of a `Scheduler`, which the gate runs under its lock, for every description and every order of calls. The claims are in scheduler.stet, and meaning.stet defines what it is to satisfy a path.
@@ -207,9 +208,9 @@ The proofs stop in three places:
 ## What's only tested
 - The parser, and its errors.
 - That a large number after `from` takes no more memory than a small one, and that counting on from it doesn't overflow. Its time was measured by hand.
-- The remedy for a starved closing step.
-- Which clauses `holds` names and how they're worded, and the lists that `waiters` and `progress` return.
-- The rest of what threads do: waking, timeouts, cancels, finishing after a failure or a panic, and taking a stopped task out of line. These run under simulated orders of threads, and test/real_threads.stet runs a press line on six real ones, 120 tasks on four, die life on five and bins on four.
+- The remedy for a starved closing step, with up to 500 loaders.
+- Which clauses `holds` names and how they're worded, and the lists that `waiters` and `progress` return, including how many batches are waiting.
+- The rest of what threads do: waking, timeouts, cancels, finishing after a failure or a panic, taking a stopped task out of line, and finishing stopped steps, and no others, for a cleanup. These run under simulated orders of threads, and test/real_threads.stet runs a press line on six real ones, 120 tasks on four, die life on five and bins on four. test/real_stops.stet stops lines on real threads.
 
 The proved rules are tested too, which checks meaning.stet and shows that calls return. Random descriptions and calls are compared with a slow model, which judges whole histories (model.tests). Longer runs, large counts and the press shop are compared with a plain scheduler (agreement.tests).
 
