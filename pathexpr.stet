@@ -129,7 +129,10 @@ fn enter_quietly(step: Step, timeout: Duration, stays_tied: Bool) -> Pass fails 
     if wait.max_looks is some(max_looks) {
       return tasks.limit_waits(timeout, () => {
         looks = wakes.look_out(wait.key, max_looks)
-        Gate.end_lookout(ticket, looks) or await_start(ticket, wait.key, forever)
+        if Gate.end_lookout(ticket, looks) { return true }
+
+        // A canceled task has to leave the line now, and even its waits may let others run.
+        not tasks.is_canceled() and await_start(ticket, wait.key, forever)
       })
     }
 
@@ -170,6 +173,7 @@ pub fn enter_reporting(
     (ticket, wait) => tasks.limit_waits(timeout, () => {
       while Gate.holds_while_waiting(ticket, step) is some(holds) {
         report(holds)
+        if tasks.is_canceled() { return false }  // Waiting first would let others run.
         if wait.key.wait_until(interval, () => Gate.arrive(ticket)) { break }
         if tasks.is_canceled() { return false }
       }
@@ -215,11 +219,21 @@ fn enter_by(
 }
 
 // A canceled wait that goes ahead mustn't pass its turn to another. So those that were canceled
-// with it get to leave the line first. The sleep is for other threads, and because Stet doesn't
+// with it get to leave the line first. The 1 ms is for other threads, and because Stet doesn't
 // promise the order in which a thread's tasks run.
 fn let_line_hear() uses tasks, Gate {
-  let_others_run()
-  if Gate.has_waiters() { _ = as_cleanup(() => tasks.sleep(1ms)) }
+  loop {
+    reason = tasks.cancel_reason()
+    let_others_run()
+    if Gate.has_waiters() {
+      as_cleanup(() => {
+        _ = tasks.sleep(0s)  // This goes behind those that have yielded, as a lookout does.
+        _ = tasks.sleep(1ms)
+      })
+    }
+
+    if tasks.cancel_reason() == reason { return }  // A cancel may have followed a deadline.
+  }
 }
 
 // A canceled task's sleeps end at once, but it can always wait for a task that it starts.

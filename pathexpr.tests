@@ -733,6 +733,19 @@ fn attempt(edit rng: random.Rng, step: Step, unit: Int) {
 test "no turn comes after a wait's time is up, or passes from one canceled wait to another" (
   seed: u32,
 ) {
+  make_attempts(seed)
+}
+
+test "nor does it if the cancel comes while a wait that's past its deadline is going ahead" {
+  make_attempts(2200476817)
+}
+
+test "nor does it if the other is a lookout on a busy thread" {
+  make_attempts(each(3067535310, 3259017906))
+}
+
+// Three crews ask for steps, and the first is canceled partway.
+fn make_attempts(seed: u32) {
   sim.set_max_delay(0ms)
   var rng = random.new(seed)
   paths = compile(model.description_of(model.random_paths(edit rng)))
