@@ -40,7 +40,7 @@ A description is one or more of `path … end`, and all of them have to hold. `#
 | `40*(e) from 17` | A batch clause whose first batch begins with 17 done. |
 | `40*(e) until c` | A batch that the step `c` can close early. |
 
-So `1:(a, b)` is mutual exclusion, `1:(a; b)` is strict alternation, and `1:([read], write)` is many readers or one writer. Parentheses group, and brackets of any kind nest up to 200 deep. A path may name a step once, and any number of paths may name the same step.
+These are open path expressions, as in Path Pascal, so a comma alone excludes nothing. `1:(a, b)` is mutual exclusion, `1:(a; b)` is strict alternation, and `1:([read], write)` is many readers or one writer. Parentheses group, and brackets of any kind nest up to 200 deep. A path may name a step only once, even as a closing step, and any number of paths may name the same step.
 
 ## Batches
 ```
@@ -51,7 +51,7 @@ path 1:(500*(stamp) until crack; change_die) end   # A die lasts 500 strokes, un
 
 By itself a batch holds nobody, so its members may overlap, and so may batches. Here it's the `1:( )` that keeps the 41st stamp waiting until the bin has been changed. A count is at least 1, and may be as large as a limit.
 
-A *closing step*, such as `end_run`, is entered and recorded like any other. The clauses around its batch never hold it. It starts only while no member is under way and it isn't already running, and no member starts while it runs. When it finishes, so does a part-filled batch, and counting begins afresh. If none is part-filled, the clauses around see nothing, so an empty bin isn't changed. Other paths may name the same step, also to close their own batches. Anywhere but after a batch, `until` is an ordinary name.
+A *closing step*, such as `end_run`, is entered and recorded like any other. The clauses around its batch never hold it. It starts only while no member is under way and it isn't already running, and no member starts while it runs. When it finishes, so does a part-filled batch, and counting begins afresh. If none is part-filled, the clauses around see nothing, so an empty bin isn't changed. Other paths may name the same step, also to close their own batches. `until` comes right after the batch's own `)`, or after its `from`. Anywhere else, it's an ordinary name.
 
 `progress()`, on a gate or a scheduler, lists the batch clauses in the order that they begin in the text. Each `Progress` has its `text`, `path`, `line`, `column` and `count`, and how many have `started` in the batch that's filling. That returns to 0 when the last member starts, or the closing step finishes. It prints like this:
 
@@ -140,7 +140,7 @@ When a panic or a limit stops a unit of work, its cleanups run one at a time, ne
 
 ## Take care
 - The oldest *allowed* operation goes first, so a burst that never goes quiet keeps a die change waiting. A batch whose members always overlap does the same to its closing step, unless you [stop the feed](#a-starved-closing-step).
-- A step finishes even if its work fails or panics, so the next in its sequence may start, and it counts in its batch.
+- A step finishes even if its work fails or panics, so the next in its sequence may start, and it counts in its batch. A closing step that fails still closes its batch.
 - A part-filled batch keeps what it took from the clauses around it, until it fills or is closed.
 - Paths that contradict each other, or a step entered inside one that excludes it, wait forever. Nothing detects that, but a timeout names the clauses.
 - One gate is in force at a time, the nearest `with`. Put all the paths that your threads share in one description.
@@ -217,6 +217,6 @@ The proved rules are tested too, which checks meaning.stet and shows that calls 
 ## What's checked at run time
 Each of these panics if it's false.
 - A ticket or a pass belongs to the scheduler or gate where it's used.
-- A step came from the same description, going by a 64-bit hash of its text. That catches a mix-up, but not two texts that were made to have the same hash.
+- A step came from the same description, going by a 64-bit hash of its text. That catches a mix-up, but not two texts that were made to have the same hash. Mixing up their steps enters the wrong one, or ends the process, so use only descriptions that you trust.
 - A finish never takes a burst's count below zero, gives a batch more finishes than starts, or closes one that has a member under way. The proofs rest on these checks.
 - No path names a step twice, or carries over more than a limit allows. The parser refuses those with an error, and the compiler checks them again, since its proof needs them.
