@@ -1,11 +1,10 @@
 import random
 import sim
 import ./compiler { Paths }
+import ./helpers { scheduler_for, told }
 import ./pathexpr
 import ./scheduler { Scheduler }
 import ./tickets { Ticket }
-
-fn scheduler_for(description: Str) -> Scheduler { Scheduler.new(Paths.compile(description)) }
 
 fn Scheduler.begin(edit self, name: Str) -> Ticket {
   ticket = @request(@paths.step(name))
@@ -22,8 +21,6 @@ fn Scheduler.queue(edit self, name: Str) -> Ticket {
 // Starts a step at once and finishes it. Returns the operations that this lets start.
 fn Scheduler.perform(edit self, name: Str) -> List<Ticket> { @finish(@begin(name)) }
 
-fn Scheduler.told(self, name: Str) -> List<Text> { @holds(@paths.step(name)).map(hold => "{hold}") }
-
 fn Scheduler.fills(self) -> Text {
   @progress().map(batch => "{batch.started} of {batch.count}").join(", ")
 }
@@ -32,7 +29,7 @@ test "one sheet gives four blanks" {
   var line = scheduler_for("path shear; 4*(stamp) end")
   stamps = List.filled_by(6, _ => line.queue("stamp"))
   expect line.perform("shear") == stamps[..4] and line.fills() == "0 of 4"
-  expect line.told("stamp")
+  expect told(line, "stamp")
     == ["`shear; 4*(stamp)` (path 1, line 1, column 6) is waiting for `shear` to finish"]
 
   expect line.perform("shear") == stamps[4..] and line.fills() == "2 of 4"
@@ -46,7 +43,7 @@ test "a die lasts 500 strokes" {
   last = line.begin("stamp")
   expect line.fills() == "0 of 500"
   next = line.queue("stamp")
-  expect line.told("stamp")
+  expect told(line, "stamp")
     == ["`1:(500*(stamp); change_die)` (path 1, line 1, column 6) is at its limit of 1"]
 
   expect line.finish(last) == [change]
@@ -89,11 +86,11 @@ test "a closing step waits for the members, holds new ones, and ends a part-fill
   _ = line.perform("stamp")
   second = line.begin("stamp")
   (change, end_run) = (line.queue("change_bin"), line.queue("end_run"))
-  expect line.told("end_run") == ["{clause} is waiting for `stamp` to finish"]
+  expect told(line, "end_run") == ["{clause} is waiting for `stamp` to finish"]
   expect line.finish(second) == [end_run]
 
   third = line.queue("stamp")
-  expect line.told(each("stamp", "end_run")) == ["{clause} is waiting for `end_run` to finish"]
+  expect told(line, each("stamp", "end_run")) == ["{clause} is waiting for `end_run` to finish"]
   expect line.fills() == "2 of 3"
   expect line.finish(end_run) == [change] and line.fills() == "0 of 3"
   expect line.finish(change) == [third] and line.fills() == "1 of 3"
@@ -214,7 +211,7 @@ test "a bin that's carried over can be closed before any member has run" {
   var line = scheduler_for("path 1:(40*(stamp) from 17 until end_run; change_bin) end")
   (change, end_run, stamp) = (line.queue("change_bin"), line.begin("end_run"), line.queue("stamp"))
   clause = "`40*(stamp) from 17 until end_run` (path 1, line 1, column 9)"
-  expect line.told("stamp") == ["{clause} is waiting for `end_run` to finish"]
+  expect told(line, "stamp") == ["{clause} is waiting for `end_run` to finish"]
   expect line.finish(end_run) == [change] and line.fills() == "0 of 40"
   expect line.finish(change) == [stamp] and line.fills() == "1 of 40"
 }
@@ -222,7 +219,7 @@ test "a bin that's carried over can be closed before any member has run" {
 test "a batch that's carried over has its place in a limit, unless it's from 0" {
   var line = scheduler_for("path 1:(3*(stamp) from 2, inspect) end")
   inspect = line.queue("inspect")
-  expect line.told("inspect")
+  expect told(line, "inspect")
     == ["`1:(3*(stamp) from 2, inspect)` (path 1, line 1, column 6) is at its limit of 1"]
   expect line.perform("stamp") == [inspect]
 
@@ -233,7 +230,7 @@ test "a batch that's carried over has its place in a limit, unless it's from 0" 
 test "the clauses inside a batch, and other paths, count nothing that it carries over" {
   var line = scheduler_for("path 3*(load; stamp) from 2; pack end path 2*(stamp); oil end")
   (pack, _, stamp) = (line.queue("pack"), line.queue("oil"), line.queue("stamp"))
-  expect line.told("stamp")
+  expect told(line, "stamp")
     == ["`load; stamp` (path 1, line 1, column 9) is waiting for `load` to finish"]
   expect line.perform("load") == [stamp]
   expect line.finish(stamp) == [pack] and line.fills() == "0 of 3, 1 of 2"

@@ -2,18 +2,9 @@ import cores
 import random
 import sim
 import tasks
-import ./model { Happening, Tree }
-
-fn recorded(paths: Paths) -> Text {
-  record = Gate.take_record() else panic("it's recording")
-  record
-    .map(event => {
-      "{if event.kind == :started { "+" } else { "-" }}{paths.name_of(event.step)}"
-    })
-    .join(" ")
-}
-
-fn pause(time: Duration) { _ = tasks.sleep(time) }
+import ./helpers { Jam, history_of, jam }
+import ./model { Tree }
+import ./test/support { Diary, Setter, Witness, pause, recorded, take_events }
 
 test "stamping waits for loading" {
   paths = compile("path 1:(load; stamp) end")
@@ -138,10 +129,6 @@ test "a thread that's let in during a slow report goes ahead" {
   }
 }
 
-data Jam {}
-
-fn jam() { fail Jam {} }
-
 test "a step finishes when its work fails or panics" {
   sim.allow_panics(1)
   paths = compile("path 1:(stamp) end")
@@ -196,16 +183,10 @@ test "a stopped task isn't started by the finish of a step that was stopped with
   }
 }
 
-unique type Reset { step: Step } cleanup reset(step)
-
-fn reset(step: Step) {
-  run(step, () => {}) catch e { panic("{e}") }
-}
-
 test "a stopped task takes no permission while other cleanups run ahead of its own" {
   sim.allow_panics(1)
   paths = compile("path 1:(change_die, stamp, reset) end")
-  with Gate = new_gate(paths, is_recording: true) {
+  with Gate = new_gate(paths, is_recording: true), Witness = Diary {} {
     _ = tasks.all(
       () => run(paths.step("change_die"), () => pause(3s)),
       () => {
@@ -215,7 +196,7 @@ test "a stopped task takes no permission while other cleanups run ahead of its o
             () => run(paths.step("stamp"), () => {}),
             () => {
               pause(1s)
-              _reset = Reset { step: paths.step("reset") }
+              _setter = Setter.new(paths.step("reset"))
               panic("a sibling broke")
             },
           )
@@ -323,20 +304,12 @@ test "tasks are woken in more units of work than there are crews, as those come 
   }
 }
 
-// What the threads themselves did, noted from inside their steps.
-locked port Witness = Diary { note, read }
-
-type Diary { entries: List<Happening> = [] }
-
-fn Diary.note(edit self, take entry: Happening) { @entries.push(entry) }
-
-fn Diary.read(self) -> List<Happening> { @entries }
-
+// Runs a step that notes its own start and finish.
 fn witnessed(paths: Paths, name: Str, timeout: Duration, time: Duration) {
   run(paths.step(name), timeout, () => {
-    Witness.note(:start(name))
+    Witness.note("+{name}")
     pause(time)
-    Witness.note(:finish(name))
+    Witness.note("-{name}")
   })
 }
 
@@ -353,7 +326,8 @@ test "whatever the order of threads, none is stuck, and the press line's rules h
       for _ in 0..3 { witnessed(paths, name, forever, 2ms) }
     }))
 
-    expect Witness.read().size == 36 and model.satisfies(trees, Witness.read())
+    history = history_of(Witness.read().join(" "))
+    expect history.size == 36 and model.satisfies(trees, history)
   }
 }
 
@@ -376,14 +350,10 @@ test "when waits run out as turns come, just the recorded steps run" (seed: u32)
       }
     }))
 
-    history = (Gate.take_record() else panic("it's recording")).map(event => {
-      name: Text = paths.name_of(event.step)
-      if event.kind == :started { Happening.start(name) } else { Happening.finish(name) }
-    })
-
+    history = history_of(recorded(paths))
     expect model.satisfies(trees, history) and Gate.waiters() == []
     for name in names {
-      runs = Witness.read().count(entry => entry == :start(name))
+      runs = Witness.count("+{name}")
       expect history.count(entry => entry == :start(name)) == runs
       expect history.count(entry => entry == :finish(name)) == runs
     }
@@ -439,9 +409,9 @@ test "each wait ends just at its timeout, even if it's a lookout's" {
 }
 
 // A task that arrives after `delay`, runs a step twice, and has a cleanup that takes `tidy_time`.
-data Job { name: Text, delay: Duration, time: Duration, tidy_time: Duration, way: Way }
+data Job { name: Text, delay: Duration, time: Duration, tidy_time: Duration, kind: JobKind }
 
-type Way = plain | reporting | in_own_unit
+type JobKind = plain | reporting | in_own_unit
 
 unique type Tidying { time: Duration } cleanup pause(time)
 
@@ -451,12 +421,12 @@ fn Job.random(edit rng: random.Rng, names: [Text]) -> Job {
     delay: 1s * rng.below(4),
     time: 1s * rng.below(4),
     tidy_time: 1s * rng.below(2),
-    way: Way.all[rng.below(Way.all.size)],
+    kind: JobKind.all[rng.below(JobKind.all.size)],
   }
 }
 
 fn Job.enter(self, step: Step) -> Pass {
-  if @way == :reporting {
+  if @kind == :reporting {
     enter_reporting(step, 1m, _ => {})
   } else {
     enter(step, 1m)
@@ -469,7 +439,7 @@ fn Job.work(self, paths: Paths) {
   step = paths.step(@name)
   for _ in 0..2 {
     _pass = @enter(step) catch NotStarted(_) { return }
-    Witness.note(:start(@name))
+    Witness.note("+{@name}")
     pause(@time)
   }
 }
@@ -480,7 +450,7 @@ fn work_until_stopped(paths: Paths, jobs: [Job], lifetime: Duration) {
     () => tasks.cancel_when(
       () => tasks.each_index(jobs.size, at => {
         job = jobs[at]
-        if job.way != :in_own_unit { return job.work(paths) }
+        if job.kind != :in_own_unit { return job.work(paths) }
         expect tasks.isolated(() => job.work(paths)) succeeds
       }),
       () => {
@@ -508,10 +478,10 @@ test "whenever units are stopped, just the steps whose work began are recorded" 
   with Gate = gate, Witness = Diary {} {
     tasks.each_index(3, at => work_until_stopped(paths, units[at], lifetimes[at]))
 
-    events = Gate.take_record() else panic("it's recording")
+    events = take_events()
     expect Gate.waiters() == []
     for name in names {
-      runs = Witness.read().count(entry => entry == :start(name))
+      runs = Witness.count("+{name}")
       for kind in EventKind.all {
         expect events.count(event => event.kind == kind and paths.name_of(event.step) == name)
           == runs
@@ -520,20 +490,13 @@ test "whenever units are stopped, just the steps whose work began are recorded" 
   }
 }
 
-// Its cleanup parks, but only if it needn't wait.
-unique type Parking { step: Step } cleanup park_at_once(step)
-
-fn park_at_once(step: Step) {
-  run(step, 0s, () => Witness.note(:finish("parking"))) catch NotStarted(_) {}
-}
-
-// Makes a value that parks, and then runs its step until it's stopped.
+// Makes a value that parks if it needn't wait, and then runs its step until it's stopped.
 fn Job.work_and_park(self, paths: Paths) {
   pause(@delay)
-  Witness.note(:start("parking"))
-  _parking = Parking { step: paths.step("park") }
+  Witness.note("has a setter")
+  _setter = Setter.new(paths.step("park"), timeout: 0s)
   step = paths.step(@name)
-  if @way == :reporting {
+  if @kind == :reporting {
     // Its turn may come during the report, and nobody has been given its pass then.
     enter_reporting(step, _ => pause(1h)).leave()
   }
@@ -566,16 +529,14 @@ test "whatever was running or waiting when a unit was stopped, its cleanups get 
         panic("the unit broke")
       }
 
-      if job.way != :in_own_unit { return job.work_and_park(paths) }
+      if job.kind != :in_own_unit { return job.work_and_park(paths) }
       tasks.isolated(() => job.work_and_park(paths))
     })) fails tasks.StopReport { .. }
 
-    notes = Witness.read()
-    expect notes.count(note => note == :finish("parking"))
-      == notes.count(note => note == :start("parking"))
+    expect Witness.count("parked") == Witness.count("has a setter")
 
     // Each step that started has finished just once.
-    events = Gate.take_record() else panic("it's recording")
+    events = take_events()
     numbers = EventKind.all.map(
       kind => events.filter(event => event.kind == kind).map(event => event.number).sorted()
     )
@@ -693,7 +654,7 @@ fn Logbook.get(self, number: Int) -> Attempt { @attempts[number] }
 
 // Returns the attempts that the gate has just started.
 fn note_turns() -> List<Attempt> {
-  (Gate.take_record() else panic("it's recording")).filter_map(event => {
+  take_events().filter_map(event => {
     if event.kind != :started { return none }
     Attempts.note_turn(event.number, Clock.monotonic())
     expect Clock.monotonic() <= Attempts.get(event.number).limit

@@ -4,14 +4,13 @@ import random
 import sim
 import tasks
 import ./pathexpr { Gate, NotStarted, Paths, run }
+import ./test/support { pause, take_events }
 
 const rules = """
   path 1:(500*(2:(load; stamp)) until crack; change_die) end
   path 1:(load, stop_feed) end
   path 1:(feed) end
   """
-
-fn pause(time: Duration) { _ = tasks.sleep(time) }
 
 fn load_blank(paths: Paths, time: Duration) {
   run(paths.step("feed"), () => run(paths.step("load"), () => pause(time)))
@@ -49,8 +48,7 @@ fn Press.stop_at_crack(self, paths: Paths) -> Int {
   run(paths.step("stop_feed"), () => run(crack, () => {}))
 
   expect Gate.holds(paths.step("change_die")) == []
-  record = Gate.take_record() else panic("it's recording")
-  record.count(event => event.step == stamp and event.kind == :started)
+  take_events().count(event => event.step == stamp and event.kind == :started)
 }
 
 fn Press.strokes_after_crack(self) -> Int {

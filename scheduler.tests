@@ -4,10 +4,9 @@ import sim
 import tasks
 import ./clauses { Hold }
 import ./compiler { Paths }
+import ./helpers { scheduler_for, told }
 import ./model { Breach, Happening, Tree }
 import ./tickets { Ticket }
-
-fn scheduler_for(description: Str) -> Scheduler { Scheduler.new(Paths.compile(description)) }
 
 fn Scheduler.ask(edit self, name: Str) -> Ticket { @request(@paths.step(name)) }
 
@@ -110,8 +109,6 @@ test "a copy honors earlier tickets, and never takes a later one for another ste
   expect fork.finish(a) == [] and line.status(a) == :running
 }
 
-fn Scheduler.why(self, name: Str) -> List<Text> { @holds(@paths.step(name)).map(hold => "{hold}") }
-
 test "a held step is told one clause from each path that holds it" {
   var line = scheduler_for("""
     path heat; load;  # a comment
@@ -119,8 +116,8 @@ test "a held step is told one clause from each path that holds it" {
     path 2:(stamp) end  path 1:([stamp], change_die) end
     """)
   _ = line.ask("change_die")
-  expect line.why("heat") == []
-  expect line.why("stamp") == [
+  expect told(line, "heat") == []
+  expect told(line, "stamp") == [
     "`load; (stamp, scrap)` (path 1, line 1, column 12) is waiting for `load` to finish",
     "`1:([stamp], change_die)` (path 3, line 3, column 26) is at its limit of 1",
   ]
@@ -259,7 +256,7 @@ test "starting and finishing allocate nothing, once there's a slot" {
 }
 
 test "a description may begin with a byte order mark" {
-  expect scheduler_for("\u{feff}path load; stamp end").why("stamp")
+  expect told(scheduler_for("\u{feff}path load; stamp end"), "stamp")
     == ["`load; stamp` (path 1, line 1, column 6) is waiting for `load` to finish"]
   expect Paths.compile("\u{feff}path a; end") fails scan.ParseError { line: 1, column: 9, .. }
   expect Paths.compile(each("\u{feff}", "\u{feff}\u{feff}path a end")) fails scan.ParseError {

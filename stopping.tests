@@ -3,43 +3,17 @@
 import cores
 import sim
 import tasks
+import ./helpers { Jam, Way, run_by }
 import ./pathexpr { Gate, NotStarted, Pass, Paths, Step, enter, enter_reporting, run }
-
-fn pause(time: Duration) { _ = tasks.sleep(time) }
-
-// What the tasks themselves did, or were told.
-locked port Witness = Diary { note, count }
-
-type Diary { entries: List<Text> = [] }
-
-fn Diary.note(edit self, take entry: Text) { @entries.push(entry) }
-
-fn Diary.count(self, beginning: Str) -> Int {
-  @entries.count(entry => entry.starts_with(beginning))
-}
-
-type Way = by_run | by_pass | reporting
-
-fn Way.run<E>(self, step: Step, timeout: Duration, work: fn() fails E) fails E | NotStarted {
-  if self == :by_run { return run(step, timeout, work) }
-  _pass = if self == :by_pass {
-    enter(step, timeout)
-  } else {
-    enter_reporting(step, timeout, 30ms, holds => { expect not holds.is_empty() })
-  }
-
-  work()
-}
+import ./test/support { Diary, Setter, Witness, pause, recorded }
 
 const die_life = "path 1:(500*(1:(stamp)); change_die) end"
-
-data Jam {}
 
 // Has each of `count` tasks run a stamp of 1 s. With `jams`, the first fails after 100 ms.
 fn stamp_in_turn(stamp: Step, count: Int, way: Way, jams: Bool = false) {
   tasks.each_index(
     count,
-    at => way.run(stamp, forever, () => {
+    at => run_by(way, stamp, forever, () => {
       Witness.note("ran")
       if jams and at == 0 {
         pause(100ms)
@@ -86,7 +60,7 @@ test "when four threads are canceled together, at most one more stamp runs on ea
     simulate(
       only: [],
       () => tasks.cancel_when(
-        () => cores.each(4, _ => stamp_in_turn(stamp, 25, :by_run)),
+        () => cores.each(4, _ => stamp_in_turn(stamp, 25, :run)),
         () => {
           while Witness.count("ran") == 0 { pause(10ms) }  // A simulation may start threads late.
           pause(100ms)
@@ -104,7 +78,7 @@ test "waits time out behind a stamp that computes, and the turn goes to the next
   with Gate = pathexpr.new_gate(paths, is_recording: true), Witness = Diary {} {
     tasks.each_index(
       101,
-      at => way.run(stamp, if 0 < at < 100 { 100ms } else { forever }, () => {
+      at => run_by(way, stamp, if 0 < at < 100 { 100ms } else { forever }, () => {
         Witness.note("ran {at}")
         if at == 0 {
           pause(10ms)
@@ -132,7 +106,7 @@ test "a die change that's stopped with a line of stamps doesn't let them all in"
       () => tasks.cancel_when(
         () => tasks.each_index(2, at => {
           if at == 0 { return run(paths.step("change_die"), () => pause(1s)) }
-          stamp_in_turn(paths.step("stamp"), 100, :by_run)
+          stamp_in_turn(paths.step("stamp"), 100, :run)
         }),
         () => pause(cancel),
       ),
@@ -162,19 +136,6 @@ test "a step that computes past its deadline still counts as whole work" {
   }
 }
 
-// Its cleanup runs a step, which takes `time`.
-unique type Setter { step: Step, time: Duration = 0s } cleanup park_tools(step, time)
-
-fn park_tools(step: Step, time: Duration) {
-  start = Clock.monotonic()
-  run(step, () => {
-    Witness.note("parked after {Clock.monotonic() - start}")
-    pause(time)
-  }) catch refusal {
-    Witness.note("{refusal}")
-  }
-}
-
 type Breakdown = panics | runs_away
 
 fn Breakdown.happen(self) {
@@ -185,13 +146,6 @@ fn Breakdown.happen(self) {
 
 const cpu_limit = tasks.Limits { cpu: :total(50ms) }
 
-fn recorded(paths: Paths) -> Text {
-  record = Gate.take_record() else panic("it's recording")
-  record
-    .map(event => "{if event.kind == :started { "+" } else { "-" }}{paths.name_of(event.step)} ")
-    .join("")
-}
-
 // A stamp breaks down after 100 ms, and the setters that have come meanwhile then park.
 fn break_down(paths: Paths, breakdown: Breakdown, setters: Int) {
   expect tasks.isolated(limits: cpu_limit, () => tasks.each_index(1 + setters, at => {
@@ -199,7 +153,7 @@ fn break_down(paths: Paths, breakdown: Breakdown, setters: Int) {
       return run(paths.step("stamp"), () => if tasks.sleep(100ms) is :woke { breakdown.happen() })
     }
 
-    _setter = Setter { step: paths.step("park") }
+    _setter = Setter.new(paths.step("park"))
     pause(1s)
   })) fails tasks.StopReport { .. }
 }
@@ -218,7 +172,7 @@ test "cleanups park at once after a stamp is stopped, behind any older stamp" {
 
     expect Witness.count("parked after 0s") == setters
     expect recorded(paths)
-      == "+stamp -stamp ".repeat(1 + outsiders) + "+park -park ".repeat(setters)
+      == "+stamp -stamp" + " +stamp -stamp".repeat(outsiders) + " +park -park".repeat(setters)
   }
 }
 
@@ -254,14 +208,14 @@ test "a pass that was handed on stays valid when the work that entered its step 
           )
         })
 
-        _setter = Setter { step: park }
+        _setter = Setter.new(park)
         _ = tasks.all(() => { panic("the loader broke") }, () => run(park, () => {}))
       }) fails tasks.StopReport { .. }
 
       expect Witness.count("`park` timed out") == 1
-      expect recorded(paths) == "+stamp -stamp +park -park +stamp "
+      expect recorded(paths) == "+stamp -stamp +park -park +stamp"
       _ = Mailbox.collect()
-      expect recorded(paths) == "-stamp "
+      expect recorded(paths) == "-stamp"
     }
   }
 }
@@ -274,13 +228,13 @@ test "a stopped step lasts through its own cleanups, if nobody new has to wait" 
     tasks.each_index(2, at => {
       pause(10ms * at)
       tasks.isolated(() => run(paths.step("stamp"), () => if at == 0 {
-        _logger = Setter { step: paths.step("log"), time: 1s }
+        _logger = Setter.new(paths.step("log"), time: 1s)
         pause(1s)
         panic("the die broke")
       })) catch tasks.StopReport(_) {}
     })
 
-    expect recorded(paths) == "+stamp +log -log -stamp +stamp -stamp "
+    expect recorded(paths) == "+stamp +log -log -stamp +stamp -stamp"
   }
 }
 
@@ -289,10 +243,10 @@ test "a stopped step's own cleanup can enter a step that it excludes" {
   paths = pathexpr.compile("path 1:(stamp, park) end")
   with Gate = pathexpr.new_gate(paths, is_recording: true), Witness = Diary {} {
     expect tasks.isolated(() => run(paths.step("stamp"), () => {
-      _setter = Setter { step: paths.step("park") }
+      _setter = Setter.new(paths.step("park"))
       panic("the die broke")
     })) fails tasks.StopReport { .. }
 
-    expect recorded(paths) == "+stamp -stamp +park -park "
+    expect recorded(paths) == "+stamp -stamp +park -park"
   }
 }

@@ -2,20 +2,9 @@
 // can't keep one thread busy while another goes on.
 
 import cores
-import pathexpr { Gate, NotStarted, Paths, Step }
+import pathexpr { Gate, NotStarted }
 import tasks
-
-data Broken { rule: Text }
-
-Broken is Shown {
-  fn text(self) -> Text { "it isn't true that {@rule}" }
-}
-
-fn check(is_true: Bool, rule: Str) {
-  if not is_true { fail Broken { rule } }
-}
-
-fn pause(time: Duration) { _ = tasks.sleep(time) }
+import ./support { Diary, Setter, Witness, check, pause, recorded, take_events }
 
 fn compute(time: Duration) {
   start = Clock.monotonic()
@@ -24,11 +13,6 @@ fn compute(time: Duration) {
 
 fn await_line_of(size: Int) {
   while Gate.waiters().size < size and tasks.sleep(1ms) is :woke {}
-}
-
-fn recorded(paths: Paths) -> List<Text> {
-  record = Gate.take_record() else panic("the gate is recording")
-  record.map(event => "{if event.kind == :started { "+" } else { "-" }}{paths.name_of(event.step)}")
 }
 
 fn cancel_four_threads() {
@@ -44,7 +28,7 @@ fn cancel_four_threads() {
 
     strokes = Gate.progress()[0].started
     check(strokes <= 5, "at most one more stamp runs on each thread")
-    check(recorded(paths).size == 2 * strokes and Gate.waiters() == [], "the rest leave no trace")
+    check(take_events().size == 2 * strokes and Gate.waiters() == [], "the rest leave no trace")
   }
 }
 
@@ -73,7 +57,7 @@ fn time_out_on_busy_thread(timeout: Duration, deadline: Duration) {
       )
     })
 
-    check(recorded(paths) == ["+stamp", "-stamp"], "a wait fails though its thread is busy")
+    check(recorded(paths) == "+stamp -stamp", "a wait fails though its thread is busy")
   }
 }
 
@@ -91,17 +75,11 @@ fn share_a_deadline() {
   }
 }
 
-unique type Setter { park: Step } cleanup park_tools(park)
-
-fn park_tools(park: Step) {
-  pathexpr.run(park, () => {}) catch e { Log.line("{e}") }
-}
-
 // A stamp panics or computes too long once another thread is in line, and five setters then park.
 fn break_down(panics: Bool) {
   paths = pathexpr.compile("path 1:(stamp, park) end")
   (stamp, park) = (paths.step("stamp"), paths.step("park"))
-  with Gate = pathexpr.new_gate(paths, is_recording: true) {
+  with Gate = pathexpr.new_gate(paths, is_recording: true), Witness = Diary {} {
     cores.each(2, core => {
       if core == 1 {
         while Gate.holds(stamp).is_empty() { pause(1ms) }
@@ -116,14 +94,14 @@ fn break_down(panics: Bool) {
             return compute(1m)
           }
 
-          _setter = Setter { park }
+          _setter = Setter.new(park)
           pause(1m)
         })
       })) catch tasks.StopReport(_) {}
     })
 
     check(
-      recorded(paths).join("") == "+stamp-stamp".repeat(2) + "+park-park".repeat(5),
+      recorded(paths) == "+stamp -stamp +stamp -stamp" + " +park -park".repeat(5),
       "every cleanup parks, after the older stamp",
     )
   }

@@ -5,18 +5,9 @@
 import cores
 import pathexpr { Event, Gate, NotStarted, Paths, Scheduler }
 import tasks
+import ./support { check, take_events }
 
 const rounds = 20_000
-
-data Broken { rule: Text }
-
-Broken is Shown {
-  fn text(self) -> Text { "it isn't true that {@rule}" }
-}
-
-fn check(is_true: Bool, rule: Str) {
-  if not is_true { fail Broken { rule } }
-}
 
 // Every other wait is short enough to run out now and then, and is tried again if it does.
 fn work(paths: Paths, name: Str) {
@@ -60,7 +51,7 @@ fn run_press_line() {
   paths = pathexpr.compile("path 2:(load; stamp) end path 1:([load, stamp], change_die) end")
   with Gate = pathexpr.new_gate(paths, is_recording: true) {
     cores.each(6, core => work(paths, ["load", "stamp", "change_die"][core % 3]))
-    check_record(paths, Gate.take_record() else panic("the gate is recording"))
+    check_record(paths, take_events())
   }
 }
 
@@ -83,7 +74,7 @@ fn run_many_presses() {
 
     positions = Map.of_pairs(List.filled_by(names.size, at => (names[at], at)))
     var tallies = List.filled(names.size, Tally {})
-    for event in Gate.take_record() else panic("the gate is recording") {
+    for event in take_events() {
       at = positions.get(paths.name_of(event.step)) else panic("it's a step")
       if event.kind == :started { tallies[at].started += 1 } else { tallies[at].finished += 1 }
       (loads, stamps) = (tallies[at - at % 2], tallies[at - at % 2 + 1])
@@ -119,7 +110,7 @@ fn run_die_life(worn: Int) {
       }
     })
 
-    var record = Gate.take_record() else panic("the gate is recording")
+    var record = take_events()
     check(record.size == 4 * 1002 - 2 * worn, "each step is recorded")
     for life in [500 - worn, 500, 500, 500] {
       for at, kind in pathexpr.EventKind.all {
@@ -149,7 +140,7 @@ fn run_bins() {
       ),
     )
 
-    in_bin = check_bins(paths, Gate.take_record() else panic("the gate is recording"))
+    in_bin = check_bins(paths, take_events())
     check(Gate.progress().map(batch => batch.started) == [in_bin], "progress follows the record")
   }
 }
