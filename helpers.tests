@@ -1,7 +1,8 @@
 // What several .tests files share. The helpers that scripts need too are in test/support.stet.
 
 import ./model { Happening }
-import ./pathexpr { NotStarted, Scheduler, Step }
+import ./pathexpr { NotStarted, Paths, Scheduler, Step }
+import ./test/support { Witness, pause }
 
 pub fn scheduler_for(description: Str) -> Scheduler { Scheduler.new(pathexpr.compile(description)) }
 
@@ -34,4 +35,13 @@ pub fn run_by<E>(way: Way, step: Step, timeout: Duration, work: fn() fails E) fa
   }
 
   work()
+}
+
+// Runs a step that notes its own start and finish.
+pub fn witnessed(paths: Paths, name: Str, timeout: Duration, time: Duration) {
+  pathexpr.run(paths.step(name), timeout, () => {
+    Witness.note("+{name}")
+    pause(time)
+    Witness.note("-{name}")
+  })
 }
