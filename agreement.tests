@@ -82,7 +82,7 @@ fn shop(lines: Size) -> Text {
   description
 }
 
-test "they agree on a press shop with a worker for each step" {
+test "a Scheduler agrees with the plain one on a press shop with a worker for each step" {
   var rng = random.new(each(0..2)), both = Both.new(shop(2))
   for name in both.tuned.paths.step_names() { both.request(name) }
   for round in 0..1500 {
@@ -91,7 +91,7 @@ test "they agree on a press shop with a worker for each step" {
   }
 }
 
-test "they agree on random descriptions, with few operations or many" (seed: u32) {
+test "a Scheduler agrees with the plain one on random descriptions and calls" (seed: u32) {
   var rng = random.new(seed)
   var both = Both.new(model.description_of(model.random_paths(edit rng)))
   names = both.tuned.paths.step_names()
@@ -111,7 +111,7 @@ test "they agree on random descriptions, with few operations or many" (seed: u32
   both.compare_lists()
 }
 
-test "they agree as each kind of count rises into the hundreds and falls again" {
+test "a Scheduler agrees with the plain one as each kind of count rises to hundreds and falls" {
   limit = each(62, 63, 64, 65, 126, 127, 128, 129, 256)
   var both = Both.new("path 1:([a; {limit}:(b)], c) end")
   for name in ["a", "b", "b", "a"] {

@@ -203,11 +203,11 @@ test "no turn comes after a wait's time is up, or passes from one canceled wait 
   make_attempts(seed)
 }
 
-test "nor does it if the cancel comes while a wait that's past its deadline is going ahead" {
+test "a wait that's canceled as it goes ahead past its deadline passes no turn to a canceled one" {
   make_attempts(2200476817)
 }
 
-test "nor does it if the other is a lookout on a busy thread" {
+test "no turn passes from a canceled wait to a canceled lookout on a busy thread" {
   make_attempts(each(3067535310, 3259017906))
 }
 

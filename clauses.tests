@@ -3,8 +3,8 @@
 // parser too.
 
 import random
-import scan
 import ./compiler { Paths }
+import ./helpers { scheduler_for, told }
 import ./scheduler { Scheduler }
 
 // `plain` is the text with one space for each run of spaces and comments. `holds` has an item for
@@ -193,6 +193,12 @@ fn write_two_paths(seed: u32) -> Writer {
   writer
 }
 
+// Returns the beginning of a description, which may be cut off anywhere.
+pub fn cut_off_description(seed: u32) -> Text {
+  var writer = write_two_paths(seed)
+  writer.text.first_bytes(writer.rng.below(writer.text.size))
+}
+
 test "a held step is told its clause's words, place and reason, however it's laid out" (seed: u32) {
   writer = write_two_paths(seed)
   line = Scheduler.new(Paths.compile(each("", "\u{feff}") + writer.text))
@@ -205,14 +211,7 @@ test "a held step is told its clause's words, place and reason, however it's lai
   }
 }
 
-fn mistake_in(description: Str) -> scan.ParseError? {
-  _ = Paths.compile(description) catch e { return e }
-  none
-}
-
-test "a byte order mark changes nothing about a mistake but its offset in bytes" (seed: u32) {
-  var writer = write_two_paths(seed)
-  text = writer.text.first_bytes(writer.rng.below(writer.text.size)) + each("", "?", "#\rb")
-  expect mistake_in("\u{feff}{text}")
-    == mistake_in(text).map(e => scan.ParseError { ..e, offset: e.offset + 3 })
+test "a byte order mark counts in no clause's column" {
+  expect told(scheduler_for("\u{feff}path load; stamp end"), "stamp")
+    == ["`load; stamp` (path 1, line 1, column 6) is waiting for `load` to finish"]
 }

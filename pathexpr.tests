@@ -133,7 +133,7 @@ test "a pass can't finish someone else's step at another gate" {
   expect not here.leave(stray) and here.has_started(ticket)
 }
 
-test "leaving at another gate panics" {
+test "leaving a pass at another gate panics" {
   sim.allow_panics(2)
   paths = compile("path 1:(a) end")
   expect tasks.isolated(() => {
@@ -194,36 +194,4 @@ test "each new gate begins with the worn die, however far another has got" {
       }
     }
   )
-}
-
-test "a busy press starves its closing step, unless that's entered with the feed stopped" {
-  sim.set_max_delay(0ms)
-  paths = compile("""
-    path 1:(500*(2:(load; stamp)) until crack; change_die) end
-    path 1:(load, stop_feed) end
-    """)
-  (crack, stop_feed) = (paths.step("crack"), paths.step("stop_feed"))
-  (stops_feed, more_strokes) = each((false, 487), (true, 2))
-  with Gate = new_gate(paths, is_recording: true) {
-    _ = tasks.map([("load", 1s), ("stamp", 4s), ("crack", 55s)], ((name, time)) => {
-      if name != "crack" {
-        for _ in 0..500 {
-          run(paths.step(name), 1m, () => pause(time)) catch NotStarted(_) { break }
-        }
-
-        return
-      }
-
-      pause(time)
-      _ = Gate.take_record()
-      if stops_feed {
-        run(stop_feed, () => run(crack, () => {}))
-      } else {
-        run(crack, () => {})
-      }
-    })
-
-    expect recorded(paths).count("-stamp") == more_strokes
-    expect Gate.holds(paths.step("change_die")) == []
-  }
 }

@@ -1,5 +1,4 @@
 import random
-import scan
 import sim
 import tasks
 import ./clauses { Hold }
@@ -189,7 +188,7 @@ fn act_on_both(edit rng: random.Rng, edit line: Scheduler, edit plain: PlainSche
   }
 }
 
-test "it starts what the plain scheduler does, in the same order" (seed: u32) {
+test "a Scheduler starts what the model does, in the same order" (seed: u32) {
   var rng = random.new(seed)
   var plain = PlainScheduler { trees: model.random_paths(edit rng) }
   var line = Scheduler.new(Paths.compile(model.description_of(plain.trees)), is_recording: true)
@@ -253,25 +252,4 @@ test "starting and finishing allocate nothing, once there's a slot" {
   step = line.paths.step("a")
   _ = line.finish(line.request(step))
   expect sim.bytes_allocated(() => { _ = line.finish(line.request(step)) }) == 0
-}
-
-test "a description may begin with a byte order mark" {
-  expect told(scheduler_for("\u{feff}path load; stamp end"), "stamp")
-    == ["`load; stamp` (path 1, line 1, column 6) is waiting for `load` to finish"]
-  expect Paths.compile("\u{feff}path a; end") fails scan.ParseError { line: 1, column: 9, .. }
-  expect Paths.compile(each("\u{feff}", "\u{feff}\u{feff}path a end")) fails scan.ParseError {
-    line: 1,
-    column: 1,
-    ..,
-  }
-
-  // Anywhere else, it's like any other character that isn't ASCII.
-  expect Paths.compile(" \u{feff}path a end") fails scan.ParseError { line: 1, column: 2, .. }
-  expect Paths.compile("path a end\n\u{feff}path b end") fails scan.ParseError {
-    line: 2,
-    column: 1,
-    ..,
-  }
-
-  expect Paths.compile("path a end # \u{feff}") succeeds
 }

@@ -1,4 +1,6 @@
 import scan
+import ./clauses { cut_off_description }
+import ./compiler { Paths }
 
 // Writes a tree with every group in angle brackets.
 fn shape(expression: Expression) -> Text {
@@ -125,6 +127,36 @@ test "whatever an editor shows as the end of a comment's line, no path is lost" 
     } else {
       "2:{15 + comment.char_count()} a comment has to end with a line feed"
     }
+}
+
+test "a byte order mark is ignored only at the very beginning, and moves no mistake" {
+  expect Paths.compile("\u{feff}path a; end") fails scan.ParseError { line: 1, column: 9, .. }
+  expect Paths.compile(each("\u{feff}", "\u{feff}\u{feff}path a end")) fails scan.ParseError {
+    line: 1,
+    column: 1,
+    ..,
+  }
+
+  // Anywhere else, it's like any other character that isn't ASCII.
+  expect Paths.compile(" \u{feff}path a end") fails scan.ParseError { line: 1, column: 2, .. }
+  expect Paths.compile("path a end\n\u{feff}path b end") fails scan.ParseError {
+    line: 2,
+    column: 1,
+    ..,
+  }
+
+  expect Paths.compile("path a end # \u{feff}") succeeds
+}
+
+fn mistake_in(description: Str) -> scan.ParseError? {
+  _ = Paths.compile(description) catch e { return e }
+  none
+}
+
+test "a byte order mark changes nothing about a mistake but its offset in bytes" (seed: u32) {
+  text = cut_off_description(seed) + each("", "?", "#\rb")
+  expect mistake_in("\u{feff}{text}")
+    == mistake_in(text).map(e => scan.ParseError { ..e, offset: e.offset + 3 })
 }
 
 test "a span covers its brackets, and none of the space around them" {

@@ -1,4 +1,4 @@
-// Tries README.md's remedy for a starved closing step, with any number of loading tasks.
+// Steps that newcomers keep passing, and README.md's remedy for a starved closing step.
 
 import random
 import sim
@@ -62,11 +62,42 @@ fn Press.strokes_after_crack(self) -> Int {
   }
 }
 
-test "a cracked die takes at most two more strokes, with few loaders or many" {
+// There's always a blank in the press, and the die cracks when it has made 13 strokes.
+test "a busy press starves its closing step, unless that's entered with the feed stopped" {
+  sim.set_max_delay(0ms)
+  paths = pathexpr.compile(rules)
+  (stamp, crack, stop_feed) = (paths.step("stamp"), paths.step("crack"), paths.step("stop_feed"))
+  (stops_feed, more_strokes) = each((false, 487), (true, 2))
+  with Gate = pathexpr.new_gate(paths, is_recording: true) {
+    tasks.cancel_when(
+      () => {
+        pause(55s)
+        _ = take_events()
+        if stops_feed {
+          run(stop_feed, () => run(crack, () => {}))
+        } else {
+          run(crack, () => {})
+        }
+
+        pause(1m)  // Any stamp that could still start would do so by now.
+      },
+      () => {
+        press = Press { loaders: 1, load_time: 1s, stamp_time: 4s }
+        expect press.work(paths) fails NotStarted { .. }
+      },
+    )
+
+    expect take_events().count(event => event.step == stamp and event.kind == :finished)
+      == more_strokes
+    expect Gate.holds(paths.step("change_die")) == []
+  }
+}
+
+test "with the feed stopped, a cracked die takes at most two more strokes, with 1 to 500 loaders" {
   expect Press { loaders: each(1, 10, 100, 500) }.strokes_after_crack() <= 2
 }
 
-test "that holds whatever the loaders, their speed and the moment of the crack" (seed: u32) {
+test "with the feed stopped, a die takes at most two more strokes whenever it cracks" (seed: u32) {
   var rng = random.new(seed)
   press = Press {
     loaders: 1 + rng.below(60),
