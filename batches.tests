@@ -368,6 +368,20 @@ test "bins that are full or closed read as waiting, until their packing starts" 
   expect line.readings() == ["{clause} is at 0 of 3, with 2 waiting for `1:(pack)`"]
 }
 
+test "progress shows no change that's owed at a stage after the next" {
+  clause = "`2*(stamp)` (path 1, line 1, column 9)"
+  var line = scheduler_for("path 1:(2*(stamp); remove_die; fit_die) end")
+  for _ in 0..2 { _ = line.perform("stamp") }
+  expect line.readings() == ["{clause} is at 0 of 2, with 1 waiting for `remove_die`"]
+  _ = line.perform("remove_die")
+  expect line.readings() == ["{clause} is at 0 of 2"]
+  expect told(line, "stamp")
+    == ["`1:(2*(stamp); remove_die; fit_die)` (path 1, line 1, column 6) is at its limit of 1"]
+
+  _ = line.perform("fit_die")
+  _ = line.begin("stamp")
+}
+
 // Returns how many batches of each clause are waiting after 600 of `a`.
 fn waiting_in(path: Str) -> List<Int> {
   var line = scheduler_for("path {path} end")

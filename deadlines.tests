@@ -26,6 +26,21 @@ test "a wait that runs out says what held it, and leaves nothing behind" {
   }
 }
 
+test "with a timeout below 0s, a step goes ahead only if it needn't wait" {
+  paths = compile("path 1:(stamp) end")
+  stamp = paths.step("stamp")
+  with Gate = new_gate(paths, is_recording: true) {
+    first = enter(stamp, -1s)
+    message = run(stamp, -1s, () => "it ran") catch e { "{e}" }
+    expect message
+      == "`stamp` timed out: `1:(stamp)` (path 1, line 1, column 6) is at its limit of 1"
+    expect enter(stamp, -1s) fails NotStarted { reason: :timed_out, .. }
+
+    first.leave()
+    expect Gate.waiters() == [] and recorded(paths) == "+stamp -stamp"
+  }
+}
+
 test "a stamp that gives up takes no place in a batch" {
   paths = compile("path shear; 2*(stamp) end path 1:(stamp, change_die) end")
   stamp = paths.step("stamp")

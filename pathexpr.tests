@@ -124,6 +124,21 @@ test "another description's step panics in its caller, and the gate carries on" 
   }
 }
 
+test "a second gate for the same paths, inside a step of the first, counts for itself" {
+  paths = compile("path 1:(stamp) end")
+  stamp = paths.step("stamp")
+  with Gate = new_gate(paths, is_recording: true) {
+    run(stamp, () => {
+      with Gate = new_gate(paths, is_recording: true) {
+        run(stamp, 0s, () => {})
+        expect recorded(paths) == "+stamp -stamp"
+      }
+    })
+
+    expect recorded(paths) == "+stamp -stamp"
+  }
+}
+
 test "a pass can't finish someone else's step at another gate" {
   paths = compile("path 1:(a) end")
   var here = new_gate(paths), there = new_gate(paths)

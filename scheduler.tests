@@ -108,6 +108,24 @@ test "a copy honors earlier tickets, and never takes a later one for another ste
   expect fork.finish(a) == [] and line.status(a) == :running
 }
 
+test "a ticket from one copy stands for an equal one that the other has issued" {
+  var line = scheduler_for("path 1:(stamp) end")
+  var fork = copy line
+  stamp = line.ask("stamp")
+  expect fork.status(stamp) == :ended
+
+  own_stamp = fork.ask("stamp")
+  expect own_stamp == stamp and fork.status(stamp) == :running
+  _ = fork.finish(stamp)
+  expect fork.status(own_stamp) == :ended and line.status(stamp) == :running
+}
+
+test "a description shares its steps with the same text after a byte order mark" {
+  var line = scheduler_for("\u{feff}path load; stamp end")
+  load = line.request(Paths.compile("path load; stamp end").step("load"))
+  expect line.status(load) == :running
+}
+
 test "a held step is told one clause from each path that holds it" {
   var line = scheduler_for("""
     path heat; load;  # a comment

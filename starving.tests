@@ -3,8 +3,26 @@
 import random
 import sim
 import tasks
+import ./helpers { scheduler_for, told }
 import ./pathexpr { Gate, NotStarted, Paths, run }
 import ./test/support { pause, take_events }
+
+test "a step that two paths share starves until both have room at once" {
+  var line = scheduler_for("path 1:(stamp1, change_die) end path 1:(stamp2, change_die) end")
+  (stamp1, stamp2) = (line.paths.step("stamp1"), line.paths.step("stamp2"))
+  first = line.request(stamp1)
+  change = line.request(line.paths.step("change_die"))
+  second = line.request(stamp2)
+  expect line.status(change) == :waiting and line.status(second) == :running
+  expect line.finish(first) == []
+  expect told(line, "change_die")
+    == ["`1:(stamp2, change_die)` (path 2, line 1, column 38) is at its limit of 1"]
+
+  third = line.request(stamp1)
+  expect line.status(third) == :running
+  expect line.finish(second) == []
+  expect line.finish(third) == [change]
+}
 
 const rules = """
   path 1:(500*(2:(load; stamp)) until crack; change_die) end

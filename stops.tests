@@ -25,6 +25,18 @@ test "a step finishes when its work fails or panics" {
   }
 }
 
+test "work that fails counts in its sequence and its batch" {
+  paths = compile("path 1:(load; 2*(stamp); pack) end")
+  with Gate = new_gate(paths, is_recording: true) {
+    for name in ["load", "stamp", "stamp"] { expect run(paths.step(name), jam) fails Jam {} }
+    expect Gate.progress().map(batch => "{batch}")
+      == ["`2*(stamp)` (path 1, line 1, column 15) is at 0 of 2, with 1 waiting for `pack`"]
+
+    run(paths.step("pack"), 0s, () => {})
+    expect recorded(paths) == "+load -load +stamp -stamp +stamp -stamp +pack -pack"
+  }
+}
+
 test "a task that's stopped while it waits leaves the line" {
   sim.allow_panics(1)
   paths = compile("path load; stamp end")
@@ -169,6 +181,26 @@ test "a pass that was handed on stays valid when the work that entered its step 
       expect recorded(paths) == "+stamp -stamp +park -park +stamp"
       _ = Mailbox.collect()
       expect recorded(paths) == "-stamp"
+    }
+  }
+}
+
+test "a pass that stopped work has kept holds up the cleanups of newer values, and no others" {
+  sim.allow_panics(1)
+  paths = compile("path 1:(stamp, park) end")
+  (stamp, park, is_setter_older) = (paths.step("stamp"), paths.step("park"), each(true, false))
+  with Gate = new_gate(paths, is_recording: true), Witness = Diary {} {
+    expect tasks.isolated(() => {
+      _older: Setter? = if is_setter_older { Setter.new(park, timeout: 200ms) } else { none }
+      _pass = enter(stamp)
+      _newer: Setter? = if is_setter_older { none } else { Setter.new(park, timeout: 200ms) }
+      panic("the die broke")
+    }) fails tasks.StopReport { reason: :panic, .. }
+
+    if is_setter_older {
+      expect recorded(paths) == "+stamp -stamp +park -park"
+    } else {
+      expect recorded(paths) == "+stamp -stamp" and Witness.count("`park` timed out") == 1
     }
   }
 }
