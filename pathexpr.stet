@@ -19,7 +19,7 @@ import ./record
 import ./scheduler
 import ./stops { Stops }
 import ./tickets
-import ./wakes { CrewId, Wakes }
+import ./wakes { Wait, Wakes }
 
 pub type Paths = compiler.Paths
 pub type Step = compiler.Step
@@ -42,17 +42,11 @@ pub fn compile(description: Str) -> Paths fails scan.ParseError { Paths.compile(
 pub locked port Gate = GateState
 
 // It's unique because a copy would issue the same passes, and accept this one's.
-// `last_loner` is the latest operation that waited with no crew, and its task's unit of work.
-// `overdue` has what held each wait that the gate ended, by its number, until its task asks.
-// `stopped` has the steps whose work was stopped, though some may have finished since.
 pub unique port type GateState {
   scheduler: Scheduler,
   wakes: Wakes = Wakes.new(),
   stops: Stops = Stops.new(),
-  stopped: List<Ticket> = [],
   deadlines: Deadlines = Deadlines.new(),
-  overdue: Map<Int, List<Hold>> = Map(),
-  last_loner: (Ticket, tasks.UnitId)? = none,
 }
 
 // With `is_recording`, it keeps each start and finish until `Gate.take_record` collects it.
@@ -257,9 +251,6 @@ pub fn GateState.take_record(edit self) -> List<Event>? { @scheduler.take_record
 
 internal fn GateState.has_waiters(self) -> Bool { @scheduler.has_waiters() }
 
-// Only a lookout has `max_looks`.
-internal data Wait { key: tasks.Notify, max_looks: Int? }
-
 // Returns a ticket, how to wait if it's in line, and what `Stops.tie` returned. Returns none for
 // another description's step.
 internal fn GateState.request(
@@ -276,8 +267,9 @@ internal fn GateState.request(
   }
 
   if not @scheduler.paths.has(step) { return none }
-  if @stops.has_news_of_running() { @find_stopped() }
-  if not @stopped.is_empty() { @make_way_for(step) }
+  if @stops.look_for_steps(@scheduler) {
+    for stopped in @stops.take_steps_in_way(step, @scheduler) { _ = @leave(stopped) }
+  }
 
   ticket = @scheduler.request(step)
   has_started = @has_started(ticket)
@@ -291,43 +283,12 @@ internal fn GateState.request(
   if has_started { return (ticket, none, end_wake) }
 
   @deadlines.add(ticket, timeout)
-  crew = if only_waits { @crew_for(ticket, unit) } else { none }
-  key = @wakes.enlist(ticket.slot, crew)
-  max_looks = if crew is some(id) { @wakes.post_lookout(ticket.slot, id) } else { none }
-  (ticket, Wait { key, max_looks }, end_wake)
-}
-
-fn GateState.find_stopped(edit self) uses tasks {
-  @stopped = @scheduler.running_tickets().filter(ticket => @stops.has_stopped(ticket.slot))
-}
-
-// Finishes the stopped steps, if this one would have to wait. There's no telling whether it's for a
-// cleanup, which their own would be waiting behind. It finishes them all, since any may hold this
-// step by way of another waiting task. Otherwise it only forgets some that have already finished.
-fn GateState.make_way_for(edit self, step: Step) uses tasks, Clock {
-  is_held = not @holds(step).is_empty()
-  while copy @stopped.last() is some(ticket) and (is_held or @has_ended(ticket)) {
-    @stopped.pop()
-    _ = @leave(ticket)
-  }
+  crew = if only_waits { @wakes.crew_for(ticket, unit, @scheduler) } else { none }
+  (ticket, @wakes.begin_wait(ticket.slot, crew), end_wake)
 }
 
 // Call this before giving out the pass of an operation that had to wait.
 internal fn GateState.untie(edit self, ticket: Ticket) { @stops.untie(ticket.slot) }
-
-// Returns the calling task's crew. A unit of work gets one when two of its tasks are seen waiting.
-fn GateState.crew_for(edit self, ticket: Ticket, unit: tasks.UnitId) -> CrewId? uses tasks {
-  if @wakes.crew_of(unit) is some(crew) { return crew }
-
-  // Looking at every wait would slow down threads that only ever have one task.
-  if ticket.number % 4096 >= 64 { return none }
-  (other, other_unit) = try replace(edit @last_loner, (ticket, unit))
-  if other_unit == unit and @scheduler.status(other) == :waiting {
-    @wakes.add_crew(unit)
-  } else {
-    none
-  }
-}
 
 fn GateState.has_started(self, ticket: Ticket) -> Bool { @scheduler.status(ticket) == :running }
 
@@ -355,7 +316,7 @@ internal fn GateState.end_lookout(edit self, ticket: Ticket, looks: Int) -> Bool
 internal fn GateState.holds_while_waiting(self, ticket: Ticket, step: Step) -> List<Hold>? {
   claim (result is none) == (@scheduler.status(ticket) == :running)
 
-  if @has_started(ticket) { none } else { @overdue.get(ticket.number) else @holds(step) }
+  if @has_started(ticket) { none } else { @deadlines.holds_when_overdue(ticket) else @holds(step) }
 }
 
 // Takes an operation out of line, and says what held it. Returns none if it has started.
@@ -404,7 +365,7 @@ internal fn GateState.leave(edit self, ticket: Ticket) -> Bool uses tasks, Clock
     for at in 0..started.size() { @wakes.ring(started.at(at).slot) }
   } else {
     _ = @scheduler.withdraw(ticket)
-    _ = @overdue.swap_remove(ticket.number)
+    @deadlines.forget(ticket)
   }
 
   true
@@ -417,7 +378,7 @@ fn GateState.withdraw_overdue(edit self, late: Ticket) uses tasks {
     @scheduler.is_running(ticket) == (old @scheduler).is_running(ticket)
   }
 
-  @overdue[late.number] = @holds(@scheduler.paths.step_at(late.step))
+  @deadlines.note_overdue(late, @scheduler)
   @wakes.pass_on(late.slot, _ => {})
   _ = @scheduler.withdraw(late)
 }
@@ -429,7 +390,5 @@ fn GateState.withdraw_stopped(edit self) uses tasks {
     @scheduler.is_running(ticket) == (old @scheduler).is_running(ticket)
   }
 
-  for ticket in @scheduler.waiting_tickets() {
-    if @stops.has_stopped(ticket.slot) { _ = @scheduler.withdraw(ticket) }
-  }
+  for ticket in @stops.stopped_waits(@scheduler) { _ = @scheduler.withdraw(ticket) }
 }

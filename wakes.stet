@@ -12,9 +12,16 @@
 // tired, or the gate wasn't busy, its crew posts lookouts less and less often.
 
 import tasks { Notify, UnitId }
+import ./scheduler { Scheduler }
+import ./tickets { Ticket }
 
 // This keeps the search for a unit's crew short. Tasks that have no crew are each woken directly.
 const max_crews = 32
+
+// Looking for new crews at every wait would slow down threads that only ever have one task. So in
+// each period of this many operations, only the first few are looked at.
+const crew_search_period = 4096
+const crew_search_length = 64
 
 // With more crews, either some share a thread, or lookouts tire before their turns come.
 const max_crews_in_turns = 8
@@ -31,6 +38,9 @@ internal data Pace { first_rest: Int = longest_rest, max_looks: Int = 2000 }
 
 internal type CrewId = u8
 
+// How a task has to wait. Only a lookout has `max_looks`, and it calls `look_out` first.
+internal data Wait { key: Notify, max_looks: Int? }
+
 // How to reach the task that waits in one slot.
 data Bell { key: Notify, crew: CrewId? = none }
 
@@ -42,20 +52,30 @@ type Crew {
   rest_left: Int,
 }
 
+// `last_loner` is the latest operation that was seen waiting with no crew, and its unit of work.
 internal type Wakes {
   pace: Pace,
   bells: List<Bell> = [],  // for each slot
   crews: List<Crew> = [],
   units: List<UnitId> = [],    // for each crew
   looking: List<CrewId> = [],  // the crews that are in line for a turn
+  last_loner: (Ticket, UnitId)? = none,
 }
 
 internal fn Wakes.new(pace: Pace = Pace {}) -> Wakes { Wakes { pace } }
 
-internal fn Wakes.crew_of(self, unit: UnitId) -> CrewId? { CrewId(try @units.find(unit)) }
+// Returns the crew of a task that's about to wait. A unit of work gets one when two of its tasks
+// are seen waiting.
+internal fn Wakes.crew_for(edit self, ticket: Ticket, unit: UnitId, scheduler: Scheduler) -> CrewId?
+    uses tasks {
+  if @units.find(unit) is some(at) { return CrewId(at) }
+  if ticket.number % crew_search_period >= crew_search_length { return none }
+  (other, other_unit) = try replace(edit @last_loner, (ticket, unit))
+  if other_unit == unit and scheduler.status(other) == :waiting { @add_crew(unit) } else { none }
+}
 
 // Returns none if there's no room for another crew.
-internal fn Wakes.add_crew(edit self, unit: UnitId) -> CrewId? uses tasks {
+fn Wakes.add_crew(edit self, unit: UnitId) -> CrewId? uses tasks {
   at = @units.find_where(other => other.has_ended()) else {
     if @crews.size == max_crews { return none }
     @crews.push(Crew { rest_left: @pace.first_rest })
@@ -76,10 +96,16 @@ internal fn Wakes.add_crew(edit self, unit: UnitId) -> CrewId? uses tasks {
   id
 }
 
-// Returns the key for a task to wait on. One that names its crew has to wait on nothing else, and
-// call `arrive` or `pass_on` however the wait ends, since it may be the messenger. A task that's
-// stopped needn't, as the rest of its crew is stopped with it.
-internal fn Wakes.enlist(edit self, slot: u32, crew: CrewId?) -> Notify uses tasks {
+// Returns how the task in this slot has to wait. One that names its crew has to wait on nothing
+// else, and call `arrive` or `pass_on` however the wait ends, since it may be the messenger. A task
+// that's stopped needn't, as the rest of its crew is stopped with it.
+internal inline fn Wakes.begin_wait(edit self, slot: u32, crew: CrewId?) -> Wait uses tasks {
+  key = @enlist(slot, crew)
+  Wait { key, max_looks: if crew is some(id) { @post_lookout(slot, id) } else { none } }
+}
+
+// Returns the key that `ring` will wake for this slot.
+fn Wakes.enlist(edit self, slot: u32, crew: CrewId?) -> Notify uses tasks {
   while @bells.size <= slot { @bells.push(Bell { key: Notify.new() }) }
   edit bell = @bells[slot]
   if bell.crew != crew { bell.crew = crew }  // Any write would make other threads fetch it again.
@@ -100,7 +126,7 @@ internal fn Wakes.ring(edit self, slot: u32) uses tasks {
 
 // Call this as one of a crew's tasks is about to wait. If that leaves the crew with no work, its
 // turn is over. If the task has to call `look_out`, this returns its `max_looks`.
-internal fn Wakes.post_lookout(edit self, slot: u32, id: CrewId) -> Int? uses tasks {
+fn Wakes.post_lookout(edit self, slot: u32, id: CrewId) -> Int? uses tasks {
   if @crews.size > max_crews_in_turns { return none }
   if @crews[id].on_the_way > 0 or @crews[id].messenger is not none { return none }
   @pass_turn()
