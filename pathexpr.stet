@@ -10,16 +10,15 @@
 
 pub module
 
+part gate
+
 import scan
 import tasks
 import ./clauses
 import ./compiler
-import ./deadlines { Deadlines }
 import ./record
 import ./scheduler
-import ./stops { Stops }
 import ./tickets
-import ./wakes { Wait, Wakes }
 
 pub type Paths = compiler.Paths
 pub type Step = compiler.Step
@@ -40,14 +39,6 @@ pub fn compile(description: Str) -> Paths fails scan.ParseError { Paths.compile(
 // Provide this around the call that starts your threads or tasks. It's one port, and not one that
 // each program declares, so that a Pass's cleanup can name it.
 pub locked port Gate = GateState
-
-// It's unique because a copy would issue the same passes, and accept this one's.
-pub unique port type GateState {
-  scheduler: Scheduler,
-  wakes: Wakes = Wakes.new(),
-  stops: Stops = Stops.new(),
-  deadlines: Deadlines = Deadlines.new(),
-}
 
 // With `is_recording`, it keeps each start and finish until `Gate.take_record` collects it.
 pub fn new_gate(take paths: Paths, is_recording: Bool = false) -> GateState uses tasks {
@@ -236,159 +227,3 @@ fn let_others_run() uses tasks {
 }
 
 fn why_wait_ended() -> tasks.CancelReason uses tasks { tasks.cancel_reason() else :timed_out }
-
-// Returns what keeps a step from starting now, which is nothing if it's allowed.
-pub fn GateState.holds(self, step: Step) -> List<Hold> { @scheduler.holds(step) }
-
-// Returns how far each batch clause has got, in the order that they begin in the text.
-pub fn GateState.progress(self) -> List<Progress> { @scheduler.progress() }
-
-// Returns the operations that are in line, oldest first.
-pub fn GateState.waiters(self) -> List<Waiter> { @scheduler.waiters() }
-
-// Returns the starts and finishes since the last call, in order, or none if it isn't recording.
-pub fn GateState.take_record(edit self) -> List<Event>? { @scheduler.take_record() }
-
-internal fn GateState.has_waiters(self) -> Bool { @scheduler.has_waiters() }
-
-// Returns a ticket, how to wait if it's in line, and what `Stops.tie` returned. Returns none for
-// another description's step.
-internal fn GateState.request(
-  edit self,
-  step: Step,
-  only_waits: Bool,
-  timeout: Duration = forever,
-  stays_tied: Bool = false,
-) -> (Ticket, Wait?, tasks.EndWake?)? uses tasks, Clock {
-  claim (result is not none) == (old @scheduler).paths.has(step)
-  claim if result is some((issued, wait, _)) {
-    issued.step == step.index
-      and @scheduler.status(issued) == if wait is none { :running } else { :waiting }
-  }
-
-  if not @scheduler.paths.has(step) { return none }
-  if @stops.look_for_steps(@scheduler) {
-    for stopped in @stops.take_steps_in_way(step, @scheduler) { _ = @leave(stopped) }
-  }
-
-  ticket = @scheduler.request(step)
-  has_started = @has_started(ticket)
-  if has_started and not stays_tied {
-    @stops.untie(ticket.slot)
-    return (ticket, none, none)
-  }
-
-  unit = tasks.current_unit()
-  end_wake = @stops.tie(ticket.slot, unit)
-  if has_started { return (ticket, none, end_wake) }
-
-  @deadlines.add(ticket, timeout)
-  crew = if only_waits { @wakes.crew_for(ticket, unit, @scheduler) } else { none }
-  (ticket, @wakes.begin_wait(ticket.slot, crew), end_wake)
-}
-
-// Call this before giving out the pass of an operation that had to wait.
-internal fn GateState.untie(edit self, ticket: Ticket) { @stops.untie(ticket.slot) }
-
-fn GateState.has_started(self, ticket: Ticket) -> Bool { @scheduler.status(ticket) == :running }
-
-// Once a wait has ended, its slot in `wakes` may be someone else's.
-fn GateState.has_ended(self, ticket: Ticket) -> Bool { @scheduler.status(ticket) == :ended }
-
-// For a task that has been woken. Returns whether its operation has started.
-internal fn GateState.arrive(edit self, ticket: Ticket) -> Bool uses tasks {
-  claim result == (@scheduler.status(ticket) == :running) and identical(@scheduler, old @scheduler)
-
-  if @has_ended(ticket) { return false }
-  @wakes.arrive(ticket.slot, slot => @scheduler.prefetch(slot))
-  @has_started(ticket)
-}
-
-// Like `arrive`, for a lookout.
-internal fn GateState.end_lookout(edit self, ticket: Ticket, looks: Int) -> Bool uses tasks {
-  claim result == (@scheduler.status(ticket) == :running) and identical(@scheduler, old @scheduler)
-
-  if @has_ended(ticket) { return false }
-  @wakes.judge_lookout(ticket.slot, looks, @scheduler.requests_after(ticket))
-  @arrive(ticket)
-}
-
-internal fn GateState.holds_while_waiting(self, ticket: Ticket, step: Step) -> List<Hold>? {
-  claim (result is none) == (@scheduler.status(ticket) == :running)
-
-  if @has_started(ticket) { none } else { @deadlines.holds_when_overdue(ticket) else @holds(step) }
-}
-
-// Takes an operation out of line, and says what held it. Returns none if it has started.
-internal fn GateState.withdraw(
-  edit self,
-  ticket: Ticket,
-  step: Step,
-  reason: tasks.CancelReason,
-) -> NotStarted? uses tasks {
-  claim (result is none) == ((old @scheduler).status(ticket) == :running)
-  claim @scheduler.status(ticket) == if result is none { :running } else { :ended }
-  claim @scheduler.has_same_permissions_as(old @scheduler)
-
-  if not @has_ended(ticket) {
-    @wakes.pass_on(ticket.slot, _ => {})
-  }
-
-  holds = try @holds_while_waiting(ticket, step)
-  _ = @scheduler.withdraw(ticket)
-  NotStarted { step: @scheduler.paths.name_of(step), reason, holds }
-}
-
-internal fn GateState.explain_refusal(self, step: Step, reason: tasks.CancelReason) -> NotStarted {
-  NotStarted { step: @scheduler.paths.name_of(step), reason, holds: @holds(step) }
-}
-
-// Ends an operation in whatever state it's in. A cleanup may run twice, so this is safe to repeat.
-// Returns false for another gate's ticket, whose number may stand for someone else here.
-internal fn GateState.leave(edit self, ticket: Ticket) -> Bool uses tasks, Clock {
-  claim result == (old @scheduler).has(ticket)
-  claim if result { @scheduler.status(ticket) == :ended }
-  claim if not result or (old @scheduler).status(ticket) == :ended {
-    identical(@scheduler, old @scheduler)
-  }
-
-  // Nobody else's step is finished while they're inside it.
-  claim every other: Ticket {
-    if other != ticket and (old @scheduler).is_running(other) { @scheduler.is_running(other) }
-  }
-
-  if not @scheduler.has(ticket) { return false }
-  if @has_started(ticket) {
-    if @stops.has_news_of_waiting() { @withdraw_stopped() }
-    while @deadlines.next_overdue(@scheduler) is some(late) { @withdraw_overdue(late) }
-    started = @scheduler.finish_running(ticket)
-    for at in 0..started.size() { @wakes.ring(started.at(at).slot) }
-  } else {
-    _ = @scheduler.withdraw(ticket)
-    @deadlines.forget(ticket)
-  }
-
-  true
-}
-
-// Takes a wait out of line for its task, which its own timer will wake.
-fn GateState.withdraw_overdue(edit self, late: Ticket) uses tasks {
-  claim @scheduler.has_same_permissions_as(old @scheduler)
-  claim every ticket: Ticket {
-    @scheduler.is_running(ticket) == (old @scheduler).is_running(ticket)
-  }
-
-  @deadlines.note_overdue(late, @scheduler)
-  @wakes.pass_on(late.slot, _ => {})
-  _ = @scheduler.withdraw(late)
-}
-
-// Takes stopped tasks out of line, since a step that started for one would never be done.
-fn GateState.withdraw_stopped(edit self) uses tasks {
-  claim @scheduler.has_same_permissions_as(old @scheduler)
-  claim every ticket: Ticket {
-    @scheduler.is_running(ticket) == (old @scheduler).is_running(ticket)
-  }
-
-  for ticket in @stops.stopped_waits(@scheduler) { _ = @scheduler.withdraw(ticket) }
-}
