@@ -4,10 +4,10 @@ import cores
 import random
 import sim
 import tasks
-import ./helpers { Jam, Way, run_by }
+import ./helpers { Jam, run_by }
 import ./model
 import ./pathexpr {
-  Gate, NotStarted, Pass, Step, compile, eager_gate, enter, enter_reporting, new_gate, run,
+  Gate, NotStarted, Pass, Step, Way, compile, eager_gate, enter, enter_reporting, new_gate, run,
 }
 import ./test/support { Diary, Witness, pause, recorded, take_events }
 

@@ -3,9 +3,9 @@
 import cores
 import random
 import sim
-import ./helpers { Way, history_of, run_by, witnessed }
+import ./helpers { history_of, run_by, witnessed }
 import ./model
-import ./pathexpr { Gate, NotStarted, Progress, compile, eager_gate, enter, new_gate, run }
+import ./pathexpr { Gate, NotStarted, Progress, Way, compile, eager_gate, enter, new_gate, run }
 import ./test/support { Diary, Witness, pause, recorded }
 
 test "a wait that runs out says what held it, and leaves nothing behind" {

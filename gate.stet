@@ -35,40 +35,46 @@ pub fn GateState.take_record(edit self) -> List<Event>? { @scheduler.take_record
 
 internal fn GateState.has_waiters(self) -> Bool { @scheduler.has_waiters() }
 
-// Returns a ticket, how to wait if it's in line, and what `Stops.tie` returned. Returns none for
-// another description's step.
-internal fn GateState.request(
-  edit self,
-  step: Step,
-  only_waits: Bool,
-  timeout: Duration = forever,
-  stays_tied: Bool = false,
-) -> (Ticket, Wait?, tasks.EndWake?)? uses tasks, Clock {
-  claim (result is not none) == (old @scheduler).paths.has(step)
-  claim if result is some((issued, wait, _)) {
-    issued.step == step.index
-      and @scheduler.status(issued) == if wait is none { :running } else { :waiting }
+// The gate's answer to a request. An `EndWake` is what `Stops.tie` returned.
+internal type Admission =
+  | started(Ticket, tasks.EndWake?)
+  | in_line(Ticket, tasks.EndWake?, Wait)
+  | unknown_step  // It's from another description.
+
+// Starts an operation for the calling task, or puts it in line.
+internal fn GateState.request(edit self, way: Way, step: Step, timeout: Duration) -> Admission
+    uses tasks, Clock {
+  claim (result is not :unknown_step) == (old @scheduler).paths.has(step)
+  claim if result is :started(issued, _) {
+    issued.step == step.index and @scheduler.status(issued) == :running
   }
 
-  if not @scheduler.paths.has(step) { return none }
+  claim if result is :in_line(issued, _, _) {
+    issued.step == step.index and @scheduler.status(issued) == :waiting
+  }
+
+  if not @scheduler.paths.has(step) { return :unknown_step }
   if @stops.look_for_steps(@scheduler) {
     for stopped in @stops.take_steps_in_way(step, @scheduler) { _ = @leave(stopped) }
   }
 
   ticket = @scheduler.request(step)
   has_started = @has_started(ticket)
-  if has_started and not stays_tied {
-    @stops.untie(ticket.slot)
-    return (ticket, none, none)
+  if has_started and way.gives_pass {
+    @stops.untie(ticket.slot)  // The slot's last operation may have been tied.
+    return :started(ticket, none)
   }
 
   unit = tasks.current_unit()
   end_wake = @stops.tie(ticket.slot, unit)
-  if has_started { return (ticket, none, end_wake) }
+  if has_started { return :started(ticket, end_wake) }
 
   @deadlines.add(ticket, timeout)
-  crew = if only_waits { @wakes.crew_for(ticket, unit, @scheduler) } else { none }
-  (ticket, @wakes.begin_wait(ticket.slot, crew), end_wake)
+
+  // A task with no time to wait is about to withdraw, so it's no use to a crew.
+  may_join_crew = not way.reports and timeout > 0s
+  crew = if may_join_crew { @wakes.crew_for(ticket, unit, @scheduler) } else { none }
+  :in_line(ticket, end_wake, @wakes.begin_wait(ticket.slot, crew))
 }
 
 // Call this before giving out the pass of an operation that had to wait.

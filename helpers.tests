@@ -1,7 +1,7 @@
 // What several .tests files share. The helpers that scripts need too are in test/support.stet.
 
 import ./model { Happening }
-import ./pathexpr { NotStarted, Paths, Scheduler, Step }
+import ./pathexpr { NotStarted, Paths, Scheduler, Step, Way }
 import ./test/support { Witness, pause }
 
 pub fn scheduler_for(description: Str) -> Scheduler { Scheduler.new(pathexpr.compile(description)) }
@@ -22,8 +22,6 @@ pub fn history_of(text: Str) -> List<Happening> {
 pub data Jam {}
 
 pub fn jam() { fail Jam {} }
-
-pub type Way = run | enter | enter_reporting
 
 // Does what `run` does, by any of the three ways into a step.
 pub fn run_by<E>(way: Way, step: Step, timeout: Duration, work: fn() fails E) fails E | NotStarted {

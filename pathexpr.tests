@@ -142,8 +142,8 @@ test "a second gate for the same paths, inside a step of the first, counts for i
 test "a pass can't finish someone else's step at another gate" {
   paths = compile("path 1:(a) end")
   var here = new_gate(paths), there = new_gate(paths)
-  (ticket, _, _) = here.request(paths.step("a"), true) else panic("it's this gate's step")
-  (stray, _, _) = there.request(paths.step("a"), true) else panic("it's this gate's step")
+  :started(ticket, _) = here.request(:enter, paths.step("a"), forever) else panic("it's allowed")
+  :started(stray, _) = there.request(:enter, paths.step("a"), forever) else panic("it's allowed")
   expect stray.number == ticket.number and stray.slot == ticket.slot
   expect not here.leave(stray) and here.has_started(ticket)
 }
