@@ -1,5 +1,6 @@
 // What a task does to get into a step. It asks the gate, and if it's put in line, it waits outside
-// the gate's lock. When that wait ends, it either goes ahead or withdraws.
+// the gate's lock. When that wait ends, it either goes ahead or withdraws. cancels.stet says
+// what a cancel does along the way, and why each of its calls has to be where it is.
 
 part of pathexpr
 
@@ -18,8 +19,7 @@ internal table Way | gives_pass: Bool | reports: Bool {
 // returns whether it saw the step start.
 fn enter_by(way: Way, step: Step, timeout: Duration, await_turn: fn(Ticket, Wait) -> Bool) -> Pass
     fails NotStarted uses tasks, Gate {
-  if not tasks.may_wait() { fail Gate.explain_refusal(step, why_wait_ended()) }
-
+  cancels.refuse_if_canceled(step)
   match Gate.request(way, step, timeout) {
     // The panic is out here, since one in an edit of the gate would end the whole process.
     :unknown_step => panic("the step isn't from this gate's description")
@@ -30,11 +30,11 @@ fn enter_by(way: Way, step: Step, timeout: Duration, await_turn: fn(Ticket, Wait
       saw_start = await_turn(ticket, wait)
 
       // If its turn came first, it goes ahead, since a start can't be taken back.
-      if not saw_start and Gate.withdraw(ticket, step, why_wait_ended()) is some(refusal) {
+      if not saw_start and Gate.withdraw(ticket, step, cancels.why_wait_ended()) is some(refusal) {
         fail refusal
       }
 
-      if tasks.is_canceled() { let_line_hear() }
+      cancels.before_going_ahead()
       if way.gives_pass {
         Gate.untie(ticket)
         if end_wake is some(wake) { wake.cancel() }
@@ -78,9 +78,7 @@ fn await_as_lookout(ticket: Ticket, key: tasks.Notify, max_looks: Int) -> Bool u
 
   looks = wakes.look_out(key, max_looks)
   if Gate.end_lookout(ticket, looks) { return true }
-
-  // A canceled task has to leave the line now, and even its waits may let others run.
-  not tasks.is_canceled() and await_start(ticket, key, forever)
+  not cancels.must_leave_line() and await_start(ticket, key, forever)
 }
 
 // Returns whether the operation started before the task's deadline, and reports until it does.
@@ -97,35 +95,10 @@ fn await_reporting(
 
   while Gate.holds_while_waiting(ticket, step) is some(holds) {
     report(holds)
-    if tasks.is_canceled() { return false }  // Waiting first would let others run.
+    if cancels.must_leave_line() { return false }
     if key.wait_until(interval, () => Gate.arrive(ticket)) { break }
-    if tasks.is_canceled() { return false }
+    if cancels.must_leave_line() { return false }
   }
 
   true
 }
-
-// A canceled wait that goes ahead mustn't pass its turn to another. So those that were canceled
-// with it get to leave the line first. The 1 ms is for other threads, and because Stet doesn't
-// promise the order in which a thread's tasks run.
-fn let_line_hear() uses tasks, Gate {
-  loop {
-    reason = tasks.cancel_reason()
-    let_others_run()
-    if Gate.has_waiters() {
-      as_cleanup(() => {
-        _ = tasks.sleep(0s)  // This goes behind those that have yielded, as a lookout does.
-        _ = tasks.sleep(1ms)
-      })
-    }
-
-    if tasks.cancel_reason() == reason { return }  // A cancel may have followed a deadline.
-  }
-}
-
-// A canceled task's sleeps end at once, but it can always wait for a task that it starts.
-fn let_others_run() uses tasks {
-  tasks.each_index(1, _ => {})
-}
-
-fn why_wait_ended() -> tasks.CancelReason uses tasks { tasks.cancel_reason() else :timed_out }

@@ -14,6 +14,7 @@ part entering, gate
 
 import scan
 import tasks
+import ./cancels
 import ./clauses
 import ./compiler
 import ./record
@@ -78,16 +79,7 @@ NotStarted is Shown {
 pub fn run<R: Any, E>(step: Step, timeout: Duration = forever, work: fn() -> R fails E) -> R
     fails E | NotStarted uses tasks, Gate {
   pass = enter_quietly(:run, step, timeout)
-
-  // After a cancel, the thread's other tasks get to leave the line before this finish starts them.
-  // A task that has a deadline doesn't ask, or `tasks.within` would take late work for cut short.
-  may_ask = tasks.deadline_left() >= forever
-  result = work() catch e {
-    if may_ask and tasks.is_canceled() { let_others_run() }
-    fail e
-  }
-
-  if may_ask and tasks.is_canceled() { let_others_run() }
+  result = cancels.do_work(work)
   pass.leave()
   result
 }
