@@ -11,7 +11,7 @@ import ./tickets { Ticket }
 // `issued` has each operation, by its number.
 type Both {
   tuned: Scheduler,
-  line: plain.Line,
+  plain: plain.Scheduler,
   issued: List<(Ticket, Text)> = [],
   running: List<Int> = [],
   expected_record: List<Event> = [],
@@ -19,7 +19,7 @@ type Both {
 
 fn Both.new(description: Str) -> Both {
   tuned = Scheduler.new(Paths.compile(description), is_recording: true)
-  Both { tuned, line: plain.Line.new(description) }
+  Both { tuned, plain: plain.Scheduler.new(description) }
 }
 
 fn Both.note(edit self, kind: EventKind, number: Int) {
@@ -31,11 +31,11 @@ fn Both.note(edit self, kind: EventKind, number: Int) {
 
 fn Both.request(edit self, name: Str) {
   step = @tuned.paths.step(name)
-  expect @tuned.holds(step).size == @line.hold_count(name)
+  expect @tuned.holds(step).size == @plain.hold_count(name)
   ticket = @tuned.request(step)
   expect ticket.number == @issued.size
   @issued.push((ticket, name))
-  if @line.request(name) {
+  if @plain.request(name) {
     @note(:started, ticket.number)
   } else {
     expect @tuned.status(ticket) == :waiting
@@ -47,22 +47,22 @@ fn Both.finish(edit self, at: Size) -> Text {
   number = @running.remove(at)
   (ticket, name) = copy @issued[number]
   started = @tuned.finish(ticket)
-  expect started == @line.finish(name).map(operation => @issued[operation.number].0)
+  expect started == @plain.finish(name).map(operation => @issued[operation.number].0)
   @note(:finished, number)
   for next in started { @note(:started, next.number) }
   name
 }
 
 fn Both.withdraw(edit self, at: Size) {
-  number = @line.waiting[at].number
-  @line.withdraw(number)
+  number = @plain.waiting[at].number
+  @plain.withdraw(number)
   expect @tuned.withdraw(@issued[number].0)
 }
 
 fn Both.compare_lists(edit self) {
   expect @tuned.take_record() == replace(edit @expected_record, [])
-  expect @tuned.progress().map(batch => (batch.started, batch.count)) == @line.progress()
-  expect @tuned.waiters() == @line.waiting.map(operation => {
+  expect @tuned.progress().map(batch => (batch.started, batch.count)) == @plain.progress()
+  expect @tuned.waiters() == @plain.waiting.map(operation => {
     Waiter { step: @tuned.paths.step(operation.name), number: operation.number }
   })
 }
@@ -97,8 +97,8 @@ test "a Scheduler agrees with the plain one on random descriptions and calls" (s
   names = both.tuned.paths.step_names()
   most_waiting = [1, 2, 3, 5, 20][rng.below(5)]
   for _ in 0..300 {
-    if both.line.waiting.size > most_waiting {
-      both.withdraw(rng.below(both.line.waiting.size))
+    if both.plain.waiting.size > most_waiting {
+      both.withdraw(rng.below(both.plain.waiting.size))
     } else if not both.running.is_empty() and rng.below(2) == 0 {
       _ = both.finish(rng.below(both.running.size))
     } else {
@@ -121,5 +121,5 @@ test "a Scheduler agrees with the plain one as each kind of count rises to hundr
     both.compare_lists()
   }
 
-  expect both.line.waiting.is_empty()
+  expect both.plain.waiting.is_empty()
 }

@@ -72,7 +72,7 @@ internal spec fn Batch.tally(self) -> Tally {
 }
 
 internal spec fn Tally.after(self, move: Move) -> Tally {
-  match (move.who == @closer, move.kind) {
+  match (move.step == @closer, move.kind) {
     (false, :started) => Tally { ..self, started: @started + 1 }
     (false, :finished) => Tally { ..self, finished: @finished + 1 }
     (true, :started) => self
@@ -82,7 +82,7 @@ internal spec fn Tally.after(self, move: Move) -> Tally {
 
 // Whether the clauses around the batch would see this.
 internal spec fn Tally.passes(self, move: Move) -> Bool {
-  match (move.who == @closer, move.kind) {
+  match (move.step == @closer, move.kind) {
     (false, :started) => @started % @size == 0
     (false, :finished) => (@finished + 1) % @size == 0
     (true, :started) => false
@@ -95,5 +95,5 @@ internal spec fn Tally.change(self, move: Move) -> Int {
   after = @after(move)
   Int(@started > @finished)
     - Int(after.started > after.finished)
-    + if move.who == @closer { move.change() } else { 0 }
+    + if move.step == @closer { move.change() } else { 0 }
 }

@@ -14,8 +14,9 @@
 // counter has a `Batch`, which says whether the walk goes on. Steps share the outer parts of their
 // chains, which keeps the compiled form as small as the text.
 //
-// Below, `step` is a step's chains, and `who` is its index, by which a batch knows its closing
-// step. Where `has_batches` is a literal false, a walk is compiled with no tests for batches.
+// Below, `step` is a step's index, by which a batch knows its closing step, and `step_chains` has
+// its chains in each path that names it. Where `has_batches` is a literal false, a walk is compiled
+// with no tests for batches.
 
 part proofs/counters
 
@@ -151,22 +152,22 @@ inline fn Counters.remove_one(edit self, id: CounterId) {
 }
 
 // Returns whether the start begins a batch.
-inline fn Counters.start_in_batch(edit self, id: CounterId, who: u32) -> Bool {
-  claim @has_counted_in_batch(starting(who), id, old self)
-  claim result == (old self).counts()[id].batch.passes(starting(who))
+inline fn Counters.start_in_batch(edit self, id: CounterId, step: u32) -> Bool {
+  claim @has_counted_in_batch(starting(step), id, old self)
+  claim result == (old self).counts()[id].batch.passes(starting(step))
   claim @is_awaited(id) == (old self).is_awaited(id)
 
-  if @batches[id].needs_permission(who) { @remove_one(id) }
-  @batches[id].start(who)
+  if @batches[id].needs_permission(step) { @remove_one(id) }
+  @batches[id].start(step)
 }
 
 // Returns whether the finish ends a batch, and whether it's a refill that was awaited.
-inline fn Counters.finish_in_batch(edit self, id: CounterId, who: u32) -> (Bool, Bool) {
-  claim @has_counted_in_batch(finishing(who), id, old self)
-  claim result.0 == (old self).counts()[id].batch.passes(finishing(who))
+inline fn Counters.finish_in_batch(edit self, id: CounterId, step: u32) -> (Bool, Bool) {
+  claim @has_counted_in_batch(finishing(step), id, old self)
+  claim result.0 == (old self).counts()[id].batch.passes(finishing(step))
   claim Int(result.1) == Int((old self).is_awaited(id)) - Int(@is_awaited(id))
 
-  is_last = @batches[id].finish(who)
+  is_last = @batches[id].finish(step)
   (is_last, @batches[id].is_idle() and @add_one(id) == awaited)
 }
 
@@ -175,30 +176,30 @@ inline fn Counters.finish_in_batch(edit self, id: CounterId, who: u32) -> (Bool,
 internal inline fn Counters.blocker_in(
   self,
   links: [Link],
-  who: u32,
+  step: u32,
   chains: Chains,
   has_batches: Bool = true,
 ) -> CounterId? {
   proved require are_ordered(links)
   proved require has_batches or every link in links { not link.is_batch }
-  claim if result is some(id) { is_in_way(links, @counts(), who, chains, id) }
+  claim if result is some(id) { is_in_way(links, @counts(), step, chains, id) }
   claim every other in 0..links.size {
-    if is_in_way(links, @counts(), who, chains, other) { result is some(id) and id >= other }
+    if is_in_way(links, @counts(), step, chains, other) { result is some(id) and id >= other }
   }
 
   var id = chains.on_start
   while id != chain_end {
     invariant every other in 0..links.size {
-      is_in_way(links, @counts(), who, chains, other)
-        == is_in_way(links, @counts(), who, Chains { on_start: id }, other)
+      is_in_way(links, @counts(), step, chains, other)
+        == is_in_way(links, @counts(), step, Chains { on_start: id }, other)
     }
 
     link = links[id]
     if link.role is :burst {
       if not @is_zero(id) { return none }
     } else if has_batches and link.is_batch {
-      if @is_zero(id) and @batches[id].needs_permission(who) { return id }
-      if not @batches[id].is_opened_by(who) { return none }
+      if @is_zero(id) and @batches[id].needs_permission(step) { return id }
+      if not @batches[id].is_opened_by(step) { return none }
     } else if @is_zero(id) {
       return id
     }
@@ -214,37 +215,41 @@ internal inline fn Counters.blocker_in(
 internal inline fn Counters.take_permissions(
   edit self,
   links: [Link],
-  who: u32,
-  step: [Chains],
+  step: u32,
+  step_chains: [Chains],
   has_batches: Bool = true,
 ) -> CounterId? {
   spec before = (old self).counts()
 
-  proved require are_ordered(links) and are_apart(links, step) and before.size == links.size
+  proved require are_ordered(links) and are_apart(links, step_chains) and before.size == links.size
   proved require has_batches or every link in links { not link.is_batch }
-  claim (result is none) == every id in 0..links.size { not blocks(links, before, who, step, id) }
+  claim (result is none)
+    == every id in 0..links.size { not blocks(links, before, step, step_chains, id) }
   claim if result is some(id) {
-    blocks(links, before, who, step, id) and identical(self, old self)
+    blocks(links, before, step, step_chains, id) and identical(self, old self)
   }
 
-  claim if result is none { is_after(@counts(), links, before, starting(who), step) }
+  claim if result is none {
+    is_after(@counts(), links, before, starting(step), step_chains)
+  }
+
   claim every id in 0..links.size {
     if links[id].role is not :burst { @is_awaited(id) == (old self).is_awaited(id) }
   }
 
   claim never allocates
 
-  for chains in step {
-    if @blocker_in(links, who, chains, has_batches) is some(blocker) { return blocker }
+  for chains in step_chains {
+    if @blocker_in(links, step, chains, has_batches) is some(blocker) { return blocker }
   }
 
-  for at, chains in step {
+  for at, chains in step_chains {
     // No counter is in two paths, so each walk finds its counts as they were at first.
-    invariant is_after(@counts(), links, before, starting(who), step[..at])
+    invariant is_after(@counts(), links, before, starting(step), step_chains[..at])
 
     spec earlier = @counts()
-    proof one_more_chain(links, before, earlier, starting(who), step, at)
-    @take_along(links, who, chains, has_batches)
+    proof one_more_chain(links, before, earlier, starting(step), step_chains, at)
+    @take_along(links, step, chains, has_batches)
   }
 
   none
@@ -253,7 +258,7 @@ internal inline fn Counters.take_permissions(
 inline fn Counters.take_along(
   edit self,
   links: [Link],
-  who: u32,
+  step: u32,
   chains: Chains,
   has_batches: Bool,
 ) {
@@ -261,20 +266,20 @@ inline fn Counters.take_along(
 
   proved require are_ordered(links) and before.size == links.size
   proved require has_batches or every link in links { not link.is_batch }
-  claim is_walked(@counts(), links, before, starting(who), chains.on_start, chain_end)
+  claim is_walked(@counts(), links, before, starting(step), chains.on_start, chain_end)
   claim every id in 0..links.size {
     if links[id].role is not :burst { @is_awaited(id) == (old self).is_awaited(id) }
   }
 
   var id = chains.on_start
   while id != chain_end {
-    invariant is_walked(@counts(), links, before, starting(who), chains.on_start, id)
+    invariant is_walked(@counts(), links, before, starting(step), chains.on_start, id)
 
     link = links[id]
     if link.role is :burst {
       if @add_one(id) > 0 { break }
     } else if has_batches and link.is_batch {
-      if not @start_in_batch(id, who) { break }
+      if not @start_in_batch(id, step) { break }
     } else {
       @remove_one(id)
     }
@@ -288,31 +293,31 @@ inline fn Counters.take_along(
 internal inline fn Counters.give_permissions(
   edit self,
   links: [Link],
-  who: u32,
-  step: [Chains],
+  step: u32,
+  step_chains: [Chains],
   has_batches: Bool = true,
 ) -> Few<CounterId> {
   spec before = (old self).counts()
 
-  proved require are_ordered(links) and are_apart(links, step) and before.size == links.size
+  proved require are_ordered(links) and are_apart(links, step_chains) and before.size == links.size
   proved require has_batches or every link in links { not link.is_batch }
-  claim is_after(@counts(), links, before, finishing(who), step)
+  claim is_after(@counts(), links, before, finishing(step), step_chains)
   claim @has_reported(result.items(), links, old self)
 
   var refilled = Few<CounterId>.new()
-  for at, chains in step {
+  for at, chains in step_chains {
     spec earlier = @counts()
-    proof one_more_chain(links, before, earlier, finishing(who), step, at)
+    proof one_more_chain(links, before, earlier, finishing(step), step_chains, at)
     var id = chains.on_finish
     while id != chain_end {
-      invariant is_walked(@counts(), links, earlier, finishing(who), chains.on_finish, id)
+      invariant is_walked(@counts(), links, earlier, finishing(step), chains.on_finish, id)
 
       link = links[id]
       if link.role is :burst {
         @remove_one(id)
         if not @is_zero(id) { break }
       } else if has_batches and link.is_batch {
-        (is_last, was_awaited) = @finish_in_batch(id, who)
+        (is_last, was_awaited) = @finish_in_batch(id, step)
         if was_awaited { refilled.push(id) }
         if not is_last { break }
       } else if @add_one(id) == awaited {
@@ -326,12 +331,12 @@ internal inline fn Counters.give_permissions(
   refilled
 }
 
-// A start or a finish of the step whose index is `who`.
-internal spec data Move { kind: EventKind, who: u32 }
+// A start or a finish of a step.
+internal spec data Move { kind: EventKind, step: u32 }
 
-internal spec fn starting(who: u32) -> Move { Move { kind: :started, who } }
+internal spec fn starting(step: u32) -> Move { Move { kind: :started, step } }
 
-internal spec fn finishing(who: u32) -> Move { Move { kind: :finished, who } }
+internal spec fn finishing(step: u32) -> Move { Move { kind: :finished, step } }
 
 // A start takes one permission, and a finish gives one.
 internal spec fn Move.change(self) -> Int {
@@ -372,48 +377,54 @@ internal spec fn touches(
   links: [Link],
   counts: [Count],
   move: Move,
-  step: [Chains],
+  step_chains: [Chains],
   id: Int,
 ) -> Bool {
-  any chains in step { reaches(links, counts, move, chains.toward(move.kind), id) }
+  any chains in step_chains { reaches(links, counts, move, chains.toward(move.kind), id) }
 }
 
 // Whether a start along these chains would have to take from this counter, which has run out.
 internal spec fn is_in_way(
   links: [Link],
   counts: [Count],
-  who: u32,
+  step: u32,
   chains: Chains,
   id: Int,
 ) -> Bool {
-  reaches(links, counts, starting(who), chains.on_start, id)
-    and needs(links, counts, who, id)
+  reaches(links, counts, starting(step), chains.on_start, id)
+    and needs(links, counts, step, id)
     and is_spent(links, counts, id)
 }
 
 // The same, in any of a step's paths.
-internal spec fn blocks(links: [Link], counts: [Count], who: u32, step: [Chains], id: Int) -> Bool {
-  touches(links, counts, starting(who), step, id)
-    and needs(links, counts, who, id)
+internal spec fn blocks(
+  links: [Link],
+  counts: [Count],
+  step: u32,
+  step_chains: [Chains],
+  id: Int,
+) -> Bool {
+  touches(links, counts, starting(step), step_chains, id)
+    and needs(links, counts, step, id)
     and is_spent(links, counts, id)
 }
 
 // Whether a start that comes to this counter needs a permission of its own there.
-internal spec fn needs(links: [Link], counts: [Count], who: u32, id: Int) -> Bool {
+internal spec fn needs(links: [Link], counts: [Count], step: u32, id: Int) -> Bool {
   0 <= id < links.size
     and id < counts.size
     and (not links[id].is_batch
-      or counts[id].batch.closer == who
+      or counts[id].batch.closer == step
       or counts[id].batch.started == counts[id].batch.finished)
 }
 
-// Whether this is the counter of a batch, and `who` is its closing step.
-internal spec fn closes(links: [Link], counts: [Count], who: u32, id: Int) -> Bool {
+// Whether this is the counter of a batch, and `step` is its closing step.
+internal spec fn closes(links: [Link], counts: [Count], step: u32, id: Int) -> Bool {
   0 <= id < links.size
     and id < counts.size
     and links[id].role is not :burst
     and links[id].is_batch
-    and counts[id].batch.closer == who
+    and counts[id].batch.closer == step
 }
 
 internal spec fn is_spent(links: [Link], counts: [Count], id: Int) -> Bool {
@@ -430,11 +441,11 @@ internal spec fn is_after(
   links: [Link],
   before: [Count],
   move: Move,
-  step: [Chains],
+  step_chains: [Chains],
 ) -> Bool {
   counts.size == links.size and before.size == links.size and every id in 0..links.size {
     counts[id]
-      == if touches(links, before, move, step, id) {
+      == if touches(links, before, move, step_chains, id) {
         before[id].after(links[id], move)
       } else {
         before[id]

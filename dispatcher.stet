@@ -15,7 +15,7 @@ import ./compiler { Paths }
 import ./counters { CounterId, chain_end }
 import ./few { Few }
 import ./ledger { Ledger, allows, is_direct }
-import ./lots { Line, Lots, Parked }
+import ./lots { Lots, Parked, StepHeap }
 import ./record { Entry, Event }
 import ./tickets { Ticket, Tickets }
 
@@ -23,7 +23,7 @@ internal type Dispatcher {
   internal readonly ledger: Ledger,
   internal readonly tickets: Tickets,
   lots: Lots,
-  candidates: Line = Line.new(),  // empty between calls
+  candidates: StepHeap = StepHeap.new(),  // empty between calls
 }
 
 internal fn Dispatcher.new(paths: Paths, is_recording: Bool) -> Dispatcher uses tasks {

@@ -17,26 +17,26 @@ internal type Lots {
 
 // If a burst or a batch takes from a lot's counter, then one step can let others in without leaving
 // them anything, so a refill has to look at all of them.
-type Lot { steps: Line = Line {}, feeds_group: Bool = false }
+type Lot { steps: StepHeap = StepHeap {}, feeds_group: Bool = false }
 
 // Steps in order of age.
-internal type Line { heap: Heap<Parked> = Heap() }
+internal type StepHeap { heap: Heap<Parked> = Heap() }
   claim is_heap(@heap.items(), is_older)
 
 fn is_older(a: Parked, b: Parked) -> Bool { a.number < b.number }
 
-internal spec fn Line.has(self, parked: Parked) -> Bool {
+internal spec fn StepHeap.has(self, parked: Parked) -> Bool {
   opaque
   @heap.items().has(parked)
 }
 
-internal fn Line.new() -> Line {
+internal fn StepHeap.new() -> StepHeap {
   claim every parked: Parked { not result.has(parked) }
 
-  Line {}
+  StepHeap {}
 }
 
-fn Line.is_empty(self) -> Bool {
+fn StepHeap.is_empty(self) -> Bool {
   claim every parked: Parked {
     if result { not @has(parked) }
   }
@@ -44,13 +44,13 @@ fn Line.is_empty(self) -> Bool {
   @heap.is_empty()
 }
 
-internal inline fn Line.push(edit self, parked: Parked) {
+internal inline fn StepHeap.push(edit self, parked: Parked) {
   claim every other: Parked { @has(other) == (other == parked or (old self).has(other)) }
 
   @heap.push(parked, is_older)
 }
 
-internal inline fn Line.pop(edit self) -> Parked? {
+internal inline fn StepHeap.pop(edit self) -> Parked? {
   claim if result is some(oldest) { (old self).has(oldest) }
   claim every other: Parked {
     if @has(other) { (old self).has(other) }
@@ -162,7 +162,7 @@ internal inline fn Lots.is_empty_at(self, paths: Paths, id: CounterId) -> Bool {
 
 // Makes a candidate of the oldest step in a lot. The others needn't be looked at unless it leaves
 // something for them, or a burst or a batch takes from the counter.
-internal inline fn Lots.release(edit self, paths: Paths, id: CounterId, edit candidates: Line) {
+internal inline fn Lots.release(edit self, paths: Paths, id: CounterId, edit candidates: StepHeap) {
   proved require @is_valid(paths)
   claim @is_valid(paths)
   claim every parked: Parked {
@@ -208,7 +208,7 @@ internal inline fn Lots.release(edit self, paths: Paths, id: CounterId, edit can
 }
 
 // Whether a step that's still in its lot will get its turn, after a candidate from the same lot.
-internal spec fn Line.leads(self, paths: Paths, parked: Parked) -> Bool {
+internal spec fn StepHeap.leads(self, paths: Paths, parked: Parked) -> Bool {
   is_direct(paths.links, parked.at) and any first: Parked {
     @has(first) and first.at == parked.at and first.number <= parked.number
   }

@@ -65,20 +65,20 @@ data Chains {
 pub data Operation { name: Text, number: Int }
 
 // `waiting` is in order of arrival.
-pub type Line {
+pub type Scheduler {
   counters: List<Counter> = [],
   steps: Map<Text, List<Chains>> = Map(),
   next_number: Int = 0,
   pub readonly waiting: List<Operation> = [],
 }
 
-pub fn Line.new(description: Str) -> Line {
-  var line = Line {}
-  for expression in syntax.parse(description) { line.add(expression, Chains {}) }
-  line
+pub fn Scheduler.new(description: Str) -> Scheduler {
+  var scheduler = Scheduler {}
+  for expression in syntax.parse(description) { scheduler.add(expression, Chains {}) }
+  scheduler
 }
 
-fn Line.add(edit self, expression: Expression, outer: Chains) {
+fn Scheduler.add(edit self, expression: Expression, outer: Chains) {
   match expression.form {
     :step(name) => @steps.get_or_insert(name, []).push(outer)
     :choice(options) => for option in options { @add(option, outer) }
@@ -107,7 +107,7 @@ fn Line.add(edit self, expression: Expression, outer: Chains) {
   }
 }
 
-fn Line.enclose(edit self, counter: Counter, outer: Chains) -> Chains {
+fn Scheduler.enclose(edit self, counter: Counter, outer: Chains) -> Chains {
   own: List<Size> = [@counters.size]
   @counters.push(counter)
   Chains {
@@ -118,7 +118,7 @@ fn Line.enclose(edit self, counter: Counter, outer: Chains) -> Chains {
 }
 
 // Starts and finishes members one at a time, at a batch's counter, which is the first of `around`.
-fn Line.carry_over(edit self, count: Int, around: [Size]) {
+fn Scheduler.carry_over(edit self, count: Int, around: [Size]) {
   for _ in 0..count {
     for id in around {
       if not @counters[id].start() { break }
@@ -128,7 +128,7 @@ fn Line.carry_over(edit self, count: Int, around: [Size]) {
   }
 }
 
-fn Line.is_held_by(self, chains: Chains) -> Bool {
+fn Scheduler.is_held_by(self, chains: Chains) -> Bool {
   if chains.closes is some(id) {
     return @counters[id].is_closing or @counters[id].under_way > 0
   }
@@ -144,12 +144,12 @@ fn Line.is_held_by(self, chains: Chains) -> Bool {
 }
 
 // How many paths keep a step from starting.
-pub fn Line.hold_count(self, name: Str) -> Int {
+pub fn Scheduler.hold_count(self, name: Str) -> Int {
   (@steps.get(name) else panic("it's a step")).count(chains => @is_held_by(chains))
 }
 
 // Returns how many have started in each batch that's filling, and its count.
-pub fn Line.progress(self) -> List<(Int, Int)> {
+pub fn Scheduler.progress(self) -> List<(Int, Int)> {
   @counters.filter_map(counter => {
     :batch(size) = counter.kind else return none
     (if counter.count == 0 { 0 } else { size - counter.count }, size)
@@ -157,18 +157,18 @@ pub fn Line.progress(self) -> List<(Int, Int)> {
 }
 
 // Returns whether the operation started.
-pub fn Line.request(edit self, name: Str) -> Bool {
+pub fn Scheduler.request(edit self, name: Str) -> Bool {
   @waiting.push(Operation { name, number: @next_number })
   @next_number += 1
   not @start_allowed().is_empty()
 }
 
-pub fn Line.withdraw(edit self, number: Int) {
+pub fn Scheduler.withdraw(edit self, number: Int) {
   @waiting.retain(operation => operation.number != number)
 }
 
 // Returns the operations that this lets start, in order.
-pub fn Line.finish(edit self, name: Str) -> List<Operation> {
+pub fn Scheduler.finish(edit self, name: Str) -> List<Operation> {
   for chains in @steps.get(name) else panic("it's a step") {
     for id in chains.on_finish {
       if not @counters[id].finish() { break }
@@ -178,7 +178,7 @@ pub fn Line.finish(edit self, name: Str) -> List<Operation> {
   @start_allowed()
 }
 
-fn Line.start_allowed(edit self) -> List<Operation> {
+fn Scheduler.start_allowed(edit self) -> List<Operation> {
   var started = List<Operation>()
   while @waiting.find_where(operation => @hold_count(operation.name) == 0) is some(at) {
     operation = @waiting.remove(at)

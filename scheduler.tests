@@ -163,19 +163,20 @@ test "the record has starts and finishes, and nothing of what was withdrawn" {
 
 data Operation { ticket: Ticket, name: Text }
 
-// The spec's rules for waiting, as they're worded. `waiting` is in order of arrival.
-type PlainScheduler {
+// The spec's rules for waiting, as they're worded, with the slow model to say what's allowed.
+// `waiting` is in order of arrival.
+type ModelScheduler {
   trees: List<Tree>,
   history: List<Happening> = [],
   waiting: List<Operation> = [],
   running: List<Operation> = [],
 }
 
-fn PlainScheduler.allows(self, name: Str) -> Bool {
+fn ModelScheduler.allows(self, name: Str) -> Bool {
   model.satisfies(@trees, @history + [:start(name)])
 }
 
-fn PlainScheduler.start_allowed(edit self) -> List<Ticket> {
+fn ModelScheduler.start_allowed(edit self) -> List<Ticket> {
   var started = List<Ticket>()
   while @waiting.find_where(operation => @allows(operation.name)) is some(at) {
     operation = @waiting.remove(at)
@@ -188,39 +189,39 @@ fn PlainScheduler.start_allowed(edit self) -> List<Ticket> {
 }
 
 // Makes the same random request, finish or withdrawal of both, and compares what starts.
-fn act_on_both(edit rng: random.Rng, edit line: Scheduler, edit plain: PlainScheduler) {
+fn act_on_both(edit rng: random.Rng, edit line: Scheduler, edit slow: ModelScheduler) {
   roll = rng.below(10)
-  if roll < 4 and not plain.running.is_empty() {
-    operation = plain.running.remove(rng.below(plain.running.size))
-    plain.history.push(:finish(operation.name))
-    expect line.finish(operation.ticket) == plain.start_allowed()
-  } else if roll == 4 and not plain.waiting.is_empty() {
-    expect line.withdraw(plain.waiting.remove(rng.below(plain.waiting.size)).ticket)
-    expect plain.start_allowed() == []
+  if roll < 4 and not slow.running.is_empty() {
+    operation = slow.running.remove(rng.below(slow.running.size))
+    slow.history.push(:finish(operation.name))
+    expect line.finish(operation.ticket) == slow.start_allowed()
+  } else if roll == 4 and not slow.waiting.is_empty() {
+    expect line.withdraw(slow.waiting.remove(rng.below(slow.waiting.size)).ticket)
+    expect slow.start_allowed() == []
   } else {
     names = line.paths.step_names()
     name = names[rng.below(names.size)]
     ticket = line.ask(name)
-    plain.waiting.push(Operation { ticket, name })
-    expect plain.start_allowed() == if line.status(ticket) == :running { [ticket] } else { [] }
+    slow.waiting.push(Operation { ticket, name })
+    expect slow.start_allowed() == if line.status(ticket) == :running { [ticket] } else { [] }
   }
 }
 
 test "a Scheduler starts what the model does, in the same order" (seed: u32) {
   var rng = random.new(seed)
-  var plain = PlainScheduler { trees: model.random_paths(edit rng) }
-  var line = Scheduler.new(Paths.compile(model.description_of(plain.trees)), is_recording: true)
+  var slow = ModelScheduler { trees: model.random_paths(edit rng) }
+  var line = Scheduler.new(Paths.compile(model.description_of(slow.trees)), is_recording: true)
   for _ in 0..60 {
-    act_on_both(edit rng, edit line, edit plain)
-    expect plain.waiting.all(operation => line.status(operation.ticket) == :waiting)
-    expect plain.running.all(operation => line.status(operation.ticket) == :running)
-    expect line.waiters() == plain.waiting.map(operation => {
+    act_on_both(edit rng, edit line, edit slow)
+    expect slow.waiting.all(operation => line.status(operation.ticket) == :waiting)
+    expect slow.running.all(operation => line.status(operation.ticket) == :running)
+    expect line.waiters() == slow.waiting.map(operation => {
       Waiter { step: line.paths.step(operation.name), number: operation.ticket.number }
     })
   }
 
   record = line.take_record() else panic("it's recording")
-  expect plain.history == record.map(event => {
+  expect slow.history == record.map(event => {
     name: Text = line.paths.name_of(event.step)
     if event.kind == :started { Happening.start(name) } else { Happening.finish(name) }
   })
@@ -228,14 +229,14 @@ test "a Scheduler starts what the model does, in the same order" (seed: u32) {
 
 test "the clauses that are named are those that starting would break" (seed: u32) {
   var rng = random.new(seed)
-  var plain = PlainScheduler { trees: model.random_paths(edit rng) }
-  var line = scheduler_for(model.description_of(plain.trees))
+  var slow = ModelScheduler { trees: model.random_paths(edit rng) }
+  var line = scheduler_for(model.description_of(slow.trees))
   for _ in 0..30 {
-    act_on_both(edit rng, edit line, edit plain)
+    act_on_both(edit rng, edit line, edit slow)
     for name in line.paths.step_names() {
       var broken = List<(Int, Breach)>()
-      for at, tree in plain.trees {
-        if model.broken_clause(tree, plain.history + [:start(name)]) is some(breach) {
+      for at, tree in slow.trees {
+        if model.broken_clause(tree, slow.history + [:start(name)]) is some(breach) {
           broken.push((at + 1, breach))
         }
       }
@@ -250,11 +251,11 @@ test "the clauses that are named are those that starting would break" (seed: u32
 
 test "progress shows each finished batch until the stage after its `;` starts on it" (seed: u32) {
   var rng = random.new(seed)
-  var plain = PlainScheduler { trees: model.random_paths(edit rng) + [model.random_bins(edit rng)] }
-  var line = scheduler_for(model.description_of(plain.trees))
+  var slow = ModelScheduler { trees: model.random_paths(edit rng) + [model.random_bins(edit rng)] }
+  var line = scheduler_for(model.description_of(slow.trees))
   for _ in 0..50 {
-    act_on_both(edit rng, edit line, edit plain)
-    backlogs = plain.trees.flat_map(tree => model.backlogs(tree, none, plain.history))
+    act_on_both(edit rng, edit line, edit slow)
+    backlogs = slow.trees.flat_map(tree => model.backlogs(tree, none, slow.history))
     expect line.progress().size == backlogs.size
     for at, batch in line.progress() {
       model.Backlog { count, stage } = backlogs[at]

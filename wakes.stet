@@ -6,10 +6,11 @@
 // the gate, it wakes the others that have started meanwhile.
 //
 // When steps are very short, threads that use the gate at once spend most of their time taking its
-// lock and its memory from each other. They go faster if they take *turns*. So a crew that has run
-// out of work may post a *lookout*, which is a messenger in advance. Wakes pile up behind it until
-// another crew runs out of work and calls it, or until it tires of looking, in about 0.1 ms. If it
-// tired, or the gate wasn't busy, its crew posts lookouts less and less often.
+// lock and its memory from each other. They go faster if each has the gate to itself for a *stint*.
+// So a crew that has run out of work may post a *lookout*, which is a messenger in advance. Wakes
+// pile up behind it until another crew runs out of work and calls it, or until it tires of looking,
+// in about 0.1 ms. If it tired, or the gate wasn't busy, its crew posts lookouts less and less
+// often.
 
 import tasks { Notify, UnitId }
 import ./scheduler { Scheduler }
@@ -23,10 +24,10 @@ const max_crews = 32
 const crew_search_period = 4096
 const crew_search_length = 64
 
-// With more crews, either some share a thread, or lookouts tire before their turns come.
-const max_crews_in_turns = 8
+// With more crews, either some share a thread, or lookouts tire before their stints come.
+const max_crews_in_stints = 8
 
-// Turns only pay if requests come faster than threads could make them all at once.
+// Stints only pay if requests come faster than threads could make them all at once.
 const looks_for_each_request = 12
 
 // A crew's rests from posting lookouts are counted in the times that it runs out of work.
@@ -58,7 +59,7 @@ internal type Wakes {
   bells: List<Bell> = [],  // for each slot
   crews: List<Crew> = [],
   units: List<UnitId> = [],    // for each crew
-  looking: List<CrewId> = [],  // the crews that are in line for a turn
+  looking: List<CrewId> = [],  // the crews that are waiting for a stint
   last_loner: (Ticket, UnitId)? = none,
 }
 
@@ -125,11 +126,11 @@ internal fn Wakes.ring(edit self, slot: u32) uses tasks {
 }
 
 // Call this as one of a crew's tasks is about to wait. If that leaves the crew with no work, its
-// turn is over. If the task has to call `look_out`, this returns its `max_looks`.
+// stint is over. If the task has to call `look_out`, this returns its `max_looks`.
 fn Wakes.post_lookout(edit self, slot: u32, id: CrewId) -> Int? uses tasks {
-  if @crews.size > max_crews_in_turns { return none }
+  if @crews.size > max_crews_in_stints { return none }
   if @crews[id].on_the_way > 0 or @crews[id].messenger is not none { return none }
-  @pass_turn()
+  @end_stint()
 
   edit crew = @crews[id]
   if crew.rest_left > 0 {
@@ -142,8 +143,8 @@ fn Wakes.post_lookout(edit self, slot: u32, id: CrewId) -> Int? uses tasks {
   @pace.max_looks
 }
 
-// Calls the first crew in line that has work.
-fn Wakes.pass_turn(edit self) uses tasks {
+// Gives the next stint to the first crew in `looking` that has work.
+fn Wakes.end_stint(edit self) uses tasks {
   id = @looking.remove(@looking.find_where(other => not @crews[other].due.is_empty()) else return)
   @bells[@crews[id].messenger else panic("it has a lookout")].key.wake_all()
 }

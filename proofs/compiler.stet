@@ -243,9 +243,9 @@ internal proof fn counts_follow_history(
   history: [meaning.Happening],
   move: Move,
 ) {
-  require paths.are_counts_after(before, history), move.who < paths.step_count()
-  require counters.is_after(after, paths.links, before, move, paths.chains_for(move.who))
-  claim paths.are_counts_after(after, history + [paths.happening(move.kind, move.who)])
+  require paths.are_counts_after(before, history), move.step < paths.step_count()
+  require counters.is_after(after, paths.links, before, move, paths.chains_for(move.step))
+  claim paths.are_counts_after(after, history + [paths.happening(move.kind, move.step)])
 
   touches_what_should_see(paths, before, history, move, 0)
 }
@@ -258,13 +258,13 @@ proof fn touches_what_should_see(
   move: Move,
   lowest: Int,
 ) {
-  require paths.are_counts_after(counts, history), move.who < paths.step_count(), lowest >= 0
+  require paths.are_counts_after(counts, history), move.step < paths.step_count(), lowest >= 0
   require paths.wiring.purposes.size == paths.links.size
   claim every id in lowest..paths.links.size {
-    touches(paths.links, counts, move, paths.chains_for(move.who), id)
+    touches(paths.links, counts, move, paths.chains_for(move.step), id)
       == paths.wiring.purposes[id].should_see(Probe {
         history,
-        next: paths.happening(move.kind, move.who),
+        next: paths.happening(move.kind, move.step),
       })
   }
 
@@ -272,8 +272,8 @@ proof fn touches_what_should_see(
 
   if lowest < paths.links.size {
     touches_what_should_see(paths, counts, history, move, lowest + 1)
-    (links, chains, wiring) = (paths.links, paths.chains_for(move.who), paths.wiring)
-    probe = Probe { history, next: paths.happening(move.kind, move.who) }
+    (links, chains, wiring) = (paths.links, paths.chains_for(move.step), paths.wiring)
+    probe = Probe { history, next: paths.happening(move.kind, move.step) }
     counters.comes_by_a_link(links, counts, move, chains, lowest)
 
     // The walk goes where the wiring sends it.

@@ -21,14 +21,14 @@ internal spec fn leads_to(links: [Link], kind: EventKind, from: Int, to: Int) ->
 }
 
 // Whether no counter is on two of a step's chains.
-internal spec fn are_apart(links: [Link], step: [Chains]) -> Bool {
+internal spec fn are_apart(links: [Link], step_chains: [Chains]) -> Bool {
   opaque
   every kind: EventKind {
-    every j in 0..step.size {
+    every j in 0..step_chains.size {
       every i in 0..j {
         every id in 0..links.size {
-          not (leads_to(links, kind, step[i].toward(kind), id)
-            and leads_to(links, kind, step[j].toward(kind), id))
+          not (leads_to(links, kind, step_chains[i].toward(kind), id)
+            and leads_to(links, kind, step_chains[j].toward(kind), id))
         }
       }
     }
@@ -87,28 +87,28 @@ proof fn one_more_chain(
   before: [Count],
   now: [Count],
   move: Move,
-  step: [Chains],
+  step_chains: [Chains],
   at: Int,
 ) {
-  require 0 <= at < step.size,
-    are_apart(links, step),
-    is_after(now, links, before, move, step[..at])
+  require 0 <= at < step_chains.size,
+    are_apart(links, step_chains),
+    is_after(now, links, before, move, step_chains[..at])
   claim every id in 0..links.size {
-    walked = if reaches(links, now, move, step[at].toward(move.kind), id) {
+    walked = if reaches(links, now, move, step_chains[at].toward(move.kind), id) {
       now[id].after(links[id], move)
     } else {
       now[id]
     }
 
     walked
-      == if touches(links, before, move, step[..at + 1], id) {
+      == if touches(links, before, move, step_chains[..at + 1], id) {
         before[id].after(links[id], move)
       } else {
         before[id]
       }
   }
 
-  from = step[at].toward(move.kind)
+  from = step_chains[at].toward(move.kind)
 
   prove every id in 0..links.size {
     reaches(links, now, move, from, id) == reaches(links, before, move, from, id)
@@ -136,7 +136,7 @@ internal spec fn is_passed_on(
   links: [Link],
   counts: [Count],
   move: Move,
-  step: [Chains],
+  step_chains: [Chains],
   inner: Int,
   id: Int,
 ) -> Bool {
@@ -144,7 +144,7 @@ internal spec fn is_passed_on(
 
   links[inner].outward.toward(move.kind) == id
     and passes(links, counts, move, inner)
-    and touches(links, counts, move, step, inner)
+    and touches(links, counts, move, step_chains, inner)
 }
 
 // A counter is touched by the step itself, or by way of one further in.
@@ -152,15 +152,15 @@ internal proof fn comes_by_a_link(
   links: [Link],
   counts: [Count],
   move: Move,
-  step: [Chains],
+  step_chains: [Chains],
   id: Int,
 ) {
   require are_ordered(links), 0 <= id < links.size
-  claim touches(links, counts, move, step, id)
-    == ((any chains in step { chains.toward(move.kind) == id })
-      or any inner in 0..links.size { is_passed_on(links, counts, move, step, inner, id) })
+  claim touches(links, counts, move, step_chains, id)
+    == ((any chains in step_chains { chains.toward(move.kind) == id })
+      or any inner in 0..links.size { is_passed_on(links, counts, move, step_chains, inner, id) })
 
-  prove every chains in step {
+  prove every chains in step_chains {
     reaches(links, counts, move, chains.toward(move.kind), id)
       == ends_by_a_link(links, counts, move, chains.toward(move.kind), id)
   } by {

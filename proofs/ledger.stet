@@ -67,7 +67,7 @@ proof fn stays_valid(
     after,
     paths.links,
     before,
-    Move { kind: entry.kind, who: entry.step },
+    Move { kind: entry.kind, step: entry.step },
     paths.chains_for(entry.step),
   )
   claim are_valid(paths, after, history + [entry])
@@ -76,7 +76,7 @@ proof fn stays_valid(
   longer = story + [paths.happening(entry.kind, entry.step)]
   compiler.counts_follow_history(paths, before, after, story, Move {
     kind: entry.kind,
-    who: entry.step,
+    step: entry.step,
   })
 
   compiler.counts_tell_what_holds(paths, after, longer)
@@ -113,10 +113,10 @@ proof fn start_frees_nobody(
   }
 }
 
-// Whether the only batch on a chain that `who` may close is at its very beginning.
-spec fn closes_only_first(links: [Link], counts: [Count], who: u32, first: Int) -> Bool {
+// Whether the only batch on a chain that `step` may close is at its very beginning.
+spec fn closes_only_first(links: [Link], counts: [Count], step: u32, first: Int) -> Bool {
   every id in 0..links.size {
-    if leads_to(links, :started, first, id) and closes(links, counts, who, id) { id == first }
+    if leads_to(links, :started, first, id) and closes(links, counts, step, id) { id == first }
   }
 }
 
@@ -141,28 +141,28 @@ proof fn opens_no_group(
   links: [Link],
   before: [Count],
   after: [Count],
-  who: u32,
-  step: [counters.Chains],
+  step: u32,
+  step_chains: [counters.Chains],
   other: u32,
   id: Int,
 ) {
-  require is_after(after, links, before, starting(who), step)
-  require every chains in step { closes_only_first(links, before, who, chains.on_start) }
+  require is_after(after, links, before, starting(step), step_chains)
+  require every chains in step_chains { closes_only_first(links, before, step, chains.on_start) }
   require needs(links, before, other, id), not closes(links, before, other, id)
   require is_spent(links, before, id) or is_direct(links, id),
-    not counters.blocks(links, before, who, step, id)
+    not counters.blocks(links, before, step, step_chains, id)
   claim keep_groups_closed(links, before, after, other, id) and needs(links, after, other, id)
 
   prove every inner in 0..links.size {
-    every chains in step {
-      if reaches(links, before, starting(who), chains.on_start, inner)
+    every chains in step_chains {
+      if reaches(links, before, starting(step), chains.on_start, inner)
           and reaches(links, before, starting(other), inner, id)
-          and not closes(links, before, who, chains.on_start) {
-        reaches(links, before, starting(who), chains.on_start, id)
+          and not closes(links, before, step, chains.on_start) {
+        reaches(links, before, starting(step), chains.on_start, id)
       }
     }
   } by {
-    reaches_on(links, before, who, other, chains.on_start, inner, id)
+    reaches_on(links, before, step, other, chains.on_start, inner, id)
   }
 }
 
@@ -197,12 +197,12 @@ spec fn keep_groups_closed(
   links: [Link],
   before: [Count],
   after: [Count],
-  who: u32,
+  step: u32,
   id: Int,
 ) -> Bool {
   every inner in 0..links.size {
-    if inner != id and reaches(links, before, starting(who), inner, id) {
-      passes(links, after, starting(who), inner)
+    if inner != id and reaches(links, before, starting(step), inner, id) {
+      passes(links, after, starting(step), inner)
     }
   }
 }
@@ -211,19 +211,19 @@ proof fn still_reaches(
   links: [Link],
   before: [Count],
   after: [Count],
-  who: u32,
+  step: u32,
   from: Int,
   to: Int,
 ) {
-  require keep_groups_closed(links, before, after, who, to)
-  claim if reaches(links, before, starting(who), from, to) {
-    reaches(links, after, starting(who), from, to)
+  require keep_groups_closed(links, before, after, step, to)
+  claim if reaches(links, before, starting(step), from, to) {
+    reaches(links, after, starting(step), from, to)
   }
 
   decreases max(from, 0)
 
   if links.get(from) is some(link) and link.outward.on_start < from {
-    still_reaches(links, before, after, who, link.outward.on_start, to)
+    still_reaches(links, before, after, step, link.outward.on_start, to)
   }
 }
 
@@ -231,25 +231,25 @@ proof fn still_reaches(
 proof fn reaches_on(
   links: [Link],
   counts: [Count],
-  who: u32,
+  step: u32,
   other: u32,
   first: Int,
   second: Int,
   third: Int,
 ) {
   require every id in 0..links.size {
-    if leads_to(links, :started, first, id) { not closes(links, counts, who, id) }
+    if leads_to(links, :started, first, id) { not closes(links, counts, step, id) }
   }
 
-  claim if reaches(links, counts, starting(who), first, second)
+  claim if reaches(links, counts, starting(step), first, second)
       and reaches(links, counts, starting(other), second, third) {
-    reaches(links, counts, starting(who), first, third)
+    reaches(links, counts, starting(step), first, third)
   }
 
   decreases max(first, 0)
 
   if links.get(first) is some(link) and link.outward.on_start < first {
     next = link.outward.on_start
-    reaches_on(links, counts, who, other, next, min(second, next), third)
+    reaches_on(links, counts, step, other, next, min(second, next), third)
   }
 }

@@ -55,7 +55,7 @@ fn run_press_line() {
   }
 }
 
-// A press's loader and stamper are tasks on different threads, so the threads come to take turns.
+// A press's loader and stamper are tasks on different threads, so the crews come to work in stints.
 fn run_many_presses() {
   presses = 60
   paths = pathexpr.compile(List.filled_by(presses, i => "path 2:(load{i}; stamp{i}) end").join(" "))
