@@ -218,6 +218,8 @@ pub fn Paths.name_of(self, step: Step) -> Str {
 
 // Describes the clause that a counter came from, once that has run out.
 internal fn Paths.explain(self, id: CounterId, state: Counters) -> Hold {
+  // A batch's one permission is with its members or its closing step. It has run out, so if no
+  // member is under way, the closing step is running.
   is_closing = @links[id].is_batch and state.batches[id].is_idle()
   @wording.source.explain(@wording.clauses[id], is_closing)
 }
@@ -234,7 +236,8 @@ internal fn Paths.progress(self, state: Counters) -> List<Progress> {
   all
 }
 
-// The counter of a `;` is added just before those of the stage that it comes after.
+// If a `;` comes right after a batch, its counter is just before the batch's, because of the order
+// in which `add_sequence` adds them. The spans tell whether the batch is the whole of that stage.
 fn Paths.backlog_of(self, batch: Size, state: Counters) -> Backlog? {
   between = try CounterId.of(batch - 1)
   :follows(earlier, stage) = @wording.clauses[between].kind else return none
@@ -337,6 +340,8 @@ fn Draft.add_sequence(edit self, stages: [Expression], path: u32, outer: Chains)
     invariant @wiring.adds_stages(old @wiring, outer, stages, at, on_start)
     invariant @is_in_path(Chains { on_start }, path)
 
+    // This counter has to be added just before the stage's own, since `backlog_of` looks for it
+    // there. No proof covers that.
     span = Span { start: stage.span.start, end: stages[at + 1].span.end }
     between = @add_counter(
       Link {},

@@ -169,6 +169,9 @@ fn GateState.withdraw_overdue(edit self, late: Ticket) uses tasks {
   }
 
   @deadlines.note_overdue(late, @scheduler)
+
+  // The task may be its crew's messenger, and it can't pass wakes on later. Once its wait has
+  // ended, its slot may be someone else's.
   @wakes.pass_on(late.slot, _ => {})
   _ = @scheduler.withdraw(late)
 }
@@ -180,5 +183,7 @@ fn GateState.withdraw_stopped(edit self) uses tasks {
     @scheduler.is_running(ticket) == (old @scheduler).is_running(ticket)
   }
 
+  // Unlike an overdue task, these have no wakes to pass on. A crew is one unit of work, so a
+  // stopped messenger's whole crew has been stopped with it.
   for ticket in @stops.stopped_waits(@scheduler) { _ = @scheduler.withdraw(ticket) }
 }

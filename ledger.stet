@@ -53,6 +53,9 @@ internal inline fn Ledger.start(edit self, paths: Paths, step: u32, number: Int)
   }
 
   spec before = self
+
+  // The two calls give the same answer, but the literal `false` has the second one compiled,
+  // with no tests for batches. Passing `paths.has_batches()` would leave those in every walk.
   blocker = if paths.has_batches() {
     @counters.take_permissions(paths.links, step, paths.chains_of(step))
   } else {
@@ -96,6 +99,8 @@ internal inline fn Ledger.finish(
   }
 
   spec before = @counters.counts()
+
+  // As in `start`, the second call is compiled with no tests for batches.
   refilled = if paths.has_batches() {
     @counters.give_permissions(paths.links, step, paths.chains_of(step))
   } else {

@@ -7,6 +7,9 @@
 //     }
 //
 // README.md describes the notation. To use the same rules with no threads, drive a `Scheduler`.
+//
+// This file has the public calls. entering.stet has what a task does to get into a step, and
+// gate.stet has what happens under the gate's lock.
 
 pub module
 

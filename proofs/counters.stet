@@ -10,7 +10,7 @@ internal spec fn are_ordered(links: [Link]) -> Bool {
   }
 }
 
-// Like `reaches`, as if every burst let it pass.
+// Like `reaches`, as if every burst and every batch let it pass.
 internal spec fn leads_to(links: [Link], kind: EventKind, from: Int, to: Int) -> Bool {
   claim if result { 0 <= to <= from < links.size }
   decreases max(from, 0)
