@@ -12,9 +12,9 @@
 // | in line, but its turn has come | lets the line hear, and goes on   | `before_going_ahead` |
 // | in the work of a `run`         | lets others run, and finishes     | `do_work`            |
 //
-// Nothing is done for a cancel that comes after `enter` or `enter_reporting` has returned, since
-// leaving a pass never waits. If a deadline passes while a task's thread is busy, the gate takes it
-// out of line (deadlines.stet).
+// The last of those is skipped if the task has a deadline. Nothing is done for a cancel that comes
+// after `enter` or `enter_reporting` has returned, since leaving a pass never waits. If a deadline
+// passes while a task's thread is busy, the gate takes it out of line (deadlines.stet).
 
 import tasks
 import ./pathexpr { Gate, NotStarted, Step }
