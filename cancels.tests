@@ -204,7 +204,7 @@ test "no turn comes after a wait's time is up, or passes from one canceled wait 
 }
 
 test "a wait that's canceled as it goes ahead past its deadline passes no turn to a canceled one" {
-  make_attempts(2200476817)
+  make_attempts(each(2200476817, 933167559))
 }
 
 test "no turn passes from a canceled wait to a canceled lookout on a busy thread" {
